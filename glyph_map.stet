@@ -1,0 +1,59 @@
+// Which glyph each character has, in the form that the writers take and the readers return.
+
+must not panic
+
+pub const last_character = 0x10_FFFF
+
+// The number of a drawing in the font.
+pub type Glyph = u16
+
+// The missing-character drawing, .notdef.
+pub const missing: Glyph = 0
+
+// Gives a Unicode code point its drawing.
+pub data Assignment { character: u32, glyph: u16 }
+
+// A character that was assigned two different glyphs, in the order that they were given.
+pub data Conflict { character: u32, first_glyph: u16, second_glyph: u16 }
+
+pub type BadAssignment = beyond_unicode(u32) | conflict(Conflict)
+
+// The glyphs, indexed by character. Characters past its end are missing. It takes 2.2 MB at most,
+// and saves sorting the assignments or searching them.
+pub type GlyphMap = List<Glyph> where it.size <= last_character + 1
+
+pub fn glyph_of(glyphs: [Glyph], character: Int) -> Glyph { glyphs.get(character) else missing }
+
+// The assignments may come in any order, and may repeat.
+pub fn from_assignments(assignments: [Assignment]) -> GlyphMap fails BadAssignment {
+  var size = 0
+  for assignment in assignments {
+    if assignment.character > last_character { fail :beyond_unicode(assignment.character) }
+    size = max(size, Int(assignment.character) + 1)
+  }
+
+  // A character can be assigned glyph 0, so the glyphs alone don't show which have been assigned.
+  var glyphs = List.filled(size, missing), is_assigned = List.filled(size, false)
+  for Assignment { character, glyph } in assignments {
+    if is_assigned[character] and glyphs[character] != glyph {
+      fail :conflict(Conflict { character, first_glyph: glyphs[character], second_glyph: glyph })
+    }
+
+    glyphs[character] = glyph
+    is_assigned[character] = true
+  }
+
+  glyphs
+}
+
+// Lists the characters that have a drawing, in ascending order.
+pub fn to_assignments(glyphs: GlyphMap) -> List<Assignment> {
+  var assignments = List<Assignment>()
+  for character, glyph in glyphs {
+    if glyph != missing {
+      assignments.push(Assignment { character: u32(character), glyph })
+    }
+  }
+
+  assignments
+}
