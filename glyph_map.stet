@@ -2,6 +2,8 @@
 
 must not panic
 
+import ./errors { Conflict, WriteError }
+
 pub const last_character = 0x10_FFFF
 
 // The number of a drawing in the font.
@@ -13,11 +15,6 @@ pub const missing: Glyph = 0
 // Gives a Unicode code point its drawing.
 pub data Assignment { character: u32, glyph: u16 }
 
-// A character that was assigned two different glyphs, in the order that they were given.
-pub data Conflict { character: u32, first_glyph: u16, second_glyph: u16 }
-
-pub type BadAssignment = beyond_unicode(u32) | conflict(Conflict)
-
 // The glyphs, indexed by character. Characters past its end are missing. It takes 2.2 MB at most,
 // and saves sorting the assignments or searching them.
 pub type GlyphMap = List<Glyph> where it.size <= last_character + 1
@@ -25,7 +22,7 @@ pub type GlyphMap = List<Glyph> where it.size <= last_character + 1
 pub fn glyph_of(glyphs: [Glyph], character: Int) -> Glyph { glyphs.get(character) else missing }
 
 // The assignments may come in any order, and may repeat.
-pub fn from_assignments(assignments: [Assignment]) -> GlyphMap fails BadAssignment {
+pub fn from_assignments(assignments: [Assignment]) -> GlyphMap fails WriteError {
   var size = 0
   for assignment in assignments {
     if assignment.character > last_character { fail :beyond_unicode(assignment.character) }

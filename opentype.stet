@@ -1,6 +1,47 @@
 // How OpenType says that software looks a character up, as plainly as it can be written. The claims
 // and the tests judge the library by these functions, so the library's own code mustn't call them.
 
+// Format 4 has a 14-byte header, and then four lists with a 16-bit number for each segment. There
+// are two bytes of padding after the first list.
+pub fn segment_count(subtable: [u8]) -> Int { u16_at(subtable, 6) / 2 }
+pub fn end_code(subtable: [u8], segment: Int) -> Int { u16_at(subtable, 14 + 2 * segment) }
+
+pub fn start_code(subtable: [u8], segment: Int) -> Int {
+  u16_at(subtable, 16 + 2 * segment_count(subtable) + 2 * segment)
+}
+
+pub fn id_delta(subtable: [u8], segment: Int) -> Int {
+  u16_at(subtable, 16 + 4 * segment_count(subtable) + 2 * segment)
+}
+
+pub fn id_range_offset_address(subtable: [u8], segment: Int) -> Int {
+  16 + 6 * segment_count(subtable) + 2 * segment
+}
+
+// Only the first segment that ends at or after a character can give it a glyph.
+pub fn format4_glyph(subtable: [u8], character: u32) -> Int {
+  for segment in 0..segment_count(subtable) {
+    if end_code(subtable, segment) >= character {
+      return segment_glyph(subtable, segment, character)
+    }
+  }
+
+  0
+}
+
+pub fn segment_glyph(subtable: [u8], segment: Int, character: u32) -> Int {
+  start = start_code(subtable, segment)
+  if character < start { return 0 }
+
+  delta = id_delta(subtable, segment)
+  address = id_range_offset_address(subtable, segment)
+  range_offset = u16_at(subtable, address)
+  if range_offset == 0 { return (delta + character) % 65_536 }
+
+  listed = u16_at(subtable, address + range_offset + 2 * (character - start))
+  if listed == 0 { 0 } else { (listed + delta) % 65_536 }
+}
+
 // Format 12 has a 16-byte header, and then groups of three 32-bit numbers.
 pub fn group_count(subtable: [u8]) -> Int { u32_at(subtable, 12) }
 pub fn start_char_code(subtable: [u8], group: Int) -> Int { u32_at(subtable, 16 + 12 * group) }

@@ -26,3 +26,6 @@ pub fn glyphs_from(stretches: [Stretch]) -> List<u16> {
 
   glyphs
 }
+
+// Glyphs that count down, so that no two of them make a run.
+pub fn scattered(count: Size) -> List<u16> { List.filled_by(count, index => u16(count - index)) }

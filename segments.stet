@@ -20,6 +20,12 @@ pub type Kind = run | array
 // The characters from `start` up to but not including `end`.
 pub data Segment { start: Size, end: Size, kind: Kind }
 
+pub fn Segment.size(self) -> Int {
+  segment_size + if @kind is :array { array_item_size * (@end - @start) } else { 0 }
+}
+
+pub fn total_size(segments: [Segment]) -> Int { segments.sum(segment => segment.size()) }
+
 // U+FFFF isn't planned, since the format gives it a segment of its own.
 pub const max_characters = 0xFFFF
 

@@ -1,0 +1,48 @@
+import ./opentype
+import ./samples { Stretch, glyphs_from, hex, scattered }
+
+fn expect_exact(glyphs: List<u16>, characters: [Int]) {
+  subtable = write(glyphs)
+  expect opentype.u16_at(subtable, 2) == subtable.size
+  for character in characters {
+    expect opentype.format4_glyph(subtable, u32(character)) == (glyphs.get(character) else 0)
+  }
+}
+
+test "a subtable, worked by hand" {
+  expect write([0, 5, 6, 0, 0, 0, 0, 0, 0, 9, 0, 7]) == hex(
+    "0004 002e 0000 0006 0004 0001 0002"
+      + "0002 000b ffff  0000  0001 0009 ffff"
+      + "0004 0000 0001  0000 0004 0000"
+      + "0009 0000 0007"
+  )
+
+  expect write([]) == hex("0004 0018 0000 0002 0002 0000 0000  ffff 0000 ffff 0001 0000")
+}
+
+test "the search hints match OpenType's example of 39 segments" {
+  expect header(328, 39) == [4, 328, 0, 78, 64, 5, 14]
+}
+
+test "every character looks up its glyph" (stretches: List<Stretch>) {
+  glyphs = glyphs_from(stretches)
+  expect_exact(glyphs, List.filled_by(glyphs.size + 2, character => character) + [0xFFFF])
+}
+
+test "U+FFFF can have a glyph, and characters above it are left to format 12" {
+  glyphs = List.filled(0xFFFD, u16(0)) + [7, 8, each(u16(0), 9, 0xFFFF), 10]
+  expect_exact(glyphs, [0, 0xFFFC, 0xFFFD, 0xFFFE, 0xFFFF])
+  expect opentype.format4_glyph(write(glyphs), 0x1_0000) == 0
+}
+
+test "the longest subtable is written, and one more glyph overflows" {
+  expect write(scattered(32_751)).size == 65_534
+  expect_exact(scattered(32_751), [0, 32_750, 32_751])
+  expect write(scattered(32_752)) fails :overflow(65_536)
+}
+
+test "the most segments that fit are written, and one more overflows" {
+  glyphs = List.filled_by(8_189 * 8, character => u16(if character % 8 == 0 { 1 } else { 0 }))
+  expect write(glyphs[..8_188 * 8]).size == 65_528
+  expect write(glyphs) fails :overflow(65_536)
+}
