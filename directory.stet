@@ -7,7 +7,9 @@ const record_size = 8
 
 pub data Encoding { platform_id: u16, encoding_id: u16 }
 
+pub const unicode_sixteen_bit = Encoding { platform_id: 0, encoding_id: 3 }
 pub const unicode_full_range = Encoding { platform_id: 0, encoding_id: 4 }
+pub const windows_sixteen_bit = Encoding { platform_id: 3, encoding_id: 1 }
 pub const windows_full_range = Encoding { platform_id: 3, encoding_id: 10 }
 
 // Where the subtable of an encoding is. Several encodings may share one.

@@ -64,7 +64,27 @@ pub fn record_count(table: [u8]) -> Int { u16_at(table, 2) }
 
 pub fn subtable_of(table: [u8], record: Int) -> [u8] {
   offset = u32_at(table, 8 + 8 * record)
-  table.slice(offset, offset + u32_at(table, offset + 4)) else table[..0]
+  length = if u16_at(table, offset) == 4 {
+    u16_at(table, offset + 2)
+  } else {
+    u32_at(table, offset + 4)
+  }
+
+  table.slice(offset, offset + length) else table[..0]
+}
+
+pub fn format(subtable: [u8]) -> Int { u16_at(subtable, 0) }
+
+pub fn is_in_range(subtable: [u8], character: u32) -> Bool {
+  format(subtable) != 4 or character <= 0xFFFF
+}
+
+pub fn glyph(subtable: [u8], character: u32) -> Int {
+  match format(subtable) {
+    4 => format4_glyph(subtable, character)
+    12 => format12_glyph(subtable, character)
+    else => 0
+  }
 }
 
 // A field that lies outside the bytes counts as 0, so that a lookup always has an answer.
