@@ -1,4 +1,4 @@
-// Why a table couldn't be written.
+// Why a table couldn't be written or read.
 
 must not panic
 
@@ -11,3 +11,22 @@ pub type WriteError =
   | conflict(Conflict)
   // The format 4 subtable would need this many bytes, and its length field stops at 65,535.
   | overflow(Int)
+
+pub type Reason =
+  // A field lies beyond the end of the table, or beyond the length that its subtable gives.
+  | truncated
+  // A count of bytes is odd, and software differs on how to round it.
+  | odd_size
+  // A range runs backward, or doesn't come after the one before. Software that searches the ranges
+  // in another way would find another glyph.
+  | out_of_order
+  | array_outside_subtable
+  | character_too_large
+  | glyph_too_large
+
+// The offset is of the part at fault, in bytes from the start of the table.
+pub data ReadError { reason: Reason, offset: Int }
+
+pub fn refuse(reason: Reason, offset: Int) -> never fails ReadError {
+  fail ReadError { reason, offset }
+}

@@ -3,6 +3,7 @@
 
 must not panic
 
+import ./errors { ReadError, refuse }
 import ./glyph_map { Glyph, GlyphMap, last_character, missing }
 
 const header_size = 16
@@ -44,4 +45,28 @@ fn find_groups(glyphs: GlyphMap) -> List<Group> {
   }
 
   groups
+}
+
+// Reads the subtable at `offset`.
+pub fn read(table: [u8], offset: Size) -> GlyphMap fails ReadError {
+  length = table.be32(offset + 4) else refuse(:truncated, offset)
+  subtable = table.slice(offset, offset + length) else refuse(:truncated, offset)
+  group_count = Int(subtable.be32(12) else refuse(:truncated, offset))
+  if header_size + group_size * group_count > subtable.size { refuse(:truncated, offset) }
+
+  var glyphs = List<Glyph>()
+  for index in 0..group_count {
+    at = header_size + group_size * index
+    first = Int(subtable.load_be32(at))
+    last = Int(subtable.load_be32(at + 4))
+    first_glyph = Int(subtable.load_be32(at + 8))
+    if first < glyphs.size or last < first { refuse(:out_of_order, offset + at) }
+    if last > last_character { refuse(:character_too_large, offset + at) }
+    if first_glyph + (last - first) > Glyph.max_value() { refuse(:glyph_too_large, offset + at) }
+
+    glyphs.grow_to(first, missing)
+    glyphs.append(List.filled_by(last - first + 1, step => u16(first_glyph + step)))
+  }
+
+  glyphs
 }

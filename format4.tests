@@ -1,3 +1,4 @@
+import ./errors { Reason }
 import ./opentype
 import ./samples { Stretch, glyphs_from, hex, scattered }
 
@@ -45,4 +46,52 @@ test "the most segments that fit are written, and one more overflows" {
   glyphs = List.filled_by(8_189 * 8, character => u16(if character % 8 == 0 { 1 } else { 0 }))
   expect write(glyphs[..8_188 * 8]).size == 65_528
   expect write(glyphs) fails :overflow(65_536)
+}
+
+test "reading undoes writing" (stretches: List<Stretch>) {
+  glyphs = glyphs_from(stretches)
+  expect glyph_map.to_assignments(read(write(glyphs), 0)) == glyph_map.to_assignments(glyphs)
+}
+
+// Builds a subtable from the words after its header.
+fn subtable_with(segment_count: Int, words: Str) -> List<u8> {
+  body = hex(words)
+  hex("0004 {(14 + body.size).hex(4)} 0000 {(2 * segment_count).hex(4)} 0000 0000 0000") + body
+}
+
+test "OpenType's example is read" {
+  subtable = subtable_with(
+    4,
+    "0014 005a 01e0 ffff  0000  000a 001e 0099 ffff  fff7 ffee ffb0 0001  0000 0000 0000 0000",
+  )
+
+  glyphs = read(subtable, 0)
+  for (character, glyph) in [(9, 0), (10, 1), (20, 11), (21, 0), (30, 12), (90, 72), (153, 73)] {
+    expect glyphs[character] == glyph and opentype.format4_glyph(subtable, u32(character)) == glyph
+  }
+}
+
+test "segments may share an array, and add a delta to all but its missing glyphs" {
+  subtable = subtable_with(2, "0002 0005  0000  0000 0003  0000 ffff  0004 0002  0007 0000 0009")
+  expect read(subtable, 0) == [7, 0, 9, 6, 0, 8]
+}
+
+test "junk in the last segment's distance means that U+FFFF is missing" {
+  subtable = subtable_with(1, "ffff 0000 ffff 0001 {each("ffff", "0002")}")
+  expect glyph_map.to_assignments(read(subtable, 0)) == []
+}
+
+test "a damaged subtable is refused, with the place" {
+  (subtable, reason, offset) = each(
+    (subtable_with(1, "0001 0000 0002 0000 0000"), Reason.out_of_order, 14),
+    (subtable_with(2, "0005 0009 0000 0001 0005 0000 0000 0000 0000"), Reason.out_of_order, 16),
+    (subtable_with(1, "0002 0000 0001 0000 0002 0007"), Reason.array_outside_subtable, 22),
+    (subtable_with(1, "0001 0000 0001 0000 0003 0007 0007"), Reason.odd_size, 22),
+    (hex("0004 0010 0000 0001 0000 0000 0000 0000"), Reason.odd_size, 6),
+    (subtable_with(2, "ffff 0000 ffff 0001 0000"), Reason.truncated, 0),
+  )
+
+  // The bytes after a subtable aren't part of it.
+  table = List.filled(100, u8(0)) + subtable + List.filled(100, u8(0))
+  expect read(table, 100) fails ReadError { reason, offset: 100 + offset }
 }
