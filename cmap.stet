@@ -2,29 +2,23 @@
 
 must not panic
 
-import ./directory { Record }
-import ./errors { WriteError }
+import ./directory { Encoding, Record }
+import ./errors { ReadError, WriteError, refuse }
 import ./format12
 import ./format4
-import ./glyph_map { Assignment, missing }
+import ./glyph_map { Assignment, glyph_of, missing }
+import ./subtables { Subtable }
 
 // Returns a `cmap` table with a format 4 subtable, and also a format 12 one if a character above
 // U+FFFF has a drawing. The assignments may be in any order.
 export fn write(assignments: [Assignment]) -> List<u8> fails WriteError {
   glyphs = glyph_map.from_assignments(assignments)
   sixteen_bit = format4.write(glyphs)
-  unicode = Record { encoding: directory.unicode_sixteen_bit, offset: 0 }
-  windows = Record { encoding: directory.windows_sixteen_bit, offset: 0 }
-  if not needs_full_range(assignments) { return directory.write([unicode, windows], sixteen_bit) }
+  if not needs_full_range(assignments) {
+    return table_of_one(directory.unicode_sixteen_bit, directory.windows_sixteen_bit, sixteen_bit)
+  }
 
-  records = [
-    unicode,
-    Record { encoding: directory.unicode_full_range, offset: sixteen_bit.size },
-    windows,
-    Record { encoding: directory.windows_full_range, offset: sixteen_bit.size },
-  ]
-
-  directory.write(records, sixteen_bit + format12.write(glyphs))
+  table_of_both(sixteen_bit, format12.write(glyphs))
 }
 
 fn needs_full_range(assignments: [Assignment]) -> Bool {
@@ -34,10 +28,58 @@ fn needs_full_range(assignments: [Assignment]) -> Bool {
 // Returns a `cmap` table with only a format 12 subtable, which never overflows. Software that only
 // knows format 4 can't use it.
 export fn write_full_range(assignments: [Assignment]) -> List<u8> fails WriteError {
+  full_range = format12.write(glyph_map.from_assignments(assignments))
+  table_of_one(directory.unicode_full_range, directory.windows_full_range, full_range)
+}
+
+fn table_of_one(unicode: Encoding, windows: Encoding, subtable: [u8]) -> List<u8> {
+  offset = u32(directory.size(2))
+  directory.write([Record { encoding: unicode, offset }, Record { encoding: windows, offset }])
+    + subtable
+}
+
+fn table_of_both(sixteen_bit: [u8], full_range: [u8]) -> List<u8> {
+  require sixteen_bit.size <= u16.max_value()
+
+  first = u32(directory.size(4))
+  second = first + u32(sixteen_bit.size)
   records = [
-    Record { encoding: directory.unicode_full_range, offset: 0 },
-    Record { encoding: directory.windows_full_range, offset: 0 },
+    Record { encoding: directory.unicode_sixteen_bit, offset: first },
+    Record { encoding: directory.unicode_full_range, offset: second },
+    Record { encoding: directory.windows_sixteen_bit, offset: first },
+    Record { encoding: directory.windows_full_range, offset: second },
   ]
 
-  directory.write(records, format12.write(glyph_map.from_assignments(assignments)))
+  directory.write(records) + sixteen_bit + full_range
 }
+
+// A `cmap` table that has been read. It keeps no pointer into the table's bytes.
+pub type CharacterMap {
+  // The subtable that software would choose. No other has a wider range.
+  main: Subtable,
+  others: List<Subtable>,
+  skipped: List<Encoding>,
+}
+
+// Reads every Unicode subtable of a `cmap` table.
+export fn CharacterMap.read(table: [u8]) -> CharacterMap fails ReadError {
+  records = directory.read(table)
+  var others = subtables.read(table, records)
+  if others.is_empty() { refuse(:no_unicode_subtable, 0) }
+
+  main = others.remove(others.find_where(subtable => subtable.is_full_range) else 0)
+  encodings = records.map(record => record.encoding)
+  skipped = encodings.filter(encoding => not directory.unicode_encodings.has(encoding))
+  CharacterMap { main, others, skipped }
+}
+
+// Returns a character's glyph in the main subtable, or 0 if it has none.
+export fn CharacterMap.glyph(self, character: u32) -> u16 { glyph_of(@main.glyphs, character) }
+
+// Lists the characters that have a drawing in the main subtable, in ascending order.
+export fn CharacterMap.assignments(self) -> List<Assignment> {
+  glyph_map.to_assignments(@main.glyphs)
+}
+
+// Lists the encodings that weren't read or compared, such as Mac Roman and variation sequences.
+export fn CharacterMap.skipped_encodings(self) -> [Encoding] { @skipped }

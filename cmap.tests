@@ -79,3 +79,72 @@ test "what overflows format 4 is reported, and fits in format 12 alone" {
   expect write(assignments) fails :overflow(80_032)
   expect_exact(write_full_range(assignments), assignments, [0, 39_999, 40_000])
 }
+
+test "a table that was written reads back the same" (sample: Sample) {
+  assignments = assignments_from(sample)
+  expected = assignments.filter(item => item.glyph != 0).sorted_by(item => item.character)
+  for table in [write(assignments), write_full_range(assignments)] {
+    map = CharacterMap.read(table)
+    expect map.assignments() == expected
+    for item in assignments { expect map.glyph(item.character) == item.glyph }
+    expect map.glyph(0x11_0000) == 0 and map.glyph(0xFFFF_FFFF) == 0
+  }
+}
+
+fn encoding(platform_id: u16, encoding_id: u16) -> Encoding {
+  Encoding { platform_id, encoding_id }
+}
+
+// Builds a table in which each encoding has a subtable of its own.
+fn table_of(parts: [(Encoding, List<u8>)]) -> List<u8> {
+  var records = List<Record>(), body = List<u8>()
+  for (each_encoding, subtable) in parts {
+    records.push(Record { encoding: each_encoding, offset: u32(4 + 8 * parts.size + body.size) })
+    body.extend(subtable)
+  }
+
+  directory.write(records) + body
+}
+
+test "lookups use a full-range subtable if there is one, and else prefer Windows's" {
+  unicode = (encoding(0, 3), format4.write([1]))
+  windows = (encoding(3, 1), format4.write([2]))
+  expect CharacterMap.read(table_of([unicode, windows])).glyph(0) == 2
+
+  full_range = (each(encoding(0, 0), encoding(0, 4), encoding(3, 10)), format12.write([3]))
+  expect CharacterMap.read(table_of([unicode, full_range, windows])).glyph(0) == 3
+}
+
+test "encodings that aren't Unicode's characters are skipped and listed" {
+  variations = (encoding(0, 5), hex("000e 0000000a 00000000"))
+  mac_roman = (encoding(1, 0), hex("0006 000a 0000 0000 0000"))
+  map = CharacterMap.read(table_of([variations, mac_roman, (encoding(3, 1), format4.write([1]))]))
+  expect map.skipped_encodings() == [encoding(0, 5), encoding(1, 0)]
+}
+
+test "a table that can't be read in full is refused" {
+  windows = (encoding(3, 1), format4.write([1]))
+  format6 = (encoding(0, 3), hex("0006 000a 0000 0000 0000"))
+  expect CharacterMap.read(hex("0001 0000")) fails ReadError { reason: :unknown_version, offset: 0 }
+  expect CharacterMap.read(table_of([(encoding(3, 0), format4.write([1]))])) fails ReadError {
+    reason: :no_unicode_subtable,
+    offset: 0,
+  }
+
+  expect CharacterMap.read(table_of([windows, windows])) fails ReadError {
+    reason: :duplicate_encoding,
+    offset: 12,
+  }
+
+  expect CharacterMap.read(table_of([format6, windows])) fails ReadError {
+    reason: :unsupported_format,
+    offset: 20,
+  }
+}
+
+test "a table that's cut short anywhere is refused" {
+  table = write([assign(65, 9), assign(66, 7), assign(67, 5), assign(0x1_0000, 1)])
+  for size in 0..table.size {
+    expect CharacterMap.read(table[..size]) fails ReadError { reason: :truncated, .. }
+  }
+}

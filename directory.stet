@@ -2,6 +2,8 @@
 
 must not panic
 
+import ./errors { ReadError, refuse }
+
 const header_size = 4
 const record_size = 8
 
@@ -12,21 +14,49 @@ pub const unicode_full_range = Encoding { platform_id: 0, encoding_id: 4 }
 pub const windows_sixteen_bit = Encoding { platform_id: 3, encoding_id: 1 }
 pub const windows_full_range = Encoding { platform_id: 3, encoding_id: 10 }
 
-// Where the subtable of an encoding is. Several encodings may share one.
-pub data Record { encoding: Encoding, offset: Size }
+// The encodings whose character codes are Unicode's, with those that software prefers first. The
+// last three are from before Unicode 2.0.
+pub const unicode_encodings = [
+  windows_full_range,
+  unicode_full_range,
+  windows_sixteen_bit,
+  unicode_sixteen_bit,
+  Encoding { platform_id: 0, encoding_id: 2 },
+  Encoding { platform_id: 0, encoding_id: 1 },
+  Encoding { platform_id: 0, encoding_id: 0 },
+]
 
-// Returns a table of these records, followed by the subtables. A record's offset counts from the
-// first subtable. OpenType wants the records in order of platform, and then of encoding.
-pub fn write(records: [Record], subtables: [u8]) -> List<u8> {
+// Where an encoding's subtable is, from the start of the table. Several encodings may share one.
+pub data Record { encoding: Encoding, offset: u32 }
+
+// Returns where the record at this index is, and so where a directory of this many ends.
+pub fn size(record_count: Size) -> Int { header_size + record_size * record_count }
+
+// OpenType wants the records in order of platform, and then of encoding.
+pub fn write(records: [Record]) -> List<u8> {
+  require records.size <= u16.max_value()
+
   var output = List<u8>()
   output.put_be16(0)  // version
   output.put_be16(u16(records.size))
   for record in records {
     output.put_be16(record.encoding.platform_id)
     output.put_be16(record.encoding.encoding_id)
-    output.put_be32(u32(header_size + record_size * records.size + record.offset))
+    output.put_be32(record.offset)
   }
 
-  output.extend(subtables)
   output
+}
+
+// Accepts the records in any order.
+pub fn read(table: [u8]) -> List<Record> fails ReadError {
+  count = table.be16(2) else refuse(:truncated, 0)
+  if table.load_be16(0) != 0 { refuse(:unknown_version, 0) }
+  if size(count) > table.size { refuse(:truncated, 0) }
+
+  List.filled_by(count, index => {
+    at = size(index)
+    encoding = Encoding { platform_id: table.load_be16(at), encoding_id: table.load_be16(at + 2) }
+    Record { encoding, offset: table.load_be32(at + 4) }
+  })
 }

@@ -15,6 +15,12 @@ pub type WriteError =
 pub type Reason =
   // A field lies beyond the end of the table, or beyond the length that its subtable gives.
   | truncated
+  | unknown_version
+  | no_unicode_subtable
+  // One encoding has two subtables, and software differs on which it uses.
+  | duplicate_encoding
+  // A Unicode subtable has a format other than 4 or 12.
+  | unsupported_format
   // A count of bytes is odd, and software differs on how to round it.
   | odd_size
   // A range runs backward, or doesn't come after the one before. Software that searches the ranges

@@ -1,0 +1,40 @@
+// Finds and reads the Unicode subtables of a `cmap` table.
+
+must not panic
+
+import ./directory { Encoding, Record }
+import ./errors { ReadError, refuse }
+import ./format12
+import ./format4
+import ./glyph_map { GlyphMap }
+
+// If several encodings share a subtable, it goes by the one that software prefers.
+pub data Subtable { encoding: Encoding, is_full_range: Bool, glyphs: GlyphMap }
+
+// Returns each Unicode subtable once, with those that software prefers first.
+pub fn read(table: [u8], records: [Record]) -> List<Subtable> fails ReadError {
+  var subtables = List<Subtable>(), offsets = List<u32>()
+  for encoding in directory.unicode_encodings {
+    record = records.first_where(record => record.encoding == encoding) else continue
+    rival =
+      records.find_where(other => other.encoding == encoding and other.offset != record.offset)
+    if rival is some(index) { refuse(:duplicate_encoding, directory.size(index)) }
+    if offsets.has(record.offset) { continue }
+
+    subtables.push(read_one(table, record))
+    offsets.push(record.offset)
+  }
+
+  subtables
+}
+
+fn read_one(table: [u8], record: Record) -> Subtable fails ReadError {
+  Record { encoding, offset } = record
+  match table.be16(offset) else refuse(:truncated, offset) {
+    4 => Subtable { encoding, is_full_range: false, glyphs: format4.read(table, offset) }
+    12 => Subtable { encoding, is_full_range: true, glyphs: format12.read(table, offset) }
+
+    // Skipping it would let a table pass as agreeing when one of its subtables doesn't.
+    else => refuse(:unsupported_format, offset)
+  }
+}
