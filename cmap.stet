@@ -83,3 +83,32 @@ export fn CharacterMap.assignments(self) -> List<Assignment> {
 
 // Lists the encodings that weren't read or compared, such as Mac Roman and variation sequences.
 export fn CharacterMap.skipped_encodings(self) -> [Encoding] { @skipped }
+
+// A character that has one glyph in the main subtable and another in some other subtable. Glyph 0
+// means that the subtable lacks it.
+pub data Disagreement {
+  character: u32,
+  main_encoding: Encoding,
+  main_glyph: u16,
+  other_encoding: Encoding,
+  other_glyph: u16,
+}
+
+// Compares each subtable with the main one, over the characters that both formats can express. The
+// list is in order of subtable and then of character, and is empty if all the subtables agree.
+export fn CharacterMap.disagreements(self) -> List<Disagreement> {
+  var found = List<Disagreement>()
+  for other in @others {
+    for character in subtables.differences(@main, other) {
+      found.push(Disagreement {
+        character,
+        main_encoding: @main.encoding,
+        main_glyph: glyph_of(@main.glyphs, character),
+        other_encoding: other.encoding,
+        other_glyph: glyph_of(other.glyphs, character),
+      })
+    }
+  }
+
+  found
+}

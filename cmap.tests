@@ -85,7 +85,7 @@ test "a table that was written reads back the same" (sample: Sample) {
   expected = assignments.filter(item => item.glyph != 0).sorted_by(item => item.character)
   for table in [write(assignments), write_full_range(assignments)] {
     map = CharacterMap.read(table)
-    expect map.assignments() == expected
+    expect map.assignments() == expected and map.disagreements() == []
     for item in assignments { expect map.glyph(item.character) == item.glyph }
     expect map.glyph(0x11_0000) == 0 and map.glyph(0xFFFF_FFFF) == 0
   }
@@ -146,5 +146,56 @@ test "a table that's cut short anywhere is refused" {
   table = write([assign(65, 9), assign(66, 7), assign(67, 5), assign(0x1_0000, 1)])
   for size in 0..table.size {
     expect CharacterMap.read(table[..size]) fails ReadError { reason: :truncated, .. }
+  }
+}
+
+// Returns each disagreement's character, main glyph and other glyph.
+fn disagreements_in(parts: [(Encoding, List<u8>)]) -> List<(u32, u16, u16)> {
+  found = CharacterMap.read(table_of(parts)).disagreements()
+  found.map(item => (item.character, item.main_glyph, item.other_glyph))
+}
+
+test "a wrong glyph disagrees, and so does a character that either subtable lacks" {
+  sixteen_bit = (encoding(3, 1), format4.write([1, 2, 0, 4, 5]))
+  full_range = (encoding(3, 10), format12.write([1, 9, 3, 4]))
+  expect disagreements_in([sixteen_bit, full_range]) == [(1, 9, 2), (2, 3, 0), (4, 0, 5)]
+}
+
+test "above U+FFFF, only full-range subtables are compared" {
+  main = (encoding(3, 10), format12.write(List.filled(0xFFFF, u16(0)) + [7, 8]))
+  expect disagreements_in([(encoding(3, 1), format4.write([])), main]) == [(0xFFFF, 7, 0)]
+  expect disagreements_in([(encoding(0, 4), format12.write([])), main])
+    == [(0xFFFF, 7, 0), (0x1_0000, 8, 0)]
+}
+
+test "a disagreement names both encodings, and a shared subtable is reported once" {
+  table = table_of_both(format4.write([1]), format12.write([2]))
+  expect CharacterMap.read(table).disagreements() == [
+    Disagreement {
+      character: 0,
+      main_encoding: encoding(3, 10),
+      main_glyph: 2,
+      other_encoding: encoding(3, 1),
+      other_glyph: 1,
+    },
+  ]
+}
+
+type FewGlyphs = List<u16> where it.size <= 4 and it.all(glyph => glyph <= 2)
+
+test "a character is reported exactly when some two subtables differ on it" (
+  a: FewGlyphs,
+  b: FewGlyphs,
+  c: FewGlyphs,
+) {
+  found = disagreements_in([
+    (encoding(0, 3), format4.write(a)),
+    (encoding(0, 4), format12.write(b)),
+    (encoding(3, 1), format4.write(c)),
+  ])
+
+  for character in 0..5 {
+    glyphs = Set.of([a, b, c].map(list => list.get(character) else 0))
+    expect found.any(item => item.0 == character) == (glyphs.size > 1)
   }
 }

@@ -6,7 +6,7 @@ import ./directory { Encoding, Record }
 import ./errors { ReadError, refuse }
 import ./format12
 import ./format4
-import ./glyph_map { GlyphMap }
+import ./glyph_map { GlyphMap, glyph_of }
 
 // If several encodings share a subtable, it goes by the one that software prefers.
 pub data Subtable { encoding: Encoding, is_full_range: Bool, glyphs: GlyphMap }
@@ -37,4 +37,20 @@ fn read_one(table: [u8], record: Record) -> Subtable fails ReadError {
     // Skipping it would let a table pass as agreeing when one of its subtables doesn't.
     else => refuse(:unsupported_format, offset)
   }
+}
+
+// Returns the characters to which two subtables give different glyphs, in ascending order. One that
+// either format can't express isn't compared.
+pub fn differences(a: Subtable, b: Subtable) -> List<u32> {
+  var end = max(a.glyphs.size, b.glyphs.size)
+  if not (a.is_full_range and b.is_full_range) { end = min(end, format4.last_character + 1) }
+
+  var characters = List<u32>()
+  for character in 0..end {
+    if glyph_of(a.glyphs, character) != glyph_of(b.glyphs, character) {
+      characters.push(u32(character))
+    }
+  }
+
+  characters
 }
