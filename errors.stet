@@ -36,3 +36,31 @@ pub data ReadError { reason: Reason, offset: Int }
 pub fn refuse(reason: Reason, offset: Int) -> never fails ReadError {
   fail ReadError { reason, offset }
 }
+
+// Returns a sentence for a person to read.
+export fn WriteError.message(self) -> Text {
+  match self {
+    :beyond_unicode(character) => "{code_point(character)} is beyond the end of Unicode"
+    :conflict(Conflict { character, first_glyph, second_glyph }) =>
+      "{code_point(character)} is assigned both glyph {first_glyph} and glyph {second_glyph}"
+    :overflow(length) => "the format 4 subtable needs {length} bytes, and can have only 65535"
+  }
+}
+
+// Returns a sentence for a person to read.
+export fn ReadError.message(self) -> Text { "at byte {@offset}: {describe(@reason)}" }
+
+fn code_point(character: u32) -> Text { "U+{character.hex(4).upper_ascii()}" }
+
+table describe(reason: Reason) -> Str {
+  :truncated              => "the table or subtable is cut short"
+  :unknown_version        => "the table's version isn't 0"
+  :no_unicode_subtable    => "the table has no Unicode subtable"
+  :duplicate_encoding     => "this encoding already has another subtable"
+  :unsupported_format     => "this Unicode subtable's format is neither 4 nor 12"
+  :odd_size               => "this count of bytes is odd"
+  :out_of_order           => "this range is backward, out of order or overlapping"
+  :array_outside_subtable => "this segment's array runs past the end of its subtable"
+  :character_too_large    => "this group runs past U+10FFFF"
+  :glyph_too_large        => "this group runs past glyph 65535"
+}
