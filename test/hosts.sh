@@ -16,3 +16,6 @@ compile() {
 
 compile library_test
 "$work/library_test"
+
+compile cmaptool
+(tests=$PWD/hosts/c/cmaptool_test.sh && cd "$work" && "$tests")

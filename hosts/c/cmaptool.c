@@ -1,0 +1,146 @@
+// A small caller of the library, which shows the font builder's side: it handles the files, and
+// leaves the table to the library.
+#include <errno.h>
+#include <inttypes.h>
+#include <stdio.h>
+#include <stdlib.h>
+#include <string.h>
+
+#include "cmap.h"
+#include "font_file.h"
+
+enum { EXIT_DISAGREEMENT = 1, EXIT_TROUBLE = 2 };
+
+static const char usage[] =
+    "usage: cmaptool write [--full-range] < ASSIGNMENTS > TABLE\n"
+    "       cmaptool list < FONT_OR_TABLE\n"
+    "       cmaptool check < FONT_OR_TABLE\n"
+    "Each line of ASSIGNMENTS has a character and a glyph, as in: U+0041 36\n";
+
+static _Noreturn void die(const char *message) {
+  fprintf(stderr, "cmaptool: %s\n", message);
+  exit(EXIT_TROUBLE);
+}
+
+static int report(cmap_Text message) {
+  fprintf(stderr, "cmaptool: %.*s\n", (int)message.size, message.data);
+  cmap_drop_Text(&message);
+  return EXIT_TROUBLE;
+}
+
+// Returns all of standard input, with a zero byte after it.
+static char *read_input(size_t *size) {
+  char *input = NULL;
+  *size = 0;
+  for (size_t capacity = 4096;; capacity *= 2) {
+    if (!(input = realloc(input, capacity))) die("out of memory");
+    *size += fread(input + *size, 1, capacity - *size, stdin);
+    if (*size < capacity) break;
+  }
+  if (ferror(stdin)) die(strerror(errno));
+  input[*size] = '\0';
+  return input;
+}
+
+// Parses the line at *cursor, and moves past it. A number that's too large for its field is refused
+// here, since the library would only see its low bits.
+static bool parse_assignment(char **cursor, cmap_Assignment *assignment) {
+  char *at = *cursor;
+  if (strncmp(at, "U+", 2) != 0 || strspn(at + 2, "0123456789ABCDEFabcdef") == 0) return false;
+  unsigned long long character = strtoull(at + 2, &at, 16);
+  at += strspn(at, " \t");
+  if (strspn(at, "0123456789") == 0) return false;
+  unsigned long long glyph = strtoull(at, &at, 10);
+  at += strspn(at, " \t\r");
+  if ((*at != '\n' && *at != '\0') || character > UINT32_MAX || glyph > UINT16_MAX) return false;
+
+  *assignment = (cmap_Assignment){.character = (uint32_t)character, .glyph = (uint16_t)glyph};
+  *cursor = at;
+  return true;
+}
+
+static int write_table(char *text, size_t size, bool is_full_range) {
+  size_t line_count = 1, count = 0;
+  for (size_t i = 0; i < size; i++) line_count += text[i] == '\n';
+  cmap_Assignment *assignments = calloc(line_count, sizeof *assignments);
+  if (!assignments) die("out of memory");
+
+  size_t line = 1;
+  for (char *at = text; at < text + size; at++, line++) {
+    at += strspn(at, " \t\r");
+    if (at == text + size || *at == '\n') continue;
+    if (!parse_assignment(&at, &assignments[count++]) || (at < text + size && *at != '\n')) {
+      fprintf(stderr, "cmaptool: line %zu isn't a character and a glyph from 0 to 65535\n", line);
+      free(assignments);
+      return EXIT_TROUBLE;
+    }
+  }
+
+  cmap_AssignmentSlice slice = {assignments, count};
+  cmap_U8ListOrWriteError table = is_full_range ? cmap_write_full_range(slice) : cmap_write(slice);
+  free(assignments);
+  if (table.kind != cmap_U8ListOrWriteError_ok) return report(cmap_WriteError_message(&table.failed));
+
+  fwrite(table.ok.data, 1, table.ok.size, stdout);
+  cmap_drop_U8List(&table.ok);
+  return EXIT_SUCCESS;
+}
+
+static int list(const cmap_CharacterMap *map) {
+  cmap_AssignmentList assignments = cmap_CharacterMap_assignments(map);
+  for (size_t i = 0; i < assignments.size; i++) {
+    printf("U+%04" PRIX32 " %d\n", assignments.data[i].character, assignments.data[i].glyph);
+  }
+  cmap_drop_AssignmentList(&assignments);
+  return EXIT_SUCCESS;
+}
+
+static int check(const cmap_CharacterMap *map) {
+  cmap_EncodingSlice skipped = cmap_CharacterMap_skipped_encodings(map);
+  for (size_t i = 0; i < skipped.size; i++) {
+    printf("(%d, %d) wasn't compared\n", skipped.data[i].platform_id, skipped.data[i].encoding_id);
+  }
+
+  cmap_DisagreementList found = cmap_CharacterMap_disagreements(map);
+  for (size_t i = 0; i < found.size; i++) {
+    cmap_Disagreement each = found.data[i];
+    printf("U+%04" PRIX32 " is glyph %d in (%d, %d) and glyph %d in (%d, %d)\n", each.character,
+           each.main_glyph, each.main_encoding.platform_id, each.main_encoding.encoding_id,
+           each.other_glyph, each.other_encoding.platform_id, each.other_encoding.encoding_id);
+  }
+  int status = found.size == 0 ? EXIT_SUCCESS : EXIT_DISAGREEMENT;
+  if (found.size == 0) puts("The Unicode subtables agree");
+  cmap_drop_DisagreementList(&found);
+  return status;
+}
+
+static int read_table(cmap_Bytes file, int (*command)(const cmap_CharacterMap *)) {
+  cmap_Bytes table = file;
+  if (is_font(file) && !find_cmap(file, &table)) die("the font has no complete cmap table");
+
+  cmap_CharacterMapOrReadError map = cmap_CharacterMap_read(table);
+  if (map.kind != cmap_CharacterMapOrReadError_ok) return report(cmap_ReadError_message(&map.failed));
+
+  int status = command(&map.ok);
+  cmap_drop_CharacterMap(&map.ok);
+  return status;
+}
+
+int main(int argc, char **argv) {
+  bool is_full_range = argc == 3 && strcmp(argv[2], "--full-range") == 0;
+  bool is_write = (argc == 2 || is_full_range) && strcmp(argv[1], "write") == 0;
+  bool is_list = argc == 2 && strcmp(argv[1], "list") == 0;
+  bool is_check = argc == 2 && strcmp(argv[1], "check") == 0;
+  if (!is_write && !is_list && !is_check) {
+    fputs(usage, stderr);
+    return EXIT_TROUBLE;
+  }
+
+  size_t size;
+  char *input = read_input(&size);
+  int status = is_write ? write_table(input, size, is_full_range)
+                        : read_table((cmap_Bytes){(uint8_t *)input, size}, is_list ? list : check);
+  free(input);
+  if (fflush(stdout) != 0 || ferror(stdout)) die("couldn't write the output");
+  return status;
+}

@@ -1,0 +1,33 @@
+// Finds the `cmap` table in a TrueType or OpenType file.
+#ifndef FONT_FILE_H
+#define FONT_FILE_H
+
+#include <string.h>
+
+#include "cmap.h"
+
+static inline size_t load_be32(const uint8_t *at) {
+  return (size_t)at[0] << 24 | (size_t)at[1] << 16 | (size_t)at[2] << 8 | at[3];
+}
+
+static inline bool is_font(cmap_Bytes file) {
+  return file.size >= 12 && (load_be32(file.data) == 0x10000 || memcmp(file.data, "OTTO", 4) == 0 ||
+                             memcmp(file.data, "true", 4) == 0);
+}
+
+// The file has to be one that is_font accepts.
+static inline bool find_cmap(cmap_Bytes font, cmap_Bytes *table) {
+  size_t table_count = load_be32(font.data + 4) >> 16;
+  for (size_t i = 0; i < table_count && 12 + 16 * (i + 1) <= font.size; i++) {
+    const uint8_t *record = font.data + 12 + 16 * i;
+    if (memcmp(record, "cmap", 4) != 0) continue;
+
+    size_t offset = load_be32(record + 8), size = load_be32(record + 12);
+    if (offset > font.size || size > font.size - offset) return false;
+    *table = (cmap_Bytes){font.data + offset, size};
+    return true;
+  }
+  return false;
+}
+
+#endif
