@@ -19,3 +19,11 @@ compile library_test
 
 compile cmaptool
 (tests=$PWD/hosts/c/cmaptool_test.sh && cd "$work" && "$tests")
+
+# Any font files that this script is given are compared with FreeType's reading too.
+if freetype=$(pkg-config --cflags --libs freetype2); then
+  compile freetype_test $freetype
+  "$work/freetype_test" "$@"
+else
+  echo "FreeType isn't installed, so its test was skipped."
+fi

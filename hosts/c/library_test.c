@@ -1,17 +1,8 @@
 // Tests the library through its C interface.
-#include <stdio.h>
-#include <stdlib.h>
 #include <string.h>
 
 #include "cmap.h"
-
-#define EXPECT(condition)                                               \
-  do {                                                                  \
-    if (!(condition)) {                                                 \
-      fprintf(stderr, "%s:%d: failed: %s\n", __FILE__, __LINE__, #condition); \
-      exit(1);                                                          \
-    }                                                                   \
-  } while (0)
+#include "expect.h"
 
 static void test_full_range_bytes(void) {
   const cmap_Assignment smile = {.character = 0x1F600, .glyph = 9};

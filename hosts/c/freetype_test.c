@@ -1,0 +1,120 @@
+// Has FreeType read the tables that the library writes, since our own reader would share any
+// misreading of OpenType. For each font file among its arguments, it also compares the library's
+// reading with FreeType's, and then rebuilds the font's table.
+#include <ft2build.h>
+#include FT_FREETYPE_H
+
+#include "expect.h"
+#include "font_file.h"
+
+enum { CHARACTER_COUNT = 0x110000 };
+
+static FT_Library freetype;
+
+// The glyph that each character should have.
+static uint16_t glyphs[CHARACTER_COUNT];
+
+static void store_be32(uint8_t *at, uint32_t number) {
+  for (int i = 0; i < 4; i++) at[i] = (uint8_t)(number >> (24 - 8 * i));
+}
+
+// Wraps a table in the least that FreeType takes for a font, with 65,535 empty glyphs.
+static uint8_t *make_font(cmap_U8List table, size_t *size) {
+  // Each table gets as much room as `loca` needs, since FreeType counts the glyphs by its size.
+  enum { TABLE_COUNT = 7, SLOT = 1 << 17, HEAD = SLOT, MAXP = 2 * SLOT, CMAP = TABLE_COUNT * SLOT };
+  const char *tags[TABLE_COUNT] = {"head", "maxp", "hhea", "hmtx", "loca", "glyf", "cmap"};
+  *size = CMAP + table.size;
+  uint8_t *font = calloc(*size, 1);
+  EXPECT(font);
+
+  store_be32(font, 0x10000);
+  font[5] = TABLE_COUNT;
+  for (int i = 0; i < TABLE_COUNT; i++) {
+    uint8_t *record = font + 12 + 16 * i;
+    memcpy(record, tags[i], 4);
+    store_be32(record + 8, SLOT * (i + 1));
+    store_be32(record + 12, i == TABLE_COUNT - 1 ? table.size : SLOT);
+  }
+  font[HEAD + 18] = 4;                      // 1,024 units to the em.
+  store_be32(font + MAXP + 4, 0xFFFF0000);  // The number of glyphs.
+  memcpy(font + CMAP, table.data, table.size);
+  return font;
+}
+
+// FreeType drops a subtable that it finds invalid, so this counts them too.
+static void expect_exact(cmap_U8ListOrWriteError table) {
+  EXPECT(table.kind == cmap_U8ListOrWriteError_ok);
+  size_t size;
+  uint8_t *font = make_font(table.ok, &size);
+  FT_Face face;
+  EXPECT(FT_New_Memory_Face(freetype, font, size, 0, &face) == 0);
+  EXPECT(face->num_glyphs == 0xFFFF);
+  EXPECT(face->num_charmaps == table.ok.data[3]);
+
+  for (int i = 0; i < face->num_charmaps; i++) {
+    EXPECT(FT_Set_Charmap(face, face->charmaps[i]) == 0);
+    int encoding = face->charmaps[i]->encoding_id;
+    bool must_have_all = encoding == 4 || encoding == 10 || face->num_charmaps == 2;
+    for (uint32_t character = 0; character < (must_have_all ? CHARACTER_COUNT : 0x10000); character++) {
+      EXPECT(FT_Get_Char_Index(face, character) == glyphs[character]);
+    }
+  }
+
+  FT_Done_Face(face);
+  free(font);
+  cmap_drop_U8List(&table.ok);
+}
+
+static void test_writing(void) {
+  static cmap_Assignment assignments[CHARACTER_COUNT];
+  size_t count = 0;
+  for (uint32_t character = CHARACTER_COUNT; character-- > 0;) {
+    if (glyphs[character]) assignments[count++] = (cmap_Assignment){character, glyphs[character]};
+  }
+  expect_exact(cmap_write((cmap_AssignmentSlice){assignments, count}));
+  expect_exact(cmap_write_full_range((cmap_AssignmentSlice){assignments, count}));
+}
+
+// Fills a range of characters with short gaps, runs and scattered glyphs.
+static void fill_randomly(uint32_t start, uint32_t end) {
+  while (start < end) {
+    int kind = rand() % 3, first = 1 + rand() % 65000;
+    for (int i = 0, length = 1 + rand() % 12; i < length && start < end; i++) {
+      glyphs[start++] = kind == 0 ? 0 : kind == 1 ? first + i : 1 + rand() % 65534;
+    }
+  }
+}
+
+static void test_real_font(const char *path) {
+  FT_Face face;
+  EXPECT(FT_New_Face(freetype, path, 0, &face) == 0);
+  cmap_Bytes font = {face->stream->base, face->stream->size}, table;
+  EXPECT(font.data && is_font(font) && find_cmap(font, &table));
+  cmap_CharacterMapOrReadError map = cmap_CharacterMap_read(table);
+  EXPECT(map.kind == cmap_CharacterMapOrReadError_ok);
+
+  for (uint32_t character = 0; character < CHARACTER_COUNT; character++) {
+    glyphs[character] = FT_Get_Char_Index(face, character);
+    EXPECT(cmap_CharacterMap_glyph(&map.ok, character) == glyphs[character]);
+  }
+  test_writing();
+  cmap_drop_CharacterMap(&map.ok);
+  FT_Done_Face(face);
+}
+
+int main(int argc, char **argv) {
+  EXPECT(FT_Init_FreeType(&freetype) == 0);
+  test_writing();
+
+  for (unsigned seed = 1; seed <= 20; seed++) {
+    srand(seed);
+    memset(glyphs, 0, sizeof glyphs);
+    fill_randomly(0, 1500 * seed);
+    fill_randomly(0xFF00, seed % 2 ? 0x10000 : 0x10100);
+    if (seed % 4 == 0) fill_randomly(CHARACTER_COUNT - 100, CHARACTER_COUNT);
+    test_writing();
+  }
+
+  for (int i = 1; i < argc; i++) test_real_font(argv[i]);
+  FT_Done_FreeType(freetype);
+}
