@@ -29,7 +29,7 @@ pub fn write(glyphs: GlyphMap) -> List<u8> fails WriteError {
 
   // The format wants a last segment that holds just U+FFFF, whether or not that has a glyph.
   plan.push(Segment { start: last_character, end: last_character + 1, kind: :run })
-  length = fixed_size + segments.total_size(plan)
+  length = fixed_size + plan.sum(segment => segment.size())
   if length > max_length { fail :overflow(length) }
 
   var ends = List<u16>(), starts = List<u16>(), deltas = List<u16>(), distances = List<u16>()
