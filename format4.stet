@@ -12,7 +12,10 @@ must not panic
 
 import ./errors { ReadError, WriteError, refuse }
 import ./glyph_map { Glyph, GlyphMap, glyph_of, missing }
+import ./opentype
 import ./segments { Segment }
+
+part proofs/format4
 
 pub const last_character = 0xFFFF
 
@@ -23,38 +26,111 @@ const fixed_size = header_size + 2
 
 const max_length = 0xFFFF
 
+// The format wants a last segment that holds just U+FFFF, whether or not that has a glyph.
+const last_segment = Segment { start: last_character, end: last_character + 1, kind: :run }
+
 // Writes the characters up to U+FFFF, which are all that the format can express.
 pub fn write(glyphs: GlyphMap) -> List<u8> fails WriteError {
-  var plan = segments.plan(glyphs.first_items(last_character))
+  claim if succeeds { opentype.is_whole(result, 4) and result.size <= max_length }
+  claim if succeeds {
+    opentype.has_sorted_segments(result) and is_exact(result, glyphs)
+  }
 
-  // The format wants a last segment that holds just U+FFFF, whether or not that has a glyph.
-  plan.push(Segment { start: last_character, end: last_character + 1, kind: :run })
+  claim if succeeds { is_least_length(result.size, glyphs) }
+  claim if fails WriteError(error) {
+    error is :overflow(length) and length > 65_535 and is_least_length(length, glyphs)
+  }
+
+  var plan = segments.plan(glyphs.first_items(last_character))
+  plan.push(last_segment)
   length = fixed_size + plan.sum(segment => segment.size())
   if length > max_length { fail :overflow(length) }
 
-  var ends = List<u16>(), starts = List<u16>(), deltas = List<u16>(), distances = List<u16>()
-  var arrays = List<u16>()
+  lists = lay_out(plan, glyphs)
+  subtable = encode(lists, u16(length))
+  proof lookups_are_exact(subtable, lists, plan, glyphs)
+  subtable
+}
+
+// Whether every character that the format can express looks up its glyph.
+pub spec fn is_exact(subtable: [u8], glyphs: [Glyph]) -> Bool {
+  every character in 0..=0xFFFF {
+    opentype.format4_glyph(subtable, u32(character)) == glyph_of(glyphs, character)
+  }
+}
+
+// Whether no choice of runs and arrays makes a shorter subtable. The header, the padding and the
+// last segment take 24 bytes.
+pub spec fn is_least_length(length: Int, glyphs: [Glyph]) -> Bool {
+  every plan: List<Segment> {
+    if segments.covers(plan, glyphs[..min(glyphs.size, 0xFFFF)]) {
+      length <= 24 + segments.total_size(plan)
+    }
+  }
+}
+
+// All of a subtable but its header and padding.
+data Lists {
+  ends: List<u16> = [],
+  starts: List<u16> = [],
+  deltas: List<u16> = [],
+  distances: List<u16> = [],
+  arrays: List<u16> = [],
+}
+
+fn lay_out(plan: [Segment], glyphs: [Glyph]) -> Lists {
+  proved require is_complete(plan, glyphs), segments.total_size(plan) <= max_length
+
+  claim describes(result, plan, glyphs, plan.size)
+
+  var lists = Lists {}
   for index, segment in plan {
-    ends.push(u16(segment.end - 1))
-    starts.push(u16(segment.start))
+    invariant describes(lists, plan, glyphs, index)
+
+    proof the_rest_has_a_cost(plan, index)
+    lists.ends.push(u16(segment.end - 1))
+    lists.starts.push(u16(segment.start))
     match segment.kind {
       :run => {
-        deltas.push(glyph_of(glyphs, segment.start) -% u16(segment.start))
-        distances.push(0)
+        lists.deltas.push(glyph_of(glyphs, segment.start) -% u16(segment.start))
+        lists.distances.push(0)
       }
       :array => {
-        deltas.push(0)
-        distances.push(u16(2 * (plan.size - index + arrays.size)))
-        arrays.extend(glyphs[segment.start..segment.end])
+        lists.deltas.push(0)
+        lists.distances.push(u16(2 * (plan.size - index + lists.arrays.size)))
+        lists.arrays.extend(glyphs[segment.start..segment.end])
       }
     }
   }
 
-  to_bytes(header(u16(length), plan.size) + ends + [0] + starts + deltas + distances + arrays)
+  lists
+}
+
+fn encode(lists: Lists, length: u16) -> List<u8> {
+  proved require lists.ends.size > 0, has_segments(lists, lists.ends.size)
+  proved require length == fixed_size + 8 * lists.ends.size + 2 * lists.arrays.size
+
+  claim opentype.is_whole(result, 4) and result.size == length and stores(result, lists)
+
+  Lists { ends, starts, deltas, distances, arrays } = lists
+  words = header(length, ends.size) + ends + [0] + starts + deltas + distances + arrays
+  spec count = ends.size
+  prove words[0] == 4 and words[1] == length and words[3] == 2 * count
+  prove every at in 0..count { words[7 + at] == ends[at] }
+  prove every at in 0..count { words[8 + count + at] == starts[at] }
+  prove every at in 0..count { words[8 + 2 * count + at] == deltas[at] }
+  prove every at in 0..count { words[8 + 3 * count + at] == distances[at] }
+  prove every at in 0..arrays.size { words[8 + 4 * count + at] == arrays[at] }
+  to_bytes(words)
 }
 
 fn header(length: u16, segment_count: Int) -> List<u16> {
   require 1 <= segment_count <= max_length / segments.segment_size
+
+  claim result.size == 7
+    and result[0] == 4
+    and result[1] == length
+    and result[3] == 2 * segment_count
 
   language = u16(0)
   entry_selector = u16(segment_count).bit_width() - 1
@@ -64,8 +140,17 @@ fn header(length: u16, segment_count: Int) -> List<u16> {
 }
 
 fn to_bytes(words: [u16]) -> List<u8> {
+  claim result.size == 2 * words.size
+  claim every index, word in words { opentype.u16_at(result, 2 * index) == word }
+
   var bytes = List<u8>()
-  for word in words { bytes.put_be16(word) }
+  for index, word in words {
+    invariant bytes.size == 2 * index
+    invariant every at in 0..index { opentype.u16_at(bytes, 2 * at) == words[at] }
+
+    bytes.put_be16(word)
+  }
+
   bytes
 }
 

@@ -1,5 +1,4 @@
 import ./errors { Reason }
-import ./opentype
 import ./samples { Stretch, glyphs_from, hex, scattered }
 
 fn expect_exact(glyphs: List<u16>, characters: [Int]) {

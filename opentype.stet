@@ -4,22 +4,32 @@
 // Format 4 has a 14-byte header, and then four lists with a 16-bit number for each segment. There
 // are two bytes of padding after the first list.
 pub fn segment_count(subtable: [u8]) -> Int { u16_at(subtable, 6) / 2 }
-pub fn end_code(subtable: [u8], segment: Int) -> Int { u16_at(subtable, 14 + 2 * segment) }
+pub fn end_code(subtable: [u8], segment: Size) -> Int { u16_at(subtable, 14 + 2 * segment) }
 
-pub fn start_code(subtable: [u8], segment: Int) -> Int {
+pub fn start_code(subtable: [u8], segment: Size) -> Int {
   u16_at(subtable, 16 + 2 * segment_count(subtable) + 2 * segment)
 }
 
-pub fn id_delta(subtable: [u8], segment: Int) -> Int {
+pub fn id_delta(subtable: [u8], segment: Size) -> Int {
   u16_at(subtable, 16 + 4 * segment_count(subtable) + 2 * segment)
 }
 
-pub fn id_range_offset_address(subtable: [u8], segment: Int) -> Int {
+pub fn id_range_offset_address(subtable: [u8], segment: Size) -> Int {
   16 + 6 * segment_count(subtable) + 2 * segment
 }
 
 // Only the first segment that ends at or after a character can give it a glyph.
 pub fn format4_glyph(subtable: [u8], character: u32) -> Int {
+  claim every segment in 0..segment_count(subtable) {
+    if is_first_to_reach(subtable, segment, character) {
+      result == segment_glyph(subtable, segment, character)
+    }
+  }
+
+  claim if every segment in 0..segment_count(subtable) { end_code(subtable, segment) < character } {
+    result == 0
+  }
+
   for segment in 0..segment_count(subtable) {
     if end_code(subtable, segment) >= character {
       return segment_glyph(subtable, segment, character)
@@ -29,7 +39,20 @@ pub fn format4_glyph(subtable: [u8], character: u32) -> Int {
   0
 }
 
-pub fn segment_glyph(subtable: [u8], segment: Int, character: u32) -> Int {
+pub spec fn is_first_to_reach(subtable: [u8], segment: Size, character: Int) -> Bool {
+  end_code(subtable, segment) >= character
+    and every earlier in 0..segment { end_code(subtable, earlier) < character }
+}
+
+// Software searches the segments by halves, which only works if they're in order and apart.
+pub spec fn has_sorted_segments(subtable: [u8]) -> Bool {
+  every segment in 0..segment_count(subtable) {
+    start_code(subtable, segment) <= end_code(subtable, segment)
+      and (segment == 0 or end_code(subtable, segment - 1) < start_code(subtable, segment))
+  }
+}
+
+pub fn segment_glyph(subtable: [u8], segment: Size, character: u32) -> Int {
   start = start_code(subtable, segment)
   if character < start { return 0 }
 
@@ -44,9 +67,9 @@ pub fn segment_glyph(subtable: [u8], segment: Int, character: u32) -> Int {
 
 // Format 12 has a 16-byte header, and then groups of three 32-bit numbers.
 pub fn group_count(subtable: [u8]) -> Int { u32_at(subtable, 12) }
-pub fn start_char_code(subtable: [u8], group: Int) -> Int { u32_at(subtable, 16 + 12 * group) }
-pub fn end_char_code(subtable: [u8], group: Int) -> Int { u32_at(subtable, 20 + 12 * group) }
-pub fn start_glyph_id(subtable: [u8], group: Int) -> Int { u32_at(subtable, 24 + 12 * group) }
+pub fn start_char_code(subtable: [u8], group: Size) -> Int { u32_at(subtable, 16 + 12 * group) }
+pub fn end_char_code(subtable: [u8], group: Size) -> Int { u32_at(subtable, 20 + 12 * group) }
+pub fn start_glyph_id(subtable: [u8], group: Size) -> Int { u32_at(subtable, 24 + 12 * group) }
 
 pub fn format12_glyph(subtable: [u8], character: u32) -> Int {
   for group in 0..group_count(subtable) {
@@ -62,18 +85,24 @@ pub fn format12_glyph(subtable: [u8], character: u32) -> Int {
 // A table has a 4-byte header, and then a record of 8 bytes for each encoding.
 pub fn record_count(table: [u8]) -> Int { u16_at(table, 2) }
 
-pub fn subtable_of(table: [u8], record: Int) -> [u8] {
+pub fn subtable_of(table: [u8], record: Size) -> [u8] {
   offset = u32_at(table, 8 + 8 * record)
-  length = if u16_at(table, offset) == 4 {
-    u16_at(table, offset + 2)
-  } else {
-    u32_at(table, offset + 4)
-  }
+  table.slice(offset, offset + length_at(table, offset)) else table[..0]
+}
 
-  table.slice(offset, offset + length) else table[..0]
+// Returns the length field of the subtable at `offset`.
+pub fn length_at(bytes: [u8], offset: Size) -> Int {
+  if u16_at(bytes, offset) == 4 { u16_at(bytes, offset + 2) } else { u32_at(bytes, offset + 4) }
 }
 
 pub fn format(subtable: [u8]) -> Int { u16_at(subtable, 0) }
+
+// Whether the subtable has this format, and its length field counts all of its bytes.
+pub fn is_whole(subtable: [u8], wanted_format: Int) -> Bool {
+  subtable.size >= 16
+    and format(subtable) == wanted_format
+    and length_at(subtable, 0) == subtable.size
+}
 
 pub fn is_in_range(subtable: [u8], character: u32) -> Bool {
   format(subtable) != 4 or character <= 0xFFFF
