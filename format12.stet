@@ -4,7 +4,10 @@
 must not panic
 
 import ./errors { ReadError, refuse }
-import ./glyph_map { Glyph, GlyphMap, last_character, missing }
+import ./glyph_map { Glyph, GlyphMap, glyph_of, last_character, missing }
+import ./opentype
+
+part proofs/format12
 
 const header_size = 16
 const group_size = 12
@@ -14,6 +17,9 @@ data Group { start: Size, end: Size, first_glyph: Glyph }
 
 // Even a group for every character would take only 13 MB, so the 32-bit length can't overflow.
 pub fn write(glyphs: GlyphMap) -> List<u8> {
+  claim opentype.is_whole(result, 12) and opentype.has_sorted_groups(result)
+  claim is_exact(result, glyphs)
+
   groups = find_groups(glyphs)
   var output = List<u8>()
   output.put_be16(12)
@@ -21,19 +27,36 @@ pub fn write(glyphs: GlyphMap) -> List<u8> {
   output.put_be32(u32(header_size + group_size * groups.size))
   output.put_be32(0)  // language
   output.put_be32(u32(groups.size))
-  for group in groups {
+  for index, group in groups {
+    invariant output.size == header_size + group_size * index
+    invariant opentype.format(output) == 12 and opentype.group_count(output) == groups.size
+    invariant opentype.u32_at(output, 4) == header_size + group_size * groups.size
+    invariant every at in 0..index { stores(output, at, groups[at]) }
+
     output.put_be32(u32(group.start))
     output.put_be32(u32(group.end - 1))
     output.put_be32(group.first_glyph)
   }
 
+  proof lookups_are_exact(output, groups, glyphs)
   output
+}
+
+// Whether every character looks up its glyph.
+pub spec fn is_exact(subtable: [u8], glyphs: [Glyph]) -> Bool {
+  every character: u32 {
+    opentype.format12_glyph(subtable, character) == glyph_of(glyphs, character)
+  }
 }
 
 // Every group costs the same, so making each as long as it can be gives the smallest subtable.
 fn find_groups(glyphs: GlyphMap) -> List<Group> {
+  claim covers_up_to(result, glyphs, glyphs.size) and result.size <= glyphs.size
+
   var groups = List<Group>(), start = 0
   while start < glyphs.size {
+    invariant groups.size <= start <= glyphs.size and covers_up_to(groups, glyphs, start)
+
     var end = start + 1
     first_glyph = glyphs[start]
     if first_glyph != missing {

@@ -1,5 +1,4 @@
 import ./errors { Reason }
-import ./opentype
 import ./samples { Stretch, glyphs_from, hex }
 
 test "a subtable, worked by hand" {

@@ -72,14 +72,37 @@ pub fn end_char_code(subtable: [u8], group: Size) -> Int { u32_at(subtable, 20 +
 pub fn start_glyph_id(subtable: [u8], group: Size) -> Int { u32_at(subtable, 24 + 12 * group) }
 
 pub fn format12_glyph(subtable: [u8], character: u32) -> Int {
-  for group in 0..group_count(subtable) {
-    start = start_char_code(subtable, group)
-    if start <= character <= end_char_code(subtable, group) {
-      return start_glyph_id(subtable, group) + (character - start)
+  claim every group in 0..group_count(subtable) {
+    if group_has(subtable, group, character)
+        and every earlier in 0..group { not group_has(subtable, earlier, character) } {
+      result == group_glyph(subtable, group, character)
     }
   }
 
+  claim if every group in 0..group_count(subtable) { not group_has(subtable, group, character) } {
+    result == 0
+  }
+
+  for group in 0..group_count(subtable) {
+    if group_has(subtable, group, character) { return group_glyph(subtable, group, character) }
+  }
+
   0
+}
+
+pub fn group_has(subtable: [u8], group: Size, character: u32) -> Bool {
+  start_char_code(subtable, group) <= character <= end_char_code(subtable, group)
+}
+
+pub fn group_glyph(subtable: [u8], group: Size, character: u32) -> Int {
+  start_glyph_id(subtable, group) + (character - start_char_code(subtable, group))
+}
+
+pub spec fn has_sorted_groups(subtable: [u8]) -> Bool {
+  every group in 0..group_count(subtable) {
+    start_char_code(subtable, group) <= end_char_code(subtable, group)
+      and (group == 0 or end_char_code(subtable, group - 1) < start_char_code(subtable, group))
+  }
 }
 
 // A table has a 4-byte header, and then a record of 8 bytes for each encoding.
