@@ -7,11 +7,30 @@ import ./errors { ReadError, WriteError, refuse }
 import ./format12
 import ./format4
 import ./glyph_map { Assignment, glyph_of, missing }
+import ./opentype
 import ./subtables { Subtable }
 
 // Returns a `cmap` table with a format 4 subtable, and also a format 12 one if a character above
 // U+FFFF has a drawing. The assignments may be in any order.
 export fn write(assignments: [Assignment]) -> List<u8> fails WriteError {
+  claim if succeeds { is_exact(result, assignments) and subtables_agree(result) }
+
+  // Good assignments are only refused if no choice of runs and arrays would fit.
+  claim if not glyph_map.are_valid(assignments) {
+    fails
+  } else if fails WriteError(error) {
+    error is :overflow(length)
+      and length > 65_535
+      and format4.is_least_length(length, glyph_map.from_assignments(assignments))
+  }
+
+  claim if succeeds {
+    format4.is_least_length(
+      opentype.subtable_of(result, 0).size,
+      glyph_map.from_assignments(assignments),
+    )
+  }
+
   glyphs = glyph_map.from_assignments(assignments)
   sixteen_bit = format4.write(glyphs)
   if not needs_full_range(assignments) {
@@ -28,18 +47,61 @@ fn needs_full_range(assignments: [Assignment]) -> Bool {
 // Returns a `cmap` table with only a format 12 subtable, which never overflows. Software that only
 // knows format 4 can't use it.
 export fn write_full_range(assignments: [Assignment]) -> List<u8> fails WriteError {
+  claim succeeds == glyph_map.are_valid(assignments)
+  claim if succeeds { is_exact(result, assignments) and subtables_agree(result) }
+
   full_range = format12.write(glyph_map.from_assignments(assignments))
   table_of_one(directory.unicode_full_range, directory.windows_full_range, full_range)
 }
 
+// Whether every subtable is well formed and gives the right glyph for each character in its range,
+// and no character that has a drawing is outside all of their ranges.
+pub spec fn is_exact(table: [u8], assignments: [Assignment]) -> Bool {
+  count = opentype.record_count(table)
+  count > 0
+    and every record in 0..count {
+      is_exact_subtable(opentype.subtable_of(table, record), assignments)
+    }
+    and every item in assignments {
+      item.glyph == 0
+        or opentype.is_in_range(opentype.subtable_of(table, count - 1), item.character)
+    }
+}
+
+pub spec fn is_exact_subtable(subtable: [u8], assignments: [Assignment]) -> Bool {
+  opentype.is_well_formed(subtable) and every character: u32 {
+    if opentype.is_in_range(subtable, character) {
+      glyph_map.is_right_glyph(assignments, character, opentype.glyph(subtable, character))
+    }
+  }
+}
+
+pub spec fn subtables_agree(table: [u8]) -> Bool {
+  every first in 0..opentype.record_count(table) {
+    every second in 0..opentype.record_count(table) {
+      opentype.agree(opentype.subtable_of(table, first), opentype.subtable_of(table, second))
+    }
+  }
+}
+
 fn table_of_one(unicode: Encoding, windows: Encoding, subtable: [u8]) -> List<u8> {
+  proved require opentype.is_whole(subtable, 4) or opentype.is_whole(subtable, 12)
+
+  claim opentype.record_count(result) == 2
+  claim every record in 0..2 { opentype.subtable_of(result, record) == subtable }
+
   offset = u32(directory.size(2))
   directory.write([Record { encoding: unicode, offset }, Record { encoding: windows, offset }])
     + subtable
 }
 
 fn table_of_both(sixteen_bit: [u8], full_range: [u8]) -> List<u8> {
-  require sixteen_bit.size <= u16.max_value()
+  proved require opentype.is_whole(sixteen_bit, 4), opentype.is_whole(full_range, 12)
+
+  claim opentype.record_count(result) == 4
+  claim every record in 0..4 {
+    opentype.subtable_of(result, record) == if record % 2 == 0 { sixteen_bit } else { full_range }
+  }
 
   first = u32(directory.size(4))
   second = first + u32(sixteen_bit.size)

@@ -1,4 +1,3 @@
-import ./opentype
 import ./samples { Stretch, glyphs_from, hex, scattered }
 
 fn assign(character: u32, glyph: u16) -> Assignment { Assignment { character, glyph } }

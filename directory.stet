@@ -3,6 +3,7 @@
 must not panic
 
 import ./errors { ReadError, refuse }
+import ./opentype
 
 const header_size = 4
 const record_size = 8
@@ -36,10 +37,16 @@ pub fn size(record_count: Size) -> Int { header_size + record_size * record_coun
 pub fn write(records: [Record]) -> List<u8> {
   require records.size <= u16.max_value()
 
+  claim result.size == size(records.size) and opentype.record_count(result) == records.size
+  claim every index, record in records { opentype.offset_of(result, index) == record.offset }
+
   var output = List<u8>()
   output.put_be16(0)  // version
   output.put_be16(u16(records.size))
-  for record in records {
+  for index, record in records {
+    invariant output.size == size(index) and opentype.record_count(output) == records.size
+    invariant every at in 0..index { opentype.offset_of(output, at) == records[at].offset }
+
     output.put_be16(record.encoding.platform_id)
     output.put_be16(record.encoding.encoding_id)
     output.put_be32(record.offset)

@@ -21,8 +21,30 @@ pub type GlyphMap = List<Glyph> where it.size <= last_character + 1
 
 pub fn glyph_of(glyphs: [Glyph], character: Int) -> Glyph { glyphs.get(character) else missing }
 
+// Whether the characters are all in Unicode, and none is given two different glyphs.
+pub spec fn are_valid(assignments: [Assignment]) -> Bool {
+  every a in assignments {
+    a.character <= 0x10_FFFF
+      and every b in assignments { a.character != b.character or a.glyph == b.glyph }
+  }
+}
+
+// Whether this is the glyph that the character was assigned, or glyph 0 if it wasn't assigned one.
+pub spec fn is_right_glyph(assignments: [Assignment], character: Int, glyph: Int) -> Bool {
+  every item in assignments { item.character != character or item.glyph == glyph }
+    and (glyph == 0 or any item in assignments { item.character == character })
+}
+
 // The assignments may come in any order, and may repeat.
 pub fn from_assignments(assignments: [Assignment]) -> GlyphMap fails WriteError {
+  claim succeeds == are_valid(assignments)
+  claim never fails WriteError(:overflow(_))
+  claim if succeeds {
+    every character: u32 {
+      is_right_glyph(assignments, character, glyph_of(result, character))
+    }
+  }
+
   var size = 0
   for assignment in assignments {
     if assignment.character > last_character { fail :beyond_unicode(assignment.character) }
@@ -31,7 +53,20 @@ pub fn from_assignments(assignments: [Assignment]) -> GlyphMap fails WriteError 
 
   // A character can be assigned glyph 0, so the glyphs alone don't show which have been assigned.
   var glyphs = List.filled(size, missing), is_assigned = List.filled(size, false)
-  for Assignment { character, glyph } in assignments {
+  for index, Assignment { character, glyph } in assignments {
+    invariant glyphs.size == size and is_assigned.size == size
+    invariant every item in assignments[..index] {
+      is_assigned[item.character] and glyphs[item.character] == item.glyph
+    }
+
+    invariant every at in 0..size {
+      if is_assigned[at] {
+        any item in assignments[..index] { item.character == at }
+      } else {
+        glyphs[at] == missing
+      }
+    }
+
     if is_assigned[character] and glyphs[character] != glyph {
       fail :conflict(Conflict { character, first_glyph: glyphs[character], second_glyph: glyph })
     }

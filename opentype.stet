@@ -107,9 +107,10 @@ pub spec fn has_sorted_groups(subtable: [u8]) -> Bool {
 
 // A table has a 4-byte header, and then a record of 8 bytes for each encoding.
 pub fn record_count(table: [u8]) -> Int { u16_at(table, 2) }
+pub fn offset_of(table: [u8], record: Size) -> Int { u32_at(table, 8 + 8 * record) }
 
 pub fn subtable_of(table: [u8], record: Size) -> [u8] {
-  offset = u32_at(table, 8 + 8 * record)
+  offset = offset_of(table, record)
   table.slice(offset, offset + length_at(table, offset)) else table[..0]
 }
 
@@ -125,6 +126,19 @@ pub fn is_whole(subtable: [u8], wanted_format: Int) -> Bool {
   subtable.size >= 16
     and format(subtable) == wanted_format
     and length_at(subtable, 0) == subtable.size
+}
+
+pub spec fn is_well_formed(subtable: [u8]) -> Bool {
+  (is_whole(subtable, 4) and has_sorted_segments(subtable))
+    or (is_whole(subtable, 12) and has_sorted_groups(subtable))
+}
+
+pub spec fn agree(a: [u8], b: [u8]) -> Bool {
+  every character: u32 {
+    if is_in_range(a, character) and is_in_range(b, character) {
+      glyph(a, character) == glyph(b, character)
+    }
+  }
 }
 
 pub fn is_in_range(subtable: [u8], character: u32) -> Bool {
