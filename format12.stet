@@ -72,6 +72,11 @@ fn find_groups(glyphs: GlyphMap) -> List<Group> {
 
 // Reads the subtable at `offset`.
 pub fn read(table: [u8], offset: Size) -> GlyphMap fails ReadError {
+  proved require table.be16(offset) == 12
+
+  claim if succeeds { opentype.is_well_formed(opentype.subtable_at(table, offset)) }
+  claim if succeeds { is_exact(opentype.subtable_at(table, offset), result) }
+
   length = table.be32(offset + 4) else refuse(:truncated, offset)
   subtable = table.slice(offset, offset + length) else refuse(:truncated, offset)
   group_count = Int(subtable.be32(12) else refuse(:truncated, offset))
@@ -79,6 +84,16 @@ pub fn read(table: [u8], offset: Size) -> GlyphMap fails ReadError {
 
   var glyphs = List<Glyph>()
   for index in 0..group_count {
+    invariant glyphs.size
+      == if index == 0 { 0 } else { opentype.end_char_code(subtable, index - 1) + 1 }
+    invariant glyphs.size <= last_character + 1
+    invariant every earlier in 0..index { opentype.is_group_in_order(subtable, earlier) }
+    invariant if opentype.has_sorted_groups(subtable) {
+      every character, glyph in glyphs {
+        opentype.format12_glyph(subtable, u32(character)) == glyph
+      }
+    }
+
     at = header_size + group_size * index
     first = Int(subtable.load_be32(at))
     last = Int(subtable.load_be32(at + 4))
@@ -87,9 +102,14 @@ pub fn read(table: [u8], offset: Size) -> GlyphMap fails ReadError {
     if last > last_character { refuse(:character_too_large, offset + at) }
     if first_glyph + (last - first) > Glyph.max_value() { refuse(:glyph_too_large, offset + at) }
 
+    proof {
+      if opentype.has_sorted_groups(subtable) { lookups_near(subtable, index) }
+    }
+
     glyphs.grow_to(first, missing)
     glyphs.append(List.filled_by(last - first + 1, step => u16(first_glyph + step)))
   }
 
+  proof lookups_after_the_last(subtable)
   glyphs
 }

@@ -157,6 +157,13 @@ fn to_bytes(words: [u16]) -> List<u8> {
 // Reads the subtable at `offset`. The hints for searching add nothing to the segment count, and a
 // subtable without a segment for U+FFFF has only one meaning, so neither is checked.
 pub fn read(table: [u8], offset: Size) -> GlyphMap fails ReadError {
+  proved require table.be16(offset) == 4
+
+  claim if succeeds { opentype.is_well_formed(opentype.subtable_at(table, offset)) }
+  claim if succeeds {
+    is_exact(opentype.subtable_at(table, offset), result) and result.size <= 0x1_0000
+  }
+
   length = table.be16(offset + 2) else refuse(:truncated, offset)
   subtable = table.slice(offset, offset + length) else refuse(:truncated, offset)
   list_size = Int(subtable.be16(6) else refuse(:truncated, offset))
@@ -165,6 +172,13 @@ pub fn read(table: [u8], offset: Size) -> GlyphMap fails ReadError {
 
   var glyphs = List<Glyph>()
   for index in 0..list_size / 2 {
+    invariant glyphs.size == if index == 0 { 0 } else { opentype.end_code(subtable, index - 1) + 1 }
+    invariant every earlier in 0..index { opentype.end_code(subtable, earlier) < glyphs.size }
+    invariant every earlier in 0..index { opentype.is_segment_in_order(subtable, earlier) }
+    invariant every character, glyph in glyphs {
+      opentype.format4_glyph(subtable, u32(character)) == glyph
+    }
+
     last_at = header_size + 2 * index
     first_at = fixed_size + list_size + 2 * index
     distance_at = first_at + 2 * list_size
@@ -173,6 +187,10 @@ pub fn read(table: [u8], offset: Size) -> GlyphMap fails ReadError {
     delta = subtable.load_be16(first_at + list_size)
     distance = Int(subtable.load_be16(distance_at))
     if first < glyphs.size or last < first { refuse(:out_of_order, offset + last_at) }
+
+    prove every character in glyphs.size..=last {
+      opentype.is_first_to_reach(subtable, index, character)
+    }
 
     glyphs.grow_to(first, missing)
     count = Int(last) - first + 1

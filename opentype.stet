@@ -46,10 +46,12 @@ pub spec fn is_first_to_reach(subtable: [u8], segment: Size, character: Int) -> 
 
 // Software searches the segments by halves, which only works if they're in order and apart.
 pub spec fn has_sorted_segments(subtable: [u8]) -> Bool {
-  every segment in 0..segment_count(subtable) {
-    start_code(subtable, segment) <= end_code(subtable, segment)
-      and (segment == 0 or end_code(subtable, segment - 1) < start_code(subtable, segment))
-  }
+  every segment in 0..segment_count(subtable) { is_segment_in_order(subtable, segment) }
+}
+
+pub spec fn is_segment_in_order(subtable: [u8], segment: Size) -> Bool {
+  start_code(subtable, segment) <= end_code(subtable, segment)
+    and (segment == 0 or end_code(subtable, segment - 1) < start_code(subtable, segment))
 }
 
 pub fn segment_glyph(subtable: [u8], segment: Size, character: u32) -> Int {
@@ -99,10 +101,12 @@ pub fn group_glyph(subtable: [u8], group: Size, character: u32) -> Int {
 }
 
 pub spec fn has_sorted_groups(subtable: [u8]) -> Bool {
-  every group in 0..group_count(subtable) {
-    start_char_code(subtable, group) <= end_char_code(subtable, group)
-      and (group == 0 or end_char_code(subtable, group - 1) < start_char_code(subtable, group))
-  }
+  every group in 0..group_count(subtable) { is_group_in_order(subtable, group) }
+}
+
+pub spec fn is_group_in_order(subtable: [u8], group: Size) -> Bool {
+  start_char_code(subtable, group) <= end_char_code(subtable, group)
+    and (group == 0 or end_char_code(subtable, group - 1) < start_char_code(subtable, group))
 }
 
 // A table has a 4-byte header, and then a record of 8 bytes for each encoding.
@@ -110,7 +114,10 @@ pub fn record_count(table: [u8]) -> Int { u16_at(table, 2) }
 pub fn offset_of(table: [u8], record: Size) -> Int { u32_at(table, 8 + 8 * record) }
 
 pub fn subtable_of(table: [u8], record: Size) -> [u8] {
-  offset = offset_of(table, record)
+  subtable_at(table, offset_of(table, record))
+}
+
+pub fn subtable_at(table: [u8], offset: Size) -> [u8] {
   table.slice(offset, offset + length_at(table, offset)) else table[..0]
 }
 
