@@ -122,9 +122,13 @@ pub type CharacterMap {
   others: List<Subtable>,
   skipped: List<Encoding>,
 }
+  claim @main.is_full_range or every other in @others { not other.is_full_range }
 
 // Reads every Unicode subtable of a `cmap` table.
 export fn CharacterMap.read(table: [u8]) -> CharacterMap fails ReadError {
+  claim if succeeds { result.is_reading_of(table) }
+  claim terminates
+
   records = directory.read(table)
   var others = subtables.read(table, records)
   if others.is_empty() { refuse(:no_unicode_subtable, 0) }
@@ -135,8 +139,33 @@ export fn CharacterMap.read(table: [u8]) -> CharacterMap fails ReadError {
   CharacterMap { main, others, skipped }
 }
 
+// Whether the map has just the table's Unicode subtables, as OpenType defines them.
+pub spec fn CharacterMap.is_reading_of(self, table: [u8]) -> Bool {
+  is_in(table, @main)
+    and every other in @others { is_in(table, other) }
+    and every record in 0..opentype.record_count(table) {
+      if opentype.is_unicode(table, record) {
+        @main.is_reading_of(opentype.subtable_of(table, record))
+          or any other in @others { other.is_reading_of(opentype.subtable_of(table, record)) }
+      }
+    }
+}
+
+spec fn is_in(table: [u8], subtable: Subtable) -> Bool {
+  any record in 0..opentype.record_count(table) {
+    opentype.is_unicode(table, record)
+      and subtable.is_reading_of(opentype.subtable_of(table, record))
+  }
+}
+
 // Returns a character's glyph in the main subtable, or 0 if it has none.
-export fn CharacterMap.glyph(self, character: u32) -> u16 { glyph_of(@main.glyphs, character) }
+export fn CharacterMap.glyph(self, character: u32) -> u16 {
+  claim every bytes: List<u8> {
+    if @main.is_reading_of(bytes) { result == opentype.glyph(bytes, character) }
+  }
+
+  glyph_of(@main.glyphs, character)
+}
 
 // Lists the characters that have a drawing in the main subtable, in ascending order.
 export fn CharacterMap.assignments(self) -> List<Assignment> {
@@ -159,9 +188,31 @@ pub data Disagreement {
 // Compares each subtable with the main one, over the characters that both formats can express. The
 // list is in order of subtable and then of character, and is empty if all the subtables agree.
 export fn CharacterMap.disagreements(self) -> List<Disagreement> {
+  claim every item in result {
+    any other in @others { item.is_between(@main, other) }
+  }
+
+  claim every other in @others { are_all_listed(result, @main, other) }
+
   var found = List<Disagreement>()
-  for other in @others {
-    for character in subtables.differences(@main, other) {
+  for done, other in @others {
+    invariant every item in found {
+      any subtable in @others { item.is_between(@main, subtable) }
+    }
+
+    invariant every earlier in @others[..done] { are_all_listed(found, @main, earlier) }
+
+    characters = subtables.differences(@main, other)
+    for index, character in characters {
+      invariant every item in found {
+        any subtable in @others { item.is_between(@main, subtable) }
+      }
+
+      invariant every earlier in @others[..done] { are_all_listed(found, @main, earlier) }
+      invariant every listed in characters[..index] {
+        any item in found { item.character == listed and item.is_between(@main, other) }
+      }
+
       found.push(Disagreement {
         character,
         main_encoding: @main.encoding,
@@ -173,4 +224,39 @@ export fn CharacterMap.disagreements(self) -> List<Disagreement> {
   }
 
   found
+}
+
+pub spec fn Disagreement.is_between(self, main: Subtable, other: Subtable) -> Bool {
+  subtables.differ_on(main, other, @character)
+    and @main_encoding == main.encoding
+    and @main_glyph == glyph_of(main.glyphs, @character)
+    and @other_encoding == other.encoding
+    and @other_glyph == glyph_of(other.glyphs, @character)
+}
+
+pub spec fn are_all_listed(found: [Disagreement], main: Subtable, other: Subtable) -> Bool {
+  every character: u32 {
+    if subtables.differ_on(main, other, character) {
+      any item in found { item.character == character and item.is_between(main, other) }
+    }
+  }
+}
+
+// Checking a table reports a character exactly when two of its Unicode subtables disagree on it,
+// even if neither of them is the main one.
+pub proof fn checking_is_exact(table: [u8], map: CharacterMap, character: u32) {
+  require map.is_reading_of(table)
+
+  claim (any item in map.disagreements() { item.character == character })
+    == any first in 0..opentype.record_count(table) {
+      any second in 0..opentype.record_count(table) {
+        opentype.is_unicode(table, first)
+          and opentype.is_unicode(table, second)
+          and not opentype.agree_on(
+            opentype.subtable_of(table, first),
+            opentype.subtable_of(table, second),
+            character,
+          )
+      }
+    }
 }

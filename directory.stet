@@ -57,6 +57,13 @@ pub fn write(records: [Record]) -> List<u8> {
 
 // Accepts the records in any order.
 pub fn read(table: [u8]) -> List<Record> fails ReadError {
+  claim if succeeds {
+    result.size == opentype.record_count(table) and every index, record in result {
+      record.offset == opentype.offset_of(table, index)
+        and unicode_encodings.has(record.encoding) == opentype.is_unicode(table, index)
+    }
+  }
+
   count = table.be16(2) else refuse(:truncated, 0)
   if table.load_be16(0) != 0 { refuse(:unknown_version, 0) }
   if size(count) > table.size { refuse(:truncated, 0) }

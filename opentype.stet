@@ -113,6 +113,14 @@ pub spec fn is_group_in_order(subtable: [u8], group: Size) -> Bool {
 pub fn record_count(table: [u8]) -> Int { u16_at(table, 2) }
 pub fn offset_of(table: [u8], record: Size) -> Int { u32_at(table, 8 + 8 * record) }
 
+// Unicode's own platform is 0, where encodings 5 and 6 are for other kinds of subtable. Windows
+// is 3.
+pub fn is_unicode(table: [u8], record: Size) -> Bool {
+  platform_id = u16_at(table, 4 + 8 * record)
+  encoding_id = u16_at(table, 6 + 8 * record)
+  (platform_id == 0 and encoding_id <= 4) or (platform_id == 3 and encoding_id is 1 | 10)
+}
+
 pub fn subtable_of(table: [u8], record: Size) -> [u8] {
   subtable_at(table, offset_of(table, record))
 }
@@ -141,11 +149,13 @@ pub spec fn is_well_formed(subtable: [u8]) -> Bool {
 }
 
 pub spec fn agree(a: [u8], b: [u8]) -> Bool {
-  every character: u32 {
-    if is_in_range(a, character) and is_in_range(b, character) {
-      glyph(a, character) == glyph(b, character)
-    }
-  }
+  every character: u32 { agree_on(a, b, character) }
+}
+
+pub spec fn agree_on(a: [u8], b: [u8], character: u32) -> Bool {
+  not is_in_range(a, character)
+    or not is_in_range(b, character)
+    or glyph(a, character) == glyph(b, character)
 }
 
 pub fn is_in_range(subtable: [u8], character: u32) -> Bool {

@@ -7,14 +7,60 @@ import ./errors { ReadError, refuse }
 import ./format12
 import ./format4
 import ./glyph_map { GlyphMap, glyph_of }
+import ./opentype
 
 // If several encodings share a subtable, it goes by the one that software prefers.
 pub data Subtable { encoding: Encoding, is_full_range: Bool, glyphs: GlyphMap }
 
+// Whether this is what OpenType says that these bytes mean.
+pub spec fn Subtable.is_reading_of(self, bytes: [u8]) -> Bool {
+  @is_full_range == (opentype.format(bytes) != 4) and every character: u32 {
+    glyph_of(@glyphs, character) == opentype.glyph(bytes, character)
+  }
+}
+
+pub spec fn Subtable.is_at(self, table: [u8], record: Record) -> Bool {
+  directory.unicode_encodings.has(record.encoding)
+    and @is_reading_of(opentype.subtable_at(table, record.offset))
+}
+
+// Whether both formats can express the character, and give it different glyphs.
+pub spec fn differ_on(a: Subtable, b: Subtable, character: Int) -> Bool {
+  (character <= 0xFFFF or (a.is_full_range and b.is_full_range))
+    and glyph_of(a.glyphs, character) != glyph_of(b.glyphs, character)
+}
+
 // Returns each Unicode subtable once, with those that software prefers first.
 pub fn read(table: [u8], records: [Record]) -> List<Subtable> fails ReadError {
+  claim if succeeds {
+    every subtable in result {
+      any record in records { subtable.is_at(table, record) }
+    }
+  }
+
+  claim if succeeds {
+    every record in records {
+      if directory.unicode_encodings.has(record.encoding) {
+        any subtable in result { subtable.is_at(table, record) }
+      }
+    }
+  }
+
   var subtables = List<Subtable>(), offsets = List<u32>()
-  for encoding in directory.unicode_encodings {
+  for done, encoding in directory.unicode_encodings {
+    invariant offsets.size == subtables.size
+    invariant every at, subtable in subtables {
+      subtable.is_reading_of(opentype.subtable_at(table, offsets[at]))
+    }
+
+    invariant every subtable in subtables {
+      any record in records { subtable.is_at(table, record) }
+    }
+
+    invariant every record in records {
+      if directory.unicode_encodings[..done].has(record.encoding) { offsets.has(record.offset) }
+    }
+
     record = records.first_where(record => record.encoding == encoding) else continue
     rival =
       records.find_where(other => other.encoding == encoding and other.offset != record.offset)
@@ -29,6 +75,10 @@ pub fn read(table: [u8], records: [Record]) -> List<Subtable> fails ReadError {
 }
 
 fn read_one(table: [u8], record: Record) -> Subtable fails ReadError {
+  claim if succeeds {
+    result.is_reading_of(opentype.subtable_at(table, record.offset))
+  }
+
   Record { encoding, offset } = record
   match table.be16(offset) else refuse(:truncated, offset) {
     4 => Subtable { encoding, is_full_range: false, glyphs: format4.read(table, offset) }
@@ -42,11 +92,20 @@ fn read_one(table: [u8], record: Record) -> Subtable fails ReadError {
 // Returns the characters to which two subtables give different glyphs, in ascending order. One that
 // either format can't express isn't compared.
 pub fn differences(a: Subtable, b: Subtable) -> List<u32> {
+  claim every character in result { differ_on(a, b, character) }
+  claim every character: u32 {
+    if differ_on(a, b, character) { result.has(character) }
+  }
+
   var end = max(a.glyphs.size, b.glyphs.size)
   if not (a.is_full_range and b.is_full_range) { end = min(end, format4.last_character + 1) }
 
   var characters = List<u32>()
   for character in 0..end {
+    invariant every earlier in 0..character {
+      if differ_on(a, b, earlier) { characters.has(u32(earlier)) }
+    }
+
     if glyph_of(a.glyphs, character) != glyph_of(b.glyphs, character) {
       characters.push(u32(character))
     }
