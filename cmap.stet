@@ -196,18 +196,8 @@ export fn CharacterMap.disagreements(self) -> List<Disagreement> {
 
   var found = List<Disagreement>()
   for done, other in @others {
-    invariant every item in found {
-      any subtable in @others { item.is_between(@main, subtable) }
-    }
-
-    invariant every earlier in @others[..done] { are_all_listed(found, @main, earlier) }
-
     characters = subtables.differences(@main, other)
     for index, character in characters {
-      invariant every item in found {
-        any subtable in @others { item.is_between(@main, subtable) }
-      }
-
       invariant every earlier in @others[..done] { are_all_listed(found, @main, earlier) }
       invariant every listed in characters[..index] {
         any item in found { item.character == listed and item.is_between(@main, other) }

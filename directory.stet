@@ -43,10 +43,7 @@ pub fn write(records: [Record]) -> List<u8> {
   var output = List<u8>()
   output.put_be16(0)  // version
   output.put_be16(u16(records.size))
-  for index, record in records {
-    invariant output.size == size(index) and opentype.record_count(output) == records.size
-    invariant every at in 0..index { opentype.offset_of(output, at) == records[at].offset }
-
+  for record in records {
     output.put_be16(record.encoding.platform_id)
     output.put_be16(record.encoding.encoding_id)
     output.put_be32(record.offset)

@@ -29,9 +29,6 @@ pub fn write(glyphs: GlyphMap) -> List<u8> {
   output.put_be32(u32(groups.size))
   for index, group in groups {
     invariant output.size == header_size + group_size * index
-    invariant opentype.format(output) == 12 and opentype.group_count(output) == groups.size
-    invariant opentype.u32_at(output, 4) == header_size + group_size * groups.size
-    invariant every at in 0..index { stores(output, at, groups[at]) }
 
     output.put_be32(u32(group.start))
     output.put_be32(u32(group.end - 1))
@@ -55,8 +52,6 @@ fn find_groups(glyphs: GlyphMap) -> List<Group> {
 
   var groups = List<Group>(), start = 0
   while start < glyphs.size {
-    invariant groups.size <= start <= glyphs.size and covers_up_to(groups, glyphs, start)
-
     var end = start + 1
     first_glyph = glyphs[start]
     if first_glyph != missing {
@@ -86,8 +81,6 @@ pub fn read(table: [u8], offset: Size) -> GlyphMap fails ReadError {
   for index in 0..group_count {
     invariant glyphs.size
       == if index == 0 { 0 } else { opentype.end_char_code(subtable, index - 1) + 1 }
-    invariant glyphs.size <= last_character + 1
-    invariant every earlier in 0..index { opentype.is_group_in_order(subtable, earlier) }
     invariant if opentype.has_sorted_groups(subtable) {
       every character, glyph in glyphs {
         opentype.format12_glyph(subtable, u32(character)) == glyph

@@ -85,9 +85,9 @@ fn lay_out(plan: [Segment], glyphs: [Glyph]) -> Lists {
 
   var lists = Lists {}
   for index, segment in plan {
+    // The arrays only grow at their end, so the earlier distances stay right.
     invariant describes(lists, plan, glyphs, index)
 
-    proof the_rest_has_a_cost(plan, index)
     lists.ends.push(u16(segment.end - 1))
     lists.starts.push(u16(segment.start))
     match segment.kind {
@@ -114,13 +114,6 @@ fn encode(lists: Lists, length: u16) -> List<u8> {
 
   Lists { ends, starts, deltas, distances, arrays } = lists
   words = header(length, ends.size) + ends + [0] + starts + deltas + distances + arrays
-  spec count = ends.size
-  prove words[0] == 4 and words[1] == length and words[3] == 2 * count
-  prove every at in 0..count { words[7 + at] == ends[at] }
-  prove every at in 0..count { words[8 + count + at] == starts[at] }
-  prove every at in 0..count { words[8 + 2 * count + at] == deltas[at] }
-  prove every at in 0..count { words[8 + 3 * count + at] == distances[at] }
-  prove every at in 0..arrays.size { words[8 + 4 * count + at] == arrays[at] }
   to_bytes(words)
 }
 
@@ -144,12 +137,7 @@ fn to_bytes(words: [u16]) -> List<u8> {
   claim every index, word in words { opentype.u16_at(result, 2 * index) == word }
 
   var bytes = List<u8>()
-  for index, word in words {
-    invariant bytes.size == 2 * index
-    invariant every at in 0..index { opentype.u16_at(bytes, 2 * at) == words[at] }
-
-    bytes.put_be16(word)
-  }
+  for word in words { bytes.put_be16(word) }
 
   bytes
 }
@@ -172,7 +160,6 @@ pub fn read(table: [u8], offset: Size) -> GlyphMap fails ReadError {
 
   var glyphs = List<Glyph>()
   for index in 0..list_size / 2 {
-    invariant glyphs.size == if index == 0 { 0 } else { opentype.end_code(subtable, index - 1) + 1 }
     invariant every earlier in 0..index { opentype.end_code(subtable, earlier) < glyphs.size }
     invariant every earlier in 0..index { opentype.is_segment_in_order(subtable, earlier) }
     invariant every character, glyph in glyphs {
@@ -187,10 +174,6 @@ pub fn read(table: [u8], offset: Size) -> GlyphMap fails ReadError {
     delta = subtable.load_be16(first_at + list_size)
     distance = Int(subtable.load_be16(distance_at))
     if first < glyphs.size or last < first { refuse(:out_of_order, offset + last_at) }
-
-    prove every character in glyphs.size..=last {
-      opentype.is_first_to_reach(subtable, index, character)
-    }
 
     glyphs.grow_to(first, missing)
     count = Int(last) - first + 1

@@ -53,20 +53,7 @@ pub fn from_assignments(assignments: [Assignment]) -> GlyphMap fails WriteError 
 
   // A character can be assigned glyph 0, so the glyphs alone don't show which have been assigned.
   var glyphs = List.filled(size, missing), is_assigned = List.filled(size, false)
-  for index, Assignment { character, glyph } in assignments {
-    invariant glyphs.size == size and is_assigned.size == size
-    invariant every item in assignments[..index] {
-      is_assigned[item.character] and glyphs[item.character] == item.glyph
-    }
-
-    invariant every at in 0..size {
-      if is_assigned[at] {
-        any item in assignments[..index] { item.character == at }
-      } else {
-        glyphs[at] == missing
-      }
-    }
-
+  for Assignment { character, glyph } in assignments {
     if is_assigned[character] and glyphs[character] != glyph {
       fail :conflict(Conflict { character, first_glyph: glyphs[character], second_glyph: glyph })
     }

@@ -85,7 +85,6 @@ pub fn plan(glyphs: [Glyph]) -> List<Segment> {
 
   var segments = List<Segment>(), start = 0
   while start < glyphs.size {
-    invariant 0 <= segments.size <= start <= glyphs.size
     invariant covers_up_to(segments, glyphs, start)
     invariant total_size(segments) + choices[start].cost == choices[0].cost
 
@@ -111,13 +110,11 @@ fn choose(glyphs: [Glyph]) -> List<Choice> {
   // for a segment that starts there. Keeping those two places makes the search linear.
   var run_end = glyphs.size, array_end = glyphs.size
   for start in reverse 0..glyphs.size {
-    invariant choices.size == glyphs.size + 1 and choices[glyphs.size].cost == 0
-    invariant every at in start..=glyphs.size {
-      0 <= choices[at].cost <= segment_size * (glyphs.size - at)
-    }
-
+    // Each choice that has been made is one that works, and none would be cheaper.
     invariant every at in start..glyphs.size { is_possible(glyphs, choices, at) }
     invariant every at in start..glyphs.size { is_cheapest(glyphs, choices, at) }
+
+    // A run or an array from `start` can't end anywhere better than `run_end` or `array_end`.
     invariant start <= run_end <= glyphs.size and start <= array_end <= glyphs.size
     invariant if start < glyphs.size { is_run(glyphs, start, run_end) }
     invariant every end in start + 1..=glyphs.size {

@@ -53,10 +53,6 @@ pub fn read(table: [u8], records: [Record]) -> List<Subtable> fails ReadError {
       subtable.is_reading_of(opentype.subtable_at(table, offsets[at]))
     }
 
-    invariant every subtable in subtables {
-      any record in records { subtable.is_at(table, record) }
-    }
-
     invariant every record in records {
       if directory.unicode_encodings[..done].has(record.encoding) { offsets.has(record.offset) }
     }

@@ -57,12 +57,9 @@ proof fn lookups_near(subtable: [u8], index: Size) {
     }
   }
 
-  groups_rise(subtable, index)
   if index > 0 { groups_rise(subtable, index - 1) }
   prove every later in index + 1..opentype.group_count(subtable) {
     opentype.start_char_code(subtable, index) < opentype.start_char_code(subtable, later)
-  } by {
-    groups_rise(subtable, later)
   }
 }
 
@@ -107,8 +104,5 @@ proof fn lookups_are_exact(subtable: [u8], groups: [Group], glyphs: [Glyph]) {
   require every index, group in groups { stores(subtable, index, group) }
   claim opentype.has_sorted_groups(subtable) and is_exact(subtable, glyphs)
 
-  prove opentype.has_sorted_groups(subtable)
-
   first_lookups_are_exact(subtable, groups, glyphs, groups.size)
-  lookups_after_the_last(subtable)
 }

@@ -56,19 +56,6 @@ spec fn holds(subtable: [u8], index: Size, segment: Segment, glyphs: [Glyph]) ->
     }
 }
 
-proof fn each_segment_has_a_cost(plan: [Segment]) {
-  claim segments.total_size(plan) >= 8 * plan.size
-}
-
-proof fn the_rest_has_a_cost(plan: [Segment], index: Int) {
-  require 0 <= index < plan.size
-  claim segments.total_size(plan[..index + 1])
-    == segments.total_size(plan[..index]) + plan[index].size()
-  claim segments.total_size(plan) >= segments.total_size(plan[..index]) + 8 * (plan.size - index)
-
-  each_segment_has_a_cost(plan[index..])
-}
-
 spec fn has_segments(lists: Lists, count: Int) -> Bool {
   lists.ends.size == count
     and lists.starts.size == count
@@ -111,28 +98,6 @@ spec fn stores(subtable: [u8], lists: Lists) -> Bool {
     }
 }
 
-proof fn segment_is_held(
-  subtable: [u8],
-  lists: Lists,
-  plan: [Segment],
-  glyphs: [Glyph],
-  index: Size,
-) {
-  require is_complete(plan, glyphs), describes(lists, plan, glyphs, plan.size)
-  require stores(subtable, lists), index < plan.size
-  claim holds(subtable, index, plan[index], glyphs)
-
-  prove suits(plan[index], glyphs)
-  prove gives_glyphs(
-    plan[index],
-    glyphs,
-    lists.deltas[index],
-    lists.distances[index],
-    plan.size - index,
-    lists.arrays,
-  )
-}
-
 proof fn ends_rise(plan: [Segment], glyphs: [Glyph], index: Int) {
   require is_complete(plan, glyphs), 0 <= index <= plan.size
   claim every earlier in 0..index { plan[earlier].end <= segments.end_before(plan, index) }
@@ -155,9 +120,6 @@ proof fn first_lookups_are_exact(subtable: [u8], plan: [Segment], glyphs: [Glyph
     first_lookups_are_exact(subtable, plan, glyphs, count - 1)
     ends_rise(plan, glyphs, count - 1)
     prove holds(subtable, count - 1, plan[count - 1], glyphs)
-    prove every character in segments.end_before(plan, count - 1)..plan[count - 1].end {
-      opentype.is_first_to_reach(subtable, count - 1, character)
-    }
   }
 }
 
@@ -166,10 +128,6 @@ proof fn lookups_are_exact(subtable: [u8], lists: Lists, plan: [Segment], glyphs
     describes(lists, plan, glyphs, plan.size),
     stores(subtable, lists)
   claim is_exact(subtable, glyphs) and opentype.has_sorted_segments(subtable)
-
-  prove every index, segment in plan { holds(subtable, index, segment, glyphs) } by {
-    segment_is_held(subtable, lists, plan, glyphs, index)
-  }
 
   first_lookups_are_exact(subtable, plan, glyphs, plan.size)
 }

@@ -24,18 +24,6 @@ spec fn is_cheapest(glyphs: [Glyph], choices: [Choice], start: Int) -> Bool {
     }
 }
 
-proof fn a_gap_is_free(glyphs: [Glyph], choices: [Choice], start: Int, end: Int) {
-  require choices.size == glyphs.size + 1, is_gap(glyphs, start, end)
-  require every at in 0..glyphs.size { is_cheapest(glyphs, choices, at) }
-  claim choices[start].cost <= choices[end].cost
-  decreases end - start
-
-  if start < end {
-    prove is_cheapest(glyphs, choices, start)
-    a_gap_is_free(glyphs, choices, start + 1, end)
-  }
-}
-
 // Following another plan for `count` segments, and the choices from there, saves nothing.
 proof fn nothing_is_cheaper(glyphs: [Glyph], choices: [Choice], other: [Segment], count: Int) {
   require choices.size == glyphs.size + 1, covers(other, glyphs), 0 <= count <= other.size
@@ -47,13 +35,5 @@ proof fn nothing_is_cheaper(glyphs: [Glyph], choices: [Choice], other: [Segment]
 
   decreases count
 
-  if count > 0 {
-    nothing_is_cheaper(glyphs, choices, other, count - 1)
-    a_gap_is_free(glyphs, choices, end_before(other, count - 1), other[count - 1].start)
-    prove is_cheapest(glyphs, choices, other[count - 1].start)
-  }
-
-  if count == other.size {
-    a_gap_is_free(glyphs, choices, end_before(other, count), glyphs.size)
-  }
+  if count > 0 { nothing_is_cheaper(glyphs, choices, other, count - 1) }
 }
