@@ -1,0 +1,87 @@
+// What the claims of the exported functions mean, in terms of OpenType's own lookup.
+
+part of cmap
+
+// Whether every subtable is well formed and gives the right glyph for each character in its range,
+// and no character that has a drawing is outside all of their ranges.
+pub spec fn is_exact(table: [u8], assignments: [Assignment]) -> Bool {
+  count = opentype.record_count(table)
+  count > 0
+    and every record in 0..count {
+      is_exact_subtable(opentype.subtable_of(table, record), assignments)
+    }
+    and every item in assignments {
+      item.glyph == 0
+        or opentype.is_in_range(opentype.subtable_of(table, count - 1), item.character)
+    }
+}
+
+pub spec fn is_exact_subtable(subtable: [u8], assignments: [Assignment]) -> Bool {
+  opentype.is_well_formed(subtable) and every character: u32 {
+    if opentype.is_in_range(subtable, character) {
+      glyph_map.is_right_glyph(assignments, character, opentype.glyph(subtable, character))
+    }
+  }
+}
+
+pub spec fn subtables_agree(table: [u8]) -> Bool {
+  every first in 0..opentype.record_count(table) {
+    every second in 0..opentype.record_count(table) {
+      opentype.agree(opentype.subtable_of(table, first), opentype.subtable_of(table, second))
+    }
+  }
+}
+
+// Whether the map has just the table's Unicode subtables, as OpenType defines them.
+pub spec fn CharacterMap.is_reading_of(self, table: [u8]) -> Bool {
+  is_in(table, @main)
+    and every other in @others { is_in(table, other) }
+    and every record in 0..opentype.record_count(table) {
+      if opentype.is_unicode(table, record) {
+        @main.is_reading_of(opentype.subtable_of(table, record))
+          or any other in @others { other.is_reading_of(opentype.subtable_of(table, record)) }
+      }
+    }
+}
+
+spec fn is_in(table: [u8], subtable: Subtable) -> Bool {
+  any record in 0..opentype.record_count(table) {
+    opentype.is_unicode(table, record)
+      and subtable.is_reading_of(opentype.subtable_of(table, record))
+  }
+}
+
+pub spec fn Disagreement.is_between(self, main: Subtable, other: Subtable) -> Bool {
+  subtables.differ_on(main, other, @character)
+    and @main_encoding == main.encoding
+    and @main_glyph == glyph_of(main.glyphs, @character)
+    and @other_encoding == other.encoding
+    and @other_glyph == glyph_of(other.glyphs, @character)
+}
+
+pub spec fn are_all_listed(found: [Disagreement], main: Subtable, other: Subtable) -> Bool {
+  every character: u32 {
+    if subtables.differ_on(main, other, character) {
+      any item in found { item.character == character and item.is_between(main, other) }
+    }
+  }
+}
+
+// Checking a table reports a character exactly when two of its Unicode subtables disagree on it,
+// even if neither of them is the main one.
+pub proof fn checking_is_exact(table: [u8], map: CharacterMap, character: u32) {
+  require map.is_reading_of(table)
+
+  claim (any item in map.disagreements() { item.character == character })
+    == any first in 0..opentype.record_count(table) {
+      any second in 0..opentype.record_count(table) {
+        opentype.is_unicode(table, first)
+          and opentype.is_unicode(table, second)
+          and not opentype.agree_on(
+            opentype.subtable_of(table, first),
+            opentype.subtable_of(table, second),
+            character,
+          )
+      }
+    }
+}
