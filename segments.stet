@@ -28,7 +28,14 @@ pub fn Segment.size(self) -> Size {
   segment_size + if @kind is :array { array_item_size * (@end - @start) } else { 0 }
 }
 
-pub spec fn total_size(segments: [Segment]) -> Int { segments.sum(segment => segment.size()) }
+// What the segments take in a subtable. This doesn't use `size`, so that a slip there is caught.
+pub spec fn total_size(segments: [Segment]) -> Int {
+  segments.sum(segment => if segment.kind is :run {
+    8
+  } else {
+    8 + 2 * (segment.end - segment.start)
+  })
+}
 
 // Whether the segments are in order, have all the characters that aren't missing, and are runs only
 // where the glyphs allow it.
