@@ -1,4 +1,5 @@
 // Tests the library through its C interface.
+#include <pthread.h>
 #include <string.h>
 
 #include "cmap.h"
@@ -23,7 +24,85 @@ static void test_conflict(void) {
   EXPECT(table.failed.conflict.character == 'A' && table.failed.conflict.second_glyph == 2);
 }
 
+static void test_overflow(void) {
+  enum { MOST_SCATTERED = 32751 };
+  static cmap_Assignment scattered[MOST_SCATTERED + 1];
+  for (int i = 0; i <= MOST_SCATTERED; i++) scattered[i] = (cmap_Assignment){0x4E00 + i, 40000 - i};
+
+  cmap_U8ListOrWriteError table = cmap_write((cmap_AssignmentSlice){scattered, MOST_SCATTERED});
+  EXPECT(table.kind == cmap_U8ListOrWriteError_ok && table.ok.size == 20 + 65534);
+  cmap_drop_U8List(&table.ok);
+
+  table = cmap_write((cmap_AssignmentSlice){scattered, MOST_SCATTERED + 1});
+  EXPECT(table.kind == cmap_U8ListOrWriteError_failed);
+  EXPECT(table.failed.kind == cmap_WriteError_overflow && table.failed.overflow == 65536);
+}
+
+static void test_null_is_empty(void) {
+  cmap_U8ListOrWriteError table = cmap_write((cmap_AssignmentSlice){NULL, 0});
+  EXPECT(table.kind == cmap_U8ListOrWriteError_ok && table.ok.size == 44);
+  cmap_drop_U8List(&table.ok);
+
+  cmap_CharacterMapOrReadError map = cmap_CharacterMap_read((cmap_Bytes){NULL, 0});
+  EXPECT(map.kind == cmap_CharacterMapOrReadError_failed);
+  EXPECT(map.failed.reason == cmap_Reason_truncated);
+}
+
+static uint8_t *put_be32(uint8_t *at, uint32_t number) {
+  for (int shift = 24; shift >= 0; shift -= 8) *at++ = (uint8_t)(number >> shift);
+  return at;
+}
+
+// The longest report comes from seven subtables, of which only the main one has any characters.
+static void test_longest_report(void) {
+  const uint32_t encodings[] = {0, 1, 2, 3, 4, 0x30001, 0x3000A};
+  uint8_t table[1024], *at = put_be32(table, 7);
+  for (int i = 0; i < 7; i++) at = put_be32(put_be32(at, encodings[i]), 60 + 16 * i);
+  for (int i = 0; i < 7; i++) {
+    uint32_t group_count = i == 6 ? 34 : 0;
+    at = put_be32(put_be32(at, 12 << 16), 16 + 12 * group_count);
+    at = put_be32(put_be32(at, 0), group_count);
+  }
+  for (uint32_t first = 0; first < 0x110000; first += 0x8000) {
+    at = put_be32(put_be32(put_be32(at, first), first + 0x7FFF), 1);
+  }
+
+  cmap_CharacterMapOrReadError map = cmap_CharacterMap_read((cmap_Bytes){table, at - table});
+  EXPECT(map.kind == cmap_CharacterMapOrReadError_ok);
+  cmap_DisagreementList found = cmap_CharacterMap_disagreements(&map.ok);
+  EXPECT(found.size == 6 * 0x110000);
+  cmap_drop_DisagreementList(&found);
+  cmap_drop_CharacterMap(&map.ok);
+}
+
+static void *look_up_repeatedly(void *map) {
+  for (int i = 0; i < 100; i++) {
+    cmap_DisagreementList found = cmap_CharacterMap_disagreements(map);
+    EXPECT(found.size == 0 && cmap_CharacterMap_glyph(map, 0x1F600) == 9);
+    cmap_drop_DisagreementList(&found);
+  }
+  return NULL;
+}
+
+static void test_threads_share_a_map_that_outlives_its_table(void) {
+  const cmap_Assignment smile = {.character = 0x1F600, .glyph = 9};
+  cmap_U8ListOrWriteError table = cmap_write((cmap_AssignmentSlice){&smile, 1});
+  EXPECT(table.kind == cmap_U8ListOrWriteError_ok);
+  cmap_CharacterMapOrReadError map = cmap_CharacterMap_read((cmap_Bytes){table.ok.data, table.ok.size});
+  EXPECT(map.kind == cmap_CharacterMapOrReadError_ok);
+  cmap_drop_U8List(&table.ok);
+
+  pthread_t threads[4];
+  for (int i = 0; i < 4; i++) EXPECT(!pthread_create(&threads[i], NULL, look_up_repeatedly, &map.ok));
+  for (int i = 0; i < 4; i++) EXPECT(!pthread_join(threads[i], NULL));
+  cmap_drop_CharacterMap(&map.ok);
+}
+
 int main(void) {
   test_full_range_bytes();
   test_conflict();
+  test_overflow();
+  test_null_is_empty();
+  test_longest_report();
+  test_threads_share_a_map_that_outlives_its_table();
 }
