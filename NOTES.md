@@ -18,3 +18,27 @@
 5. No other choice of runs and arrays would make my sixteen-bit subtable smaller.
 6. When I check a table, I'm told of every character on which its subtables disagree, and no other.
 7. A damaged table is refused, and never crashes my font builder.
+
+## Other rules
+Writing:
+- Assignments may be in any order, and may repeat. Two different glyphs for one character are refused,
+  even if one is glyph 0.
+- Assigning glyph 0 otherwise means the same as leaving the character out.
+- Any code point up to U+10FFFF may be assigned, including surrogates and U+FFFF.
+- The library doesn't know how many glyphs the font has, so the caller checks that each one exists.
+- Format 4 is listed under the encodings (0, 3) and (3, 1), and format 12 under (0, 4) and (3, 10).
+- With no assignments, the table is valid and maps nothing.
+
+Reading:
+- The Unicode encodings are, in order of preference, (3, 10), (0, 4), (3, 1), and (0, 3) down to
+  (0, 0). Any other, including Windows Symbol, is skipped, and its subtable isn't examined.
+- The main subtable, which answers lookups, is the most preferred one in format 12, or else the most
+  preferred one. Each other subtable is compared with it.
+- A subtable that several encodings share is reported once, under the most preferred of them.
+- The whole table is refused if it has no Unicode subtable, if one is damaged or is in a format other
+  than 4 or 12, or if a Unicode encoding has two different subtables.
+- A subtable is damaged if its ranges overlap or are out of order, if it doesn't fit in its length or
+  its length doesn't fit in the table, if it has an odd count of bytes, or if it goes past U+10FFFF or
+  glyph 65,535.
+- These are accepted: unsorted records, wrong hints for searching, no segment for U+FFFF, and a
+  segment for U+FFFF alone whose array lies outside the subtable, which then has no glyph.
