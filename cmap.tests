@@ -142,7 +142,8 @@ test "a table that can't be read in full is refused" {
 }
 
 test "a table that's cut short anywhere is refused" {
-  table = write([assign(65, 9), assign(66, 7), assign(67, 5), assign(0x1_0000, 1)])
+  // The last character decides which format comes at the end.
+  table = write([assign(65, 9), assign(66, 7), assign(67, 5), assign(each(0x100, 0x1_0000), 1)])
   for size in 0..table.size {
     expect CharacterMap.read(table[..size]) fails ReadError { reason: :truncated, .. }
   }

@@ -49,6 +49,7 @@ test "a damaged subtable is refused, with the place" {
     ),
     (subtable_with(1, "0010ffff 00110000 00000001"), Reason.character_too_large, 16),
     (subtable_with(1, "00000001 00000002 0000ffff"), Reason.glyph_too_large, 16),
+    (hex("000c 0000 0000000c 00000000"), Reason.truncated, 0),
     (subtable_with(each(2, 0xFFFF_FFFF), "00000001 00000002 00000001"), Reason.truncated, 0),
   )
 

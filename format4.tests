@@ -87,6 +87,7 @@ test "a damaged subtable is refused, with the place" {
     (subtable_with(1, "0002 0000 0001 0000 0002 0007"), Reason.array_outside_subtable, 22),
     (subtable_with(1, "0001 0000 0001 0000 0003 0007 0007"), Reason.odd_size, 22),
     (hex("0004 0010 0000 0001 0000 0000 0000 0000"), Reason.odd_size, 6),
+    (hex("0004 0006 0000"), Reason.truncated, 0),
     (subtable_with(2, "ffff 0000 ffff 0001 0000"), Reason.truncated, 0),
   )
 
