@@ -122,6 +122,11 @@ export fn CharacterMap.glyph(self, character: u32) -> u16 {
 
 // Lists the characters that have a drawing in the main subtable, in ascending order.
 export fn CharacterMap.assignments(self) -> List<Assignment> {
+  claim glyph_map.is_tidy(result) and glyph_map.are_valid(result)
+  claim every character: u32 {
+    glyph_map.is_right_glyph(result, character, @glyph(character))
+  }
+
   glyph_map.to_assignments(@main.glyphs)
 }
 

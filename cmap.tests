@@ -90,6 +90,12 @@ test "a table that was written reads back the same" (sample: Sample) {
   }
 }
 
+test "the list of assignments reaches both ends of each range, and the last glyph" {
+  assignments = [0, 0xD800, 0xFFFE, 0xFFFF, 0x1_0000, 0x10_FFFF].map(at => assign(u32(at), 0xFFFF))
+  expect CharacterMap.read(write(assignments.reversed())).assignments() == assignments
+  expect CharacterMap.read(write(assignments[..4])).assignments() == assignments[..4]
+}
+
 fn encoding(platform_id: u16, encoding_id: u16) -> Encoding {
   Encoding { platform_id, encoding_id }
 }

@@ -35,6 +35,13 @@ pub spec fn is_right_glyph(assignments: [Assignment], character: Int, glyph: Int
     and (glyph == 0 or any item in assignments { item.character == character })
 }
 
+// Whether each character is listed once, in ascending order, and has a drawing.
+pub spec fn is_tidy(assignments: [Assignment]) -> Bool {
+  every index, item in assignments {
+    item.glyph != 0 and every earlier in assignments[..index] { earlier.character < item.character }
+  }
+}
+
 // The assignments may come in any order, and may repeat.
 pub fn from_assignments(assignments: [Assignment]) -> GlyphMap fails WriteError {
   claim succeeds == are_valid(assignments)
@@ -67,8 +74,22 @@ pub fn from_assignments(assignments: [Assignment]) -> GlyphMap fails WriteError 
 
 // Lists the characters that have a drawing, in ascending order.
 pub fn to_assignments(glyphs: GlyphMap) -> List<Assignment> {
+  claim is_tidy(result) and are_valid(result)
+  claim every character: u32 {
+    is_right_glyph(result, character, glyph_of(glyphs, character))
+  }
+
   var assignments = List<Assignment>()
   for character, glyph in glyphs {
+    invariant is_tidy(assignments)
+    invariant every item in assignments {
+      item.character < character and item.glyph == glyphs[item.character]
+    }
+
+    invariant every earlier in 0..character {
+      glyphs[earlier] == missing or any item in assignments { item.character == earlier }
+    }
+
     if glyph != missing {
       assignments.push(Assignment { character: u32(character), glyph })
     }
