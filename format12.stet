@@ -18,7 +18,7 @@ data Group { start: Size, end: Size, first_glyph: Glyph }
 // Even a group for every character would take only 13 MB, so the 32-bit length can't overflow.
 pub fn write(glyphs: GlyphMap) -> List<u8> {
   claim opentype.is_whole(result, 12) and opentype.has_sorted_groups(result)
-  claim is_exact(result, glyphs)
+  claim is_exact(result, glyphs) and opentype.has_standard_fields(result)
 
   groups = find_groups(glyphs)
   var output = List<u8>()

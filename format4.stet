@@ -36,6 +36,7 @@ pub fn write(glyphs: GlyphMap) -> List<u8> fails WriteError {
     opentype.has_sorted_segments(result) and is_exact(result, glyphs)
   }
 
+  claim if succeeds { opentype.has_standard_fields(result) }
   claim if succeeds { is_least_length(result.size, glyphs) }
   claim if fails WriteError(error) {
     error is :overflow(length) and length > 65_535 and is_least_length(length, glyphs)
@@ -111,6 +112,8 @@ fn encode(lists: Lists, length: u16) -> List<u8> {
   proved require length == fixed_size + 8 * lists.ends.size + 2 * lists.arrays.size
 
   claim opentype.is_whole(result, 4) and result.size == length and stores(result, lists)
+  claim opentype.has_true_hints(result)
+  claim opentype.u16_at(result, 4) == 0 and opentype.u16_at(result, 14 + 2 * lists.ends.size) == 0
 
   Lists { ends, starts, deltas, distances, arrays } = lists
   words = header(length, ends.size) + ends + [0] + starts + deltas + distances + arrays
@@ -123,7 +126,12 @@ fn header(length: u16, segment_count: Int) -> List<u16> {
   claim result.size == 7
     and result[0] == 4
     and result[1] == length
+    and result[2] == 0
     and result[3] == 2 * segment_count
+  claim result[5] < 16
+    and result[4] == 2 << Int(result[5])
+    and result[4] <= 2 * segment_count < 2 * result[4]
+    and result[6] == 2 * segment_count - result[4]
 
   language = u16(0)
   entry_selector = u16(segment_count).bit_width() - 1

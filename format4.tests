@@ -24,6 +24,19 @@ test "the search hints match OpenType's example of 39 segments" {
   expect header(328, 39) == [4, 328, 0, 78, 64, 5, 14]
 }
 
+test "the search hints are right for every count of segments that fits" {
+  var power = 1, exponent = 0
+  for count in 1..=8_189 {
+    if count == 2 * power {
+      power = count
+      exponent += 1
+    }
+
+    expect header(0, count)[4..].map(word => Int(word))
+      == [2 * power, exponent, 2 * (count - power)]
+  }
+}
+
 test "every character looks up its glyph" (stretches: List<Stretch>) {
   glyphs = glyphs_from(stretches)
   expect_exact(glyphs, List.filled_by(glyphs.size + 2, character => character) + [0xFFFF])

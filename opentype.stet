@@ -54,6 +54,26 @@ pub spec fn is_segment_in_order(subtable: [u8], segment: Size) -> Bool {
     and (segment == 0 or end_code(subtable, segment - 1) < start_code(subtable, segment))
 }
 
+// Software that trusts the hints starts its search with the largest power of two segments that
+// there are, and then halves that `entry_selector` times.
+pub spec fn has_true_hints(subtable: [u8]) -> Bool {
+  search_range = u16_at(subtable, 8)
+  entry_selector = u16_at(subtable, 10)
+  range_shift = u16_at(subtable, 12)
+  entry_selector < 16
+    and search_range == 2 << entry_selector
+    and search_range <= 2 * segment_count(subtable) < 2 * search_range
+    and range_shift == 2 * segment_count(subtable) - search_range
+}
+
+// A search may rely on a last segment for U+FFFF alone to stop it.
+pub spec fn has_last_segment(subtable: [u8]) -> Bool {
+  count = segment_count(subtable)
+  count > 0
+    and start_code(subtable, count - 1) == 0xFFFF
+    and end_code(subtable, count - 1) == 0xFFFF
+}
+
 pub fn segment_glyph(subtable: [u8], segment: Size, character: u32) -> Int {
   start = start_code(subtable, segment)
   if character < start { return 0 }
@@ -146,6 +166,17 @@ pub fn is_whole(subtable: [u8], wanted_format: Int) -> Bool {
 pub spec fn is_well_formed(subtable: [u8]) -> Bool {
   (is_whole(subtable, 4) and has_sorted_segments(subtable))
     or (is_whole(subtable, 12) and has_sorted_groups(subtable))
+}
+
+// What OpenType asks of the fields that our lookup doesn't need, though other software may. The
+// language and the padding are 0.
+pub spec fn has_standard_fields(subtable: [u8]) -> Bool {
+  if format(subtable) != 4 { return u16_at(subtable, 2) == 0 and u32_at(subtable, 8) == 0 }
+
+  u16_at(subtable, 4) == 0
+    and u16_at(subtable, 14 + 2 * segment_count(subtable)) == 0
+    and has_true_hints(subtable)
+    and has_last_segment(subtable)
 }
 
 pub spec fn agree(a: [u8], b: [u8]) -> Bool {

@@ -17,11 +17,13 @@ pub spec fn is_exact(table: [u8], assignments: [Assignment]) -> Bool {
 }
 
 pub spec fn is_exact_subtable(subtable: [u8], assignments: [Assignment]) -> Bool {
-  opentype.is_well_formed(subtable) and every character: u32 {
-    if opentype.is_in_range(subtable, character) {
-      glyph_map.is_right_glyph(assignments, character, opentype.glyph(subtable, character))
+  opentype.is_well_formed(subtable)
+    and opentype.has_standard_fields(subtable)
+    and every character: u32 {
+      if opentype.is_in_range(subtable, character) {
+        glyph_map.is_right_glyph(assignments, character, opentype.glyph(subtable, character))
+      }
     }
-  }
 }
 
 pub spec fn subtables_agree(table: [u8]) -> Bool {
