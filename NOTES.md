@@ -15,7 +15,8 @@
 2. Every other character gives the missing-character drawing, glyph 0.
 3. The subtables that are written agree wherever their ranges overlap.
 4. If a subtable would overflow its length field, I'm told, and no character is dropped to fit.
-5. No other choice of runs and arrays would make my sixteen-bit subtable smaller.
+5. No other choice of runs and arrays would make my sixteen-bit subtable smaller, and no other choice
+   of groups would make my full-range one smaller.
 6. When I check a table, I'm told of every character on which its subtables disagree, and no other.
 7. A damaged table is refused, and never crashes my font builder.
 

@@ -26,12 +26,8 @@ export fn write(assignments: [Assignment]) -> List<u8> fails WriteError {
       and format4.is_least_length(length, glyph_map.from_assignments(assignments))
   }
 
-  claim if succeeds {
-    format4.is_least_length(
-      opentype.subtable_of(result, 0).size,
-      glyph_map.from_assignments(assignments),
-    )
-  }
+  claim if succeeds { opentype.format(opentype.subtable_of(result, 0)) == 4 }
+  claim if succeeds { is_smallest(result, glyph_map.from_assignments(assignments)) }
 
   glyphs = glyph_map.from_assignments(assignments)
   sixteen_bit = format4.write(glyphs)
@@ -51,6 +47,7 @@ fn needs_full_range(assignments: [Assignment]) -> Bool {
 export fn write_full_range(assignments: [Assignment]) -> List<u8> fails WriteError {
   claim succeeds == glyph_map.are_valid(assignments)
   claim if succeeds { is_exact(result, assignments) and subtables_agree(result) }
+  claim if succeeds { is_smallest(result, glyph_map.from_assignments(assignments)) }
 
   full_range = format12.write(glyph_map.from_assignments(assignments))
   table_of_one(directory.unicode_full_range, directory.windows_full_range, full_range)

@@ -19,6 +19,7 @@ data Group { start: Size, end: Size, first_glyph: Glyph }
 pub fn write(glyphs: GlyphMap) -> List<u8> {
   claim opentype.is_whole(result, 12) and opentype.has_sorted_groups(result)
   claim is_exact(result, glyphs) and opentype.has_standard_fields(result)
+  claim is_least_length(result.size, glyphs)
 
   groups = find_groups(glyphs)
   var output = List<u8>()
@@ -36,6 +37,7 @@ pub fn write(glyphs: GlyphMap) -> List<u8> {
   }
 
   proof lookups_are_exact(output, groups, glyphs)
+  proof nothing_is_shorter(groups, glyphs)
   output
 }
 
@@ -46,12 +48,26 @@ pub spec fn is_exact(subtable: [u8], glyphs: [Glyph]) -> Bool {
   }
 }
 
+// Whether no subtable that gives the same glyphs is shorter. Its header takes 16 bytes, and each
+// group takes 12.
+pub spec fn is_least_length(length: Int, glyphs: [Glyph]) -> Bool {
+  every other: List<u8> {
+    if opentype.has_sorted_groups(other) and is_exact(other, glyphs) {
+      length <= 16 + 12 * opentype.group_count(other)
+    }
+  }
+}
+
 // Every group costs the same, so making each as long as it can be gives the smallest subtable.
 fn find_groups(glyphs: GlyphMap) -> List<Group> {
   claim covers_up_to(result, glyphs, glyphs.size) and result.size <= glyphs.size
+  claim every group in result { starts_run(glyphs, group.start) }
 
   var groups = List<Group>(), start = 0
   while start < glyphs.size {
+    invariant if start < glyphs.size and glyphs[start] != missing { starts_run(glyphs, start) }
+    invariant every group in groups { starts_run(glyphs, group.start) }
+
     var end = start + 1
     first_glyph = glyphs[start]
     if first_glyph != missing {

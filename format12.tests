@@ -16,6 +16,11 @@ test "a group doesn't wrap around after the last glyph" {
   expect find_groups([0xFFFF, 0, 1]).size == 2
 }
 
+test "the longest run takes one group" {
+  glyphs = List.filled(0x1_0000, u16(0)) + List.filled_by(0xFFFF, step => u16(step + 1))
+  expect write(glyphs) == hex("000c 0000 0000001c 00000000 00000001  00010000 0001fffe 00000001")
+}
+
 test "every character looks up its glyph" (stretches: List<Stretch>) {
   glyphs = glyphs_from(stretches)
   subtable = write(glyphs)

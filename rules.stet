@@ -26,6 +26,18 @@ pub spec fn is_exact_subtable(subtable: [u8], assignments: [Assignment]) -> Bool
     }
 }
 
+// Whether each subtable is as short as its format allows.
+pub spec fn is_smallest(table: [u8], glyphs: [u16]) -> Bool {
+  every record in 0..opentype.record_count(table) {
+    subtable = opentype.subtable_of(table, record)
+    if opentype.format(subtable) == 4 {
+      format4.is_least_length(subtable.size, glyphs)
+    } else {
+      format12.is_least_length(subtable.size, glyphs)
+    }
+  }
+}
+
 pub spec fn subtables_agree(table: [u8]) -> Bool {
   every first in 0..opentype.record_count(table) {
     every second in 0..opentype.record_count(table) {

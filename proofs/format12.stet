@@ -1,4 +1,5 @@
-// Why the bytes of a format 12 subtable give each character its glyph.
+// Why the bytes of a format 12 subtable give each character its glyph, and why no subtable that
+// does so is shorter.
 
 part of format12
 
@@ -105,4 +106,62 @@ proof fn lookups_are_exact(subtable: [u8], groups: [Group], glyphs: [Glyph]) {
   claim opentype.has_sorted_groups(subtable) and is_exact(subtable, glyphs)
 
   first_lookups_are_exact(subtable, groups, glyphs, groups.size)
+}
+
+// Whether a character has a glyph, and can't share a group with an earlier one that has.
+spec fn starts_run(glyphs: [Glyph], character: Int) -> Bool {
+  before = glyph_of(glyphs, character - 1)
+  0 <= character < glyphs.size
+    and glyphs[character] != missing
+    and (before == missing or before + 1 != glyphs[character])
+}
+
+// No two runs start in the same group of another subtable. So if `count` of them start within its
+// first `other_count` groups, it has at least as many groups there.
+proof fn each_run_needs_a_group(
+  other: [u8],
+  other_count: Size,
+  groups: [Group],
+  count: Size,
+  glyphs: GlyphMap,
+) {
+  require opentype.has_sorted_groups(other), is_exact(other, glyphs)
+  require covers_up_to(groups, glyphs, glyphs.size)
+  require every group in groups { starts_run(glyphs, group.start) }
+  require other_count <= opentype.group_count(other), 0 < count <= groups.size
+  require not is_after(other, other_count, u32(groups[count - 1].start))
+  claim count <= other_count
+  decreases other_count
+
+  last = other_count - 1
+  start = u32(groups[count - 1].start)
+  lookups_near(other, last)
+  prove opentype.format12_glyph(other, start) != 0
+  if start < opentype.start_char_code(other, last) {
+    each_run_needs_a_group(other, last, groups, count, glyphs)
+  } else if count > 1 {
+    earlier = u32(groups[count - 2].start)
+    prove earlier < start and opentype.format12_glyph(other, earlier) != 0
+    prove opentype.format12_glyph(other, start - 1) == glyph_of(glyphs, start - 1)
+    prove not opentype.group_has(other, last, earlier)
+    each_run_needs_a_group(other, last, groups, count - 1, glyphs)
+  }
+}
+
+proof fn nothing_is_shorter(groups: [Group], glyphs: GlyphMap) {
+  require covers_up_to(groups, glyphs, glyphs.size), groups.size <= glyphs.size
+  require every group in groups { starts_run(glyphs, group.start) }
+  claim is_least_length(16 + 12 * groups.size, glyphs)
+
+  prove every other: List<u8> {
+    if opentype.has_sorted_groups(other) and is_exact(other, glyphs) {
+      groups.size <= opentype.group_count(other)
+    }
+  } by {
+    if groups.size > 0 {
+      lookups_after_the_last(other)
+      prove opentype.format12_glyph(other, u32(groups[groups.size - 1].start)) != 0
+      each_run_needs_a_group(other, opentype.group_count(other), groups, groups.size, glyphs)
+    }
+  }
 }
