@@ -9,6 +9,8 @@
 - **When format 4 overflows, should the writer fall back to format 12 alone?** It doesn't, since
   software that only reads format 4 would lose the whole font. It reports the overflow, and the
   caller can then ask for format 12 alone.
+- **Is a subtable damaged if its own length is odd?** We take it not to be, since the spare byte
+  changes no lookup. The odd counts that are refused are those that software might round either way.
 
 ## Rules that must always hold
 1. Every character that I assigned looks up exactly its drawing.
@@ -39,7 +41,8 @@ Reading:
 - The whole table is refused if it has no Unicode subtable, if one is damaged or is in a format other
   than 4 or 12, or if a Unicode encoding has two different subtables.
 - A subtable is damaged if its ranges overlap or are out of order, if it doesn't fit in its length or
-  its length doesn't fit in the table, if it has an odd count of bytes, or if it goes past U+10FFFF or
-  glyph 65,535.
-- These are accepted: unsorted records, wrong hints for searching, no segment for U+FFFF, and a
-  segment for U+FFFF alone whose array lies outside the subtable, which then has no glyph.
+  its length doesn't fit in the table, if an array runs past its end, if the count of bytes in its
+  lists or to an array is odd, or if it goes past U+10FFFF or glyph 65,535.
+- These are accepted: unsorted records, wrong hints for searching, spare bytes at a subtable's end,
+  no segment for U+FFFF, and a segment for U+FFFF alone whose array lies outside the subtable, which
+  then has no glyph.

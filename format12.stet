@@ -6,6 +6,7 @@ must not panic
 import ./errors { ReadError, refuse }
 import ./glyph_map { Glyph, GlyphMap, glyph_of, last_character, missing }
 import ./opentype
+import ./soundness
 
 part proofs/format12
 
@@ -85,7 +86,7 @@ fn find_groups(glyphs: GlyphMap) -> List<Group> {
 pub fn read(table: [u8], offset: Size) -> GlyphMap fails ReadError {
   proved require table.be16(offset) == 12
 
-  claim if succeeds { opentype.is_well_formed(opentype.subtable_at(table, offset)) }
+  claim succeeds == soundness.is_sound_format12(opentype.subtable_at(table, offset))
   claim if succeeds { is_exact(opentype.subtable_at(table, offset), result) }
 
   length = table.be32(offset + 4) else refuse(:truncated, offset)
@@ -97,6 +98,7 @@ pub fn read(table: [u8], offset: Size) -> GlyphMap fails ReadError {
   for index in 0..group_count {
     invariant glyphs.size
       == if index == 0 { 0 } else { opentype.end_char_code(subtable, index - 1) + 1 }
+    invariant every earlier in 0..index { soundness.is_sound_group(subtable, earlier) }
     invariant if opentype.has_sorted_groups(subtable) {
       every character, glyph in glyphs {
         opentype.format12_glyph(subtable, u32(character)) == glyph

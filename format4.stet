@@ -14,6 +14,7 @@ import ./errors { ReadError, WriteError, refuse }
 import ./glyph_map { Glyph, GlyphMap, glyph_of, missing }
 import ./opentype
 import ./segments { Segment }
+import ./soundness
 
 part proofs/format4
 
@@ -155,7 +156,7 @@ fn to_bytes(words: [u16]) -> List<u8> {
 pub fn read(table: [u8], offset: Size) -> GlyphMap fails ReadError {
   proved require table.be16(offset) == 4
 
-  claim if succeeds { opentype.is_well_formed(opentype.subtable_at(table, offset)) }
+  claim succeeds == soundness.is_sound_format4(opentype.subtable_at(table, offset))
   claim if succeeds {
     is_exact(opentype.subtable_at(table, offset), result) and result.size <= 0x1_0000
   }
@@ -170,6 +171,8 @@ pub fn read(table: [u8], offset: Size) -> GlyphMap fails ReadError {
   for index in 0..list_size / 2 {
     invariant every earlier in 0..index { opentype.end_code(subtable, earlier) < glyphs.size }
     invariant every earlier in 0..index { opentype.is_segment_in_order(subtable, earlier) }
+    invariant every earlier in 0..index { soundness.is_sound_segment(subtable, earlier) }
+    invariant glyphs.size == if index == 0 { 0 } else { opentype.end_code(subtable, index - 1) + 1 }
     invariant every character, glyph in glyphs {
       opentype.format4_glyph(subtable, u32(character)) == glyph
     }

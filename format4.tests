@@ -48,15 +48,17 @@ test "U+FFFF can have a glyph, and characters above it are left to format 12" {
   expect opentype.format4_glyph(write(glyphs), 0x1_0000) == 0
 }
 
-test "the longest subtable is written, and one more glyph overflows" {
+test "the longest subtable is written and read, and one more glyph overflows" {
   expect write(scattered(32_751)).size == 65_534
+  expect read(write(scattered(32_751)), 0)[..32_751] == scattered(32_751)
   expect_exact(scattered(32_751), [0, 32_750, 32_751])
   expect write(scattered(32_752)) fails :overflow(65_536)
 }
 
-test "the most segments that fit are written, and one more overflows" {
+test "the most segments that fit are written and read, and one more overflows" {
   glyphs = List.filled_by(8_189 * 8, character => u16(if character % 8 == 0 { 1 } else { 0 }))
   expect write(glyphs[..8_188 * 8]).size == 65_528
+  expect read(write(glyphs[..8_188 * 8]), 0)[..8_188 * 8] == glyphs[..8_188 * 8]
   expect write(glyphs) fails :overflow(65_536)
 }
 
@@ -91,6 +93,24 @@ test "segments may share an array, and add a delta to all but its missing glyphs
 test "junk in the last segment's distance means that U+FFFF is missing" {
   subtable = subtable_with(1, "ffff 0000 ffff 0001 {each("ffff", "0002")}")
   expect glyph_map.to_assignments(read(subtable, 0)) == []
+}
+
+test "any other character whose array is outside the subtable is refused, even alone" {
+  (last, first) = each(("0041", "0041"), ("fffe", "fffe"), ("ffff", "fffe"))
+  subtable = subtable_with(1, "{last} 0000 {first} 0000 {each("fffe", "0002")}")
+  expect read(subtable, 0) fails ReadError { reason: :array_outside_subtable, offset: 22 }
+}
+
+test "U+FFFF's array is read like any other if it's inside the subtable" {
+  expect read(subtable_with(1, "ffff 0000 ffff 0001 0002 0007"), 0)[0xFFFF] == 8
+  expect read(subtable_with(1, "ffff 0000 ffff 0001 0001 0007"), 0) fails ReadError {
+    reason: :odd_size,
+    offset: 22,
+  }
+}
+
+test "a subtable may have spare bytes at its end, even an odd number" {
+  expect read(subtable_with(1, "0001 0000 0001 0004 0000 {each("ff", "ffff")}"), 0) == [0, 5]
 }
 
 test "a damaged subtable is refused, with the place" {
