@@ -20,7 +20,7 @@
 5. No other choice of runs and arrays would make my sixteen-bit subtable smaller, and no other choice
    of groups would make my full-range one smaller.
 6. When I check a table, I'm told of every character on which its subtables disagree, and no other.
-7. A damaged table is refused, and never crashes my font builder.
+7. A damaged table is refused, and never crashes my font builder. A sound one is read, however large.
 
 ## Other rules
 Writing:
@@ -39,7 +39,7 @@ Reading:
   preferred one. Each other subtable is compared with it.
 - A subtable that several encodings share is reported once, under the most preferred of them.
 - The whole table is refused if it has no Unicode subtable, if one is damaged or is in a format other
-  than 4 or 12, or if a Unicode encoding has two different subtables.
+  than 4 or 12, or if a Unicode encoding has subtables at two different offsets.
 - A subtable is damaged if its ranges overlap or are out of order, if it doesn't fit in its length or
   its length doesn't fit in the table, if an array runs past its end, if the count of bytes in its
   lists or to an array is odd, or if it goes past U+10FFFF or glyph 65,535.

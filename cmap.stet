@@ -8,6 +8,7 @@ import ./format12
 import ./format4
 import ./glyph_map { Assignment, glyph_of, missing }
 import ./opentype
+import ./soundness
 import ./subtables { Subtable }
 
 part rules
@@ -95,6 +96,7 @@ pub type CharacterMap {
 
 // Reads every Unicode subtable of a `cmap` table.
 export fn CharacterMap.read(table: [u8]) -> CharacterMap fails ReadError {
+  claim succeeds == soundness.is_sound_table(table)
   claim if succeeds { result.is_reading_of(table) }
   claim terminates
 

@@ -147,6 +147,14 @@ test "a table that can't be read in full is refused" {
   }
 }
 
+test "a record may repeat, and a skipped one may lead anywhere" {
+  windows = Record { encoding: encoding(3, 1), offset: 36 }
+  symbol = Record { encoding: encoding(3, 0), offset: 0xFFFF_FFFF }
+  table = directory.write([windows, symbol, windows, Record { ..symbol, offset: 1 }])
+  map = CharacterMap.read(table + format4.write([1]))
+  expect map.assignments() == [assign(0, 1)] and map.disagreements() == []
+}
+
 test "a table that's cut short anywhere is refused" {
   // The last character decides which format comes at the end.
   table = write([assign(65, 9), assign(66, 7), assign(67, 5), assign(each(0x100, 0x1_0000), 1)])

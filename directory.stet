@@ -4,6 +4,7 @@ must not panic
 
 import ./errors { ReadError, refuse }
 import ./opentype
+import ./soundness
 
 const header_size = 4
 const record_size = 8
@@ -30,6 +31,16 @@ pub const unicode_encodings = [
 // Where an encoding's subtable is, from the start of the table. Several encodings may share one.
 pub data Record { encoding: Encoding, offset: u32 }
 
+// Whether the table has this record at `index`.
+pub spec fn Record.is_at(self, table: [u8], index: Size) -> Bool {
+  @encoding.is_at(table, index) and @offset == opentype.offset_of(table, index)
+}
+
+pub spec fn Encoding.is_at(self, table: [u8], index: Size) -> Bool {
+  @platform_id == opentype.platform_id(table, index)
+    and @encoding_id == opentype.encoding_id(table, index)
+}
+
 // Returns where the record at this index is, and so where a directory of this many ends.
 pub fn size(record_count: Size) -> Int { header_size + record_size * record_count }
 
@@ -54,9 +65,10 @@ pub fn write(records: [Record]) -> List<u8> {
 
 // Accepts the records in any order.
 pub fn read(table: [u8]) -> List<Record> fails ReadError {
+  claim succeeds == soundness.has_sound_directory(table)
   claim if succeeds {
     result.size == opentype.record_count(table) and every index, record in result {
-      record.offset == opentype.offset_of(table, index)
+      record.is_at(table, index)
         and unicode_encodings.has(record.encoding) == opentype.is_unicode(table, index)
     }
   }

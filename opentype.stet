@@ -143,14 +143,16 @@ pub spec fn is_group_in_order(subtable: [u8], group: Size) -> Bool {
 
 // A table has a 4-byte header, and then a record of 8 bytes for each encoding.
 pub fn record_count(table: [u8]) -> Int { u16_at(table, 2) }
+pub fn platform_id(table: [u8], record: Size) -> Int { u16_at(table, 4 + 8 * record) }
+pub fn encoding_id(table: [u8], record: Size) -> Int { u16_at(table, 6 + 8 * record) }
 pub fn offset_of(table: [u8], record: Size) -> Int { u32_at(table, 8 + 8 * record) }
 
 // Unicode's own platform is 0, where encodings 5 and 6 are for other kinds of subtable. Windows
 // is 3.
 pub fn is_unicode(table: [u8], record: Size) -> Bool {
-  platform_id = u16_at(table, 4 + 8 * record)
-  encoding_id = u16_at(table, 6 + 8 * record)
-  (platform_id == 0 and encoding_id <= 4) or (platform_id == 3 and encoding_id is 1 | 10)
+  platform = platform_id(table, record)
+  encoding = encoding_id(table, record)
+  (platform == 0 and encoding <= 4) or (platform == 3 and encoding is 1 | 10)
 }
 
 pub fn subtable_of(table: [u8], record: Size) -> [u8] {

@@ -2,6 +2,35 @@
 
 import ./opentype
 
+pub spec fn is_sound_table(table: [u8]) -> Bool {
+  count = opentype.record_count(table)
+  has_sound_directory(table)
+    and any record in 0..count { opentype.is_unicode(table, record) }
+    and every record in 0..count {
+      if opentype.is_unicode(table, record) {
+        is_sound_subtable(opentype.subtable_of(table, record)) and has_no_rival(table, record)
+      }
+    }
+}
+
+// Whether the version is 0, and all the records are there.
+pub spec fn has_sound_directory(table: [u8]) -> Bool {
+  opentype.u16_at(table, 0) == 0 and 4 + 8 * opentype.record_count(table) <= table.size
+}
+
+// Whether every record with this one's encoding leads to the same place.
+pub spec fn has_no_rival(table: [u8], record: Size) -> Bool {
+  every other in 0..opentype.record_count(table) {
+    opentype.platform_id(table, other) != opentype.platform_id(table, record)
+      or opentype.encoding_id(table, other) != opentype.encoding_id(table, record)
+      or opentype.offset_of(table, other) == opentype.offset_of(table, record)
+  }
+}
+
+pub spec fn is_sound_subtable(subtable: [u8]) -> Bool {
+  is_sound_format4(subtable) or is_sound_format12(subtable)
+}
+
 pub spec fn is_sound_format4(subtable: [u8]) -> Bool {
   opentype.is_whole(subtable, 4)
     and opentype.u16_at(subtable, 6) % 2 == 0

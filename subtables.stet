@@ -8,6 +8,7 @@ import ./format12
 import ./format4
 import ./glyph_map { GlyphMap, glyph_of }
 import ./opentype
+import ./soundness
 
 // If several encodings share a subtable, it goes by the one that software prefers.
 pub data Subtable { encoding: Encoding, is_full_range: Bool, glyphs: GlyphMap }
@@ -30,8 +31,20 @@ pub spec fn differ_on(a: Subtable, b: Subtable, character: Int) -> Bool {
     and glyph_of(a.glyphs, character) != glyph_of(b.glyphs, character)
 }
 
+// Whether the record's subtable is sound, and is the only one that its encoding has.
+pub spec fn is_readable(table: [u8], records: [Record], record: Record) -> Bool {
+  soundness.is_sound_subtable(opentype.subtable_at(table, record.offset))
+    and every other in records {
+      other.encoding != record.encoding or other.offset == record.offset
+    }
+}
+
 // Returns each Unicode subtable once, with those that software prefers first.
 pub fn read(table: [u8], records: [Record]) -> List<Subtable> fails ReadError {
+  claim succeeds == every record in records {
+    if directory.unicode_encodings.has(record.encoding) { is_readable(table, records, record) }
+  }
+
   claim if succeeds {
     every subtable in result {
       any record in records { subtable.is_at(table, record) }
@@ -51,10 +64,13 @@ pub fn read(table: [u8], records: [Record]) -> List<Subtable> fails ReadError {
     invariant offsets.size == subtables.size
     invariant every at, subtable in subtables {
       subtable.is_reading_of(opentype.subtable_at(table, offsets[at]))
+        and soundness.is_sound_subtable(opentype.subtable_at(table, offsets[at]))
     }
 
     invariant every record in records {
-      if directory.unicode_encodings[..done].has(record.encoding) { offsets.has(record.offset) }
+      if directory.unicode_encodings[..done].has(record.encoding) {
+        offsets.has(record.offset) and is_readable(table, records, record)
+      }
     }
 
     record = records.first_where(record => record.encoding == encoding) else continue
@@ -71,6 +87,7 @@ pub fn read(table: [u8], records: [Record]) -> List<Subtable> fails ReadError {
 }
 
 fn read_one(table: [u8], record: Record) -> Subtable fails ReadError {
+  claim succeeds == soundness.is_sound_subtable(opentype.subtable_at(table, record.offset))
   claim if succeeds {
     result.is_reading_of(opentype.subtable_at(table, record.offset))
   }
