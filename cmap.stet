@@ -27,7 +27,15 @@ export fn write(assignments: [Assignment]) -> List<u8> fails WriteError {
       and format4.is_least_length(length, glyph_map.from_assignments(assignments))
   }
 
-  claim if succeeds { opentype.format(opentype.subtable_of(result, 0)) == 4 }
+  claim if succeeds { soundness.is_sound_table(result) }
+  claim if succeeds {
+    if any item in assignments { item.character > 0xFFFF and item.glyph != 0 } {
+      has_both_formats(result)
+    } else {
+      has_only_format4(result)
+    }
+  }
+
   claim if succeeds { is_smallest(result, glyph_map.from_assignments(assignments)) }
 
   glyphs = glyph_map.from_assignments(assignments)
@@ -48,6 +56,10 @@ fn needs_full_range(assignments: [Assignment]) -> Bool {
 export fn write_full_range(assignments: [Assignment]) -> List<u8> fails WriteError {
   claim succeeds == glyph_map.are_valid(assignments)
   claim if succeeds { is_exact(result, assignments) and subtables_agree(result) }
+  claim if succeeds {
+    soundness.is_sound_table(result) and has_only_format12(result)
+  }
+
   claim if succeeds { is_smallest(result, glyph_map.from_assignments(assignments)) }
 
   full_range = format12.write(glyph_map.from_assignments(assignments))
@@ -57,7 +69,9 @@ export fn write_full_range(assignments: [Assignment]) -> List<u8> fails WriteErr
 fn table_of_one(unicode: Encoding, windows: Encoding, subtable: [u8]) -> List<u8> {
   proved require opentype.is_whole(subtable, 4) or opentype.is_whole(subtable, 12)
 
-  claim opentype.record_count(result) == 2
+  claim opentype.record_count(result) == 2 and soundness.has_sound_directory(result)
+  claim unicode.is_at(result, 0) and windows.is_at(result, 1)
+  claim result.size == 20 + subtable.size
   claim every record in 0..2 { opentype.subtable_of(result, record) == subtable }
 
   offset = u32(directory.size(2))
@@ -68,7 +82,7 @@ fn table_of_one(unicode: Encoding, windows: Encoding, subtable: [u8]) -> List<u8
 fn table_of_both(sixteen_bit: [u8], full_range: [u8]) -> List<u8> {
   proved require opentype.is_whole(sixteen_bit, 4), opentype.is_whole(full_range, 12)
 
-  claim opentype.record_count(result) == 4
+  claim has_both_formats(result) and soundness.has_sound_directory(result)
   claim every record in 0..4 {
     opentype.subtable_of(result, record) == if record % 2 == 0 { sixteen_bit } else { full_range }
   }

@@ -49,7 +49,8 @@ pub fn write(records: [Record]) -> List<u8> {
   require records.size <= u16.max_value()
 
   claim result.size == size(records.size) and opentype.record_count(result) == records.size
-  claim every index, record in records { opentype.offset_of(result, index) == record.offset }
+  claim soundness.has_sound_directory(result)
+  claim every index, record in records { record.is_at(result, index) }
 
   var output = List<u8>()
   output.put_be16(0)  // version

@@ -18,7 +18,7 @@ data Group { start: Size, end: Size, first_glyph: Glyph }
 
 // Even a group for every character would take only 13 MB, so the 32-bit length can't overflow.
 pub fn write(glyphs: GlyphMap) -> List<u8> {
-  claim opentype.is_whole(result, 12) and opentype.has_sorted_groups(result)
+  claim soundness.is_sound_format12(result)
   claim is_exact(result, glyphs) and opentype.has_standard_fields(result)
   claim is_least_length(result.size, glyphs)
 
@@ -38,6 +38,7 @@ pub fn write(glyphs: GlyphMap) -> List<u8> {
   }
 
   proof lookups_are_exact(output, groups, glyphs)
+  proof groups_are_sound(output, groups, glyphs)
   proof nothing_is_shorter(groups, glyphs)
   output
 }

@@ -37,7 +37,10 @@ pub fn write(glyphs: GlyphMap) -> List<u8> fails WriteError {
     opentype.has_sorted_segments(result) and is_exact(result, glyphs)
   }
 
-  claim if succeeds { opentype.has_standard_fields(result) }
+  claim if succeeds {
+    opentype.has_standard_fields(result) and soundness.is_sound_format4(result)
+  }
+
   claim if succeeds { is_least_length(result.size, glyphs) }
   claim if fails WriteError(error) {
     error is :overflow(length) and length > 65_535 and is_least_length(length, glyphs)
@@ -113,7 +116,7 @@ fn encode(lists: Lists, length: u16) -> List<u8> {
   proved require length == fixed_size + 8 * lists.ends.size + 2 * lists.arrays.size
 
   claim opentype.is_whole(result, 4) and result.size == length and stores(result, lists)
-  claim opentype.has_true_hints(result)
+  claim opentype.u16_at(result, 6) == 2 * lists.ends.size and opentype.has_true_hints(result)
   claim opentype.u16_at(result, 4) == 0 and opentype.u16_at(result, 14 + 2 * lists.ends.size) == 0
 
   Lists { ends, starts, deltas, distances, arrays } = lists

@@ -183,7 +183,7 @@ pub spec fn is_well_formed(subtable: [u8]) -> Bool {
 }
 
 // What OpenType asks of the fields that our lookup doesn't need, though other software may. The
-// language and the padding are 0.
+// language and the padding are 0, and no lookup leaves the subtable.
 pub spec fn has_standard_fields(subtable: [u8]) -> Bool {
   if format(subtable) != 4 { return u16_at(subtable, 2) == 0 and u32_at(subtable, 8) == 0 }
 
@@ -191,6 +191,7 @@ pub spec fn has_standard_fields(subtable: [u8]) -> Bool {
     and u16_at(subtable, 14 + 2 * segment_count(subtable)) == 0
     and has_true_hints(subtable)
     and has_last_segment(subtable)
+    and every segment in 0..segment_count(subtable) { is_run_or_whole_array(subtable, segment) }
 }
 
 pub spec fn agree(a: [u8], b: [u8]) -> Bool {

@@ -26,6 +26,40 @@ pub spec fn is_exact_subtable(subtable: [u8], assignments: [Assignment]) -> Bool
     }
 }
 
+// These three say which records a table has, in order, and that it has room for just one copy of
+// each subtable.
+pub spec fn has_only_format4(table: [u8]) -> Bool {
+  opentype.record_count(table) == 2
+    and record_of(table, 0) == (0, 3, 4)
+    and record_of(table, 1) == (3, 1, 4)
+    and table.size == 20 + opentype.subtable_of(table, 0).size
+}
+
+pub spec fn has_only_format12(table: [u8]) -> Bool {
+  opentype.record_count(table) == 2
+    and record_of(table, 0) == (0, 4, 12)
+    and record_of(table, 1) == (3, 10, 12)
+    and table.size == 20 + opentype.subtable_of(table, 0).size
+}
+
+pub spec fn has_both_formats(table: [u8]) -> Bool {
+  opentype.record_count(table) == 4
+    and record_of(table, 0) == (0, 3, 4)
+    and record_of(table, 1) == (0, 4, 12)
+    and record_of(table, 2) == (3, 1, 4)
+    and record_of(table, 3) == (3, 10, 12)
+    and table.size == 36 + opentype.subtable_of(table, 0).size + opentype.subtable_of(table, 1).size
+}
+
+// Returns a record's platform and encoding, and its subtable's format.
+spec fn record_of(table: [u8], record: Size) -> (Int, Int, Int) {
+  (
+    opentype.platform_id(table, record),
+    opentype.encoding_id(table, record),
+    opentype.format(opentype.subtable_of(table, record)),
+  )
+}
+
 // Whether each subtable is as short as its format allows.
 pub spec fn is_smallest(table: [u8], glyphs: [u16]) -> Bool {
   every record in 0..opentype.record_count(table) {

@@ -108,6 +108,16 @@ proof fn lookups_are_exact(subtable: [u8], groups: [Group], glyphs: [Glyph]) {
   first_lookups_are_exact(subtable, groups, glyphs, groups.size)
 }
 
+// A group's last glyph is one of the map's, so it fits in 16 bits.
+proof fn groups_are_sound(subtable: [u8], groups: [Group], glyphs: GlyphMap) {
+  require covers_up_to(groups, glyphs, glyphs.size)
+  require every index, group in groups { stores(subtable, index, group) }
+  claim every index in 0..groups.size { soundness.is_sound_group(subtable, index) } by {
+    spec group = groups[index]
+    prove glyphs[group.end - 1] == group.first_glyph + (group.end - 1 - group.start)
+  }
+}
+
 // Whether a character has a glyph, and can't share a group with an earlier one that has.
 spec fn starts_run(glyphs: [Glyph], character: Int) -> Bool {
   before = glyph_of(glyphs, character - 1)
