@@ -21,6 +21,8 @@
    of groups would make my full-range one smaller.
 6. When I check a table, I'm told of every character on which its subtables disagree, and no other.
 7. A damaged table is refused, and never crashes my font builder. A sound one is read, however large.
+8. A table that I wrote reads back the same. If I read a table and write its assignments again, no
+   character's drawing changes.
 
 ## Other rules
 Writing:

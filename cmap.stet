@@ -11,7 +11,7 @@ import ./opentype
 import ./soundness
 import ./subtables { Subtable }
 
-part rules
+part rules, proofs/cmap
 
 // Returns a `cmap` table with a format 4 subtable, and also a format 12 one if a character above
 // U+FFFF has a drawing. The assignments may be in any order.

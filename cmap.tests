@@ -90,6 +90,24 @@ test "a table that was written reads back the same" (sample: Sample) {
   }
 }
 
+test "a font the size of a Chinese one is read, and written again unchanged" {
+  // Most of the ideographs are scattered. The rest are pairs, each of which takes a segment.
+  var assignments = List.filled_by(20_992, at => assign(u32(0x4E00 + at), u16(30_000 - at)))
+  for pair in 0..2_700 {
+    for step in 0..2 {
+      assignments.push(assign(u32(0xA100 + 8 * pair + step), u16(pair + step + 1)))
+    }
+  }
+
+  assignments.push(assign(0x2_0000, 40_000))
+  table = write(assignments)
+  expect opentype.subtable_of(table, 0).size == 24 + (8 + 2 * 20_992) + 8 * 2_700
+
+  map = CharacterMap.read(table)
+  expect map.assignments() == assignments and map.disagreements() == []
+  expect write(map.assignments()) == table
+}
+
 test "the list of assignments reaches both ends of each range, and the last glyph" {
   assignments = [0, 0xD800, 0xFFFE, 0xFFFF, 0x1_0000, 0x10_FFFF].map(at => assign(u32(at), 0xFFFF))
   expect CharacterMap.read(write(assignments.reversed())).assignments() == assignments

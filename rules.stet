@@ -133,3 +133,34 @@ pub proof fn checking_is_exact(table: [u8], map: CharacterMap, character: u32) {
       }
     }
 }
+
+// A table that was written is always read. Its map has just what was assigned, and no disagreement.
+pub proof fn reading_undoes_writing(assignments: [Assignment], character: u32) {
+  claim if write(assignments) returns table {
+    map = CharacterMap.read(table)
+    glyph_map.is_right_glyph(assignments, character, map.glyph(character))
+      and map.disagreements().is_empty()
+  }
+
+  claim if write_full_range(assignments) returns table {
+    map = CharacterMap.read(table)
+    glyph_map.is_right_glyph(assignments, character, map.glyph(character))
+      and map.disagreements().is_empty()
+  }
+
+  if write(assignments) returns table { reads_back(table, assignments, character) }
+  if write_full_range(assignments) returns table { reads_back(table, assignments, character) }
+}
+
+// A font builder that reads a table and writes its assignments again changes no character's glyph.
+// Only format 4 can refuse them, by overflowing.
+pub proof fn rewriting_loses_nothing(map: CharacterMap, character: u32) {
+  spec assignments = map.assignments()
+
+  claim CharacterMap.read(write_full_range(assignments)).glyph(character) == map.glyph(character)
+  claim if write(assignments) returns table {
+    CharacterMap.read(table).glyph(character) == map.glyph(character)
+  }
+
+  reading_undoes_writing(assignments, character)
+}

@@ -1,0 +1,39 @@
+// Why a table that was written reads back the same.
+
+part of cmap
+
+// What both writers claim of their table.
+spec fn is_written(table: [u8], assignments: [Assignment]) -> Bool {
+  is_exact(table, assignments)
+    and subtables_agree(table)
+    and soundness.is_sound_table(table)
+    and every record in 0..opentype.record_count(table) { opentype.is_unicode(table, record) }
+}
+
+// The main subtable has the widest range, so no assigned character is outside it.
+proof fn main_is_exact(table: [u8], assignments: [Assignment], map: CharacterMap, character: u32) {
+  require is_written(table, assignments), map.is_reading_of(table)
+  claim glyph_map.is_right_glyph(assignments, character, glyph_of(map.main.glyphs, character))
+
+  spec last = opentype.subtable_of(table, opentype.record_count(table) - 1)
+  prove opentype.is_unicode(table, opentype.record_count(table) - 1)
+  prove map.main.is_full_range or opentype.format(last) == 4
+}
+
+proof fn nothing_disagrees(table: [u8], assignments: [Assignment], map: CharacterMap) {
+  require is_written(table, assignments), map.is_reading_of(table)
+  claim map.disagreements().is_empty()
+
+  if map.disagreements().first() is some(item) { checking_is_exact(table, map, item.character) }
+}
+
+proof fn reads_back(table: [u8], assignments: [Assignment], character: u32) {
+  require is_written(table, assignments)
+  claim glyph_map.is_right_glyph(assignments, character, CharacterMap.read(table).glyph(character))
+  claim CharacterMap.read(table).disagreements().is_empty()
+
+  if CharacterMap.read(table) returns map {
+    main_is_exact(table, assignments, map, character)
+    nothing_disagrees(table, assignments, map)
+  }
+}
