@@ -107,18 +107,29 @@ pub type CharacterMap {
   skipped: List<Encoding>,
 }
   claim @main.is_full_range or every other in @others { not other.is_full_range }
+  claim subtables.are_in_order(@others)
 
 // Reads every Unicode subtable of a `cmap` table.
 export fn CharacterMap.read(table: [u8]) -> CharacterMap fails ReadError {
   claim succeeds == soundness.is_sound_table(table)
   claim if succeeds { result.is_reading_of(table) }
+  claim if succeeds { result.has_preferred_main(table) }
+  claim if succeeds { result.has_preferred_names(table) }
   claim terminates
 
   records = directory.read(table)
   var others = subtables.read(table, records)
   if others.is_empty() { refuse(:no_unicode_subtable, 0) }
 
+  prove every subtable in others { has_preferred_name(table, subtable) } by {
+    name_is_preferred(table, records, subtable)
+  }
+
+  spec all = others
   main = others.remove(others.find_where(subtable => subtable.is_full_range) else 0)
+  prove all.has(main)
+  prove every other in others { all.has(other) }
+  prove every other in others { other.encoding.rank() != main.encoding.rank() }
   encodings = records.map(record => record.encoding)
   skipped = encodings.filter(encoding => not directory.unicode_encodings.has(encoding))
   CharacterMap { main, others, skipped }

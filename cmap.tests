@@ -138,6 +138,26 @@ test "lookups use a full-range subtable if there is one, and else prefer Windows
   expect CharacterMap.read(table_of([unicode, full_range, windows])).glyph(0) == 3
 }
 
+test "of any two encodings, lookups use the preferred one, unless only the other is full-range" {
+  order = [(3, 10), (0, 4), (3, 1), (0, 3), (0, 2), (0, 1), (0, 0)].map(
+    ids => encoding(u16(ids.0), u16(ids.1))
+  )
+  for rank, better in order {
+    for worse in order[rank + 1..] {
+      for (better_subtable, worse_subtable, glyph) in [
+        (format4.write([1]), format4.write([2]), 1),
+        (format12.write([1]), format12.write([2]), 1),
+        (format12.write([1]), format4.write([2]), 1),
+        (format4.write([1]), format12.write([2]), 2),
+      ] {
+        parts = [(better, better_subtable), (worse, worse_subtable)]
+        expect CharacterMap.read(table_of(parts)).glyph(0) == glyph
+        expect CharacterMap.read(table_of(parts.reversed())).glyph(0) == glyph
+      }
+    }
+  }
+}
+
 test "encodings that aren't Unicode's characters are skipped and listed" {
   variations = (encoding(0, 5), hex("000e 0000000a 00000000"))
   mac_roman = (encoding(1, 0), hex("0006 000a 0000 0000 0000"))

@@ -41,6 +41,8 @@ pub spec fn Encoding.is_at(self, table: [u8], index: Size) -> Bool {
     and @encoding_id == opentype.encoding_id(table, index)
 }
 
+pub spec fn Encoding.rank(self) -> Int { opentype.rank(@platform_id, @encoding_id) }
+
 // Returns where the record at this index is, and so where a directory of this many ends.
 pub fn size(record_count: Size) -> Int { header_size + record_size * record_count }
 

@@ -155,6 +155,24 @@ pub fn is_unicode(table: [u8], record: Size) -> Bool {
   (platform == 0 and encoding <= 4) or (platform == 3 and encoding is 1 | 10)
 }
 
+// Where a Unicode encoding comes in the order that software prefers, starting from 0.
+pub spec fn rank(platform: Int, encoding: Int) -> Int {
+  match (platform, encoding) {
+    (3, 10) => 0
+    (0, 4) => 1
+    (3, 1) => 2
+    (0, 3) => 3
+    (0, 2) => 4
+    (0, 1) => 5
+    (0, 0) => 6
+    else => 7
+  }
+}
+
+pub spec fn rank_of(table: [u8], record: Size) -> Int {
+  rank(platform_id(table, record), encoding_id(table, record))
+}
+
 pub fn subtable_of(table: [u8], record: Size) -> [u8] {
   subtable_at(table, offset_of(table, record))
 }

@@ -99,6 +99,40 @@ spec fn is_in(table: [u8], subtable: Subtable) -> Bool {
   }
 }
 
+// Whether the main subtable is the most preferred one in format 12, or else the most preferred one.
+pub spec fn CharacterMap.has_preferred_main(self, table: [u8]) -> Bool {
+  every record in 0..opentype.record_count(table) {
+    if opentype.is_unicode(table, record) {
+      is_full_range = opentype.format(opentype.subtable_of(table, record)) == 12
+      if is_full_range == @main.is_full_range {
+        @main.encoding.rank() <= opentype.rank_of(table, record)
+      } else {
+        @main.is_full_range
+      }
+    }
+  }
+}
+
+// Whether each subtable goes by the most preferred of the encodings that lead to it, and so is
+// there only once.
+pub spec fn CharacterMap.has_preferred_names(self, table: [u8]) -> Bool {
+  has_preferred_name(table, @main) and every other in @others {
+    has_preferred_name(table, other) and other.encoding != @main.encoding
+  }
+}
+
+spec fn has_preferred_name(table: [u8], subtable: Subtable) -> Bool {
+  any record in 0..opentype.record_count(table) {
+    subtable.encoding.is_at(table, record)
+      and opentype.is_unicode(table, record)
+      and subtable.is_reading_of(opentype.subtable_of(table, record))
+      and every other in 0..opentype.record_count(table) {
+        opentype.offset_of(table, other) != opentype.offset_of(table, record)
+          or subtable.encoding.rank() <= opentype.rank_of(table, other)
+      }
+  }
+}
+
 pub spec fn Disagreement.is_between(self, main: Subtable, other: Subtable) -> Bool {
   subtables.differ_on(main, other, @character)
     and @main_encoding == main.encoding

@@ -39,6 +39,20 @@ pub spec fn is_readable(table: [u8], records: [Record], record: Record) -> Bool 
     }
 }
 
+// Whether the subtable is this record's, and no encoding that software prefers shares it.
+pub spec fn Subtable.is_named_by(self, table: [u8], records: [Record], record: Record) -> Bool {
+  @encoding == record.encoding and @is_at(table, record) and every other in records {
+    other.offset != record.offset or @encoding.rank() <= other.encoding.rank()
+  }
+}
+
+// Whether each subtable's encoding is preferred to those after it.
+pub spec fn are_in_order(subtables: [Subtable]) -> Bool {
+  every index, subtable in subtables {
+    every earlier in subtables[..index] { earlier.encoding.rank() < subtable.encoding.rank() }
+  }
+}
+
 // Returns each Unicode subtable once, with those that software prefers first.
 pub fn read(table: [u8], records: [Record]) -> List<Subtable> fails ReadError {
   claim succeeds == every record in records {
@@ -46,15 +60,17 @@ pub fn read(table: [u8], records: [Record]) -> List<Subtable> fails ReadError {
   }
 
   claim if succeeds {
-    every subtable in result {
-      any record in records { subtable.is_at(table, record) }
+    are_in_order(result) and every subtable in result {
+      any record in records { subtable.is_named_by(table, records, record) }
     }
   }
 
   claim if succeeds {
     every record in records {
       if directory.unicode_encodings.has(record.encoding) {
-        any subtable in result { subtable.is_at(table, record) }
+        any subtable in result {
+          subtable.is_at(table, record) and subtable.encoding.rank() <= record.encoding.rank()
+        }
       }
     }
   }
@@ -62,6 +78,12 @@ pub fn read(table: [u8], records: [Record]) -> List<Subtable> fails ReadError {
   var subtables = List<Subtable>(), offsets = List<u32>()
   for done, encoding in directory.unicode_encodings {
     invariant offsets.size == subtables.size
+    invariant are_in_order(subtables)
+    invariant every subtable in subtables {
+      subtable.encoding.rank() < done
+        and any record in records { subtable.is_named_by(table, records, record) }
+    }
+
     invariant every at, subtable in subtables {
       subtable.is_reading_of(opentype.subtable_at(table, offsets[at]))
         and soundness.is_sound_subtable(opentype.subtable_at(table, offsets[at]))
@@ -69,8 +91,15 @@ pub fn read(table: [u8], records: [Record]) -> List<Subtable> fails ReadError {
 
     invariant every record in records {
       if directory.unicode_encodings[..done].has(record.encoding) {
-        offsets.has(record.offset) and is_readable(table, records, record)
+        is_readable(table, records, record) and any at, offset in offsets {
+          offset == record.offset and subtables[at].encoding.rank() <= record.encoding.rank()
+        }
       }
+    }
+
+    prove encoding.rank() == done
+    prove every other in records {
+      directory.unicode_encodings[..done].has(other.encoding) == (other.encoding.rank() < done)
     }
 
     record = records.first_where(record => record.encoding == encoding) else continue
@@ -89,7 +118,8 @@ pub fn read(table: [u8], records: [Record]) -> List<Subtable> fails ReadError {
 fn read_one(table: [u8], record: Record) -> Subtable fails ReadError {
   claim succeeds == soundness.is_sound_subtable(opentype.subtable_at(table, record.offset))
   claim if succeeds {
-    result.is_reading_of(opentype.subtable_at(table, record.offset))
+    result.encoding == record.encoding
+      and result.is_reading_of(opentype.subtable_at(table, record.offset))
   }
 
   Record { encoding, offset } = record

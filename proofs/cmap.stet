@@ -1,6 +1,24 @@
-// Why a table that was written reads back the same.
+// Why a table's subtables go by the right encodings, and one that was written reads back the same.
 
 part of cmap
+
+proof fn name_is_preferred(table: [u8], records: [Record], subtable: Subtable) {
+  require records.size == opentype.record_count(table)
+  require every index, record in records { record.is_at(table, index) }
+  require any record in records { subtable.is_named_by(table, records, record) }
+  claim has_preferred_name(table, subtable)
+
+  if records.find_where(record => subtable.is_named_by(table, records, record)) is some(index) {
+    prove subtable.encoding.is_at(table, index) and opentype.is_unicode(table, index)
+    prove subtable.is_reading_of(opentype.subtable_of(table, index))
+    prove every other in 0..records.size {
+      opentype.offset_of(table, other) != opentype.offset_of(table, index)
+        or subtable.encoding.rank() <= opentype.rank_of(table, other)
+    } by {
+      prove records[other].is_at(table, other)
+    }
+  }
+}
 
 // What both writers claim of their table.
 spec fn is_written(table: [u8], assignments: [Assignment]) -> Bool {
