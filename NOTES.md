@@ -40,6 +40,7 @@ Reading:
 - The main subtable, which answers lookups, is the most preferred one in format 12, or else the most
   preferred one. Each other subtable is compared with it.
 - A subtable that several encodings share is reported once, under the most preferred of them.
+- A report is in order of the other subtable's preference, and then of character.
 - The whole table is refused if it has no Unicode subtable, if one is damaged or is in a format other
   than 4 or 12, or if a Unicode encoding has subtables at two different offsets.
 - A subtable is damaged if its ranges overlap or are out of order, if it doesn't fit in its length or

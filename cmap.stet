@@ -115,6 +115,7 @@ export fn CharacterMap.read(table: [u8]) -> CharacterMap fails ReadError {
   claim if succeeds { result.is_reading_of(table) }
   claim if succeeds { result.has_preferred_main(table) }
   claim if succeeds { result.has_preferred_names(table) }
+  claim if succeeds { are_skipped(result.skipped_encodings(), table) }
   claim terminates
 
   records = directory.read(table)
@@ -132,6 +133,16 @@ export fn CharacterMap.read(table: [u8]) -> CharacterMap fails ReadError {
   prove every other in others { other.encoding.rank() != main.encoding.rank() }
   encodings = records.map(record => record.encoding)
   skipped = encodings.filter(encoding => not directory.unicode_encodings.has(encoding))
+  prove every encoding in skipped {
+    encodings.has(encoding) and not directory.unicode_encodings.has(encoding)
+  }
+
+  prove every index, encoding in encodings {
+    encoding.is_at(table, index)
+      and directory.unicode_encodings.has(encoding) == opentype.is_unicode(table, index)
+  }
+
+  prove are_skipped(skipped, table)
   CharacterMap { main, others, skipped }
 }
 
@@ -175,11 +186,26 @@ export fn CharacterMap.disagreements(self) -> List<Disagreement> {
   }
 
   claim every other in @others { are_all_listed(result, @main, other) }
+  claim every index in 1..result.size { result[index - 1].comes_before(result[index]) }
 
   var found = List<Disagreement>()
   for done, other in @others {
+    invariant every at in 1..found.size { found[at - 1].comes_before(found[at]) }
+    invariant if found.last() is some(last) {
+      done > 0 and last.other_encoding.rank() <= @others[done - 1].encoding.rank()
+    }
+
     characters = subtables.differences(@main, other)
     for index, character in characters {
+      invariant every at in 1..found.size { found[at - 1].comes_before(found[at]) }
+      invariant if found.last() is some(last) {
+        if index == 0 {
+          last.other_encoding.rank() < other.encoding.rank()
+        } else {
+          last.other_encoding == other.encoding and last.character == characters[index - 1]
+        }
+      }
+
       invariant every earlier in @others[..done] { are_all_listed(found, @main, earlier) }
       invariant every listed in characters[..index] {
         any item in found { item.character == listed and item.is_between(@main, other) }

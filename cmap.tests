@@ -233,6 +233,25 @@ test "a disagreement names both encodings, and a shared subtable is reported onc
   ]
 }
 
+test "a report is in order of preference, and then of character" {
+  found = CharacterMap.read(table_of([
+    (encoding(0, 1), format4.write([1, 7, 8])),
+    (encoding(0, 3), format12.write([1, 2, 3])),
+    (encoding(0, 2), format12.write([4])),
+    (encoding(3, 1), format4.write([1, 2, 9])),
+  ])).disagreements()
+
+  expect found.all(item => item.main_encoding == encoding(0, 3))
+  expect found.map(item => (item.other_encoding, item.character)) == [
+    (encoding(3, 1), 2),
+    (encoding(0, 2), 0),
+    (encoding(0, 2), 1),
+    (encoding(0, 2), 2),
+    (encoding(0, 1), 1),
+    (encoding(0, 1), 2),
+  ]
+}
+
 type FewGlyphs = List<u16> where it.size <= 4 and it.all(glyph => glyph <= 2)
 
 test "a character is reported exactly when some two subtables differ on it" (

@@ -133,12 +133,31 @@ spec fn has_preferred_name(table: [u8], subtable: Subtable) -> Bool {
   }
 }
 
+// Whether these are the encodings of just the records that aren't Unicode's.
+pub spec fn are_skipped(encodings: [Encoding], table: [u8]) -> Bool {
+  every encoding in encodings {
+    any record in 0..opentype.record_count(table) {
+      encoding.is_at(table, record) and not opentype.is_unicode(table, record)
+    }
+  }
+    and every record in 0..opentype.record_count(table) {
+      opentype.is_unicode(table, record)
+        or any encoding in encodings { encoding.is_at(table, record) }
+    }
+}
+
 pub spec fn Disagreement.is_between(self, main: Subtable, other: Subtable) -> Bool {
   subtables.differ_on(main, other, @character)
     and @main_encoding == main.encoding
     and @main_glyph == glyph_of(main.glyphs, @character)
     and @other_encoding == other.encoding
     and @other_glyph == glyph_of(other.glyphs, @character)
+}
+
+// A report is in this order, so it never repeats itself.
+pub spec fn Disagreement.comes_before(self, next: Disagreement) -> Bool {
+  @other_encoding.rank() < next.other_encoding.rank()
+    or (@other_encoding == next.other_encoding and @character < next.character)
 }
 
 pub spec fn are_all_listed(found: [Disagreement], main: Subtable, other: Subtable) -> Bool {

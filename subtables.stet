@@ -136,6 +136,7 @@ fn read_one(table: [u8], record: Record) -> Subtable fails ReadError {
 // either format can't express isn't compared.
 pub fn differences(a: Subtable, b: Subtable) -> List<u32> {
   claim every character in result { differ_on(a, b, character) }
+  claim every index in 1..result.size { result[index - 1] < result[index] }
   claim every character: u32 {
     if differ_on(a, b, character) { result.has(character) }
   }
@@ -145,6 +146,7 @@ pub fn differences(a: Subtable, b: Subtable) -> List<u32> {
 
   var characters = List<u32>()
   for character in 0..end {
+    invariant every listed in characters { listed < character }
     invariant every earlier in 0..character {
       if differ_on(a, b, earlier) { characters.has(u32(earlier)) }
     }
