@@ -20,7 +20,7 @@ export fn write(assignments: [Assignment]) -> List<u8> fails WriteError {
 
   // Good assignments are only refused if no choice of runs and arrays would fit.
   claim if not glyph_map.are_valid(assignments) {
-    fails
+    fails WriteError(error) and glyph_map.is_fault_in(assignments, error)
   } else if fails WriteError(error) {
     error is :overflow(length)
       and length > 65_535
@@ -55,6 +55,7 @@ fn needs_full_range(assignments: [Assignment]) -> Bool {
 // knows format 4 can't use it.
 export fn write_full_range(assignments: [Assignment]) -> List<u8> fails WriteError {
   claim succeeds == glyph_map.are_valid(assignments)
+  claim if fails WriteError(error) { glyph_map.is_fault_in(assignments, error) }
   claim if succeeds { is_exact(result, assignments) and subtables_agree(result) }
   claim if succeeds {
     soundness.is_sound_table(result) and has_only_format12(result)

@@ -7,3 +7,8 @@ test "a message says what's wrong, and where" {
   expect ReadError { reason: :odd_size, offset: 26 }.message()
     == "at byte 26: this count of bytes is odd"
 }
+
+test "each reason has a message of its own" {
+  messages = Reason.all.map(reason => ReadError { reason, offset: 0 }.message())
+  expect Set.of(messages).size == Reason.all.size
+}

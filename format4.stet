@@ -64,14 +64,16 @@ pub spec fn is_exact(subtable: [u8], glyphs: [Glyph]) -> Bool {
   }
 }
 
-// Whether no choice of runs and arrays makes a shorter subtable. The header, the padding and the
-// last segment take 24 bytes.
+// Whether some choice of runs and arrays makes a subtable of this length, and none makes a shorter
+// one. The header, the padding and the last segment take 24 bytes.
 pub spec fn is_least_length(length: Int, glyphs: [Glyph]) -> Bool {
-  every plan: List<Segment> {
-    if segments.covers(plan, glyphs[..min(glyphs.size, 0xFFFF)]) {
-      length <= 24 + segments.total_size(plan)
-    }
+  planned = glyphs[..min(glyphs.size, 0xFFFF)]
+  any plan: List<Segment> {
+    segments.covers(plan, planned) and length == 24 + segments.total_size(plan)
   }
+    and every plan: List<Segment> {
+      if segments.covers(plan, planned) { length <= 24 + segments.total_size(plan) }
+    }
 }
 
 // All of a subtable but its header and padding.

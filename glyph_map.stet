@@ -29,6 +29,20 @@ pub spec fn are_valid(assignments: [Assignment]) -> Bool {
   }
 }
 
+// Whether the error names something that's really wrong with the assignments.
+pub spec fn is_fault_in(assignments: [Assignment], error: WriteError) -> Bool {
+  match error {
+    :beyond_unicode(character) => character > 0x10_FFFF
+      and any item in assignments { item.character == character }
+    :conflict(Conflict { character, first_glyph, second_glyph }) => first_glyph != second_glyph
+      and any index, item in assignments {
+        item == Assignment { character, glyph: second_glyph }
+          and assignments[..index].has(Assignment { character, glyph: first_glyph })
+      }
+    :overflow(_) => false
+  }
+}
+
 // Whether this is the glyph that the character was assigned, or glyph 0 if it wasn't assigned one.
 pub spec fn is_right_glyph(assignments: [Assignment], character: Int, glyph: Int) -> Bool {
   every item in assignments { item.character != character or item.glyph == glyph }
@@ -45,7 +59,7 @@ pub spec fn is_tidy(assignments: [Assignment]) -> Bool {
 // The assignments may come in any order, and may repeat.
 pub fn from_assignments(assignments: [Assignment]) -> GlyphMap fails WriteError {
   claim succeeds == are_valid(assignments)
-  claim never fails WriteError(:overflow(_))
+  claim if fails WriteError(error) { is_fault_in(assignments, error) }
   claim if succeeds {
     every character: u32 {
       is_right_glyph(assignments, character, glyph_of(result, character))
@@ -60,7 +74,13 @@ pub fn from_assignments(assignments: [Assignment]) -> GlyphMap fails WriteError 
 
   // A character can be assigned glyph 0, so the glyphs alone don't show which have been assigned.
   var glyphs = List.filled(size, missing), is_assigned = List.filled(size, false)
-  for Assignment { character, glyph } in assignments {
+  for index, Assignment { character, glyph } in assignments {
+    invariant every at in 0..size {
+      if is_assigned[at] {
+        assignments[..index].has(Assignment { character: u32(at), glyph: glyphs[at] })
+      }
+    }
+
     if is_assigned[character] and glyphs[character] != glyph {
       fail :conflict(Conflict { character, first_glyph: glyphs[character], second_glyph: glyph })
     }
