@@ -26,6 +26,11 @@ head -c 100 font | expect 2 "cmaptool: the font has no complete cmap table" chec
 U+0042 is glyph 8 in (3, 10) and glyph 4 in (3, 1)" check
 head -c 100 table | expect 2 "cmaptool: at byte 68: the table or subtable is cut short" check
 
+# With the first record's platform changed to Macintosh, it's skipped.
+{ head -c 5 table; printf '\1'; tail -c +7 table; } | expect 0 "(1, 3) wasn't compared
+The Unicode subtables agree" check
+
+printf 'U+110000 1\n' | expect 2 "cmaptool: U+110000 is beyond the end of Unicode" write
 printf 'U+41 1\nU+41 2\n' | expect 2 "cmaptool: U+0041 is assigned both glyph 1 and glyph 2" write
 for line in 'U+41 65536' 'U+100000041 1' 'U+41 -1' 'U+41' 'U+41 1 2' 'A 1' 'U+41 1\0'; do
   printf "U+40 1\n$line\n" |

@@ -1,6 +1,6 @@
 // Has FreeType read the tables that the library writes, since our own reader would share any
-// misreading of OpenType. For each font file among its arguments, it also compares the library's
-// reading with FreeType's, and then rebuilds the font's table.
+// misreading of OpenType. It also compares the library's reading with FreeType's, on tables laid
+// out as other writers do and on each font file among its arguments, whose table it then rebuilds.
 #include <ft2build.h>
 #include FT_FREETYPE_H
 
@@ -14,12 +14,17 @@ static FT_Library freetype;
 // The glyph that each character should have.
 static uint16_t glyphs[CHARACTER_COUNT];
 
+static void store_be16(uint8_t *at, uint16_t number) {
+  at[0] = (uint8_t)(number >> 8);
+  at[1] = (uint8_t)number;
+}
+
 static void store_be32(uint8_t *at, uint32_t number) {
   for (int i = 0; i < 4; i++) at[i] = (uint8_t)(number >> (24 - 8 * i));
 }
 
 // Wraps a table in the least that FreeType takes for a font, with 65,535 empty glyphs.
-static uint8_t *make_font(cmap_U8List table, size_t *size) {
+static uint8_t *make_font(cmap_Bytes table, size_t *size) {
   // Each table gets as much room as `loca` needs, since FreeType counts the glyphs by its size.
   enum { TABLE_COUNT = 7, SLOT = 1 << 17, HEAD = SLOT, MAXP = 2 * SLOT, CMAP = TABLE_COUNT * SLOT };
   const char *tags[TABLE_COUNT] = {"head", "maxp", "hhea", "hmtx", "loca", "glyf", "cmap"};
@@ -45,7 +50,7 @@ static uint8_t *make_font(cmap_U8List table, size_t *size) {
 static void expect_exact(cmap_U8ListOrWriteError table) {
   EXPECT(table.kind == cmap_U8ListOrWriteError_ok);
   size_t size;
-  uint8_t *font = make_font(table.ok, &size);
+  uint8_t *font = make_font((cmap_Bytes){table.ok.data, table.ok.size}, &size);
   FT_Face face;
   EXPECT(FT_New_Memory_Face(freetype, font, size, 0, &face) == 0);
   EXPECT(face->num_glyphs == 0xFFFF);
@@ -85,20 +90,60 @@ static void fill_randomly(uint32_t start, uint32_t end) {
   }
 }
 
+// Leaves FreeType's reading in `glyphs`.
+static void expect_same_reading(FT_Face face, cmap_Bytes table) {
+  cmap_CharacterMapOrReadError map = cmap_CharacterMap_read(table);
+  EXPECT(map.kind == cmap_CharacterMapOrReadError_ok);
+  for (uint32_t character = 0; character < CHARACTER_COUNT; character++) {
+    glyphs[character] = FT_Get_Char_Index(face, character);
+    EXPECT(cmap_CharacterMap_glyph(&map.ok, character) == glyphs[character]);
+  }
+  cmap_drop_CharacterMap(&map.ok);
+}
+
+// Our writer never shares an array or adds a delta to one, so this makes a format 4 subtable that
+// does both. Its hints are left as 0. No glyph comes to 65,535, which no font can have.
+static void test_shared_arrays(int segment_count) {
+  enum { AT = 12, POOL_SIZE = 200, LONGEST = 4, BASE = 30000 };
+  int list_size = 2 * segment_count, length = 16 + 4 * list_size + 2 * POOL_SIZE;
+  uint8_t *table = calloc(AT + length, 1);
+  EXPECT(table && length <= 0xFFFF);
+  memcpy(table, "\0\0\0\1\0\3\0\1\0\0\0\14\0\4", AT + 2);  // One record, for (3, 1).
+  store_be16(table + AT + 2, length);
+  store_be16(table + AT + 6, list_size);
+
+  uint8_t *ends = table + AT + 14, *starts = ends + list_size + 2, *deltas = starts + list_size;
+  uint8_t *distances = deltas + list_size, *pool = distances + list_size;
+  for (int i = 0; i < POOL_SIZE; i++) store_be16(pool + 2 * i, rand() % 4 ? BASE + i : 0);
+  for (int at = 0, next = 0; at < list_size; at += 2) {
+    bool is_last = at == list_size - 2, is_array = !is_last && rand() % 3;
+    int start = is_last ? 0xFFFF : next + rand() % 4;
+    next = start + 1 + (is_last ? 0 : rand() % LONGEST);
+    store_be16(starts + at, start);
+    store_be16(ends + at, next - 1);
+    store_be16(deltas + at, rand() % 60000 - (is_array ? BASE : start));
+    uint8_t *array = pool + 2 * (rand() % (POOL_SIZE - LONGEST + 1));
+    if (is_array) store_be16(distances + at, array - (distances + at));
+  }
+
+  size_t size;
+  cmap_Bytes bytes = {table, AT + length};
+  uint8_t *font = make_font(bytes, &size);
+  FT_Face face;
+  EXPECT(FT_New_Memory_Face(freetype, font, size, 0, &face) == 0 && face->charmap);
+  expect_same_reading(face, bytes);
+  FT_Done_Face(face);
+  free(font);
+  free(table);
+}
+
 static void test_real_font(const char *path) {
   FT_Face face;
   EXPECT(FT_New_Face(freetype, path, 0, &face) == 0);
   cmap_Bytes font = {face->stream->base, face->stream->size}, table;
   EXPECT(font.data && is_font(font) && find_cmap(font, &table));
-  cmap_CharacterMapOrReadError map = cmap_CharacterMap_read(table);
-  EXPECT(map.kind == cmap_CharacterMapOrReadError_ok);
-
-  for (uint32_t character = 0; character < CHARACTER_COUNT; character++) {
-    glyphs[character] = FT_Get_Char_Index(face, character);
-    EXPECT(cmap_CharacterMap_glyph(&map.ok, character) == glyphs[character]);
-  }
+  expect_same_reading(face, table);
   test_writing();
-  cmap_drop_CharacterMap(&map.ok);
   FT_Done_Face(face);
 }
 
@@ -113,6 +158,10 @@ int main(int argc, char **argv) {
     fill_randomly(0xFF00, seed % 2 ? 0x10000 : 0x10100);
     if (seed % 4 == 0) fill_randomly(CHARACTER_COUNT - 100, CHARACTER_COUNT);
     test_writing();
+  }
+
+  for (int segment_count = 1; segment_count <= 8000; segment_count *= 20) {
+    test_shared_arrays(segment_count);
   }
 
   for (int i = 1; i < argc; i++) test_real_font(argv[i]);
