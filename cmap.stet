@@ -37,6 +37,7 @@ export fn write(assignments: [Assignment]) -> List<u8> fails WriteError {
   }
 
   claim if succeeds { is_smallest(result, glyph_map.from_assignments(assignments)) }
+  claim terminates
 
   glyphs = glyph_map.from_assignments(assignments)
   sixteen_bit = format4.write(glyphs)
@@ -62,6 +63,7 @@ export fn write_full_range(assignments: [Assignment]) -> List<u8> fails WriteErr
   }
 
   claim if succeeds { is_smallest(result, glyph_map.from_assignments(assignments)) }
+  claim terminates
 
   full_range = format12.write(glyph_map.from_assignments(assignments))
   table_of_one(directory.unicode_full_range, directory.windows_full_range, full_range)
@@ -163,6 +165,8 @@ export fn CharacterMap.assignments(self) -> List<Assignment> {
     glyph_map.is_right_glyph(result, character, @glyph(character))
   }
 
+  claim terminates
+
   glyph_map.to_assignments(@main.glyphs)
 }
 
@@ -188,6 +192,7 @@ export fn CharacterMap.disagreements(self) -> List<Disagreement> {
 
   claim every other in @others { are_all_listed(result, @main, other) }
   claim every index in 1..result.size { result[index - 1].comes_before(result[index]) }
+  claim terminates
 
   var found = List<Disagreement>()
   for done, other in @others {
