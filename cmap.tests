@@ -193,11 +193,15 @@ test "a record may repeat, and a skipped one may lead anywhere" {
   expect map.assignments() == [assign(0, 1)] and map.disagreements() == []
 }
 
-test "a table that's cut short anywhere is refused" {
+test "a table that's cut short anywhere is refused, with the start of the part that's cut" {
   // The last character decides which format comes at the end.
   table = write([assign(65, 9), assign(66, 7), assign(67, 5), assign(each(0x100, 0x1_0000), 1)])
+
+  // The directory is read first, and then the last subtable, which is the preferred one.
+  count = opentype.record_count(table)
   for size in 0..table.size {
-    expect CharacterMap.read(table[..size]) fails ReadError { reason: :truncated, .. }
+    offset = if size < 4 + 8 * count { 0 } else { opentype.offset_of(table, count - 1) }
+    expect CharacterMap.read(table[..size]) fails ReadError { reason: :truncated, offset }
   }
 }
 
