@@ -129,6 +129,7 @@ export fn CharacterMap.read(table: [u8]) -> CharacterMap fails ReadError {
     name_is_preferred(table, records, subtable)
   }
 
+  // Taking the main subtable out leaves the others as they were.
   spec all = others
   main = others.remove(others.find_where(subtable => subtable.is_full_range) else 0)
   prove all.has(main)
@@ -196,14 +197,12 @@ export fn CharacterMap.disagreements(self) -> List<Disagreement> {
 
   var found = List<Disagreement>()
   for done, other in @others {
-    invariant every at in 1..found.size { found[at - 1].comes_before(found[at]) }
     invariant if found.last() is some(last) {
       done > 0 and last.other_encoding.rank() <= @others[done - 1].encoding.rank()
     }
 
     characters = subtables.differences(@main, other)
     for index, character in characters {
-      invariant every at in 1..found.size { found[at - 1].comes_before(found[at]) }
       invariant if found.last() is some(last) {
         if index == 0 {
           last.other_encoding.rank() < other.encoding.rank()
@@ -212,7 +211,6 @@ export fn CharacterMap.disagreements(self) -> List<Disagreement> {
         }
       }
 
-      invariant every earlier in @others[..done] { are_all_listed(found, @main, earlier) }
       invariant every listed in characters[..index] {
         any item in found { item.character == listed and item.is_between(@main, other) }
       }

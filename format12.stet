@@ -68,7 +68,6 @@ fn find_groups(glyphs: GlyphMap) -> List<Group> {
   var groups = List<Group>(), start = 0
   while start < glyphs.size {
     invariant if start < glyphs.size and glyphs[start] != missing { starts_run(glyphs, start) }
-    invariant every group in groups { starts_run(glyphs, group.start) }
 
     var end = start + 1
     first_glyph = glyphs[start]

@@ -101,15 +101,6 @@ pub fn to_assignments(glyphs: GlyphMap) -> List<Assignment> {
 
   var assignments = List<Assignment>()
   for character, glyph in glyphs {
-    invariant is_tidy(assignments)
-    invariant every item in assignments {
-      item.character < character and item.glyph == glyphs[item.character]
-    }
-
-    invariant every earlier in 0..character {
-      glyphs[earlier] == missing or any item in assignments { item.character == earlier }
-    }
-
     if glyph != missing {
       assignments.push(Assignment { character: u32(character), glyph })
     }

@@ -117,8 +117,10 @@ fn choose(glyphs: [Glyph]) -> List<Choice> {
   // for a segment that starts there. Keeping those two places makes the search linear.
   var run_end = glyphs.size, array_end = glyphs.size
   for start in reverse 0..glyphs.size {
-    // Each choice that has been made is one that works, and none would be cheaper.
+    // Each choice that has been made is one that works.
     invariant every at in start..glyphs.size { is_possible(glyphs, choices, at) }
+
+    // No other choice there would be cheaper.
     invariant every at in start..glyphs.size { is_cheapest(glyphs, choices, at) }
 
     // A run or an array from `start` can't end anywhere better than `run_end` or `array_end`.

@@ -78,7 +78,6 @@ pub fn read(table: [u8], records: [Record]) -> List<Subtable> fails ReadError {
   var subtables = List<Subtable>(), offsets = List<u32>()
   for done, encoding in directory.unicode_encodings {
     invariant offsets.size == subtables.size
-    invariant are_in_order(subtables)
     invariant every subtable in subtables {
       subtable.encoding.rank() < done
         and any record in records { subtable.is_named_by(table, records, record) }
@@ -95,11 +94,6 @@ pub fn read(table: [u8], records: [Record]) -> List<Subtable> fails ReadError {
           offset == record.offset and subtables[at].encoding.rank() <= record.encoding.rank()
         }
       }
-    }
-
-    prove encoding.rank() == done
-    prove every other in records {
-      directory.unicode_encodings[..done].has(other.encoding) == (other.encoding.rank() < done)
     }
 
     record = records.first_where(record => record.encoding == encoding) else continue
@@ -146,7 +140,6 @@ pub fn differences(a: Subtable, b: Subtable) -> List<u32> {
 
   var characters = List<u32>()
   for character in 0..end {
-    invariant every listed in characters { listed < character }
     invariant every earlier in 0..character {
       if differ_on(a, b, earlier) { characters.has(u32(earlier)) }
     }

@@ -11,12 +11,6 @@ proof fn name_is_preferred(table: [u8], records: [Record], subtable: Subtable) {
   if records.find_where(record => subtable.is_named_by(table, records, record)) is some(index) {
     prove subtable.encoding.is_at(table, index) and opentype.is_unicode(table, index)
     prove subtable.is_reading_of(opentype.subtable_of(table, index))
-    prove every other in 0..records.size {
-      opentype.offset_of(table, other) != opentype.offset_of(table, index)
-        or subtable.encoding.rank() <= opentype.rank_of(table, other)
-    } by {
-      prove records[other].is_at(table, other)
-    }
   }
 }
 
@@ -32,10 +26,6 @@ spec fn is_written(table: [u8], assignments: [Assignment]) -> Bool {
 proof fn main_is_exact(table: [u8], assignments: [Assignment], map: CharacterMap, character: u32) {
   require is_written(table, assignments), map.is_reading_of(table)
   claim glyph_map.is_right_glyph(assignments, character, glyph_of(map.main.glyphs, character))
-
-  spec last = opentype.subtable_of(table, opentype.record_count(table) - 1)
-  prove opentype.is_unicode(table, opentype.record_count(table) - 1)
-  prove map.main.is_full_range or opentype.format(last) == 4
 }
 
 proof fn nothing_disagrees(table: [u8], assignments: [Assignment], map: CharacterMap) {

@@ -112,10 +112,7 @@ proof fn lookups_are_exact(subtable: [u8], groups: [Group], glyphs: [Glyph]) {
 proof fn groups_are_sound(subtable: [u8], groups: [Group], glyphs: GlyphMap) {
   require covers_up_to(groups, glyphs, glyphs.size)
   require every index, group in groups { stores(subtable, index, group) }
-  claim every index in 0..groups.size { soundness.is_sound_group(subtable, index) } by {
-    spec group = groups[index]
-    prove glyphs[group.end - 1] == group.first_glyph + (group.end - 1 - group.start)
-  }
+  claim every index in 0..groups.size { soundness.is_sound_group(subtable, index) }
 }
 
 // Whether a character has a glyph, and can't share a group with an earlier one that has.
@@ -146,14 +143,11 @@ proof fn each_run_needs_a_group(
   last = other_count - 1
   start = u32(groups[count - 1].start)
   lookups_near(other, last)
-  prove opentype.format12_glyph(other, start) != 0
   if start < opentype.start_char_code(other, last) {
     each_run_needs_a_group(other, last, groups, count, glyphs)
   } else if count > 1 {
-    earlier = u32(groups[count - 2].start)
-    prove earlier < start and opentype.format12_glyph(other, earlier) != 0
-    prove opentype.format12_glyph(other, start - 1) == glyph_of(glyphs, start - 1)
-    prove not opentype.group_has(other, last, earlier)
+    // If the run before started in this group too, the glyphs would count up from one to the other.
+    prove not opentype.group_has(other, last, u32(groups[count - 2].start))
     each_run_needs_a_group(other, last, groups, count - 1, glyphs)
   }
 }
@@ -170,7 +164,6 @@ proof fn nothing_is_shorter(groups: [Group], glyphs: GlyphMap) {
   } by {
     if groups.size > 0 {
       lookups_after_the_last(other)
-      prove opentype.format12_glyph(other, u32(groups[groups.size - 1].start)) != 0
       each_run_needs_a_group(other, opentype.group_count(other), groups, groups.size, glyphs)
     }
   }
