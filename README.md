@@ -62,27 +62,53 @@ subtable of DejaVu Sans shrinks from 3,102 bytes to 1,924.
 ## What's proved
 These hold for every input. To "look up" is to follow opentype.stet, our plain transcription of the
 standard's lookup, on the table's bytes.
+
+Writing:
 - In each subtable that's written, every assigned character in its range looks up its exact glyph,
   and every other character gives glyph 0. No character with a drawing is outside all the ranges.
 - The written subtables agree wherever their ranges overlap, have true length fields, and have their
-  segments and groups in order.
+  segments and groups in order. Format 4 has the right hints for searching, a last segment for U+FFFF
+  alone, and every array inside it.
+- The table has just the records that NOTES.md lists, in order, and is no longer than those and one
+  copy of each subtable. `cmap_write` adds format 12 exactly when a character above U+FFFF has a
+  drawing.
 - No other choice of runs and arrays gives a shorter format 4 subtable, so long as each array is
-  stored separately and U+FFFF has its own segment.
+  stored separately and U+FFFF has its own segment. No sorted format 12 subtable with the same glyphs
+  is shorter.
 - Assignments are refused only if they conflict, go beyond Unicode, or need format 4 and can't fit in
-  it by any such choice. All of those are refused.
-- If a table is read, a lookup gives what one of its Unicode subtables does. A character is reported
-  exactly when two of those subtables disagree on it.
-- No assignments and no table can make the library panic, and reading always ends.
+  it by any such choice. All of those are refused. The error names a real conflict, an assigned
+  character beyond Unicode, or the exact length that's needed.
+
+Reading:
+- A table is read exactly when it's sound, whatever its size. soundness.stet says what that means,
+  following NOTES.md.
+- A lookup gives what the main subtable does, which is chosen by the order of preference in NOTES.md.
+- The list of assignments has just the characters whose lookup gives a drawing, with that drawing,
+  once each and in ascending order.
+- A character is reported exactly when two of the Unicode subtables disagree on it. Each entry has
+  both subtables' glyphs and their most preferred encodings. The report is in order, with no repeats.
+- An encoding is listed as skipped exactly when the table has a record for it and it isn't Unicode's.
+
+Both:
+- Every table that's written can be read, gives each character what it was assigned, and has no
+  disagreements.
+- Writing a map's assignments again, and reading that, changes no character's glyph. The only refusal
+  on the way is format 4's overflow.
+- No assignments and no table can make the library panic. Writing, reading, listing and checking
+  always end.
+
+The proofs stop at the Stet functions. They take opentype.stet and soundness.stet as the definition of
+what's right, and assume that memory doesn't run out. No rule is left to a check at run time.
 
 ## What's only tested
-- That opentype.stet matches the standard. Tables worked by hand check it, and FreeType reads what
-  the library writes, if it's installed.
-- The written records' encodings, format 4's hints for searching, and its segment for U+FFFF.
-- Which tables the reader accepts, including that it accepts the writer's, and which subtable it
-  chooses for lookups.
-- The lists of assignments and of skipped encodings, the order of a report, the encodings that it
-  names, and the details of a failure.
-- The C interface, and cmaptool.
+- That opentype.stet matches the standard. Tables worked by hand check it. If FreeType is installed,
+  it also reads what the library writes, and its reading of shared arrays is compared with ours.
+- That soundness.stet and the order of preference match NOTES.md.
+- The reason and the offset that are given for a damaged table, the wording of messages, and the
+  order of the skipped encodings.
+- The C interface, including its use from several threads, and cmaptool.
+
+Speed and memory were only measured by hand.
 
 `test/hosts.sh` runs the C tests. Give it font files, and it also compares the library's reading of
 each with FreeType's.
