@@ -101,6 +101,12 @@ test "any other character whose array is outside the subtable is refused, even a
   expect read(subtable, 0) fails ReadError { reason: :array_outside_subtable, offset: 22 }
 }
 
+test "an array that starts among the distances is refused" {
+  // The right distance is 4 bytes. This one was counted in words.
+  subtable = subtable_with(2, "0043 ffff  0000  0041 ffff  0000 0001  0002 0000  0009 0007 0005")
+  expect read(subtable, 0) fails ReadError { offset: 28, .. }
+}
+
 test "U+FFFF's array is read like any other if it's inside the subtable" {
   expect read(subtable_with(1, "ffff 0000 ffff 0001 0002 0007"), 0)[0xFFFF] == 8
   expect read(subtable_with(1, "ffff 0000 ffff 0001 0001 0007"), 0) fails ReadError {
