@@ -54,16 +54,23 @@ pub spec fn is_segment_in_order(subtable: [u8], segment: Size) -> Bool {
     and (segment == 0 or end_code(subtable, segment - 1) < start_code(subtable, segment))
 }
 
-// Whether the segment is a run, or its array is made of the subtable's own words.
+// Whether the segment is a run, or its array is made of the words that follow the four lists.
 pub spec fn is_run_or_whole_array(subtable: [u8], segment: Size) -> Bool {
   range_offset = u16_at(subtable, id_range_offset_address(subtable, segment))
-  range_offset == 0 or (range_offset % 2 == 0 and array_end(subtable, segment) <= subtable.size)
+  range_offset == 0
+    or (range_offset % 2 == 0
+      and 16 + 8 * segment_count(subtable) <= array_start(subtable, segment)
+      and array_end(subtable, segment) <= subtable.size)
+}
+
+pub spec fn array_start(subtable: [u8], segment: Size) -> Int {
+  address = id_range_offset_address(subtable, segment)
+  address + u16_at(subtable, address)
 }
 
 pub spec fn array_end(subtable: [u8], segment: Size) -> Int {
-  address = id_range_offset_address(subtable, segment)
   count = end_code(subtable, segment) - start_code(subtable, segment) + 1
-  address + u16_at(subtable, address) + 2 * count
+  array_start(subtable, segment) + 2 * count
 }
 
 // Software that trusts the hints starts its search with the largest power of two segments that

@@ -1,6 +1,7 @@
 // Has FreeType read the tables that the library writes, since our own reader would share any
 // misreading of OpenType. It also compares the library's reading with FreeType's, on tables laid
-// out as other writers do and on each font file among its arguments, whose table it then rebuilds.
+// out as other writers do, on damaged ones, and on each font file among its arguments, whose table
+// it then rebuilds.
 #include <ft2build.h>
 #include FT_FREETYPE_H
 
@@ -137,6 +138,51 @@ static void test_shared_arrays(int segment_count) {
   free(table);
 }
 
+// Returns whether the library reads the table. If so, FreeType has to keep it, and read it the same.
+static bool expect_refusal_or_same_reading(cmap_Bytes table) {
+  cmap_CharacterMapOrReadError map = cmap_CharacterMap_read(table);
+  if (map.kind != cmap_CharacterMapOrReadError_ok) return false;
+
+  size_t size;
+  uint8_t *font = make_font(table, &size);
+  FT_Face face;
+  EXPECT(FT_New_Memory_Face(freetype, font, size, 0, &face) == 0 && face->charmap);
+  for (uint32_t character = 0; character <= 0xFFFF; character++) {
+    // FreeType hides glyph 65,535, which no font can have.
+    uint16_t glyph = cmap_CharacterMap_glyph(&map.ok, character);
+    EXPECT(FT_Get_Char_Index(face, character) == (glyph == 0xFFFF ? 0 : glyph));
+  }
+
+  FT_Done_Face(face);
+  free(font);
+  cmap_drop_CharacterMap(&map.ok);
+  return true;
+}
+
+// Changes each word of a subtable in turn, to the numbers near it and those near 0.
+static void test_damage(cmap_U8ListOrWriteError (*write)(cmap_AssignmentSlice)) {
+  enum { SUBTABLE_AT = 20, REACH = 12 };
+  const cmap_Assignment two_arrays_and_a_run[] = {
+      {'A', 9}, {'B', 7}, {'C', 5}, {'P', 20}, {'Q', 21}, {'a', 8}, {'b', 6}, {'c', 4},
+  };
+  cmap_U8ListOrWriteError table = write((cmap_AssignmentSlice){two_arrays_and_a_run, 8});
+  EXPECT(table.kind == cmap_U8ListOrWriteError_ok);
+
+  cmap_Bytes bytes = {table.ok.data, table.ok.size};
+  for (size_t at = SUBTABLE_AT; at < bytes.size; at += 2) {
+    uint8_t *word = table.ok.data + at;
+    int original = word[0] << 8 | word[1];
+    for (int step = -REACH; step <= REACH; step++) {
+      store_be16(word, step);
+      expect_refusal_or_same_reading(bytes);
+      store_be16(word, original + step);
+      EXPECT(expect_refusal_or_same_reading(bytes) || step != 0);
+    }
+    store_be16(word, original);
+  }
+  cmap_drop_U8List(&table.ok);
+}
+
 static void test_real_font(const char *path) {
   FT_Face face;
   EXPECT(FT_New_Face(freetype, path, 0, &face) == 0);
@@ -163,6 +209,9 @@ int main(int argc, char **argv) {
   for (int segment_count = 1; segment_count <= 8000; segment_count *= 20) {
     test_shared_arrays(segment_count);
   }
+
+  test_damage(cmap_write);
+  test_damage(cmap_write_full_range);
 
   for (int i = 1; i < argc; i++) test_real_font(argv[i]);
   FT_Done_FreeType(freetype);
