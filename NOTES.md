@@ -44,8 +44,8 @@ Reading:
 - The whole table is refused if it has no Unicode subtable, if one is damaged or is in a format other
   than 4 or 12, or if a Unicode encoding has subtables at two different offsets.
 - A subtable is damaged if its ranges overlap or are out of order, if it doesn't fit in its length or
-  its length doesn't fit in the table, if an array runs past its end, if the count of bytes in its
-  lists or to an array is odd, or if it goes past U+10FFFF or glyph 65,535.
+  its length doesn't fit in the table, if an array starts inside its lists or runs past its end, if
+  the count of bytes in its lists or to an array is odd, or if it goes past U+10FFFF or glyph 65,535.
 - These are accepted: unsorted records, wrong hints for searching, spare bytes at a subtable's end,
   no segment for U+FFFF, and a segment for U+FFFF alone whose array lies outside the subtable, which
   then has no glyph.

@@ -102,7 +102,8 @@ what's right, and assume that memory doesn't run out. No rule is left to a check
 
 ## What's only tested
 - That opentype.stet matches the standard. Tables worked by hand check it. If FreeType is installed,
-  it also reads what the library writes, and its reading of shared arrays is compared with ours.
+  it also reads what the library writes, and its reading of shared arrays and of damaged tables is
+  compared with ours.
 - That soundness.stet and the order of preference match NOTES.md.
 - The reason and the offset that are given for a damaged table, the wording of messages, and the
   order of the skipped encodings.

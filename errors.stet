@@ -29,6 +29,9 @@ pub type Reason =
   | array_outside_subtable
   | character_too_large
   | glyph_too_large
+  // A format 4 array starts before the lists of segments end, so distances would be taken for
+  // glyphs. FreeType drops such a subtable.
+  | array_inside_lists
 
 // The offset is of the part at fault, in bytes from the start of the table.
 pub data ReadError { reason: Reason, offset: Int }
@@ -63,4 +66,5 @@ table describe(reason: Reason) -> Str {
   :array_outside_subtable => "this segment's array runs past the end of its subtable"
   :character_too_large    => "this group runs past U+10FFFF"
   :glyph_too_large        => "this group runs past glyph 65535"
+  :array_inside_lists     => "this segment's array starts before the lists of segments end"
 }

@@ -170,7 +170,8 @@ pub fn read(table: [u8], offset: Size) -> GlyphMap fails ReadError {
   subtable = table.slice(offset, offset + length) else refuse(:truncated, offset)
   list_size = Int(subtable.be16(6) else refuse(:truncated, offset))
   if list_size % 2 != 0 { refuse(:odd_size, offset + 6) }
-  if fixed_size + 4 * list_size > subtable.size { refuse(:truncated, offset) }
+  lists_end = fixed_size + 4 * list_size
+  if lists_end > subtable.size { refuse(:truncated, offset) }
 
   var glyphs = List<Glyph>()
   for index in 0..list_size / 2 {
@@ -196,18 +197,19 @@ pub fn read(table: [u8], offset: Size) -> GlyphMap fails ReadError {
     array_at = distance_at + distance
     if distance == 0 {
       glyphs.append(List.filled_by(count, step => u16(first + step) +% delta))
-    } else if distance % 2 == 0 and array_at + 2 * count <= subtable.size {
-      glyphs.append(
-        List.filled_by(count, step => shifted(subtable.load_be16(array_at + 2 * step), delta))
-      )
     } else if first == last_character and array_at + 2 > subtable.size {
       // Some font editors leave junk in the last segment's distance, and it's taken to have no
       // glyph.
       glyphs.push(missing)
     } else {
-      refuse(
-        if distance % 2 != 0 { :odd_size } else { :array_outside_subtable },
-        offset + distance_at,
+      if distance % 2 != 0 { refuse(:odd_size, offset + distance_at) }
+      if array_at < lists_end { refuse(:array_inside_lists, offset + distance_at) }
+      if array_at + 2 * count > subtable.size {
+        refuse(:array_outside_subtable, offset + distance_at)
+      }
+
+      glyphs.append(
+        List.filled_by(count, step => shifted(subtable.load_be16(array_at + 2 * step), delta))
       )
     }
   }

@@ -104,7 +104,7 @@ test "any other character whose array is outside the subtable is refused, even a
 test "an array that starts among the distances is refused" {
   // The right distance is 4 bytes. This one was counted in words.
   subtable = subtable_with(2, "0043 ffff  0000  0041 ffff  0000 0001  0002 0000  0009 0007 0005")
-  expect read(subtable, 0) fails ReadError { offset: 28, .. }
+  expect read(subtable, 0) fails ReadError { reason: :array_inside_lists, offset: 28 }
 }
 
 test "U+FFFF's array is read like any other if it's inside the subtable" {
