@@ -86,7 +86,8 @@ Reading:
 - The list of assignments has just the characters whose lookup gives a drawing, with that drawing,
   once each and in ascending order.
 - A character is reported exactly when two of the Unicode subtables disagree on it. Each entry has
-  both subtables' glyphs and their most preferred encodings. The report is in order, with no repeats.
+  both subtables' glyphs and their most preferred encodings. Every subtable that differs from the main
+  one is named, even if another has the same glyphs. The report is in order, with no repeats.
 - An encoding is listed as skipped exactly when the table has a record for it and it isn't Unicode's.
 
 Both:

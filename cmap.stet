@@ -118,6 +118,7 @@ export fn CharacterMap.read(table: [u8]) -> CharacterMap fails ReadError {
   claim if succeeds { result.is_reading_of(table) }
   claim if succeeds { result.has_preferred_main(table) }
   claim if succeeds { result.has_preferred_names(table) }
+  claim if succeeds { result.names_every_subtable(table) }
   claim if succeeds { are_skipped(result.skipped_encodings(), table) }
   claim terminates
 
@@ -147,7 +148,9 @@ export fn CharacterMap.read(table: [u8]) -> CharacterMap fails ReadError {
   }
 
   prove are_skipped(skipped, table)
-  CharacterMap { main, others, skipped }
+  map = CharacterMap { main, others, skipped }
+  proof none_is_left_out(table, records, all, map)
+  map
 }
 
 // Returns a character's glyph in the main subtable, or 0 if it has none.

@@ -237,6 +237,16 @@ test "a disagreement names both encodings, and a shared subtable is reported onc
   ]
 }
 
+test "two copies of a subtable are both reported, since each needs mending" {
+  found = CharacterMap.read(table_of([
+    (encoding(0, 3), format4.write([1])),
+    (encoding(3, 1), format4.write([1])),
+    (encoding(3, 10), format12.write([2])),
+  ])).disagreements()
+
+  expect found.map(item => item.other_encoding) == [encoding(3, 1), encoding(0, 3)]
+}
+
 test "a report is in order of preference, and then of character" {
   found = CharacterMap.read(table_of([
     (encoding(0, 1), format4.write([1, 7, 8])),

@@ -133,6 +133,24 @@ spec fn has_preferred_name(table: [u8], subtable: Subtable) -> Bool {
   }
 }
 
+// Whether each Unicode subtable is there under an encoding that leads to it. So a report names
+// every subtable that needs mending, even if two of them have the same glyphs.
+pub spec fn CharacterMap.names_every_subtable(self, table: [u8]) -> Bool {
+  every record in 0..opentype.record_count(table) {
+    if opentype.is_unicode(table, record) {
+      offset = opentype.offset_of(table, record)
+      leads_to(table, @main.encoding, offset)
+        or any other in @others { leads_to(table, other.encoding, offset) }
+    }
+  }
+}
+
+spec fn leads_to(table: [u8], encoding: Encoding, offset: Int) -> Bool {
+  any record in 0..opentype.record_count(table) {
+    encoding.is_at(table, record) and opentype.offset_of(table, record) == offset
+  }
+}
+
 // Whether these are the encodings of just the records that aren't Unicode's.
 pub spec fn are_skipped(encodings: [Encoding], table: [u8]) -> Bool {
   every encoding in encodings {

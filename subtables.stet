@@ -69,7 +69,9 @@ pub fn read(table: [u8], records: [Record]) -> List<Subtable> fails ReadError {
     every record in records {
       if directory.unicode_encodings.has(record.encoding) {
         any subtable in result {
-          subtable.is_at(table, record) and subtable.encoding.rank() <= record.encoding.rank()
+          subtable.is_at(table, record)
+            and subtable.encoding.rank() <= record.encoding.rank()
+            and records.has(Record { encoding: subtable.encoding, offset: record.offset })
         }
       }
     }
@@ -86,6 +88,7 @@ pub fn read(table: [u8], records: [Record]) -> List<Subtable> fails ReadError {
     invariant every at, subtable in subtables {
       subtable.is_reading_of(opentype.subtable_at(table, offsets[at]))
         and soundness.is_sound_subtable(opentype.subtable_at(table, offsets[at]))
+        and records.has(Record { encoding: subtable.encoding, offset: offsets[at] })
     }
 
     invariant every record in records {

@@ -14,6 +14,25 @@ proof fn name_is_preferred(table: [u8], records: [Record], subtable: Subtable) {
   }
 }
 
+proof fn none_is_left_out(table: [u8], records: [Record], all: [Subtable], map: CharacterMap) {
+  require records.size == opentype.record_count(table)
+  require every index, record in records { record.is_at(table, index) }
+  require every index, record in records {
+    if opentype.is_unicode(table, index) {
+      any subtable in all {
+        records.has(Record { encoding: subtable.encoding, offset: record.offset })
+      }
+    }
+  }
+
+  require every subtable in all {
+    subtable.encoding == map.main.encoding
+      or any other in map.others { other.encoding == subtable.encoding }
+  }
+
+  claim map.names_every_subtable(table)
+}
+
 // What both writers claim of their table.
 spec fn is_written(table: [u8], assignments: [Assignment]) -> Bool {
   is_exact(table, assignments)
