@@ -14,7 +14,8 @@ out/cmaptool list < out/table
 out/cmaptool check < out/table
 ```
 `list` and `check` also take a whole .ttf or .otf file. The tool exits with 1 if subtables disagree,
-and with 2 if it can't read or write the table.
+and with 2 if it can't read or write the table. An error's offset counts from the start of the `cmap`
+table, and not of the file.
 
 ## Call it from C
 ```c
@@ -47,7 +48,7 @@ int main(void) {
 | `cmap_write_full_range` | A table with format 12 alone, which never overflows |
 | `cmap_CharacterMap_read` | A table's Unicode subtables, or the reason and the offset of what's wrong |
 | `cmap_CharacterMap_glyph` | A character's glyph, or 0 |
-| `cmap_CharacterMap_assignments` | All the characters that have a drawing |
+| `cmap_CharacterMap_assignments` | All the characters that have a drawing in the main subtable |
 | `cmap_CharacterMap_disagreements` | Each character on which subtables differ, with both encodings and glyphs |
 | `cmap_CharacterMap_skipped_encodings` | The encodings that weren't compared, such as Mac Roman. This points into the map |
 | `cmap_WriteError_message`, `cmap_ReadError_message` | A sentence for a person, with no zero byte after it |
@@ -94,7 +95,8 @@ Both:
 - Every table that's written can be read, gives each character what it was assigned, and has no
   disagreements.
 - Writing a map's assignments again, and reading that, changes no character's glyph. The only refusal
-  on the way is format 4's overflow.
+  on the way is format 4's overflow. That's about the main subtable alone: whatever only another one
+  had, such as variation sequences, isn't carried over.
 - No assignments and no table can make the library panic. Writing, reading, listing and checking
   always end.
 
