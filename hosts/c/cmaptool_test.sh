@@ -2,43 +2,107 @@
 # Tests the cmaptool that's in the current folder, and writes its files there.
 set -eu
 
-# expect STATUS OUTPUT ARGUMENT... runs the tool, and compares its status and all that it prints.
+# expect STATUS OUTPUT ERRORS ARGUMENT... runs the tool, and compares its status, its standard
+# output and its standard error.
 expect() {
-  wanted="$1: $2"
-  shift 2
+  wanted="$1, [$2], [$3]"
+  shift 3
   status=0
-  output=$(./cmaptool "$@" 2>&1) || status=$?
-  [ "$status: $output" = "$wanted" ] || { echo "wanted $wanted, and got $status: $output"; exit 1; }
+  output=$(./cmaptool "$@" 2> errors) || status=$?
+  got="$status, [$output], [$(cat errors)]"
+  [ "$got" = "$wanted" ] || { echo "wanted $wanted, and got $got"; exit 1; }
+}
+
+# words WORD... prints hexadecimal numbers as 16-bit words.
+words() {
+  for word; do printf "$(printf '\\%o\\%o' $((0x$word / 256)) $((0x$word % 256)))"; done
 }
 
 printf 'U+0042 4\r\n\nU+1F600 9\nU+0041 3' | ./cmaptool write > table
-expect 0 "$(printf 'U+0041 3\nU+0042 4\nU+1F600 9')" list < table
-expect 0 "The Unicode subtables agree" check < table
+expect 0 "$(printf 'U+0041 3\nU+0042 4\nU+1F600 9')" "" list < table
+expect 0 "The Unicode subtables agree" "" check < table
 
 # The same table, as the only one in a font.
 { printf 'OTTO\0\1\0\0\0\0\0\0cmap\0\0\0\0\0\0\0\34\0\0\0\154'; cat table; } > font
-expect 0 "The Unicode subtables agree" check < font
-head -c 100 font | expect 2 "cmaptool: the font has no complete cmap table" check
+expect 0 "The Unicode subtables agree" "" check < font
+head -c 100 font | expect 2 "" "cmaptool: the font has no complete cmap table" check
 
 # The table's last byte is the glyph of U+1F600, and 12 bytes earlier is that of U+0041.
 { head -c 95 table; printf '\7'; tail -c 12 table; } | expect 1 \
   "U+0041 is glyph 7 in (3, 10) and glyph 3 in (3, 1)
-U+0042 is glyph 8 in (3, 10) and glyph 4 in (3, 1)" check
-head -c 100 table | expect 2 "cmaptool: at byte 68: the table or subtable is cut short" check
+U+0042 is glyph 8 in (3, 10) and glyph 4 in (3, 1)" "" check
+head -c 100 table | expect 2 "" "cmaptool: at byte 68: the table or subtable is cut short" check
 
-# With the first record's platform changed to Macintosh, it's skipped.
-{ head -c 5 table; printf '\1'; tail -c +7 table; } | expect 0 "(1, 3) wasn't compared
-The Unicode subtables agree" check
+unsorted="this record's encoding is lower than the one before it"
 
-printf 'U+110000 1\n' | expect 2 "cmaptool: U+110000 is beyond the end of Unicode" write
-printf 'U+41 1\nU+41 2\n' | expect 2 "cmaptool: U+0041 is assigned both glyph 1 and glyph 2" write
+# With the first record's platform changed to Macintosh, it's skipped, and the next is out of order.
+{ head -c 5 table; printf '\1'; tail -c +7 table; } | expect 1 "(1, 3) wasn't compared
+at byte 12: $unsorted" "" check
+
+# A table whose records are reversed fails a check, and listing it and writing that mends it.
+printf 'U+0041 36\nU+1F600 900\n' | ./cmaptool write > good
+[ "$(wc -c < good)" -eq 108 ]
+expect 0 "The Unicode subtables agree" "" check < good
+{ words 0 4  3 A 0 44  3 1 0 24  0 4 0 44  0 3 0 24; tail -c +37 good; } > reversed
+expect 1 "at byte 12: $unsorted
+at byte 20: $unsorted
+at byte 28: $unsorted" "" check < reversed
+expect 0 "$(printf 'U+0041 36\nU+1F600 900')" "" list < reversed
+./cmaptool list < reversed | ./cmaptool write | cmp - good
+
+# If it's damaged as well, it's only refused.
+for command in check list; do
+  head -c 107 reversed |
+    expect 2 "" "cmaptool: at byte 68: the table or subtable is cut short" $command
+done
+
+# These are the format 4 subtables that give U+0041 glyph 36 and glyph 99.
+a_is_36="4 20 0 4 4 1 0  41 FFFF 0 41 FFFF FFE3 1 0 0"
+a_is_99="4 20 0 4 4 1 0  41 FFFF 0 41 FFFF 0022 1 0 0"
+
+# FreeType or HarfBuzz shows glyph 99 for each of these.
+for encoding in "2 1" "0 6" "3 0"; do
+  name="(${encoding% *}, ${encoding#* })"
+  words 0 2  0 3 0 14  $encoding 0 34  $a_is_36 $a_is_99 > rival
+  expect 1 "$name wasn't compared
+at byte 12: software may use this record's subtable in place of those that are compared" "" \
+    check < rival
+  [ "$(./cmaptool list < rival 2> /dev/null)" = "U+0041 36" ]
+done
+
+# FreeType takes the word after this subtable for the array of U+FFFF.
+words 0 1  3 1 0 C  4 20 0 4 4 1 0  41 FFFF 0 41 FFFF FFE3 1 0 2  7 > stray
+expect 1 "at byte 12: the array for U+FFFF lies outside this subtable" "" check < stray
+expect 0 "U+0041 36" "" list < stray
+
+# A shared subtable's flaws are given once.
+words 0 2  0 3 0 14  3 1 0 14  4 18 0 2 0 0 0  41 0 41 FFE3 0 |
+  expect 1 "at byte 20: this subtable has no last segment for U+FFFF alone
+at byte 20: this subtable's hints for searching are wrong" "" check
+
+# Neither a repeated record nor a skipped one is a flaw in itself.
+words 0 5  0 3 0 2C  0 5 0 4C  1 0 0 56  3 1 0 2C  3 1 0 2C \
+  $a_is_36  E 0 A 0 0  6 A 0 0 0 > skipping
+expect 0 "(0, 5) wasn't compared
+(1, 0) wasn't compared
+The Unicode subtables agree" "" check < skipping
+
+# Flaws come before disagreements.
+words 0 2  3 A 0 14  3 1 0 30  C 0 0 1C 0 0 0 1  0 41 0 41 0 24 \
+  4 20 0 4 4 1 0  42 FFFF 0 41 FFFF FFE3 1 0 0 > disagreeing
+expect 1 "at byte 12: $unsorted
+U+0042 is glyph 0 in (3, 10) and glyph 37 in (3, 1)" "" check < disagreeing
+
+printf 'U+110000 1\n' | expect 2 "" "cmaptool: U+110000 is beyond the end of Unicode" write
+printf 'U+41 1\nU+41 2\n' | expect 2 "" "cmaptool: U+0041 is assigned both glyph 1 and glyph 2" write
 for line in 'U+41 65536' 'U+100000041 1' 'U+41 -1' 'U+41' 'U+41 1 2' 'A 1' 'U+41 1\0'; do
   printf "U+40 1\n$line\n" |
-    expect 2 "cmaptool: line 2 isn't a character and a glyph from 0 to 65535" write
+    expect 2 "" "cmaptool: line 2 isn't a character and a glyph from 0 to 65535" write
 done
 
 # The largest input has every character, and no two in a run.
 awk 'BEGIN { for (c = 0; c < 1114112; c++) printf "U+%04X %d\n", c, 65535 - c % 65535 }' > all
-expect 2 "cmaptool: the format 4 subtable needs 131102 bytes, and can have only 65535" write < all
+expect 2 "" "cmaptool: the format 4 subtable needs 131102 bytes, and can have only 65535" \
+  write < all
 ./cmaptool write --full-range < all > table
 ./cmaptool list < table | cmp - all
