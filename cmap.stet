@@ -4,6 +4,7 @@ must not panic
 
 import ./directory { Encoding, Record }
 import ./errors { ReadError, WriteError, refuse }
+import ./flaws { Flaw }
 import ./format12
 import ./format4
 import ./glyph_map { Assignment, glyph_of, missing }
@@ -108,6 +109,7 @@ pub type CharacterMap {
   main: Subtable,
   others: List<Subtable>,
   skipped: List<Encoding>,
+  flaws: List<Flaw>,
 }
   claim @main.is_full_range or every other in @others { not other.is_full_range }
   claim subtables.are_in_order(@others)
@@ -120,6 +122,7 @@ export fn CharacterMap.read(table: [u8]) -> CharacterMap fails ReadError {
   claim if succeeds { result.has_preferred_names(table) }
   claim if succeeds { result.names_every_subtable(table) }
   claim if succeeds { are_skipped(result.skipped_encodings(), table) }
+  claim if succeeds { are_flaws_of(result.flaws(), table) }
   claim terminates
 
   records = directory.read(table)
@@ -148,7 +151,7 @@ export fn CharacterMap.read(table: [u8]) -> CharacterMap fails ReadError {
   }
 
   prove are_skipped(skipped, table)
-  map = CharacterMap { main, others, skipped }
+  map = CharacterMap { main, others, skipped, flaws: [] }
   proof none_is_left_out(table, records, all, map)
   map
 }
@@ -176,6 +179,10 @@ export fn CharacterMap.assignments(self) -> List<Assignment> {
 
 // Lists the encodings that weren't read or compared, such as Mac Roman and variation sequences.
 export fn CharacterMap.skipped_encodings(self) -> [Encoding] { @skipped }
+
+// Lists the table's flaws, in order of offset and then of kind. A table is only fit to release if
+// it has no flaw and no disagreement.
+export fn CharacterMap.flaws(self) -> [Flaw] { @flaws }
 
 // A character that has one glyph in the main subtable and another in some other subtable. Glyph 0
 // means that the subtable lacks it.

@@ -164,6 +164,12 @@ pub spec fn are_skipped(encodings: [Encoding], table: [u8]) -> Bool {
     }
 }
 
+// Whether these are all of the table's flaws and no others, in order.
+pub spec fn are_flaws_of(found: [Flaw], table: [u8]) -> Bool {
+  every flaw: Flaw { found.has(flaw) == soundness.has_flaw(table, flaw) }
+    and every index in 1..found.size { found[index - 1].comes_before(found[index]) }
+}
+
 pub spec fn Disagreement.is_between(self, main: Subtable, other: Subtable) -> Bool {
   subtables.differ_on(main, other, @character)
     and @main_encoding == main.encoding
@@ -221,6 +227,14 @@ pub proof fn reading_undoes_writing(assignments: [Assignment], character: u32) {
 
   if write(assignments) returns table { reads_back(table, assignments, character) }
   if write_full_range(assignments) returns table { reads_back(table, assignments, character) }
+}
+
+// A table that the library writes has no flaw.
+pub proof fn writing_leaves_no_flaw(assignments: [Assignment]) {
+  claim if write(assignments) returns table { CharacterMap.read(table).flaws().is_empty() }
+  claim if write_full_range(assignments) returns table {
+    CharacterMap.read(table).flaws().is_empty()
+  }
 }
 
 // A font builder that reads a table and writes its assignments again changes no character's glyph.

@@ -1,5 +1,7 @@
 // Which tables the reader has to accept, as NOTES.md lists them. It has to refuse all the others.
+// It also says which flaws a check has to find in those that are accepted.
 
+import ./flaws { Flaw, FlawKind }
 import ./opentype
 
 pub spec fn is_sound_table(table: [u8]) -> Bool {
@@ -56,4 +58,41 @@ pub spec fn is_sound_format12(subtable: [u8]) -> Bool {
 pub spec fn is_sound_group(subtable: [u8], group: Size) -> Bool {
   last = opentype.end_char_code(subtable, group)
   last <= 0x10_FFFF and opentype.group_glyph(subtable, group, u32(last)) <= 0xFFFF
+}
+
+pub spec fn has_flaw(table: [u8], flaw: Flaw) -> Bool {
+  any record in 0..opentype.record_count(table) {
+    (flaw.offset == 4 + 8 * record and record_has_flaw(table, record, flaw.kind))
+      or (flaw.offset == opentype.offset_of(table, record)
+        and opentype.is_unicode(table, record)
+        and subtable_has_flaw(opentype.subtable_of(table, record), flaw.kind))
+  }
+}
+
+pub spec fn record_has_flaw(table: [u8], record: Size, kind: FlawKind) -> Bool {
+  match kind {
+    :unsorted_record => record > 0 and sort_key(table, record) < sort_key(table, record - 1)
+    :rival_encoding => (
+      opentype.platform_id(table, record),
+      opentype.encoding_id(table, record),
+    ) is (0, 6) | (3, 0) | (2, _)
+    :last_array_outside | :no_last_segment | :wrong_hints => false
+  }
+}
+
+spec fn sort_key(table: [u8], record: Size) -> Int {
+  65_536 * opentype.platform_id(table, record) + opentype.encoding_id(table, record)
+}
+
+pub spec fn subtable_has_flaw(subtable: [u8], kind: FlawKind) -> Bool {
+  count = opentype.segment_count(subtable)
+  opentype.format(subtable) == 4 and match kind {
+    :unsorted_record | :rival_encoding => false
+    // In a sound subtable, that can only be the segment for U+FFFF.
+    :last_array_outside => any segment in 0..count {
+      not opentype.is_run_or_whole_array(subtable, segment)
+    }
+    :no_last_segment => not opentype.has_last_segment(subtable)
+    :wrong_hints => count > 0 and not opentype.has_true_hints(subtable)
+  }
 }

@@ -22,7 +22,7 @@ compile cmaptool
 
 # Any font files that this script is given are compared with FreeType's reading too.
 if freetype=$(pkg-config --cflags --libs freetype2); then
-  compile freetype_test $freetype
+  compile freetype_test $freetype -ldl
   "$work/freetype_test" "$@"
 else
   echo "FreeType isn't installed, so its test was skipped."

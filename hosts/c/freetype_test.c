@@ -1,7 +1,8 @@
 // Has FreeType read the tables that the library writes, since our own reader would share any
 // misreading of OpenType. It also compares the library's reading with FreeType's, on tables laid
 // out as other writers do, on damaged ones, and on each font file among its arguments, whose table
-// it then rebuilds.
+// it then rebuilds. HarfBuzz, if it's installed, gives a second opinion on tables that pass a check.
+#include <dlfcn.h>
 #include <ft2build.h>
 #include FT_FREETYPE_H
 
@@ -11,6 +12,9 @@
 enum { CHARACTER_COUNT = 0x110000 };
 
 static FT_Library freetype;
+
+// This is loaded by name, since it's often installed without its headers.
+static void *harfbuzz;
 
 // The glyph that each character should have.
 static uint16_t glyphs[CHARACTER_COUNT];
@@ -183,6 +187,88 @@ static void test_damage(cmap_U8ListOrWriteError (*write)(cmap_AssignmentSlice)) 
   cmap_drop_U8List(&table.ok);
 }
 
+static uint32_t harfbuzz_glyph(cmap_Bytes file, uint32_t character) {
+  enum { READ_ONLY = 1 };
+  void *(*new_blob)(const void *, unsigned, int, void *, void *) = dlsym(harfbuzz, "hb_blob_create");
+  void *(*new_face)(void *, unsigned) = dlsym(harfbuzz, "hb_face_create");
+  void *(*new_font)(void *) = dlsym(harfbuzz, "hb_font_create");
+  int (*look_up)(void *, uint32_t, uint32_t *) = dlsym(harfbuzz, "hb_font_get_nominal_glyph");
+  void (*drop_font)(void *) = dlsym(harfbuzz, "hb_font_destroy");
+  void (*drop_face)(void *) = dlsym(harfbuzz, "hb_face_destroy");
+  void (*drop_blob)(void *) = dlsym(harfbuzz, "hb_blob_destroy");
+
+  void *blob = new_blob(file.data, file.size, READ_ONLY, NULL, NULL);
+  void *face = new_face(blob, 0), *font = new_font(face);
+  uint32_t glyph = 0;
+  look_up(font, character, &glyph);
+  drop_font(font);
+  drop_face(face);
+  drop_blob(blob);
+  return glyph;
+}
+
+// Returns whether the table passes a check. If so, other software has to show what we list.
+static bool expect_failed_check_or_same_drawings(cmap_Bytes table) {
+  cmap_CharacterMapOrReadError map = cmap_CharacterMap_read(table);
+  if (map.kind != cmap_CharacterMapOrReadError_ok) return false;
+
+  cmap_DisagreementList found = cmap_CharacterMap_disagreements(&map.ok);
+  bool passes = found.size == 0 && cmap_CharacterMap_flaws(&map.ok).size == 0;
+  if (passes) {
+    size_t size;
+    uint8_t *font = make_font(table, &size);
+    FT_Face face;
+    EXPECT(FT_New_Memory_Face(freetype, font, size, 0, &face) == 0);
+    const uint32_t characters[] = {'A', 'B', 0xFFFF, 0x1F600};
+    for (int i = 0; i < 4; i++) {
+      uint16_t glyph = cmap_CharacterMap_glyph(&map.ok, characters[i]);
+      EXPECT(FT_Get_Char_Index(face, characters[i]) == glyph);
+      if (harfbuzz) EXPECT(harfbuzz_glyph((cmap_Bytes){font, size}, characters[i]) == glyph);
+    }
+    FT_Done_Face(face);
+    free(font);
+  }
+
+  cmap_drop_DisagreementList(&found);
+  cmap_drop_CharacterMap(&map.ok);
+  return passes;
+}
+
+// Tries every directory of four of these records, in any order and with any repeats.
+static void test_directories(void) {
+  enum { RECORD_COUNT = 4, GOOD = 36, STRAY = 68, OTHER = 102, FULL = 134, VARIATIONS = 174 };
+  const uint16_t subtables[] = {
+      4, 32, 0, 4, 4, 1, 0, 'A', 0xFFFF, 0, 'A', 0xFFFF, (uint16_t)(36 - 'A'), 1, 0, 0,
+      4, 32, 0, 4, 4, 1, 0, 'A', 0xFFFF, 0, 'A', 0xFFFF, (uint16_t)(36 - 'A'), 1, 0, 2, 7,
+      4, 32, 0, 4, 4, 1, 0, 'B', 0xFFFF, 0, 'A', 0xFFFF, 99 - 'A', 1, 0, 0,
+      12, 0, 0, 40, 0, 0, 0, 2, 0, 'A', 0, 'A', 0, 36, 1, 0xF600, 1, 0xF600, 0, 900,
+      14, 0, 10, 0, 0,
+  };
+  const struct { uint16_t platform, encoding, offset; } choices[] = {
+      {0, 0, GOOD},  {0, 3, GOOD},  {0, 4, FULL},  {0, 5, VARIATIONS}, {0, 6, OTHER}, {1, 0, OTHER},
+      {2, 0, OTHER}, {2, 1, OTHER}, {2, 2, OTHER}, {3, 0, OTHER},      {3, 1, GOOD},  {3, 1, STRAY},
+      {3, 2, OTHER}, {3, 10, FULL}, {4, 0, OTHER},
+  };
+  enum { CHOICE_COUNT = sizeof choices / sizeof *choices };
+
+  uint8_t table[GOOD + sizeof subtables] = {0, 0, 0, RECORD_COUNT};
+  for (size_t i = 0; i < sizeof subtables / 2; i++) store_be16(table + GOOD + 2 * i, subtables[i]);
+
+  int passed = 0;
+  for (int n = 0; n < CHOICE_COUNT * CHOICE_COUNT * CHOICE_COUNT * CHOICE_COUNT; n++) {
+    for (int i = 0, rest = n; i < RECORD_COUNT; i++, rest /= CHOICE_COUNT) {
+      store_be16(table + 4 + 8 * i, choices[rest % CHOICE_COUNT].platform);
+      store_be16(table + 6 + 8 * i, choices[rest % CHOICE_COUNT].encoding);
+      store_be32(table + 8 + 8 * i, choices[rest % CHOICE_COUNT].offset);
+    }
+    passed += expect_failed_check_or_same_drawings((cmap_Bytes){table, sizeof table});
+  }
+
+  // Nine of the choices are harmless. They make 495 sorted directories, of which 35 have no Unicode
+  // subtable.
+  EXPECT(passed == 495 - 35);
+}
+
 static void test_real_font(const char *path) {
   FT_Face face;
   EXPECT(FT_New_Face(freetype, path, 0, &face) == 0);
@@ -212,6 +298,10 @@ int main(int argc, char **argv) {
 
   test_damage(cmap_write);
   test_damage(cmap_write_full_range);
+
+  harfbuzz = dlopen("libharfbuzz.so.0", RTLD_NOW);
+  if (!harfbuzz) puts("HarfBuzz isn't installed, so it wasn't compared.");
+  test_directories();
 
   for (int i = 1; i < argc; i++) test_real_font(argv[i]);
   FT_Done_FreeType(freetype);

@@ -1,0 +1,37 @@
+// What a check reports of a table that can be read, but that other software may read differently.
+
+must not panic
+
+// Flaws that have the same offset are given in this order.
+pub type FlawKind =
+  // A record is lower than the one before it, by platform and then encoding. Software that searches
+  // the records by halves can miss a subtable.
+  | unsorted_record
+  // A record has the encoding (0, 6), (3, 0) or one of platform 2. We skip its subtable, and other
+  // software may prefer it.
+  | rival_encoding
+  // In format 4, the array of the segment for U+FFFF lies outside the subtable.
+  | last_array_outside
+  // In format 4, there's no last segment that holds U+FFFF alone.
+  | no_last_segment
+  // In format 4, one of the three hints for searching is wrong.
+  | wrong_hints
+
+// The offset is of the record or the subtable, in bytes from the start of the table.
+pub data Flaw { kind: FlawKind, offset: Int }
+
+// A report is in this order, so it never repeats itself.
+pub spec fn Flaw.comes_before(self, next: Flaw) -> Bool {
+  @offset < next.offset or (@offset == next.offset and Int(@kind) < Int(next.kind))
+}
+
+// Returns a sentence for a person to read.
+export fn Flaw.message(self) -> Text { "at byte {@offset}: {describe(@kind)}" }
+
+table describe(kind: FlawKind) -> Str {
+  :unsorted_record    => "this record's encoding is lower than the one before it"
+  :rival_encoding     => "software may use this record's subtable in place of those that are compared"
+  :last_array_outside => "the array for U+FFFF lies outside this subtable"
+  :no_last_segment    => "this subtable has no last segment for U+FFFF alone"
+  :wrong_hints        => "this subtable's hints for searching are wrong"
+}
