@@ -11,14 +11,14 @@
   caller can then ask for format 12 alone.
 - **Is a subtable damaged if its own length is odd?** We take it not to be, since the spare byte
   changes no lookup. The odd counts that are refused are those that software might round either way.
-- **Should a check fail a table that's readable but breaks the standard?** It doesn't, so that the
-  table can be listed and written again. But with unsorted records, HarfBuzz can miss the full-range
-  subtable, and lose every character above U+FFFF. And where the array of U+FFFF is outside its
-  subtable, FreeType or HarfBuzz may give U+FFFF a stray glyph. Wrong hints and a missing last
-  segment pass too. A check could list these as warnings.
-- **Should more encodings be compared?** HarfBuzz prefers (0, 6) and Symbol to (3, 1), and FreeType
-  may use ISO's (2, 1). We only list those as skipped, so a check passes even if one of them gives
-  a character another drawing.
+- **Should there be more kinds of flaw?** A check gives just the five below. So these tables pass,
+  though other software shows another drawing than we list:
+  - Format 12 is only under encodings that software ranks below a format 4 one, as with format 12
+    under (0, 3) and format 4 under (3, 1), or format 12 under (0, 4) and format 4 under (3, 10).
+    FreeType and HarfBuzz then lose every character above U+FFFF.
+  - A record for (0, 5), or for (0, 7) and up, has no Unicode record after it, and the table has no
+    (0, 4). FreeType 2.12 then starts with that subtable. If it holds variation sequences, which is
+    all that OpenType allows there, no character has a drawing.
 - **Should a table be refused for one subtable that we can't read?** It is, so that a check never
   passes on part of a table. That shuts out some that FreeType and HarfBuzz read: a Unicode subtable
   in format 6 or 13, a repeated segment for U+FFFF, and a length that runs past the table's end.
@@ -40,6 +40,8 @@
 7. A damaged table is refused, and never crashes my font builder. A sound one is read, however large.
 8. A table that I wrote reads back the same. If I read a table and write its assignments again, no
    character's drawing changes from what the main subtable gave.
+9. When I check a table, I'm told of every flaw that it has, and no other.
+10. A table that the library writes has no flaw.
 
 ## Other rules
 Writing:
@@ -66,3 +68,16 @@ Reading:
 - These are accepted: unsorted records, wrong hints for searching, spare bytes at a subtable's end,
   no segment for U+FFFF, and a segment for U+FFFF alone whose array lies outside the subtable, which
   then has no glyph.
+
+Checking:
+- A table with a flaw is still read, so that it can be listed and written again. The kinds are:
+  1. A record, even a skipped one, is lower than the one just before it, by platform and then
+     encoding. Equal neighbours are fine.
+  2. A record has the encoding (0, 6), (3, 0) or any of platform 2, whatever its subtable holds.
+  3. The array of the segment for U+FFFF lies outside its subtable, even in part.
+  4. There's no last segment that holds U+FFFF alone.
+  5. Any of the three hints for searching is wrong. With no segments, hints aren't judged.
+- Kinds 1 and 2 have the record's offset, and are given for each record, even a repeated one.
+- Kinds 3 to 5 apply to every Unicode subtable in format 4, and have its offset. Each is given once
+  for a subtable, however many encodings share it.
+- Flaws are in order of offset, and then of kind. A table that's refused has none reported.

@@ -1,8 +1,8 @@
 # cmap
 A library for C that writes and reads a font's character map, the OpenType `cmap` table. It writes
 format 4 (sixteen-bit) and format 12 (full-range) subtables, choosing the runs and arrays that take
-the fewest bytes. It reads both, and reports where a table's subtables disagree. Your font builder
-keeps the outlines and the files.
+the fewest bytes. It reads both, and reports a table's flaws and where its subtables disagree. Your
+font builder keeps the outlines and the files.
 
 ## Build it and try it
 ```sh
@@ -13,9 +13,13 @@ printf 'U+0041 36\nU+0042 37\nU+1F600 900\n' | out/cmaptool write > out/table
 out/cmaptool list < out/table
 out/cmaptool check < out/table
 ```
-`list` and `check` also take a whole .ttf or .otf file. The tool exits with 1 if subtables disagree,
-and with 2 if it can't read or write the table. An error's offset counts from the start of the `cmap`
-table, and not of the file.
+`list` and `check` also take a whole .ttf or .otf file. The tool exits with 2 if it can't read or
+write the table. An offset counts from the start of the `cmap` table, and not of the file.
+
+`check` prints the encodings that it skipped, then the flaws, and then the disagreements. A flaw is
+something that we can read but other software may read differently, such as records that are out of
+order. NOTES.md lists the five kinds. If there's a flaw or a disagreement, it exits with 1, and
+otherwise it says "The Unicode subtables agree".
 
 ## Call it from C
 ```c
@@ -50,8 +54,9 @@ int main(void) {
 | `cmap_CharacterMap_glyph` | A character's glyph, or 0 |
 | `cmap_CharacterMap_assignments` | All the characters that have a drawing in the main subtable |
 | `cmap_CharacterMap_disagreements` | Each character on which subtables differ, with both encodings and glyphs |
+| `cmap_CharacterMap_flaws` | Each flaw's kind and offset. A check needs both this and the disagreements to be empty. This points into the map |
 | `cmap_CharacterMap_skipped_encodings` | The encodings that weren't compared, such as Mac Roman. This points into the map |
-| `cmap_WriteError_message`, `cmap_ReadError_message` | A sentence for a person, with no zero byte after it |
+| `cmap_WriteError_message`, `cmap_ReadError_message`, `cmap_Flaw_message` | A sentence for a person, with no zero byte after it. The last two begin with `at byte N: ` |
 
 out/cmap.h has the types, and a `cmap_drop_` function for each result that you have to free. Several
 threads may use a map at once. Running out of memory aborts, unless the call is inside `cmap_TRY`.
@@ -89,11 +94,13 @@ Reading:
 - A character is reported exactly when two of the Unicode subtables disagree on it. Each entry has
   both subtables' glyphs and their most preferred encodings. Every subtable that differs from the main
   one is named, even if another has the same glyphs. The report is in order, with no repeats.
+- The list of flaws has every flaw that the table has and no other, once each, in order of offset and
+  then of kind. soundness.stet says what a flaw is, following NOTES.md.
 - An encoding is listed as skipped exactly when the table has a record for it and it isn't Unicode's.
 
 Both:
 - Every table that's written can be read, gives each character what it was assigned, and has no
-  disagreements.
+  flaws and no disagreements.
 - Writing a map's assignments again, and reading that, changes no character's glyph. The only refusal
   on the way is format 4's overflow. That's about the main subtable alone: whatever only another one
   had, such as variation sequences, isn't carried over.
@@ -107,6 +114,9 @@ what's right, and assume that memory doesn't run out. No rule is left to a check
 - That opentype.stet matches the standard. Tables worked by hand check it. If FreeType is installed,
   it also reads what the library writes, and its reading of shared arrays and of damaged tables is
   compared with ours.
+- That a table which passes a check shows the same drawings in other software. FreeType and HarfBuzz,
+  if they're installed, read those that pass among 50,625 small tables. It doesn't hold for all
+  tables: NOTES.md's open question has the exceptions that we know of.
 - That soundness.stet and the order of preference match NOTES.md.
 - The reason and the offset that are given for a damaged table, the wording of messages, and the
   order of the skipped encodings.

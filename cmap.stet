@@ -133,6 +133,8 @@ export fn CharacterMap.read(table: [u8]) -> CharacterMap fails ReadError {
     name_is_preferred(table, records, subtable)
   }
 
+  prove every subtable in others { is_in(table, subtable) }
+
   // Taking the main subtable out leaves the others as they were.
   spec all = others
   main = others.remove(others.find_where(subtable => subtable.is_full_range) else 0)
@@ -151,9 +153,49 @@ export fn CharacterMap.read(table: [u8]) -> CharacterMap fails ReadError {
   }
 
   prove are_skipped(skipped, table)
-  map = CharacterMap { main, others, skipped, flaws: [] }
+  map = CharacterMap { main, others, skipped, flaws: find_flaws(table, records) }
   proof none_is_left_out(table, records, all, map)
   map
+}
+
+fn find_flaws(table: [u8], records: [Record]) -> List<Flaw> {
+  proved require soundness.is_sound_table(table), records.size == opentype.record_count(table)
+  proved require every index, record in records { record.is_at(table, index) }
+
+  claim are_flaws_of(result, table)
+
+  var found = List<Flaw>()
+  for index in 0..records.size {
+    invariant every flaw: Flaw {
+      found.has(flaw) == any record in 0..index { soundness.has_flaw_at(table, record, flaw) }
+    }
+
+    found.append(flaws_at(table, records, index))
+  }
+
+  // Subtables may lie anywhere, even among the records, and several records may share one.
+  found.sort_by(flaw => (flaw.offset, Int(flaw.kind)))
+  found.dedup()
+  found
+}
+
+// Returns the flaws of one record, and of its subtable.
+fn flaws_at(table: [u8], records: [Record], index: Size) -> List<Flaw> {
+  proved require soundness.is_sound_table(table),
+    index < records.size == opentype.record_count(table)
+  proved require every at, record in records { record.is_at(table, at) }
+
+  claim every flaw: Flaw {
+    result.has(flaw) == soundness.has_flaw_at(table, index, flaw)
+  }
+
+  var found = directory.flaws_at(records, index)
+  Record { encoding, offset } = records[index]
+  if directory.unicode_encodings.has(encoding) and table.be16(offset) == 4 {
+    found.append(format4.flaws_at(table, offset))
+  }
+
+  found
 }
 
 // Returns a character's glyph in the main subtable, or 0 if it has none.

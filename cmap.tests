@@ -1,3 +1,4 @@
+import ./flaws { FlawKind }
 import ./samples { Stretch, glyphs_from, hex, scattered }
 
 fn assign(character: u32, glyph: u16) -> Assignment { Assignment { character, glyph } }
@@ -84,7 +85,7 @@ test "a table that was written reads back the same" (sample: Sample) {
   expected = assignments.filter(item => item.glyph != 0).sorted_by(item => item.character)
   for table in [write(assignments), write_full_range(assignments)] {
     map = CharacterMap.read(table)
-    expect map.assignments() == expected and map.disagreements() == []
+    expect map.assignments() == expected and map.disagreements() == [] and map.flaws() == []
     for item in assignments { expect map.glyph(item.character) == item.glyph }
     expect map.glyph(0x11_0000) == 0 and map.glyph(0xFFFF_FFFF) == 0
   }
@@ -283,4 +284,87 @@ test "a character is reported exactly when some two subtables differ on it" (
     glyphs = Set.of([a, b, c].map(list => list.get(character) else 0))
     expect found.any(item => item.0 == character) == (glyphs.size > 1)
   }
+}
+
+fn flaws_in(table: [u8]) -> List<(Int, FlawKind)> {
+  CharacterMap.read(table).flaws().map(flaw => (flaw.offset, flaw.kind))
+}
+
+// These are in ascending order.
+table Choice  | platform_id: u16 | encoding_id: u16 | is_unicode: Bool | is_rival: Bool {
+  oldest      | 0                | 0                | true             | false
+  unicode     | 0                | 3                | true             | false
+  variations  | 0                | 5                | false            | false
+  last_resort | 0                | 6                | false            | true
+  unknown     | 0                | 65535            | false            | false
+  mac_roman   | 1                | 0                | false            | false
+  iso_ascii   | 2                | 0                | false            | true
+  iso_unknown | 2                | 9                | false            | true
+  symbol      | 3                | 0                | false            | true
+  windows     | 3                | 1                | true             | false
+  shift_jis   | 3                | 2                | false            | false
+  full_range  | 3                | 10               | true             | false
+  custom      | 4                | 6                | false            | false
+}
+
+// Subtables, each with the flaws that it has under a Unicode encoding.
+fn flawed_subtables() -> List<(List<u8>, List<FlawKind>)> {
+  [
+    (format4.write([1]), []),
+    (format12.write([1]), []),
+    (hex("0004 0010 0000 0000 0009 0009 0009  0000"), [:no_last_segment]),
+    (
+      hex("0004 0018 0000 0002 0000 0000 0000  0041 0000 0041 0001 0000"),
+      [:no_last_segment, :wrong_hints],
+    ),
+    (
+      hex("0004 0018 0000 0002 0002 0000 0002  ffff 0000 ffff 0001 0002"),
+      [:last_array_outside, :wrong_hints],
+    ),
+  ]
+}
+
+test "a check finds the flaws that a table was built with, and no others" (
+  drawn: List<Choice>,
+  picks: [u8; 13],
+) {
+  choices = drawn + [Choice.windows]
+  parts = flawed_subtables()
+  var records = List<Record>(), expected = List<(Int, FlawKind)>()
+  var offsets = [4 + 8 * choices.size] + List<Int>()
+  for index, (subtable, _) in parts { offsets.push(offsets[index] + subtable.size) }
+
+  for index, choice in choices {
+    offset = u32(offsets[Int(picks[Int(choice)]) % parts.size])
+    records.push(Record { encoding: encoding(choice.platform_id, choice.encoding_id), offset })
+    if index > 0 and Int(choice) < Int(choices[index - 1]) {
+      expected.push((4 + 8 * index, :unsorted_record))
+    }
+
+    if choice.is_rival { expected.push((4 + 8 * index, :rival_encoding)) }
+  }
+
+  for index, (_, kinds) in parts {
+    if choices.any(choice => choice.is_unicode and Int(picks[Int(choice)]) % parts.size == index) {
+      expected.append(kinds.map(kind => (offsets[index], kind)))
+    }
+  }
+
+  expect flaws_in(directory.write(records) + parts.flat_map(part => part.0)) == expected
+}
+
+test "flaws are in order even if a subtable lies among the records" {
+  // The second and third records are also a format 4 subtable with no segments.
+  table = hex(
+    "0000 0005  0005 0000 00000000  0004 0010 00000000  0004 0011 00000000"
+      + "0003 0001 0000000c  0003 0000 00000000"
+  )
+
+  expect flaws_in(table) == [
+    (12, :unsorted_record),
+    (12, :no_last_segment),
+    (28, :unsorted_record),
+    (36, :unsorted_record),
+    (36, :rival_encoding),
+  ]
 }

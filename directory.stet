@@ -3,6 +3,7 @@
 must not panic
 
 import ./errors { ReadError, refuse }
+import ./flaws { Flaw }
 import ./opentype
 import ./soundness
 
@@ -86,3 +87,26 @@ pub fn read(table: [u8]) -> List<Record> fails ReadError {
     Record { encoding, offset: table.load_be32(at + 4) }
   })
 }
+
+// Returns the flaws of the record at `index`.
+pub fn flaws_at(records: [Record], index: Size) -> List<Flaw> {
+  require index < records.size
+
+  encoding = records[index].encoding
+  offset = size(index)
+  var found = List<Flaw>()
+  if index > 0 and encoding.is_lower_than(records[index - 1].encoding) {
+    found.push(Flaw { kind: :unsorted_record, offset })
+  }
+
+  if encoding.is_rival() { found.push(Flaw { kind: :rival_encoding, offset }) }
+  found
+}
+
+fn Encoding.is_lower_than(self, other: Encoding) -> Bool {
+  (@platform_id, @encoding_id) < (other.platform_id, other.encoding_id)
+}
+
+// HarfBuzz prefers Unicode's last-resort encoding and Windows Symbol to some that we compare, and
+// FreeType takes all of ISO's platform for Unicode.
+fn Encoding.is_rival(self) -> Bool { (@platform_id, @encoding_id) is (0, 6) | (3, 0) | (2, _) }

@@ -11,6 +11,7 @@
 must not panic
 
 import ./errors { ReadError, WriteError, refuse }
+import ./flaws { Flaw }
 import ./glyph_map { Glyph, GlyphMap, glyph_of, missing }
 import ./opentype
 import ./segments { Segment }
@@ -157,7 +158,7 @@ fn to_bytes(words: [u16]) -> List<u8> {
 }
 
 // Reads the subtable at `offset`. The hints for searching add nothing to the segment count, and a
-// subtable without a segment for U+FFFF has only one meaning, so neither is checked.
+// subtable without a segment for U+FFFF has only one meaning, so those are left to `flaws_at`.
 pub fn read(table: [u8], offset: Size) -> GlyphMap fails ReadError {
   proved require table.be16(offset) == 4
 
@@ -220,4 +221,36 @@ pub fn read(table: [u8], offset: Size) -> GlyphMap fails ReadError {
 // An array's glyphs have the delta added too, unless they're missing.
 fn shifted(listed: Glyph, delta: u16) -> Glyph {
   if listed == missing { missing } else { listed +% delta }
+}
+
+// Returns the flaws of the subtable at `offset`, which `read` has accepted.
+pub fn flaws_at(table: [u8], offset: Size) -> List<Flaw> {
+  proved require soundness.is_sound_format4(opentype.subtable_at(table, offset))
+
+  claim every flaw: Flaw {
+    result.has(flaw)
+      == (flaw.offset == offset
+        and soundness.subtable_has_flaw(opentype.subtable_at(table, offset), flaw.kind))
+  }
+
+  subtable = table[offset..offset + table.load_be16(offset + 2)]
+  list_size = Int(subtable.load_be16(6))
+  if list_size == 0 { return [Flaw { kind: :no_last_segment, offset }] }
+
+  // The segments are in order, so only the last can start at U+FFFF, and it then ends there too.
+  var found = List<Flaw>()
+  first_at = fixed_size + 2 * list_size - 2
+  distance_at = first_at + 2 * list_size
+  if subtable.load_be16(first_at) != last_character {
+    found.push(Flaw { kind: :no_last_segment, offset })
+  } else if distance_at + subtable.load_be16(distance_at) + 2 > subtable.size {
+    found.push(Flaw { kind: :last_array_outside, offset })
+  }
+
+  expected = header(u16(subtable.size), list_size / 2)
+  if [4, 5, 6].any(word => subtable.load_be16(2 * word) != expected[word]) {
+    found.push(Flaw { kind: :wrong_hints, offset })
+  }
+
+  found
 }

@@ -235,6 +235,9 @@ pub proof fn writing_leaves_no_flaw(assignments: [Assignment]) {
   claim if write_full_range(assignments) returns table {
     CharacterMap.read(table).flaws().is_empty()
   }
+
+  if write(assignments) returns table { has_no_flaw(table, assignments) }
+  if write_full_range(assignments) returns table { has_no_flaw(table, assignments) }
 }
 
 // A font builder that reads a table and writes its assignments again changes no character's glyph.

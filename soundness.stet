@@ -61,12 +61,15 @@ pub spec fn is_sound_group(subtable: [u8], group: Size) -> Bool {
 }
 
 pub spec fn has_flaw(table: [u8], flaw: Flaw) -> Bool {
-  any record in 0..opentype.record_count(table) {
-    (flaw.offset == 4 + 8 * record and record_has_flaw(table, record, flaw.kind))
-      or (flaw.offset == opentype.offset_of(table, record)
-        and opentype.is_unicode(table, record)
-        and subtable_has_flaw(opentype.subtable_of(table, record), flaw.kind))
-  }
+  any record in 0..opentype.record_count(table) { has_flaw_at(table, record, flaw) }
+}
+
+// Whether the flaw is this record's, or its subtable's.
+pub spec fn has_flaw_at(table: [u8], record: Size, flaw: Flaw) -> Bool {
+  (flaw.offset == 4 + 8 * record and record_has_flaw(table, record, flaw.kind))
+    or (flaw.offset == opentype.offset_of(table, record)
+      and opentype.is_unicode(table, record)
+      and subtable_has_flaw(opentype.subtable_of(table, record), flaw.kind))
 }
 
 pub spec fn record_has_flaw(table: [u8], record: Size, kind: FlawKind) -> Bool {

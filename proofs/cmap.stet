@@ -64,3 +64,13 @@ proof fn reads_back(table: [u8], assignments: [Assignment], character: u32) {
     nothing_disagrees(table, assignments, map)
   }
 }
+
+proof fn has_no_flaw(table: [u8], assignments: [Assignment]) {
+  require is_written(table, assignments)
+  require has_only_format4(table) or has_only_format12(table) or has_both_formats(table)
+  claim CharacterMap.read(table).flaws().is_empty()
+
+  if CharacterMap.read(table) returns map {
+    if map.flaws().first() is some(flaw) { prove not soundness.has_flaw(table, flaw) }
+  }
+}

@@ -9,7 +9,7 @@
 #include "cmap.h"
 #include "font_file.h"
 
-enum { EXIT_DISAGREEMENT = 1, EXIT_TROUBLE = 2 };
+enum { EXIT_FAILED_CHECK = 1, EXIT_TROUBLE = 2 };
 
 static const char usage[] =
     "usage: cmaptool write [--full-range] < ASSIGNMENTS > TABLE\n"
@@ -101,6 +101,13 @@ static int check(const cmap_CharacterMap *map) {
     printf("(%d, %d) wasn't compared\n", skipped.data[i].platform_id, skipped.data[i].encoding_id);
   }
 
+  cmap_FlawSlice flaws = cmap_CharacterMap_flaws(map);
+  for (size_t i = 0; i < flaws.size; i++) {
+    cmap_Text message = cmap_Flaw_message(&flaws.data[i]);
+    printf("%.*s\n", (int)message.size, message.data);
+    cmap_drop_Text(&message);
+  }
+
   cmap_DisagreementList found = cmap_CharacterMap_disagreements(map);
   for (size_t i = 0; i < found.size; i++) {
     cmap_Disagreement each = found.data[i];
@@ -108,10 +115,10 @@ static int check(const cmap_CharacterMap *map) {
            each.main_glyph, each.main_encoding.platform_id, each.main_encoding.encoding_id,
            each.other_glyph, each.other_encoding.platform_id, each.other_encoding.encoding_id);
   }
-  int status = found.size == 0 ? EXIT_SUCCESS : EXIT_DISAGREEMENT;
-  if (found.size == 0) puts("The Unicode subtables agree");
+  bool passes = flaws.size == 0 && found.size == 0;
+  if (passes) puts("The Unicode subtables agree");
   cmap_drop_DisagreementList(&found);
-  return status;
+  return passes ? EXIT_SUCCESS : EXIT_FAILED_CHECK;
 }
 
 static int read_table(cmap_Bytes file, int (*command)(const cmap_CharacterMap *)) {

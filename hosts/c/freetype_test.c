@@ -207,6 +207,17 @@ static uint32_t harfbuzz_glyph(cmap_Bytes file, uint32_t character) {
   return glyph;
 }
 
+// FreeType starts with the variation sequences if no Unicode record follows theirs, and finds no
+// glyph there. That isn't one of our flaws (see NOTES.md), so the record before them is compared.
+static void pass_over_variations(FT_Face face) {
+  EXPECT(face->charmap);
+  int index = FT_Get_Charmap_Index(face->charmap);
+  while (face->charmaps[index]->platform_id == 0 && face->charmaps[index]->encoding_id == 5) {
+    EXPECT(index-- > 0);
+  }
+  EXPECT(FT_Set_Charmap(face, face->charmaps[index]) == 0);
+}
+
 // Returns whether the table passes a check. If so, other software has to show what we list.
 static bool expect_failed_check_or_same_drawings(cmap_Bytes table) {
   cmap_CharacterMapOrReadError map = cmap_CharacterMap_read(table);
@@ -219,6 +230,7 @@ static bool expect_failed_check_or_same_drawings(cmap_Bytes table) {
     uint8_t *font = make_font(table, &size);
     FT_Face face;
     EXPECT(FT_New_Memory_Face(freetype, font, size, 0, &face) == 0);
+    pass_over_variations(face);
     const uint32_t characters[] = {'A', 'B', 0xFFFF, 0x1F600};
     for (int i = 0; i < 4; i++) {
       uint16_t glyph = cmap_CharacterMap_glyph(&map.ok, characters[i]);

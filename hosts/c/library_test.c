@@ -75,10 +75,32 @@ static void test_longest_report(void) {
   cmap_drop_CharacterMap(&map.ok);
 }
 
+// Every record is ISO's and out of order, but for the first, whose subtable has no segments.
+static void test_most_flaws(void) {
+  enum { RECORD_COUNT = 0xFFFF, SUBTABLE_AT = 4 + 8 * RECORD_COUNT };
+  static uint8_t table[SUBTABLE_AT + 16];
+  uint8_t *at = put_be32(put_be32(put_be32(table, RECORD_COUNT), 0x30001), SUBTABLE_AT);
+  for (int i = 1; i < RECORD_COUNT; i++) at = put_be32(put_be32(at, 0x30000 - i), 0);
+  put_be32(at, 4 << 16 | 16);
+
+  cmap_CharacterMapOrReadError map = cmap_CharacterMap_read((cmap_Bytes){table, sizeof table});
+  EXPECT(map.kind == cmap_CharacterMapOrReadError_ok);
+  cmap_FlawSlice flaws = cmap_CharacterMap_flaws(&map.ok);
+  EXPECT(flaws.size == 2 * (RECORD_COUNT - 1) + 1);
+  const cmap_Flaw *flaw = flaws.data;
+  for (int offset = 12; offset < SUBTABLE_AT; offset += 8, flaw += 2) {
+    EXPECT(flaw[0].kind == cmap_FlawKind_unsorted_record && flaw[0].offset == offset);
+    EXPECT(flaw[1].kind == cmap_FlawKind_rival_encoding && flaw[1].offset == offset);
+  }
+  EXPECT(flaw->kind == cmap_FlawKind_no_last_segment && flaw->offset == SUBTABLE_AT);
+  cmap_drop_CharacterMap(&map.ok);
+}
+
 static void *look_up_repeatedly(void *map) {
   for (int i = 0; i < 100; i++) {
     cmap_DisagreementList found = cmap_CharacterMap_disagreements(map);
     EXPECT(found.size == 0 && cmap_CharacterMap_glyph(map, 0x1F600) == 9);
+    EXPECT(cmap_CharacterMap_flaws(map).size == 0);
     cmap_drop_DisagreementList(&found);
   }
   return NULL;
@@ -104,5 +126,6 @@ int main(void) {
   test_overflow();
   test_null_is_empty();
   test_longest_report();
+  test_most_flaws();
   test_threads_share_a_map_that_outlives_its_table();
 }
