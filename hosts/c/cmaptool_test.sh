@@ -67,7 +67,7 @@ for encoding in "2 1" "0 6" "3 0"; do
   expect 1 "$name wasn't compared
 at byte 12: software may use this record's subtable in place of those that are compared" "" \
     check < rival
-  [ "$(./cmaptool list < rival 2> /dev/null)" = "U+0041 36" ]
+  expect 0 "U+0041 36" "cmaptool: $name isn't listed" list < rival
 done
 
 # FreeType takes the word after this subtable for the array of U+FFFF.
@@ -86,12 +86,24 @@ words 0 5  0 3 0 2C  0 5 0 4C  1 0 0 56  3 1 0 2C  3 1 0 2C \
 expect 0 "(0, 5) wasn't compared
 (1, 0) wasn't compared
 The Unicode subtables agree" "" check < skipping
+expect 0 "U+0041 36" "cmaptool: (0, 5) isn't listed
+cmaptool: (1, 0) isn't listed" list < skipping
 
 # Flaws come before disagreements.
 words 0 2  3 A 0 14  3 1 0 30  C 0 0 1C 0 0 0 1  0 41 0 41 0 24 \
   4 20 0 4 4 1 0  42 FFFF 0 41 FFFF FFE3 1 0 0 > disagreeing
 expect 1 "at byte 12: $unsorted
 U+0042 is glyph 0 in (3, 10) and glyph 37 in (3, 1)" "" check < disagreeing
+disagree="cmaptool: the Unicode subtables disagree, and only the main one is listed"
+expect 0 "U+0041 36" "$disagree" list < disagreeing
+
+# Each skipped record gets a warning, in the table's order, and many disagreements get one.
+words 0 5  3 1 0 2C  1 0 0 0  0 5 0 0  1 0 0 0  0 3 0 4C \
+  $a_is_36  4 20 0 4 4 1 0  5A FFFF 0 41 FFFF 0 1 0 0 |
+  expect 0 "U+0041 36" "cmaptool: (1, 0) isn't listed
+cmaptool: (0, 5) isn't listed
+cmaptool: (1, 0) isn't listed
+$disagree" list
 
 printf 'U+110000 1\n' | expect 2 "" "cmaptool: U+110000 is beyond the end of Unicode" write
 printf 'U+41 1\nU+41 2\n' | expect 2 "" "cmaptool: U+0041 is assigned both glyph 1 and glyph 2" write
