@@ -252,3 +252,22 @@ pub proof fn rewriting_loses_nothing(map: CharacterMap, character: u32) {
 
   reading_undoes_writing(assignments, character)
 }
+
+// If nothing is skipped and nothing disagrees, rewriting keeps every drawing that any record's
+// subtable gave. So those are the only two things that a caller has to warn of.
+pub proof fn losses_can_be_foreseen(table: [u8], map: CharacterMap, record: Size, character: u32) {
+  require map.is_reading_of(table), are_skipped(map.skipped_encodings(), table)
+  require map.skipped_encodings().is_empty(), map.disagreements().is_empty()
+  require record < opentype.record_count(table)
+
+  spec drawing = opentype.glyph(opentype.subtable_of(table, record), character)
+  spec assignments = map.assignments()
+
+  claim drawing == 0 or CharacterMap.read(write_full_range(assignments)).glyph(character) == drawing
+  claim if write(assignments) returns rewritten {
+    drawing == 0 or CharacterMap.read(rewritten).glyph(character) == drawing
+  }
+
+  main_has_every_drawing(table, map, record, character)
+  rewriting_loses_nothing(map, character)
+}

@@ -74,3 +74,13 @@ proof fn has_no_flaw(table: [u8], assignments: [Assignment]) {
     if map.flaws().first() is some(flaw) { prove not soundness.has_flaw(table, flaw) }
   }
 }
+
+// The main subtable has the widest range, so every other drawing is compared with its own.
+proof fn main_has_every_drawing(table: [u8], map: CharacterMap, record: Size, character: u32) {
+  require map.is_reading_of(table), map.disagreements().is_empty()
+  require record < opentype.record_count(table), opentype.is_unicode(table, record)
+
+  spec drawing = opentype.glyph(opentype.subtable_of(table, record), character)
+
+  claim drawing == 0 or map.glyph(character) == drawing
+}

@@ -105,6 +105,44 @@ cmaptool: (0, 5) isn't listed
 cmaptool: (1, 0) isn't listed
 $disagree" list
 
+# Each of these subtables has a file of the drawings that it gives.
+echo 'U+0041 36' | tee drawings1 > drawings4
+echo 'U+0041 99' > drawings2
+printf 'U+0041 36\nU+0042 37\n' > drawings3
+printf 'U+0041 36\nU+1F600 900\n' > drawings5
+for n in 1 2 3; do ./cmaptool write < drawings$n | tail -c +21 > subtable$n; done
+for n in 4 5; do ./cmaptool write --full-range < drawings$n | tail -c +21 > subtable$n; done
+
+# expect_no_silent_loss PLATFORM ENCODING SUBTABLE... makes a table with a record for each three
+# arguments. If listing it and writing that loses a drawing, there has to be a warning.
+expect_no_silent_loss() {
+  records="$*" directory="0 $(($# / 3))" offset=$((4 + 8 * $# / 3))
+  : > body
+  : > given
+  while [ $# -gt 0 ]; do
+    directory="$directory $1 $2 0 $(printf %X $((offset + $(wc -c < body))))"
+    cat subtable$3 >> body
+    cat drawings$3 >> given
+    shift 3
+  done
+
+  { words $directory; cat body; } | ./cmaptool list > listed 2> warnings
+  ./cmaptool write < listed | ./cmaptool list > kept
+  if lost=$(grep -vxFf kept given) && [ ! -s warnings ]; then
+    echo "with the records $records, nothing warned of losing $lost"
+    exit 1
+  fi
+}
+
+for first in 1 2 3 4 5; do
+  for second in 1 2 3 4 5; do
+    for encoding in "0 0" "0 4" "0 5" "0 6" "1 0" "2 1" "3 0" "3 2" "3 A"; do
+      expect_no_silent_loss $encoding $first  3 1 $second
+    done
+    for third in 1 2 3 4 5; do expect_no_silent_loss 0 3 $first  3 1 $second  3 A $third; done
+  done
+done
+
 printf 'U+110000 1\n' | expect 2 "" "cmaptool: U+110000 is beyond the end of Unicode" write
 printf 'U+41 1\nU+41 2\n' | expect 2 "" "cmaptool: U+0041 is assigned both glyph 1 and glyph 2" write
 for line in 'U+41 65536' 'U+100000041 1' 'U+41 -1' 'U+41' 'U+41 1 2' 'A 1' 'U+41 1\0'; do
