@@ -22,9 +22,6 @@
 - **Should a table be refused for one subtable that we can't read?** It is, so that a check never
   passes on part of a table. That shuts out some that FreeType and HarfBuzz read: a Unicode subtable
   in format 6 or 13, a repeated segment for U+FFFF, and a length that runs past the table's end.
-- **Should listing a table's assignments warn of what it leaves behind?** It doesn't. It lists the
-  main subtable alone, so a table written from it has no variation sequences, no Mac Roman, and no
-  character that only another subtable had. Checking the table first shows all of those.
 - **Should the writer share an array between segments?** It doesn't. So a font that gives two blocks
   of characters the same scattered drawings can overflow, though its own format 4 subtable fits. One
   with two blocks of 20,000 takes 40,040 bytes with a shared array, and we would need 80,040.
@@ -42,6 +39,8 @@
    character's drawing changes from what the main subtable gave.
 9. When I check a table, I'm told of every flaw that it has, and no other.
 10. A table that the library writes has no flaw.
+11. If I list a table and write it again, no character loses a drawing that any subtable gave it,
+    unless I'm warned.
 
 ## Other rules
 Writing:
@@ -81,3 +80,9 @@ Checking:
 - Kinds 3 to 5 apply to every Unicode subtable in format 4, and have its offset. Each is given once
   for a subtable, however many encodings share it.
 - Flaws are in order of offset, and then of kind. A table that's refused has none reported.
+
+Listing:
+- There's a warning for each skipped record, even a repeated one, in the table's order. If subtables
+  disagree, one more follows. Flaws get none, and no warning changes the exit status.
+- A stray glyph that other software finds for U+FFFF (kind 3) is no drawing of that subtable's, so
+  it's dropped with no warning.

@@ -21,6 +21,10 @@ something that we can read but other software may read differently, such as reco
 order. NOTES.md lists the five kinds. If there's a flaw or a disagreement, it exits with 1, and
 otherwise it says "The Unicode subtables agree".
 
+`list` prints just the main subtable. On standard error, it warns of each skipped record, and once
+more if subtables disagree, since a table that's written from the listing would lose those. Your own
+builder should look at the same two lists before it writes a table again.
+
 ## Call it from C
 ```c
 #include <stdio.h>
@@ -104,6 +108,8 @@ Both:
 - Writing a map's assignments again, and reading that, changes no character's glyph. The only refusal
   on the way is format 4's overflow. That's about the main subtable alone: whatever only another one
   had, such as variation sequences, isn't carried over.
+- If a table has no skipped encoding and no disagreement, writing its assignments again keeps every
+  drawing that any of its subtables gave. That cmaptool warns in the other cases is only tested.
 - No assignments and no table can make the library panic. Writing, reading, listing and checking
   always end.
 

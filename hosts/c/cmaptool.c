@@ -86,7 +86,25 @@ static int write_table(char *text, size_t size, bool is_full_range) {
   return EXIT_SUCCESS;
 }
 
+// A listing has just the main subtable, so a table that's written from it loses whatever else
+// there was.
+static void warn_of_losses(const cmap_CharacterMap *map) {
+  cmap_EncodingSlice skipped = cmap_CharacterMap_skipped_encodings(map);
+  for (size_t i = 0; i < skipped.size; i++) {
+    cmap_Encoding each = skipped.data[i];
+    fprintf(stderr, "cmaptool: (%d, %d) isn't listed\n", each.platform_id, each.encoding_id);
+  }
+
+  cmap_DisagreementList found = cmap_CharacterMap_disagreements(map);
+  if (found.size > 0) {
+    fputs("cmaptool: the Unicode subtables disagree, and only the main one is listed\n", stderr);
+  }
+  cmap_drop_DisagreementList(&found);
+}
+
 static int list(const cmap_CharacterMap *map) {
+  warn_of_losses(map);
+
   cmap_AssignmentList assignments = cmap_CharacterMap_assignments(map);
   for (size_t i = 0; i < assignments.size; i++) {
     printf("U+%04" PRIX32 " %d\n", assignments.data[i].character, assignments.data[i].glyph);
