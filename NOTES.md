@@ -1,30 +1,14 @@
 # Notes
 
 ## Open questions about the spec
-- **Which subtables are "the common" ones?** We take them to be format 4 (sixteen-bit) and format 12
-  (full-range), under the Unicode encodings.
-- **What is a subtable's range?** We take it to be all that its format can express, and not just
-  the characters that it lists. So a character up to U+FFFF that only one of two subtables has is a
-  disagreement.
-- **When format 4 overflows, should the writer fall back to format 12 alone?** It doesn't, since
-  software that only reads format 4 would lose the whole font. It reports the overflow, and the
-  caller can then ask for format 12 alone.
-- **Is a subtable damaged if its own length is odd?** We take it not to be, since the spare byte
-  changes no lookup. The odd counts that are refused are those that software might round either way.
 - **Should there be more kinds of flaw?** A check gives just the five below. So these tables pass,
   though other software shows another drawing than we list:
   - Format 12 is only under encodings that software ranks below a format 4 one, as with format 12
     under (0, 3) and format 4 under (3, 1), or format 12 under (0, 4) and format 4 under (3, 10).
     FreeType and HarfBuzz then lose every character above U+FFFF.
   - A record for (0, 5), or for (0, 7) and up, has no Unicode record after it, and the table has no
-    (0, 4). FreeType 2.12 then starts with that subtable. If it holds variation sequences, which is
-    all that OpenType allows there, no character has a drawing.
-- **Should a table be refused for one subtable that we can't read?** It is, so that a check never
-  passes on part of a table. That shuts out some that FreeType and HarfBuzz read: a Unicode subtable
-  in format 6 or 13, a repeated segment for U+FFFF, and a length that runs past the table's end.
-- **Should the writer share an array between segments?** It doesn't. So a font that gives two blocks
-  of characters the same scattered drawings can overflow, though its own format 4 subtable fits. One
-  with two blocks of 20,000 takes 40,040 bytes with a shared array, and we would need 80,040.
+    (0, 4). FreeType 2.12 then starts with that subtable. If it holds variation sequences, as (0, 5)
+    should, no character has a drawing.
 
 ## Rules that must always hold
 1. Every character that I assigned looks up exactly its drawing.
@@ -51,22 +35,28 @@ Writing:
 - The library doesn't know how many glyphs the font has, so the caller checks that each one exists.
 - Format 4 is listed under the encodings (0, 3) and (3, 1), and format 12 under (0, 4) and (3, 10).
 - With no assignments, the table is valid and maps nothing.
+- If format 4 overflows, the writer doesn't fall back to format 12 alone. The caller may ask for that.
+- Segments never share an array, even if that would make a subtable fit.
 
 Reading:
+- The common subtables are formats 4 (sixteen-bit) and 12 (full-range).
 - The Unicode encodings are, in order of preference, (3, 10), (0, 4), (3, 1), and (0, 3) down to
   (0, 0). Any other, including Windows Symbol, is skipped, and its subtable isn't examined.
 - The main subtable, which answers lookups, is the most preferred one in format 12, or else the most
   preferred one. Each other subtable is compared with it.
+- A subtable's range is all that its format can express. So a character up to U+FFFF that only one
+  subtable has is a disagreement.
 - A subtable that several encodings share is reported once, under the most preferred of them.
 - A report is in order of the other subtable's preference, and then of character.
 - The whole table is refused if it has no Unicode subtable, if one is damaged or is in a format other
   than 4 or 12, or if a Unicode encoding has subtables at two different offsets.
-- A subtable is damaged if its ranges overlap or are out of order, if it doesn't fit in its length or
-  its length doesn't fit in the table, if an array starts inside its lists or runs past its end, if
-  the count of bytes in its lists or to an array is odd, or if it goes past U+10FFFF or glyph 65,535.
-- These are accepted: unsorted records, wrong hints for searching, spare bytes at a subtable's end,
-  no segment for U+FFFF, and a segment for U+FFFF alone whose array lies outside the subtable, which
-  then has no glyph.
+- A subtable is damaged if its ranges overlap or are out of order, as when the last segment is
+  repeated, if it doesn't fit in its length or its length runs past the table's end, if an array
+  starts inside its lists or runs past its end, if the count of bytes in its lists or to an array is
+  odd, or if it goes past U+10FFFF or glyph 65,535.
+- Spare bytes at a subtable's end, and an odd length, are neither damage nor a flaw.
+- If the array of a segment for U+FFFF alone runs past the subtable's end, that's only a flaw, and
+  U+FFFF then has no glyph.
 
 Checking:
 - A table with a flaw is still read, so that it can be listed and written again. The kinds are:

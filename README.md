@@ -69,6 +69,20 @@ NOTES.md has the finer rules.
 Writing all 1,114,112 characters takes about 25 ms, and reading them about 15 ms. The format 4
 subtable of DejaVu Sans shrinks from 3,102 bytes to 1,924.
 
+## Limits
+- Only formats 4 and 12 are read. A Unicode subtable in another format, such as 6 or 13, a repeated
+  last segment, or a length past the table's end gets the whole table refused, though FreeType and
+  HarfBuzz may read it.
+- A character up to U+FFFF that only one subtable has is a disagreement, even if you meant it.
+- There's no fallback on overflow, since software that only reads format 4 would lose the whole font.
+  To have format 12 alone, call `cmap_write_full_range`.
+- A subtable's odd length is neither damage nor a flaw, so a check doesn't mention it.
+- The writer doesn't share arrays, so a table that fits can overflow when it's written again. Two
+  blocks of 20,000 characters with the same scattered drawings take 40,040 bytes with a shared array,
+  and we would need 80,040.
+- A check knows just five kinds of flaw. NOTES.md's open question has some unusual tables that pass,
+  though other software shows other drawings.
+
 ## What's proved
 These hold for every input. To "look up" is to follow opentype.stet, our plain transcription of the
 standard's lookup, on the table's bytes.

@@ -124,6 +124,7 @@ test "a damaged subtable is refused, with the place" {
   (subtable, reason, offset) = each(
     (subtable_with(1, "0001 0000 0002 0000 0000"), Reason.out_of_order, 14),
     (subtable_with(2, "0005 0009 0000 0001 0005 0000 0000 0000 0000"), Reason.out_of_order, 16),
+    (subtable_with(2, "ffff ffff 0000 ffff ffff 0001 0001 0000 0000"), Reason.out_of_order, 16),
     (subtable_with(1, "0002 0000 0001 0000 0002 0007"), Reason.array_outside_subtable, 22),
     (subtable_with(1, "0001 0000 0001 0000 0003 0007 0007"), Reason.odd_size, 22),
     (hex("0004 0010 0000 0001 0000 0000 0000 0000"), Reason.odd_size, 6),
