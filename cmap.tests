@@ -368,3 +368,34 @@ test "flaws are in order even if a subtable lies among the records" {
     (36, :rival_encoding),
   ]
 }
+
+fn kinds_of_flaw(subtable: [u8]) -> List<FlawKind> {
+  flaws_in(table_of([(encoding(3, 1), copy subtable)])).map(flaw => flaw.1)
+}
+
+test "a change to any one hint is a flaw" (stretches: List<Stretch>) {
+  subtable = format4.write(glyphs_from(stretches))
+  expect kinds_of_flaw(subtable) == []
+  for at in 8..14 {
+    var changed = copy subtable
+    changed[at] ^= 2
+    expect kinds_of_flaw(changed) == [:wrong_hints]
+  }
+}
+
+test "the last segment is a flaw unless it holds U+FFFF alone, and any array is inside" {
+  for (words, kinds) in [
+    ("ffff 0000 ffff 0005 0000", List<FlawKind>()),
+    ("ffff 0000 ffff 0001 0000 ff", []),
+    ("ffff 0000 ffff 0001 0002 0007", []),
+    ("ffff 0000 ffff 0001 0002 00", [:last_array_outside]),
+    ("ffff 0000 ffff 0001 0001", [:last_array_outside]),
+    ("ffff 0000 ffff 0001 ffff", [:last_array_outside]),
+    ("ffff 0000 fffe 0001 0000", [:no_last_segment]),
+    ("fffe 0000 fffe 0001 0000", [:no_last_segment]),
+  ] {
+    body = hex(words)
+    expect kinds_of_flaw(hex("0004 {(14 + body.size).hex(4)} 0000 0002 0002 0000 0000") + body)
+      == kinds
+  }
+}

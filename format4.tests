@@ -1,5 +1,4 @@
 import ./errors { Reason }
-import ./flaws { FlawKind }
 import ./samples { Stretch, glyphs_from, hex, scattered }
 
 fn expect_exact(glyphs: List<u16>, characters: [Int]) {
@@ -135,36 +134,4 @@ test "a damaged subtable is refused, with the place" {
   // The bytes after a subtable aren't part of it.
   table = List.filled(100, u8(0)) + subtable + List.filled(100, u8(0))
   expect read(table, 100) fails ReadError { reason, offset: 100 + offset }
-}
-
-fn kinds_of_flaw(subtable: [u8]) -> List<FlawKind> {
-  _ = read(subtable, 0)
-  flaws_at(subtable, 0).map(flaw => flaw.kind)
-}
-
-test "a change to any one hint is a flaw" (stretches: List<Stretch>) {
-  subtable = write(glyphs_from(stretches))
-  expect kinds_of_flaw(subtable) == []
-  for at in 8..14 {
-    var changed = copy subtable
-    changed[at] ^= 2
-    expect kinds_of_flaw(changed) == [:wrong_hints]
-  }
-}
-
-test "the last segment is a flaw unless it holds U+FFFF alone, and any array is inside" {
-  for (words, kinds) in [
-    ("ffff 0000 ffff 0005 0000", List<FlawKind>()),
-    ("ffff 0000 ffff 0001 0000 ff", []),
-    ("ffff 0000 ffff 0001 0002 0007", []),
-    ("ffff 0000 ffff 0001 0002 00", [:last_array_outside]),
-    ("ffff 0000 ffff 0001 0001", [:last_array_outside]),
-    ("ffff 0000 ffff 0001 ffff", [:last_array_outside]),
-    ("ffff 0000 fffe 0001 0000", [:no_last_segment]),
-    ("fffe 0000 fffe 0001 0000", [:no_last_segment]),
-  ] {
-    body = hex(words)
-    expect kinds_of_flaw(hex("0004 {(14 + body.size).hex(4)} 0000 0002 0002 0000 0000") + body)
-      == kinds
-  }
 }
