@@ -39,6 +39,7 @@ export fn write(assignments: [Assignment]) -> List<u8> fails WriteError {
 
   claim if succeeds { is_smallest(result, glyph_map.from_assignments(assignments)) }
   claim terminates
+  claim never panics
 
   glyphs = glyph_map.from_assignments(assignments)
   sixteen_bit = format4.write(glyphs)
@@ -124,6 +125,7 @@ export fn CharacterMap.read(table: [u8]) -> CharacterMap fails ReadError {
   claim if succeeds { are_skipped(result.skipped_encodings(), table) }
   claim if succeeds { are_flaws_of(result.flaws(), table) }
   claim terminates
+  claim never panics
 
   records = directory.read(table)
   var others = subtables.read(table, records)
