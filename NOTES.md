@@ -1,14 +1,7 @@
 # Notes
 
 ## Open questions about the spec
-- **Should there be more kinds of flaw?** A check gives just the five below. So these tables pass,
-  though other software shows another drawing than we list:
-  - Format 12 is only under encodings that software ranks below a format 4 one, as with format 12
-    under (0, 3) and format 4 under (3, 1), or format 12 under (0, 4) and format 4 under (3, 10).
-    FreeType and HarfBuzz then lose every character above U+FFFF.
-  - A record for (0, 5), or for (0, 7) and up, has no Unicode record after it, and the table has no
-    (0, 4). FreeType 2.12 then starts with that subtable. If it holds variation sequences, as (0, 5)
-    should, no character has a drawing.
+None.
 
 ## Rules that must always hold
 1. Every character that I assigned looks up exactly its drawing.
@@ -25,6 +18,10 @@
 10. A table that the library writes has no flaw.
 11. If I list a table and write it again, no character loses a drawing that any subtable gave it,
     unless I'm warned.
+12. Every variation sequence that I assigned looks up exactly its drawing, and every other gives
+    glyph 0.
+13. Adding sequences changes no byte of the other subtables.
+14. If I list a table and write it again, every sequence keeps its drawing.
 
 ## Other rules
 Writing:
@@ -38,10 +35,21 @@ Writing:
 - If format 4 overflows, the writer doesn't fall back to format 12 alone. The caller may ask for that.
 - Segments never share an array, even if that would make a subtable fit.
 
+Writing sequences:
+- The selectors are U+180B to U+180D, U+180F, U+FE00 to U+FE0F and U+E0100 to U+E01EF. Any other is
+  refused, as is a base above U+10FFFF, even with glyph 0. The error names the sequence.
+- Order, repeats, conflicts and glyph 0 work as they do for characters.
+- A fault in the assignments is reported before one in the sequences, and both before an overflow.
+- Sequences go in a format 14 subtable, under (0, 5). If none has a drawing, there's no such record.
+- A sequence goes in its selector's default ranges exactly when its drawing is its base's own, and
+  otherwise in the explicit list. Its base needn't have a drawing, and never brings in format 12.
+- The subtable comes last, with the fewest ranges and no empty list, unused selector or spare byte.
+  Lists aren't shared, and each selector's ranges come just before its explicit list.
+
 Reading:
 - The common subtables are formats 4 (sixteen-bit) and 12 (full-range).
 - The Unicode encodings are, in order of preference, (3, 10), (0, 4), (3, 1), and (0, 3) down to
-  (0, 0). Any other, including Windows Symbol, is skipped, and its subtable isn't examined.
+  (0, 0). Any other but (0, 5), including Windows Symbol, is skipped, and its subtable isn't examined.
 - The main subtable, which answers lookups, is the most preferred one in format 12, or else the most
   preferred one. Each other subtable is compared with it.
 - A subtable's range is all that its format can express. So a character up to U+FFFF that only one
@@ -58,6 +66,19 @@ Reading:
 - If the array of a segment for U+FFFF alone runs past the subtable's end, that's only a flaw, and
   U+FFFF then has no glyph.
 
+Reading sequences:
+- (0, 5) is read, but doesn't count as a Unicode subtable. Sequences are never disagreements.
+- A default sequence has the drawing that the main subtable gives its base. A sequence that the table
+  lacks gives glyph 0, even if its base has a drawing.
+- Selectors may share a list, lists may be empty, overlap or lie in any order, and spare bytes are
+  fine. An explicit list may give glyph 0, which is no drawing.
+- The whole table is refused if (0, 5) is in a format other than 14 or at two offsets, or if its
+  subtable is damaged. A fault in the Unicode subtables is reported first.
+- The subtable is damaged if it doesn't fit in its length or its length runs past the table's end, if
+  a list starts before the selectors' records end, if selectors, ranges or bases are out of order,
+  overlap or repeat, if one sequence is in both lists, or if it has a selector that we wouldn't write
+  or a base above U+10FFFF.
+
 Checking:
 - A table with a flaw is still read, so that it can be listed and written again. The kinds are:
   1. A record, even a skipped one, is lower than the one just before it, by platform and then
@@ -66,12 +87,16 @@ Checking:
   3. The array of the segment for U+FFFF lies outside its subtable, even in part.
   4. There's no last segment that holds U+FFFF alone.
   5. Any of the three hints for searching is wrong. With no segments, hints aren't judged.
-- Kinds 1 and 2 have the record's offset, and are given for each record, even a repeated one.
+  6. A record has format 4 under (0, 4) or (3, 10), or format 12 under any other Unicode encoding.
+  7. A default range holds a base that has no drawing in the main subtable.
+- Kinds 1, 2 and 6 have the record's offset, and are given for each record, even a repeated one.
 - Kinds 3 to 5 apply to every Unicode subtable in format 4, and have its offset. Each is given once
   for a subtable, however many encodings share it.
+- Kind 7 has the range's offset, and is given once for the range, however many selectors share it.
 - Flaws are in order of offset, and then of kind. A table that's refused has none reported.
 
 Listing:
+- The sequences that have a drawing follow the characters, in order of base and then selector.
 - There's a warning for each skipped record, even a repeated one, in the table's order. If subtables
   disagree, one more follows. Flaws get none, and no warning changes the exit status.
 - A stray glyph that other software finds for U+FFFF (kind 3) is no drawing of that subtable's, so
