@@ -193,10 +193,14 @@ fn flaws_at(table: [u8], records: [Record], index: Size) -> List<Flaw> {
 
   var found = directory.flaws_at(records, index)
   Record { encoding, offset } = records[index]
-  if directory.unicode_encodings.has(encoding) and table.be16(offset) == 4 {
-    found.append(format4.flaws_at(table, offset))
+  if not directory.unicode_encodings.has(encoding) { return found }
+
+  is_sixteen_bit = table.be16(offset) == 4
+  if is_sixteen_bit == encoding.is_full_range() {
+    found.push(Flaw { kind: :mismatched_format, offset: directory.size(index) })
   }
 
+  if is_sixteen_bit { found.append(format4.flaws_at(table, offset)) }
   found
 }
 

@@ -342,6 +342,11 @@ test "a check finds the flaws that a table was built with, and no others" (
     }
 
     if choice.is_rival { expected.push((4 + 8 * index, :rival_encoding)) }
+
+    format = parts[Int(picks[Int(choice)]) % parts.size].0.load_be16(0)
+    if choice.is_unicode and format != (if choice is :full_range { 12 } else { 4 }) {
+      expected.push((4 + 8 * index, :mismatched_format))
+    }
   }
 
   for index, (_, kinds) in parts {
@@ -351,6 +356,14 @@ test "a check finds the flaws that a table was built with, and no others" (
   }
 
   expect flaws_in(directory.write(records) + parts.flat_map(part => part.0)) == expected
+}
+
+test "format 12 suits just (0, 4) and (3, 10), and format 4 the other Unicode encodings" {
+  unicode = each(directory.unicode_encodings)
+  var suited = format4.write([1]), unsuited = format12.write([1])
+  if unicode == encoding(0, 4) or unicode == encoding(3, 10) { swap(edit suited, edit unsuited) }
+  expect flaws_in(table_of([(unicode, suited)])) == []
+  expect flaws_in(table_of([(unicode, unsuited)])) == [(4, :mismatched_format)]
 }
 
 test "flaws are in order even if a subtable lies among the records" {

@@ -103,6 +103,11 @@ pub fn flaws_at(records: [Record], index: Size) -> List<Flaw> {
   found
 }
 
+// Whether software expects this Unicode encoding's subtable to go beyond U+FFFF.
+pub fn Encoding.is_full_range(self) -> Bool {
+  self == unicode_full_range or self == windows_full_range
+}
+
 fn Encoding.is_lower_than(self, other: Encoding) -> Bool {
   (@platform_id, @encoding_id) < (other.platform_id, other.encoding_id)
 }

@@ -16,6 +16,9 @@ pub type FlawKind =
   | no_last_segment
   // In format 4, one of the three hints for searching is wrong.
   | wrong_hints
+  // A record has format 4 under (0, 4) or (3, 10), or format 12 under any other Unicode encoding.
+  // Software chooses a subtable by its encoding, and can then lose the characters above U+FFFF.
+  | mismatched_format
 
 // The offset is of the record or the subtable, in bytes from the start of the table.
 pub data Flaw { kind: FlawKind, offset: Int }
@@ -34,4 +37,5 @@ table describe(kind: FlawKind) -> Str {
   :last_array_outside => "the array for U+FFFF lies outside this subtable"
   :no_last_segment    => "this subtable has no last segment for U+FFFF alone"
   :wrong_hints        => "this subtable's hints for searching are wrong"
+  :mismatched_format  => "this record's encoding doesn't suit its subtable's format"
 }

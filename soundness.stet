@@ -79,6 +79,11 @@ pub spec fn record_has_flaw(table: [u8], record: Size, kind: FlawKind) -> Bool {
       opentype.platform_id(table, record),
       opentype.encoding_id(table, record),
     ) is (0, 6) | (3, 0) | (2, _)
+    :mismatched_format => (
+      opentype.platform_id(table, record),
+      opentype.encoding_id(table, record),
+      opentype.format(opentype.subtable_of(table, record)),
+    ) is (0, 4, 4) | (3, 10, 4) | (0, 0..=3, 12) | (3, 1, 12)
     :last_array_outside | :no_last_segment | :wrong_hints => false
   }
 }
@@ -90,7 +95,7 @@ spec fn sort_key(table: [u8], record: Size) -> Int {
 pub spec fn subtable_has_flaw(subtable: [u8], kind: FlawKind) -> Bool {
   count = opentype.segment_count(subtable)
   opentype.format(subtable) == 4 and match kind {
-    :unsorted_record | :rival_encoding => false
+    :unsorted_record | :rival_encoding | :mismatched_format => false
     // In a sound subtable, that can only be the segment for U+FFFF.
     :last_array_outside => any segment in 0..count {
       not opentype.is_run_or_whole_array(subtable, segment)

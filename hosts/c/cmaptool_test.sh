@@ -89,6 +89,11 @@ The Unicode subtables agree" "" check < skipping
 expect 0 "U+0041 36" "cmaptool: (0, 5) isn't listed
 cmaptool: (1, 0) isn't listed" list < skipping
 
+# FreeType and HarfBuzz choose format 4 in each of these, and lose U+1F600.
+mismatched="this record's encoding doesn't suit its subtable's format"
+{ words 0 2  0 3 0 34  3 1 0 14; tail -c +37 good; } | expect 1 "at byte 4: $mismatched" "" check
+{ words 0 2  0 4 0 34  3 A 0 14; tail -c +37 good; } | expect 1 "at byte 12: $mismatched" "" check
+
 # Flaws come before disagreements.
 words 0 2  3 A 0 14  3 1 0 30  C 0 0 1C 0 0 0 1  0 41 0 41 0 24 \
   4 20 0 4 4 1 0  42 FFFF 0 41 FFFF FFE3 1 0 0 > disagreeing

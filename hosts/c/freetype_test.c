@@ -259,7 +259,8 @@ static void test_directories(void) {
   const struct { uint16_t platform, encoding, offset; } choices[] = {
       {0, 0, GOOD},  {0, 3, GOOD},  {0, 4, FULL},  {0, 5, VARIATIONS}, {0, 6, OTHER}, {1, 0, OTHER},
       {2, 0, OTHER}, {2, 1, OTHER}, {2, 2, OTHER}, {3, 0, OTHER},      {3, 1, GOOD},  {3, 1, STRAY},
-      {3, 2, OTHER}, {3, 10, FULL}, {4, 0, OTHER},
+      {3, 2, OTHER}, {3, 10, FULL}, {4, 0, OTHER}, {0, 3, FULL},      {0, 4, GOOD},  {3, 1, FULL},
+      {3, 10, GOOD},
   };
   enum { CHOICE_COUNT = sizeof choices / sizeof *choices };
 
