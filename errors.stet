@@ -2,8 +2,13 @@
 
 must not panic
 
+import ./variations { Sequence }
+
 // A character that was assigned two different glyphs, in the order that they were given.
 pub data Conflict { character: u32, first_glyph: u16, second_glyph: u16 }
+
+// The same, for a variation sequence.
+pub data SequenceConflict { base: u32, selector: u32, first_glyph: u16, second_glyph: u16 }
 
 pub type WriteError =
   // This character is above U+10FFFF.
@@ -11,6 +16,11 @@ pub type WriteError =
   | conflict(Conflict)
   // The format 4 subtable would need this many bytes, and its length field stops at 65,535.
   | overflow(Int)
+  // This sequence's selector isn't one of Unicode's 260 variation selectors.
+  | not_a_selector(Sequence)
+  // This sequence's base is above U+10FFFF.
+  | base_beyond_unicode(Sequence)
+  | sequence_conflict(SequenceConflict)
 
 pub type Reason =
   // A field lies beyond the end of the table, or beyond the length that its subtable gives.
@@ -47,6 +57,12 @@ export fn WriteError.message(self) -> Text {
     :conflict(Conflict { character, first_glyph, second_glyph }) =>
       "{code_point(character)} is assigned both glyph {first_glyph} and glyph {second_glyph}"
     :overflow(length) => "the format 4 subtable needs {length} bytes, and can have only 65535"
+    :not_a_selector(Sequence { base, selector, .. }) =>
+      "{code_points(base, selector)} doesn't end with a variation selector"
+    :base_beyond_unicode(Sequence { base, selector, .. }) =>
+      "{code_points(base, selector)} has a base beyond the end of Unicode"
+    :sequence_conflict(SequenceConflict { base, selector, first_glyph, second_glyph }) =>
+      "{code_points(base, selector)} is assigned both glyph {first_glyph} and glyph {second_glyph}"
   }
 }
 
@@ -54,6 +70,7 @@ export fn WriteError.message(self) -> Text {
 export fn ReadError.message(self) -> Text { "at byte {@offset}: {describe(@reason)}" }
 
 fn code_point(character: u32) -> Text { "U+{character.hex(4).upper_ascii()}" }
+fn code_points(base: u32, selector: u32) -> Text { "{code_point(base)} {code_point(selector)}" }
 
 table describe(reason: Reason) -> Str {
   :truncated              => "the table or subtable is cut short"

@@ -39,7 +39,7 @@ pub spec fn is_fault_in(assignments: [Assignment], error: WriteError) -> Bool {
         item == Assignment { character, glyph: second_glyph }
           and assignments[..index].has(Assignment { character, glyph: first_glyph })
       }
-    :overflow(_) => false
+    :overflow(_) | :not_a_selector(_) | :base_beyond_unicode(_) | :sequence_conflict(_) => false
   }
 }
 

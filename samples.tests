@@ -1,6 +1,7 @@
 // What the tests of several modules build their inputs from.
 
 import codec
+import ./variations { Sequence }
 
 // Reads hexadecimal digits, ignoring spaces.
 pub fn hex(digits: Str) -> List<u8> {
@@ -29,3 +30,7 @@ pub fn glyphs_from(stretches: [Stretch]) -> List<u16> {
 
 // Glyphs that count down, so that no two of them make a run.
 pub fn scattered(count: Size) -> List<u16> { List.filled_by(count, index => u16(count - index)) }
+
+pub fn sequence(base: u32, selector: u32, glyph: u16) -> Sequence {
+  Sequence { base, selector, glyph }
+}
