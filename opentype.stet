@@ -148,6 +148,70 @@ pub spec fn is_group_in_order(subtable: [u8], group: Size) -> Bool {
     and (group == 0 or end_char_code(subtable, group - 1) < start_char_code(subtable, group))
 }
 
+// Format 14 has a 10-byte header, and then a record of 11 bytes for each selector.
+pub fn selector_count(subtable: [u8]) -> Int { u32_at(subtable, 6) }
+pub fn var_selector(subtable: [u8], record: Size) -> Int { u24_at(subtable, 10 + 11 * record) }
+pub fn default_offset(subtable: [u8], record: Size) -> Int { u32_at(subtable, 13 + 11 * record) }
+pub fn explicit_offset(subtable: [u8], record: Size) -> Int { u32_at(subtable, 17 + 11 * record) }
+
+// These return the entries that follow a list's count. An offset of 0 means that there's no list.
+pub fn default_list(subtable: [u8], record: Size) -> [u8] {
+  offset = default_offset(subtable, record)
+  if offset == 0 { return subtable[..0] }
+  subtable.slice(offset + 4, offset + 4 + 4 * u32_at(subtable, offset)) else subtable[..0]
+}
+
+pub fn explicit_list(subtable: [u8], record: Size) -> [u8] {
+  offset = explicit_offset(subtable, record)
+  if offset == 0 { return subtable[..0] }
+  subtable.slice(offset + 4, offset + 4 + 5 * u32_at(subtable, offset)) else subtable[..0]
+}
+
+// A default list has ranges of 4 bytes: the first base, and how many more there are.
+pub fn range_count(list: [u8]) -> Int { list.size / 4 }
+pub fn range_start(list: [u8], range: Size) -> Int { u24_at(list, 4 * range) }
+
+pub fn range_end(list: [u8], range: Size) -> Int {
+  range_start(list, range) + u8_at(list, 4 * range + 3)
+}
+
+// An explicit list has mappings of 5 bytes: a base, and its glyph.
+pub fn mapping_count(list: [u8]) -> Int { list.size / 5 }
+pub fn mapped_base(list: [u8], mapping: Size) -> Int { u24_at(list, 5 * mapping) }
+pub fn mapped_glyph(list: [u8], mapping: Size) -> Int { u16_at(list, 5 * mapping + 3) }
+
+// `own_glyph` is what the main subtable gives the base.
+pub fn format14_glyph(subtable: [u8], base: u32, selector: u32, own_glyph: Int) -> Int {
+  for record in 0..selector_count(subtable) {
+    if var_selector(subtable, record) == selector {
+      return record_glyph(subtable, record, base, own_glyph)
+    }
+  }
+
+  0
+}
+
+pub fn record_glyph(subtable: [u8], record: Size, base: u32, own_glyph: Int) -> Int {
+  if is_in_ranges(default_list(subtable, record), base) { return own_glyph }
+  explicit_glyph(explicit_list(subtable, record), base)
+}
+
+pub fn is_in_ranges(list: [u8], base: Int) -> Bool {
+  for range in 0..range_count(list) {
+    if range_start(list, range) <= base <= range_end(list, range) { return true }
+  }
+
+  false
+}
+
+pub fn explicit_glyph(list: [u8], base: Int) -> Int {
+  for mapping in 0..mapping_count(list) {
+    if mapped_base(list, mapping) == base { return mapped_glyph(list, mapping) }
+  }
+
+  0
+}
+
 // A table has a 4-byte header, and then a record of 8 bytes for each encoding.
 pub fn record_count(table: [u8]) -> Int { u16_at(table, 2) }
 pub fn platform_id(table: [u8], record: Size) -> Int { u16_at(table, 4 + 8 * record) }
@@ -242,5 +306,10 @@ pub fn glyph(subtable: [u8], character: u32) -> Int {
 }
 
 // A field that lies outside the bytes counts as 0, so that a lookup always has an answer.
+pub fn u8_at(bytes: [u8], offset: Int) -> Int { Int(bytes.get(offset) else 0) }
 pub fn u16_at(bytes: [u8], offset: Int) -> Int { Int(bytes.be16(offset) else 0) }
 pub fn u32_at(bytes: [u8], offset: Int) -> Int { Int(bytes.be32(offset) else 0) }
+
+pub fn u24_at(bytes: [u8], offset: Size) -> Int {
+  65_536 * u8_at(bytes, offset) + u16_at(bytes, offset + 1)
+}
