@@ -6,11 +6,13 @@ import ./directory { Encoding, Record }
 import ./errors { ReadError, WriteError, refuse }
 import ./flaws { Flaw }
 import ./format12
+import ./format14
 import ./format4
 import ./glyph_map { Assignment, glyph_of, missing }
 import ./opentype
 import ./soundness
 import ./subtables { Subtable }
+import ./variations { Sequence }
 
 part rules, proofs/cmap
 
@@ -31,9 +33,9 @@ export fn write(assignments: [Assignment]) -> List<u8> fails WriteError {
   claim if succeeds { soundness.is_sound_table(result) }
   claim if succeeds {
     if any item in assignments { item.character > 0xFFFF and item.glyph != 0 } {
-      has_both_formats(result)
+      has_both_formats(result, false)
     } else {
-      has_only_format4(result)
+      has_only_format4(result, false)
     }
   }
 
@@ -41,13 +43,23 @@ export fn write(assignments: [Assignment]) -> List<u8> fails WriteError {
   claim terminates
   claim never panics
 
+  write_with_sequences(assignments, [])
+}
+
+// Like `write`, but adds a format 14 subtable if a variation sequence has a drawing. The sequences
+// may be in any order.
+export fn write_with_sequences(assignments: [Assignment], sequences: [Sequence]) -> List<u8>
+    fails WriteError {
   glyphs = glyph_map.from_assignments(assignments)
+  variants = write_variants(sequences, glyphs)
   sixteen_bit = format4.write(glyphs)
   if not needs_full_range(assignments) {
-    return table_of_one(directory.unicode_sixteen_bit, directory.windows_sixteen_bit, sixteen_bit)
+    return table_of_one(
+      directory.unicode_sixteen_bit, directory.windows_sixteen_bit, sixteen_bit, variants,
+    )
   }
 
-  table_of_both(sixteen_bit, format12.write(glyphs))
+  table_of_both(sixteen_bit, format12.write(glyphs), variants)
 }
 
 fn needs_full_range(assignments: [Assignment]) -> Bool {
@@ -61,47 +73,90 @@ export fn write_full_range(assignments: [Assignment]) -> List<u8> fails WriteErr
   claim if fails WriteError(error) { glyph_map.is_fault_in(assignments, error) }
   claim if succeeds { is_exact(result, assignments) and subtables_agree(result) }
   claim if succeeds {
-    soundness.is_sound_table(result) and has_only_format12(result)
+    soundness.is_sound_table(result) and has_only_format12(result, false)
   }
 
   claim if succeeds { is_smallest(result, glyph_map.from_assignments(assignments)) }
   claim terminates
 
-  full_range = format12.write(glyph_map.from_assignments(assignments))
-  table_of_one(directory.unicode_full_range, directory.windows_full_range, full_range)
+  write_full_range_with_sequences(assignments, [])
 }
 
-fn table_of_one(unicode: Encoding, windows: Encoding, subtable: [u8]) -> List<u8> {
+// Like `write_full_range`, but adds a format 14 subtable if a variation sequence has a drawing.
+export fn write_full_range_with_sequences(
+  assignments: [Assignment],
+  sequences: [Sequence],
+) -> List<u8> fails WriteError {
+  glyphs = glyph_map.from_assignments(assignments)
+  variants = write_variants(sequences, glyphs)
+  table_of_one(
+    directory.unicode_full_range,
+    directory.windows_full_range,
+    format12.write(glyphs),
+    variants,
+  )
+}
+
+// Returns the format 14 subtable, or no bytes if the table doesn't need one.
+fn write_variants(sequences: [Sequence], glyphs: [u16]) -> List<u8> fails WriteError {
+  drawn = variations.arrange(sequences)
+  if drawn.is_empty() { [] } else { format14.write(drawn, glyphs) }
+}
+
+fn table_of_one(unicode: Encoding, windows: Encoding, subtable: [u8], variants: [u8]) -> List<u8> {
   proved require opentype.is_whole(subtable, 4) or opentype.is_whole(subtable, 12)
 
-  claim opentype.record_count(result) == 2 and soundness.has_sound_directory(result)
-  claim unicode.is_at(result, 0) and windows.is_at(result, 1)
-  claim result.size == 20 + subtable.size
-  claim every record in 0..2 { opentype.subtable_of(result, record) == subtable }
+  spec extra = if variants.is_empty() { 0 } else { 1 }
 
-  offset = u32(directory.size(2))
-  directory.write([Record { encoding: unicode, offset }, Record { encoding: windows, offset }])
-    + subtable
-}
+  claim opentype.record_count(result) == 2 + extra and soundness.has_sound_directory(result)
+  claim unicode.is_at(result, 0) and windows.is_at(result, 1 + extra)
+  claim result.size == 20 + 8 * extra + subtable.size + variants.size
+  claim opentype.subtable_of(result, 0) == subtable
+    and opentype.subtable_of(result, 1 + extra) == subtable
 
-fn table_of_both(sixteen_bit: [u8], full_range: [u8]) -> List<u8> {
-  proved require opentype.is_whole(sixteen_bit, 4), opentype.is_whole(full_range, 12)
-
-  claim has_both_formats(result) and soundness.has_sound_directory(result)
-  claim every record in 0..4 {
-    opentype.subtable_of(result, record) == if record % 2 == 0 { sixteen_bit } else { full_range }
+  offset = u32(directory.size(if variants.is_empty() { 2 } else { 3 }))
+  var records: List<Record> = [
+    Record { encoding: unicode, offset },
+    Record { encoding: windows, offset },
+  ]
+  if not variants.is_empty() {
+    records.insert(1, Record {
+      encoding: directory.variation_sequences,
+      offset: offset + u32(subtable.size),
+    })
   }
 
-  first = u32(directory.size(4))
+  directory.write(records) + subtable + variants
+}
+
+fn table_of_both(sixteen_bit: [u8], full_range: [u8], variants: [u8]) -> List<u8> {
+  proved require opentype.is_whole(sixteen_bit, 4), opentype.is_whole(full_range, 12)
+
+  spec extra = if variants.is_empty() { 0 } else { 1 }
+
+  claim has_both_formats(result, extra == 1) and soundness.has_sound_directory(result)
+  claim opentype.subtable_of(result, 0) == sixteen_bit
+    and opentype.subtable_of(result, 2 + extra) == sixteen_bit
+  claim opentype.subtable_of(result, 1) == full_range
+    and opentype.subtable_of(result, 3 + extra) == full_range
+
+  first = u32(directory.size(if variants.is_empty() { 4 } else { 5 }))
   second = first + u32(sixteen_bit.size)
-  records = [
+  var records: List<Record> = [
     Record { encoding: directory.unicode_sixteen_bit, offset: first },
     Record { encoding: directory.unicode_full_range, offset: second },
     Record { encoding: directory.windows_sixteen_bit, offset: first },
     Record { encoding: directory.windows_full_range, offset: second },
   ]
 
-  directory.write(records) + sixteen_bit + full_range
+  if not variants.is_empty() {
+    records.insert(2, Record {
+      encoding: directory.variation_sequences,
+      offset: second + u32(full_range.size),
+    })
+  }
+
+  directory.write(records) + sixteen_bit + full_range + variants
 }
 
 // A `cmap` table that has been read. It keeps no pointer into the table's bytes.

@@ -1,5 +1,7 @@
 import ./flaws { FlawKind }
-import ./samples { Stretch, glyphs_from, hex, scattered }
+import ./samples {
+  Batch, Stretch, glyphs_from, hex, own_glyphs, scattered, sequence, sequences_from,
+}
 
 fn assign(character: u32, glyph: u16) -> Assignment { Assignment { character, glyph } }
 
@@ -115,6 +117,52 @@ test "the list of assignments reaches both ends of each range, and the last glyp
   expect CharacterMap.read(write(assignments[..4])).assignments() == assignments[..4]
 }
 
+test "a table with sequences, worked by hand" {
+  sequences = [sequence(0x845B, 0xE_0101, 10), sequence(0x845B, 0xE_0100, 11)]
+  expect write_with_sequences([assign(0x845B, 10)], sequences) == hex(
+    "0000 0003  0000 0003 0000001c  0000 0005 0000003c  0003 0001 0000001c"
+      + "0004 0020 0000 0004 0004 0001 0000  845b ffff  0000  845b ffff  7baf 0001  0000 0000"
+      + "000e 00000031 00000002  0e0100 00000000 00000020  0e0101 00000029 00000000"
+      + "00000001 00845b 000b"
+      + "00000001 00845b 00"
+  )
+}
+
+// Returns each record's encoding and subtable.
+fn parts_of(table: [u8]) -> List<(Encoding, List<u8>)> {
+  records = directory.read(table)
+  List.filled_by(records.size, at => (records[at].encoding, copy opentype.subtable_of(table, at)))
+}
+
+test "sequences add one record and a last subtable, and change no other" (
+  batches: List<Batch>,
+  sample: Sample,
+) {
+  assignments = assignments_from(sample)
+  sequences = sequences_from(batches)
+  for (plain, table) in [
+    (write(assignments), write_with_sequences(assignments, sequences)),
+    (write_full_range(assignments), write_full_range_with_sequences(assignments, sequences)),
+  ] {
+    if sequences.all(item => item.glyph == 0) {
+      expect table == plain
+      continue
+    }
+
+    variants = copy opentype.variations_of(table)
+    var parts = parts_of(plain)
+    parts.insert(parts.size / 2, (encoding(0, 5), variants))
+    expect parts_of(table) == parts
+    expect table.size == plain.size + 8 + variants.size and table.ends_with(variants)
+  }
+}
+
+test "with sequences, an overflow is reported as without, unless a sequence is at fault" {
+  assignments = glyph_map.to_assignments(scattered(40_000))
+  expect write_with_sequences(assignments, [sequence(65, 0xFE00, 1)]) fails :overflow(80_032)
+  expect write_with_sequences(assignments, [sequence(65, 66, 1)]) fails :not_a_selector(_)
+}
+
 fn encoding(platform_id: u16, encoding_id: u16) -> Encoding {
   Encoding { platform_id, encoding_id }
 }
@@ -226,7 +274,7 @@ test "above U+FFFF, only full-range subtables are compared" {
 }
 
 test "a disagreement names both encodings, and a shared subtable is reported once" {
-  table = table_of_both(format4.write([1]), format12.write([2]))
+  table = table_of_both(format4.write([1]), format12.write([2]), [])
   expect CharacterMap.read(table).disagreements() == [
     Disagreement {
       character: 0,

@@ -17,6 +17,9 @@ pub const unicode_full_range = Encoding { platform_id: 0, encoding_id: 4 }
 pub const windows_sixteen_bit = Encoding { platform_id: 3, encoding_id: 1 }
 pub const windows_full_range = Encoding { platform_id: 3, encoding_id: 10 }
 
+// This one's subtable has sequences, and no characters.
+pub const variation_sequences = Encoding { platform_id: 0, encoding_id: 5 }
+
 // The encodings whose character codes are Unicode's, with those that software prefers first. The
 // last three are from before Unicode 2.0.
 pub const unicode_encodings = [

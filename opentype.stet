@@ -226,6 +226,19 @@ pub fn is_unicode(table: [u8], record: Size) -> Bool {
   (platform == 0 and encoding <= 4) or (platform == 3 and encoding is 1 | 10)
 }
 
+pub fn is_variations(table: [u8], record: Size) -> Bool {
+  platform_id(table, record) == 0 and encoding_id(table, record) == 5
+}
+
+// Returns the subtable of variation sequences, or no bytes if the table has none.
+pub fn variations_of(table: [u8]) -> [u8] {
+  for record in 0..record_count(table) {
+    if is_variations(table, record) { return subtable_of(table, record) }
+  }
+
+  table[..0]
+}
+
 // Where a Unicode encoding comes in the order that software prefers, starting from 0.
 pub spec fn rank(platform: Int, encoding: Int) -> Int {
   match (platform, encoding) {
@@ -254,14 +267,18 @@ pub fn subtable_at(table: [u8], offset: Size) -> [u8] {
 
 // Returns the length field of the subtable at `offset`.
 pub fn length_at(bytes: [u8], offset: Size) -> Int {
-  if u16_at(bytes, offset) == 4 { u16_at(bytes, offset + 2) } else { u32_at(bytes, offset + 4) }
+  match u16_at(bytes, offset) {
+    4 => u16_at(bytes, offset + 2)
+    14 => u32_at(bytes, offset + 2)
+    else => u32_at(bytes, offset + 4)
+  }
 }
 
 pub fn format(subtable: [u8]) -> Int { u16_at(subtable, 0) }
 
 // Whether the subtable has this format, and its length field counts all of its bytes.
 pub fn is_whole(subtable: [u8], wanted_format: Int) -> Bool {
-  subtable.size >= 16
+  subtable.size >= (if wanted_format == 14 { 10 } else { 16 })
     and format(subtable) == wanted_format
     and length_at(subtable, 0) == subtable.size
 }

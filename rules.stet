@@ -28,27 +28,41 @@ pub spec fn is_exact_subtable(subtable: [u8], assignments: [Assignment]) -> Bool
 
 // These three say which records a table has, in order, and that it has room for just one copy of
 // each subtable.
-pub spec fn has_only_format4(table: [u8]) -> Bool {
-  opentype.record_count(table) == 2
+pub spec fn has_only_format4(table: [u8], has_sequences: Bool) -> Bool {
+  extra = if has_sequences { 1 } else { 0 }
+  opentype.record_count(table) == 2 + extra
     and record_of(table, 0) == (0, 3, 4)
-    and record_of(table, 1) == (3, 1, 4)
-    and table.size == 20 + opentype.subtable_of(table, 0).size
+    and record_of(table, 1 + extra) == (3, 1, 4)
+    and is_rest(table, 20 + opentype.subtable_of(table, 0).size, has_sequences, 1)
 }
 
-pub spec fn has_only_format12(table: [u8]) -> Bool {
-  opentype.record_count(table) == 2
+pub spec fn has_only_format12(table: [u8], has_sequences: Bool) -> Bool {
+  extra = if has_sequences { 1 } else { 0 }
+  opentype.record_count(table) == 2 + extra
     and record_of(table, 0) == (0, 4, 12)
-    and record_of(table, 1) == (3, 10, 12)
-    and table.size == 20 + opentype.subtable_of(table, 0).size
+    and record_of(table, 1 + extra) == (3, 10, 12)
+    and is_rest(table, 20 + opentype.subtable_of(table, 0).size, has_sequences, 1)
 }
 
-pub spec fn has_both_formats(table: [u8]) -> Bool {
-  opentype.record_count(table) == 4
+pub spec fn has_both_formats(table: [u8], has_sequences: Bool) -> Bool {
+  extra = if has_sequences { 1 } else { 0 }
+  size = 36 + opentype.subtable_of(table, 0).size + opentype.subtable_of(table, 1).size
+  opentype.record_count(table) == 4 + extra
     and record_of(table, 0) == (0, 3, 4)
     and record_of(table, 1) == (0, 4, 12)
-    and record_of(table, 2) == (3, 1, 4)
-    and record_of(table, 3) == (3, 10, 12)
-    and table.size == 36 + opentype.subtable_of(table, 0).size + opentype.subtable_of(table, 1).size
+    and record_of(table, 2 + extra) == (3, 1, 4)
+    and record_of(table, 3 + extra) == (3, 10, 12)
+    and is_rest(table, size, has_sequences, 2)
+}
+
+// Whether the table has just this size, apart from any record for sequences and its subtable, which
+// comes last.
+spec fn is_rest(table: [u8], size: Int, has_sequences: Bool, record: Size) -> Bool {
+  if not has_sequences { return table.size == size }
+
+  record_of(table, record) == (0, 5, 14)
+    and opentype.offset_of(table, record) == size + 8
+    and table.size == size + 8 + opentype.subtable_of(table, record).size
 }
 
 // Returns a record's platform and encoding, and its subtable's format.

@@ -67,7 +67,9 @@ proof fn reads_back(table: [u8], assignments: [Assignment], character: u32) {
 
 proof fn has_no_flaw(table: [u8], assignments: [Assignment]) {
   require is_written(table, assignments)
-  require has_only_format4(table) or has_only_format12(table) or has_both_formats(table)
+  require has_only_format4(table, false)
+    or has_only_format12(table, false)
+    or has_both_formats(table, false)
   claim CharacterMap.read(table).flaws().is_empty()
 
   if CharacterMap.read(table) returns map {

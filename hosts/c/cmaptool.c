@@ -15,7 +15,8 @@ static const char usage[] =
     "usage: cmaptool write [--full-range] < ASSIGNMENTS > TABLE\n"
     "       cmaptool list < FONT_OR_TABLE\n"
     "       cmaptool check < FONT_OR_TABLE\n"
-    "Each line of ASSIGNMENTS has a character and a glyph, as in: U+0041 36\n";
+    "Each line of ASSIGNMENTS has a character and a glyph, as in: U+0041 36\n"
+    "A variation sequence has a selector after its base, as in: U+845B U+E0100 11\n";
 
 static _Noreturn void die(const char *message) {
   fprintf(stderr, "cmaptool: %s\n", message);
@@ -42,43 +43,78 @@ static char *read_input(size_t *size) {
   return input;
 }
 
-// Parses the line at *cursor, and moves past it. A number that's too large for its field is refused
-// here, since the library would only see its low bits.
-static bool parse_assignment(char **cursor, cmap_Assignment *assignment) {
+// The lines that have been parsed. Each list has room for all of them.
+typedef struct {
+  cmap_Assignment *assignments;
+  cmap_Sequence *sequences;
+  size_t assignment_count, sequence_count;
+} Lines;
+
+// Parses the code point at *cursor, and moves past it and the blanks that have to follow it.
+static bool parse_code_point(char **cursor, uint32_t *code_point) {
   char *at = *cursor;
   if (strncmp(at, "U+", 2) != 0 || strspn(at + 2, "0123456789ABCDEFabcdef") == 0) return false;
-  unsigned long long character = strtoull(at + 2, &at, 16);
-  at += strspn(at, " \t");
+  unsigned long long number = strtoull(at + 2, &at, 16);
+  size_t blanks = strspn(at, " \t");
+  if (blanks == 0 || number > UINT32_MAX) return false;
+
+  *code_point = (uint32_t)number;
+  *cursor = at + blanks;
+  return true;
+}
+
+// Parses the line at *cursor, and moves past it. A number that's too large for its field is refused
+// here, since the library would only see its low bits.
+static bool parse_line(char **cursor, Lines *lines) {
+  char *at = *cursor;
+  uint32_t character, selector = 0;
+  if (!parse_code_point(&at, &character)) return false;
+  bool is_sequence = parse_code_point(&at, &selector);
   if (strspn(at, "0123456789") == 0) return false;
   unsigned long long glyph = strtoull(at, &at, 10);
   at += strspn(at, " \t\r");
-  if ((*at != '\n' && *at != '\0') || character > UINT32_MAX || glyph > UINT16_MAX) return false;
+  if ((*at != '\n' && *at != '\0') || glyph > UINT16_MAX) return false;
 
-  *assignment = (cmap_Assignment){.character = (uint32_t)character, .glyph = (uint16_t)glyph};
+  if (is_sequence) {
+    lines->sequences[lines->sequence_count++] =
+        (cmap_Sequence){.base = character, .selector = selector, .glyph = (uint16_t)glyph};
+  } else {
+    lines->assignments[lines->assignment_count++] =
+        (cmap_Assignment){.character = character, .glyph = (uint16_t)glyph};
+  }
   *cursor = at;
   return true;
 }
 
+static void free_lines(Lines *lines) {
+  free(lines->assignments);
+  free(lines->sequences);
+}
+
 static int write_table(char *text, size_t size, bool is_full_range) {
-  size_t line_count = 1, count = 0;
+  size_t line_count = 1;
   for (size_t i = 0; i < size; i++) line_count += text[i] == '\n';
-  cmap_Assignment *assignments = calloc(line_count, sizeof *assignments);
-  if (!assignments) die("out of memory");
+  Lines lines = {.assignments = calloc(line_count, sizeof(cmap_Assignment)),
+                 .sequences = calloc(line_count, sizeof(cmap_Sequence))};
+  if (!lines.assignments || !lines.sequences) die("out of memory");
 
   size_t line = 1;
   for (char *at = text; at < text + size; at++, line++) {
     at += strspn(at, " \t\r");
     if (at == text + size || *at == '\n') continue;
-    if (!parse_assignment(&at, &assignments[count++]) || (at < text + size && *at != '\n')) {
+    if (!parse_line(&at, &lines) || (at < text + size && *at != '\n')) {
       fprintf(stderr, "cmaptool: line %zu isn't a character and a glyph from 0 to 65535\n", line);
-      free(assignments);
+      free_lines(&lines);
       return EXIT_TROUBLE;
     }
   }
 
-  cmap_AssignmentSlice slice = {assignments, count};
-  cmap_U8ListOrWriteError table = is_full_range ? cmap_write_full_range(slice) : cmap_write(slice);
-  free(assignments);
+  cmap_AssignmentSlice assignments = {lines.assignments, lines.assignment_count};
+  cmap_SequenceSlice sequences = {lines.sequences, lines.sequence_count};
+  cmap_U8ListOrWriteError table = is_full_range
+                                      ? cmap_write_full_range_with_sequences(assignments, sequences)
+                                      : cmap_write_with_sequences(assignments, sequences);
+  free_lines(&lines);
   if (table.kind != cmap_U8ListOrWriteError_ok) return report(cmap_WriteError_message(&table.failed));
 
   fwrite(table.ok.data, 1, table.ok.size, stdout);

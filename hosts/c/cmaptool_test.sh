@@ -155,6 +155,57 @@ for line in 'U+41 65536' 'U+100000041 1' 'U+41 -1' 'U+41' 'U+41 1 2' 'A 1' 'U+41
     expect 2 "" "cmaptool: line 2 isn't a character and a glyph from 0 to 65535" write
 done
 
+# expect_table SIZE WORD... checks the size of the file `table`, and the words that it starts with.
+expect_table() {
+  [ "$(wc -c < table)" -eq "$1" ] || { echo "wanted $1 bytes, and got $(wc -c < table)"; exit 1; }
+  shift
+  words "$@" | cmp -n $((2 * $#)) - table
+}
+
+# Sequences may come anywhere among the characters.
+printf 'U+845B U+E0101 10\nU+845B U+E0100 11\nU+845B 10\n' | ./cmaptool write > table
+expect_table 109  0 3  0 3 0 1C  0 5 0 3C  3 1 0 1C
+
+# default_run COUNT gives that many ideographs a glyph each, and the same one with U+FE00.
+default_run() {
+  for n in $(seq "$1"); do
+    printf 'U+%X %d\nU+%X U+FE00 %d\n' $((0x4DFF + n)) $n $((0x4DFF + n)) $n
+  done
+}
+
+default_run 256 | ./cmaptool write > table
+expect_table 89  0 3  0 3 0 1C  0 5 0 3C  3 1 0 1C
+default_run 257 | ./cmaptool write > table
+expect_table 93  0 3  0 3 0 1C  0 5 0 3C  3 1 0 1C
+
+# A base needs no drawing, and no format 12. A sequence with glyph 0 needs nothing.
+printf 'U+0041 36\nU+20B9F U+E0100 7\nU+0041 U+FE00 0\n' > lines
+./cmaptool write < lines > table
+expect_table 90  0 3  0 3 0 1C  0 5 0 3C  3 1 0 1C  $a_is_36  E 0 1E 0 1
+./cmaptool write --full-range < lines > table
+expect_table 86  0 3  0 4 0 1C  0 5 0 38  3 A 0 1C
+sed 2d lines | ./cmaptool write > table
+expect_table 52  0 2  0 3 0 14  3 1 0 14  $a_is_36
+
+for option in "" --full-range; do
+  printf 'U+845B U+E0100 11\nU+845B U+E0100 0\n' |
+    expect 2 "" "cmaptool: U+845B U+E0100 is assigned both glyph 11 and glyph 0" write $option
+  for sequence in 'U+0041 U+0301' 'U+1820 U+180E' 'U+0041 U+0000'; do
+    echo "$sequence 5" |
+      expect 2 "" "cmaptool: $sequence doesn't end with a variation selector" write $option
+  done
+  echo 'U+110000 U+FE00 5' |
+    expect 2 "" "cmaptool: U+110000 U+FE00 has a base beyond the end of Unicode" write $option
+done
+echo 'U+1820 U+180F 5' | ./cmaptool write > table
+expect_table 82  0 3  0 3 0 1C  0 5 0 34  3 1 0 1C
+
+for line in 'U+41 U+FE00' 'U+41 U+FE00 65536' 'U+41 U+10000FE00 1' 'U+100000041 U+FE00 1' \
+  'U+41U+FE00 1' 'U+41 U+ 1' 'U+41 U+FE00 U+FE01 1' 'U+41 U+FE00\n1'; do
+  printf "U+40 1\n$line\n" |
+    expect 2 "" "cmaptool: line 2 isn't a character and a glyph from 0 to 65535" write
+done
+
 # The largest input has every character, and no two in a run.
 awk 'BEGIN { for (c = 0; c < 1114112; c++) printf "U+%04X %d\n", c, 65535 - c % 65535 }' > all
 expect 2 "" "cmaptool: the format 4 subtable needs 131102 bytes, and can have only 65535" \
