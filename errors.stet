@@ -42,6 +42,17 @@ pub type Reason =
   // A format 4 array starts before the lists of segments end, so distances would be taken for
   // glyphs. FreeType drops such a subtable.
   | array_inside_lists
+  // The subtable of (0, 5) has another format.
+  | not_format14
+  // The rest are about format 14. A selector isn't one of Unicode's 260.
+  | unknown_selector
+  // A selector, a range or a base doesn't come after the one before it.
+  | not_ascending
+  | list_inside_records
+  | list_outside_subtable
+  | base_too_large
+  // A sequence is both default and explicit, and so may have two glyphs.
+  | in_both_lists
 
 // The offset is of the part at fault, in bytes from the start of the table.
 pub data ReadError { reason: Reason, offset: Int }
@@ -84,4 +95,11 @@ table describe(reason: Reason) -> Str {
   :character_too_large    => "this group runs past U+10FFFF"
   :glyph_too_large        => "this group runs past glyph 65535"
   :array_inside_lists     => "this segment's array starts before the lists of segments end"
+  :not_format14           => "this subtable of (0, 5) isn't in format 14"
+  :unknown_selector       => "this isn't a variation selector"
+  :not_ascending          => "this selector, range or base doesn't come after the one before it"
+  :list_inside_records    => "this selector's list starts before the selectors' records end"
+  :list_outside_subtable  => "this selector's list runs past the end of its subtable"
+  :base_too_large         => "this range or base goes past U+10FFFF"
+  :in_both_lists          => "this base is also in its selector's default ranges"
 }

@@ -8,13 +8,19 @@
 
 must not panic
 
-import ./glyph_map { Glyph, glyph_of }
+import ./errors { ReadError, refuse }
+import ./glyph_map { Glyph, glyph_of, last_character, missing }
 import ./variations { Sequence }
 
 const header_size = 10
 const record_size = 11
+const count_size = 4
 const range_size = 4
 const mapping_size = 5
+
+// Where a record has the offsets of its lists.
+const default_field = 3
+const explicit_field = 7
 
 const longest_range = 256
 
@@ -108,3 +114,161 @@ fn put_be24(edit output: List<u8>, number: u32) {
   output.push(u8(number / 0x1_0000))
   output.put_be16(u16(number % 0x1_0000))
 }
+
+// A subtable that has been read. Its lists may be shared or overlap, so that unpacking them could
+// take 260 times the room. It keeps a copy of its bytes instead, and searches those.
+pub type Subtable { bytes: List<u8> }
+
+// Reads the subtable at `offset`.
+pub fn read(table: [u8], offset: Size) -> Subtable fails ReadError {
+  format = table.be16(offset) else refuse(:truncated, offset)
+  if format != 14 { refuse(:not_format14, offset) }
+
+  length = table.be32(offset + 2) else refuse(:truncated, offset)
+  subtable = table.slice(offset, offset + length) else refuse(:truncated, offset)
+  count = Int(subtable.be32(6) else refuse(:truncated, offset))
+  if record_at(count) > subtable.size { refuse(:truncated, offset) }
+
+  for index in 0..count { check_record(subtable, index, offset) }
+
+  Subtable { bytes: subtable }
+}
+
+// Each of these checks takes the offset in the table of the bytes that it's given, for its error.
+fn check_record(subtable: [u8], index: Size, offset: Size) fails ReadError {
+  at = record_at(index)
+  selector = load_be24(subtable, at)
+  if not variations.is_selector(selector) { refuse(:unknown_selector, offset + at) }
+  if index > 0 and selector <= load_be24(subtable, at - record_size) {
+    refuse(:not_ascending, offset + at)
+  }
+
+  check_fit(subtable, at + default_field, range_size, offset)
+  check_fit(subtable, at + explicit_field, mapping_size, offset)
+
+  ranges = ranges_of(subtable, index)
+  mappings = mappings_of(subtable, index)
+  mappings_offset = offset + entries_at(subtable, at + explicit_field)
+  check_ranges(ranges, offset + entries_at(subtable, at + default_field))
+  check_mappings(mappings, mappings_offset)
+  check_apart(ranges, mappings, mappings_offset)
+}
+
+// `field` is where a record has the list's offset.
+fn check_fit(subtable: [u8], field: Size, entry_size: u8, offset: Size) fails ReadError {
+  list = Int(subtable.load_be32(field))
+  if list == 0 { return }
+  if list < record_at(subtable.load_be32(6)) { refuse(:list_inside_records, offset + field) }
+
+  count = Int(subtable.be32(list) else refuse(:list_outside_subtable, offset + field))
+  if list + count_size + entry_size * count > subtable.size {
+    refuse(:list_outside_subtable, offset + field)
+  }
+}
+
+fn check_ranges(ranges: [u8], offset: Int) fails ReadError {
+  var previous = -1
+  for index in 0..ranges.size / range_size {
+    (first, last) = load_range(ranges, index)
+    if first <= previous { refuse(:not_ascending, offset + range_size * index) }
+    if last > last_character { refuse(:base_too_large, offset + range_size * index) }
+    previous = last
+  }
+}
+
+fn check_mappings(mappings: [u8], offset: Int) fails ReadError {
+  var previous = -1
+  for index in 0..mappings.size / mapping_size {
+    (base, _) = load_mapping(mappings, index)
+    if base <= previous { refuse(:not_ascending, offset + mapping_size * index) }
+    if base > last_character { refuse(:base_too_large, offset + mapping_size * index) }
+    previous = base
+  }
+}
+
+// Both lists are in order, so one pass finds any mapping that's in a range.
+fn check_apart(ranges: [u8], mappings: [u8], mappings_offset: Int) fails ReadError {
+  var range = 0, mapping = 0
+  while range < ranges.size / range_size and mapping < mappings.size / mapping_size {
+    (first, last) = load_range(ranges, range)
+    (base, _) = load_mapping(mappings, mapping)
+    if base < first {
+      mapping += 1
+    } else if base > last {
+      range += 1
+    } else {
+      refuse(:in_both_lists, mappings_offset + mapping_size * mapping)
+    }
+  }
+}
+
+// Returns a sequence's glyph, or 0 if it has none. `own_glyph` is its base's.
+pub fn Subtable.glyph(self, base: u32, selector: u32, own_glyph: Glyph) -> Glyph {
+  count = Int(@bytes.load_be32(6))
+  index = find_last_up_to(@bytes[header_size..], record_size, count, selector) else return missing
+  if load_be24(@bytes, record_at(index)) != selector { return missing }
+  if is_in_ranges(ranges_of(@bytes, index), base) { return own_glyph }
+  explicit_glyph(mappings_of(@bytes, index), base)
+}
+
+fn is_in_ranges(ranges: [u8], base: u32) -> Bool {
+  index = find_last_up_to(ranges, range_size, ranges.size / range_size, base) else return false
+  (_, last) = load_range(ranges, index)
+  base <= last
+}
+
+fn explicit_glyph(mappings: [u8], base: u32) -> Glyph {
+  index =
+    find_last_up_to(mappings, mapping_size, mappings.size / mapping_size, base) else return missing
+  (found, glyph) = load_mapping(mappings, index)
+  if found == base { glyph } else { missing }
+}
+
+// Searches by halves for the last entry that begins with this code point or a lower one.
+fn find_last_up_to(entries: [u8], entry_size: u8, count: Size, code_point: u32) -> Size? {
+  var low = 0, high = count
+  while low < high {
+    middle = (low + high) / 2
+    if load_be24(entries, entry_size * middle) <= code_point {
+      low = middle + 1
+    } else {
+      high = middle
+    }
+  }
+
+  if low == 0 { none } else { low - 1 }
+}
+
+// Returns where the record at this index is, and so where that many records end.
+fn record_at(index: Size) -> Int { header_size + record_size * index }
+
+fn ranges_of(subtable: [u8], index: Size) -> [u8] {
+  entries_of(subtable, record_at(index) + default_field, range_size)
+}
+
+fn mappings_of(subtable: [u8], index: Size) -> [u8] {
+  entries_of(subtable, record_at(index) + explicit_field, mapping_size)
+}
+
+fn entries_of(subtable: [u8], field: Size, entry_size: u8) -> [u8] {
+  list = Int(subtable.load_be32(field))
+  if list == 0 { return subtable[..0] }
+
+  start = entries_at(subtable, field)
+  subtable[start..start + entry_size * Int(subtable.load_be32(list))]
+}
+
+fn entries_at(subtable: [u8], field: Size) -> Int { Int(subtable.load_be32(field)) + count_size }
+
+// Returns a range's first and last base.
+fn load_range(ranges: [u8], index: Size) -> (Int, Int) {
+  first = load_be24(ranges, range_size * index)
+  (first, first + ranges[range_size * index + 3])
+}
+
+// Returns a mapping's base and glyph.
+fn load_mapping(mappings: [u8], index: Size) -> (Int, Glyph) {
+  (load_be24(mappings, mapping_size * index), mappings.load_be16(mapping_size * index + 3))
+}
+
+fn load_be24(bytes: [u8], at: Size) -> Int { 0x1_0000 * Int(bytes[at]) + bytes.load_be16(at + 1) }
