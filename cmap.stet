@@ -164,13 +164,14 @@ pub type CharacterMap {
   // The subtable that software would choose. No other has a wider range.
   main: Subtable,
   others: List<Subtable>,
+  variants: format14.Subtable?,
   skipped: List<Encoding>,
   flaws: List<Flaw>,
 }
   claim @main.is_full_range or every other in @others { not other.is_full_range }
   claim subtables.are_in_order(@others)
 
-// Reads every Unicode subtable of a `cmap` table.
+// Reads every Unicode subtable of a `cmap` table, and its variation sequences.
 export fn CharacterMap.read(table: [u8]) -> CharacterMap fails ReadError {
   claim succeeds == soundness.is_sound_table(table)
   claim if succeeds { result.is_reading_of(table) }
@@ -185,6 +186,7 @@ export fn CharacterMap.read(table: [u8]) -> CharacterMap fails ReadError {
   records = directory.read(table)
   var others = subtables.read(table, records)
   if others.is_empty() { refuse(:no_unicode_subtable, 0) }
+  variants = subtables.read_variants(table, records)
 
   prove every subtable in others { has_preferred_name(table, subtable) } by {
     name_is_preferred(table, records, subtable)
@@ -199,18 +201,15 @@ export fn CharacterMap.read(table: [u8]) -> CharacterMap fails ReadError {
   prove every other in others { all.has(other) }
   prove every other in others { other.encoding.rank() != main.encoding.rank() }
   encodings = records.map(record => record.encoding)
-  skipped = encodings.filter(encoding => not directory.unicode_encodings.has(encoding))
-  prove every encoding in skipped {
-    encodings.has(encoding) and not directory.unicode_encodings.has(encoding)
-  }
+  skipped = encodings.filter(encoding => encoding.is_skipped())
+  prove every encoding in skipped { encodings.has(encoding) and encoding.is_skipped() }
 
   prove every index, encoding in encodings {
-    encoding.is_at(table, index)
-      and directory.unicode_encodings.has(encoding) == opentype.is_unicode(table, index)
+    encoding.is_at(table, index) and encoding.is_skipped() == not is_read(table, index)
   }
 
   prove are_skipped(skipped, table)
-  map = CharacterMap { main, others, skipped, flaws: find_flaws(table, records) }
+  map = CharacterMap { main, others, variants, skipped, flaws: find_flaws(table, records) }
   proof none_is_left_out(table, records, all, map)
   map
 }
@@ -280,7 +279,13 @@ export fn CharacterMap.assignments(self) -> List<Assignment> {
   glyph_map.to_assignments(@main.glyphs)
 }
 
-// Lists the encodings that weren't read or compared, such as Mac Roman and variation sequences.
+// Returns a variation sequence's glyph. That's 0 if the table lacks it, even if its base has one.
+export fn CharacterMap.sequence_glyph(self, base: u32, selector: u32) -> u16 {
+  variants = @variants else return missing
+  variants.glyph(base, selector, @glyph(base))
+}
+
+// Lists the encodings that weren't read or compared, such as Mac Roman.
 export fn CharacterMap.skipped_encodings(self) -> [Encoding] { @skipped }
 
 // Lists the table's flaws, in order of offset and then of kind. A table is only fit to release if

@@ -1,3 +1,4 @@
+import ./errors { Reason }
 import ./flaws { FlawKind }
 import ./samples {
   Batch, Stretch, glyphs_from, hex, own_glyphs, scattered, sequence, sequences_from,
@@ -207,11 +208,61 @@ test "of any two encodings, lookups use the preferred one, unless only the other
   }
 }
 
-test "encodings that aren't Unicode's characters are skipped and listed" {
-  variations = (encoding(0, 5), hex("000e 0000000a 00000000"))
+test "encodings that have neither Unicode's characters nor sequences are skipped and listed" {
+  sequences = (encoding(0, 5), hex("000e 0000000a 00000000"))
+  unknown = (encoding(0, 7), hex("000e"))
   mac_roman = (encoding(1, 0), hex("0006 000a 0000 0000 0000"))
-  map = CharacterMap.read(table_of([variations, mac_roman, (encoding(3, 1), format4.write([1]))]))
-  expect map.skipped_encodings() == [encoding(0, 5), encoding(1, 0)]
+  windows = (encoding(3, 1), format4.write([1]))
+  map = CharacterMap.read(table_of([sequences, unknown, mac_roman, windows]))
+  expect map.skipped_encodings() == [encoding(0, 7), encoding(1, 0)]
+}
+
+test "a sequence looks up its own glyph, and its base's only if it's a default one" {
+  sequences = [
+    sequence(0x845B, 0xE_0101, 10),
+    sequence(0x845B, 0xE_0100, 11),
+    sequence(0x2_0B9F, 0xE_0100, 7),
+  ]
+  assignments = [assign(0x845B, 10)]
+  table = each(
+    write_with_sequences(assignments, sequences),
+    write_full_range_with_sequences(assignments, sequences),
+  )
+  map = CharacterMap.read(table)
+  for item in sequences {
+    expect map.sequence_glyph(item.base, item.selector) == item.glyph
+  }
+
+  expect map.sequence_glyph(0x845B, 0xE_0102) == 0 and map.glyph(0x2_0B9F) == 0
+  expect CharacterMap.read(write(assignments)).sequence_glyph(0x845B, 0xE_0100) == 0
+}
+
+// The characters from 0 to 2 are default sequences with U+FE00.
+fn three_defaults() -> (Encoding, List<u8>) {
+  (encoding(0, 5), hex("000e 0000001d 00000001  00fe00 00000015 00000000  00000001 000000 02"))
+}
+
+test "a default sequence has the main subtable's glyph" {
+  map = CharacterMap.read(table_of([
+    (encoding(0, 4), format12.write([1, 0, 3])),
+    three_defaults(),
+    (encoding(3, 1), format4.write([4, 5, 6])),
+  ]))
+
+  expect [0, 1, 2].map(base => map.sequence_glyph(u32(base), 0xFE00)) == [1, 0, 3]
+}
+
+test "(0, 5) needs one place, format 14 and a Unicode subtable beside it" {
+  windows = (encoding(3, 1), format4.write([1]))
+  (parts, reason, offset) = each<(List<(Encoding, List<u8>)>, Reason, Int)>(
+    ([three_defaults(), three_defaults(), windows], Reason.duplicate_encoding, 12),
+    ([(encoding(0, 5), windows.1), windows], Reason.not_format14, 20),
+    ([(encoding(0, 3), three_defaults().1), windows], Reason.unsupported_format, 20),
+    ([windows, (encoding(0, 5), hex(""))], Reason.truncated, 52),
+    ([three_defaults()], Reason.no_unicode_subtable, 0),
+  )
+
+  expect CharacterMap.read(table_of(parts)) fails ReadError { reason, offset }
 }
 
 test "a table that can't be read in full is refused" {
@@ -378,12 +429,15 @@ test "a check finds the flaws that a table was built with, and no others" (
 ) {
   choices = drawn + [Choice.windows]
   parts = flawed_subtables()
+  no_sequences = hex("000e 0000000a 00000000")
   var records = List<Record>(), expected = List<(Int, FlawKind)>()
   var offsets = [4 + 8 * choices.size] + List<Int>()
   for index, (subtable, _) in parts { offsets.push(offsets[index] + subtable.size) }
 
   for index, choice in choices {
-    offset = u32(offsets[Int(picks[Int(choice)]) % parts.size])
+    offset = u32(
+      offsets[if choice is :variations { parts.size } else { Int(picks[Int(choice)]) % parts.size }]
+    )
     records.push(Record { encoding: encoding(choice.platform_id, choice.encoding_id), offset })
     if index > 0 and Int(choice) < Int(choices[index - 1]) {
       expected.push((4 + 8 * index, :unsorted_record))
@@ -403,7 +457,8 @@ test "a check finds the flaws that a table was built with, and no others" (
     }
   }
 
-  expect flaws_in(directory.write(records) + parts.flat_map(part => part.0)) == expected
+  expect flaws_in(directory.write(records) + parts.flat_map(part => part.0) + no_sequences)
+    == expected
 }
 
 test "format 12 suits just (0, 4) and (3, 10), and format 4 the other Unicode encodings" {

@@ -32,6 +32,10 @@ pub const unicode_encodings = [
   Encoding { platform_id: 0, encoding_id: 0 },
 ]
 
+pub fn Encoding.is_skipped(self) -> Bool {
+  not unicode_encodings.has(self) and self != variation_sequences
+}
+
 // Where an encoding's subtable is, from the start of the table. Several encodings may share one.
 pub data Record { encoding: Encoding, offset: u32 }
 

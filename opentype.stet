@@ -154,6 +154,13 @@ pub fn var_selector(subtable: [u8], record: Size) -> Int { u24_at(subtable, 10 +
 pub fn default_offset(subtable: [u8], record: Size) -> Int { u32_at(subtable, 13 + 11 * record) }
 pub fn explicit_offset(subtable: [u8], record: Size) -> Int { u32_at(subtable, 17 + 11 * record) }
 
+// The characters that have Unicode's property Variation_Selector.
+pub spec fn is_variation_selector(character: Int) -> Bool {
+  (0x180B <= character <= 0x180F and character != 0x180E)
+    or 0xFE00 <= character <= 0xFE0F
+    or 0xE_0100 <= character <= 0xE_01EF
+}
+
 // These return the entries that follow a list's count. An offset of 0 means that there's no list.
 pub fn default_list(subtable: [u8], record: Size) -> [u8] {
   offset = default_offset(subtable, record)

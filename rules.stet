@@ -165,17 +165,20 @@ spec fn leads_to(table: [u8], encoding: Encoding, offset: Int) -> Bool {
   }
 }
 
-// Whether these are the encodings of just the records that aren't Unicode's.
+// Whether these are the encodings of just the records that aren't read.
 pub spec fn are_skipped(encodings: [Encoding], table: [u8]) -> Bool {
   every encoding in encodings {
     any record in 0..opentype.record_count(table) {
-      encoding.is_at(table, record) and not opentype.is_unicode(table, record)
+      encoding.is_at(table, record) and not is_read(table, record)
     }
   }
     and every record in 0..opentype.record_count(table) {
-      opentype.is_unicode(table, record)
-        or any encoding in encodings { encoding.is_at(table, record) }
+      is_read(table, record) or any encoding in encodings { encoding.is_at(table, record) }
     }
+}
+
+spec fn is_read(table: [u8], record: Size) -> Bool {
+  opentype.is_unicode(table, record) or opentype.is_variations(table, record)
 }
 
 // Whether these are all of the table's flaws and no others, in order.

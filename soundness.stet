@@ -13,6 +13,11 @@ pub spec fn is_sound_table(table: [u8]) -> Bool {
         is_sound_subtable(opentype.subtable_of(table, record)) and has_no_rival(table, record)
       }
     }
+    and every record in 0..count {
+      if opentype.is_variations(table, record) {
+        is_sound_format14(opentype.subtable_of(table, record)) and has_no_rival(table, record)
+      }
+    }
 }
 
 // Whether the version is 0, and all the records are there.
@@ -58,6 +63,59 @@ pub spec fn is_sound_format12(subtable: [u8]) -> Bool {
 pub spec fn is_sound_group(subtable: [u8], group: Size) -> Bool {
   last = opentype.end_char_code(subtable, group)
   last <= 0x10_FFFF and opentype.group_glyph(subtable, group, u32(last)) <= 0xFFFF
+}
+
+pub spec fn is_sound_format14(subtable: [u8]) -> Bool {
+  opentype.is_whole(subtable, 14)
+    and 10 + 11 * opentype.selector_count(subtable) <= subtable.size
+    and every record in 0..opentype.selector_count(subtable) { is_sound_selector(subtable, record) }
+}
+
+pub spec fn is_sound_selector(subtable: [u8], record: Size) -> Bool {
+  selector = opentype.var_selector(subtable, record)
+  opentype.is_variation_selector(selector)
+    and (record == 0 or opentype.var_selector(subtable, record - 1) < selector)
+    and list_fits(subtable, opentype.default_offset(subtable, record), 4)
+    and list_fits(subtable, opentype.explicit_offset(subtable, record), 5)
+    and are_sound_lists(
+      opentype.default_list(subtable, record),
+      opentype.explicit_list(subtable, record),
+    )
+}
+
+// Whether there's no list, or it lies between the selectors' records and the subtable's end.
+pub spec fn list_fits(subtable: [u8], offset: Int, entry_size: Int) -> Bool {
+  offset == 0
+    or (10 + 11 * opentype.selector_count(subtable) <= offset
+      and offset + 4 + entry_size * opentype.u32_at(subtable, offset) <= subtable.size)
+}
+
+pub spec fn are_sound_lists(ranges: [u8], mappings: [u8]) -> Bool {
+  are_sound_ranges(ranges) and are_sound_mappings(mappings) and are_apart(ranges, mappings)
+}
+
+pub spec fn are_sound_ranges(list: [u8]) -> Bool {
+  every range in 0..opentype.range_count(list) { is_sound_range(list, range) }
+}
+
+pub spec fn is_sound_range(list: [u8], range: Size) -> Bool {
+  opentype.range_end(list, range) <= 0x10_FFFF
+    and (range == 0 or opentype.range_end(list, range - 1) < opentype.range_start(list, range))
+}
+
+pub spec fn are_sound_mappings(list: [u8]) -> Bool {
+  every mapping in 0..opentype.mapping_count(list) { is_sound_mapping(list, mapping) }
+}
+
+pub spec fn is_sound_mapping(list: [u8], mapping: Size) -> Bool {
+  base = opentype.mapped_base(list, mapping)
+  base <= 0x10_FFFF and (mapping == 0 or opentype.mapped_base(list, mapping - 1) < base)
+}
+
+pub spec fn are_apart(ranges: [u8], mappings: [u8]) -> Bool {
+  every mapping in 0..opentype.mapping_count(mappings) {
+    not opentype.is_in_ranges(ranges, opentype.mapped_base(mappings, mapping))
+  }
 }
 
 pub spec fn has_flaw(table: [u8], flaw: Flaw) -> Bool {

@@ -1,10 +1,11 @@
-// Finds and reads the Unicode subtables of a `cmap` table.
+// Finds and reads the Unicode subtables of a `cmap` table, and its variation sequences.
 
 must not panic
 
 import ./directory { Encoding, Record }
 import ./errors { ReadError, refuse }
 import ./format12
+import ./format14
 import ./format4
 import ./glyph_map { GlyphMap, glyph_of }
 import ./opentype
@@ -99,10 +100,7 @@ pub fn read(table: [u8], records: [Record]) -> List<Subtable> fails ReadError {
       }
     }
 
-    record = records.first_where(record => record.encoding == encoding) else continue
-    rival =
-      records.find_where(other => other.encoding == encoding and other.offset != record.offset)
-    if rival is some(index) { refuse(:duplicate_encoding, directory.size(index)) }
+    record = find_record(records, encoding) else continue
     if offsets.has(record.offset) { continue }
 
     subtables.push(read_one(table, record))
@@ -110,6 +108,19 @@ pub fn read(table: [u8], records: [Record]) -> List<Subtable> fails ReadError {
   }
 
   subtables
+}
+
+pub fn read_variants(table: [u8], records: [Record]) -> format14.Subtable? fails ReadError {
+  record = try find_record(records, directory.variation_sequences)
+  format14.read(table, record.offset)
+}
+
+// An encoding's record may repeat, so long as it leads to the same place.
+fn find_record(records: [Record], encoding: Encoding) -> Record? fails ReadError {
+  record = try records.first_where(record => record.encoding == encoding)
+  rival = records.find_where(other => other.encoding == encoding and other.offset != record.offset)
+  if rival is some(index) { refuse(:duplicate_encoding, directory.size(index)) }
+  record
 }
 
 fn read_one(table: [u8], record: Record) -> Subtable fails ReadError {

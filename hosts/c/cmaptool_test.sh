@@ -83,11 +83,14 @@ at byte 20: this subtable's hints for searching are wrong" "" check
 # Neither a repeated record nor a skipped one is a flaw in itself.
 words 0 5  0 3 0 2C  0 5 0 4C  1 0 0 56  3 1 0 2C  3 1 0 2C \
   $a_is_36  E 0 A 0 0  6 A 0 0 0 > skipping
-expect 0 "(0, 5) wasn't compared
-(1, 0) wasn't compared
+expect 0 "(1, 0) wasn't compared
 The Unicode subtables agree" "" check < skipping
-expect 0 "U+0041 36" "cmaptool: (0, 5) isn't listed
-cmaptool: (1, 0) isn't listed" list < skipping
+expect 0 "U+0041 36" "cmaptool: (1, 0) isn't listed" list < skipping
+
+# FreeType starts with (0, 5) in this one, and that's no flaw.
+words 0 2  0 3 0 14  0 5 0 34  $a_is_36  E 0 A 0 0 > no_sequences
+expect 0 "The Unicode subtables agree" "" check < no_sequences
+expect 0 "U+0041 36" "" list < no_sequences
 
 # FreeType and HarfBuzz choose format 4 in each of these, and lose U+1F600.
 mismatched="this record's encoding doesn't suit its subtable's format"
@@ -103,10 +106,10 @@ disagree="cmaptool: the Unicode subtables disagree, and only the main one is lis
 expect 0 "U+0041 36" "$disagree" list < disagreeing
 
 # Each skipped record gets a warning, in the table's order, and many disagreements get one.
-words 0 5  3 1 0 2C  1 0 0 0  0 5 0 0  1 0 0 0  0 3 0 4C \
+words 0 5  3 1 0 2C  1 0 0 0  0 7 0 0  1 0 0 0  0 3 0 4C \
   $a_is_36  4 20 0 4 4 1 0  5A FFFF 0 41 FFFF 0 1 0 0 |
   expect 0 "U+0041 36" "cmaptool: (1, 0) isn't listed
-cmaptool: (0, 5) isn't listed
+cmaptool: (0, 7) isn't listed
 cmaptool: (1, 0) isn't listed
 $disagree" list
 
@@ -141,9 +144,12 @@ expect_no_silent_loss() {
 
 for first in 1 2 3 4 5; do
   for second in 1 2 3 4 5; do
-    for encoding in "0 0" "0 4" "0 5" "0 6" "1 0" "2 1" "3 0" "3 2" "3 A"; do
+    for encoding in "0 0" "0 4" "0 6" "0 7" "1 0" "2 1" "3 0" "3 2" "3 A"; do
       expect_no_silent_loss $encoding $first  3 1 $second
     done
+    { words 0 2  0 5 0 14  3 1 0 $(printf %X $((20 + $(wc -c < subtable$first))))
+      cat subtable$first subtable$second
+    } | expect 2 "" "cmaptool: at byte 20: this subtable of (0, 5) isn't in format 14" list
     for third in 1 2 3 4 5; do expect_no_silent_loss 0 3 $first  3 1 $second  3 A $third; done
   done
 done
@@ -205,6 +211,32 @@ for line in 'U+41 U+FE00' 'U+41 U+FE00 65536' 'U+41 U+10000FE00 1' 'U+100000041 
   printf "U+40 1\n$line\n" |
     expect 2 "" "cmaptool: line 2 isn't a character and a glyph from 0 to 65535" write
 done
+
+# smile_with HEX prints a table that gives U+263A glyph 5, and has these bytes under (0, 5).
+smile_with() {
+  words 0 3  0 3 0 1C  0 5 0 3C  3 1 0 1C
+  echo 'U+263A 5' | ./cmaptool write | tail -c +21
+  for byte in $(echo "$1" | sed 's/ //g; s/../& /g'); do printf "\\$(printf %o 0x$byte)"; done
+}
+
+# Two selectors share a range, of U+2639 and U+263A.
+shared="000E 00000028 00000002  00FE0E 00000020 00000000  00FE0F 00000020 00000000 \
+  00000001 002639 01"
+
+# expect_damage OLD NEW ERROR changes that subtable, and wants both commands to refuse it.
+expect_damage() {
+  smile_with "$(echo "$shared" | sed "s/$1/$2/")" > damaged
+  for command in check list; do expect 2 "" "cmaptool: at byte $3" $command < damaged; done
+}
+
+expect_damage 00FE0E 00FE0F "81: this selector, range or base doesn't come after the one before it"
+expect_damage 00FE0E 000301 "70: this isn't a variation selector"
+expect_damage 00000028 00000027 "73: this selector's list runs past the end of its subtable"
+expect_damage 002639 10FFFF "96: this range or base goes past U+10FFFF"
+expect_damage 000E 000C "60: this subtable of (0, 5) isn't in format 14"
+expect_damage '.*' \
+  "000E 00000026 00000001  00FE0F 00000015 0000001D  00000001 00263A 00  00000001 00263A 0009" \
+  "93: this base is also in its selector's default ranges"
 
 # The largest input has every character, and no two in a run.
 awk 'BEGIN { for (c = 0; c < 1114112; c++) printf "U+%04X %d\n", c, 65535 - c % 65535 }' > all
