@@ -285,6 +285,12 @@ export fn CharacterMap.sequence_glyph(self, base: u32, selector: u32) -> u16 {
   variants.glyph(base, selector, @glyph(base))
 }
 
+// Lists the variation sequences that have a drawing, in order of base and then selector.
+export fn CharacterMap.sequences(self) -> List<Sequence> {
+  variants = @variants else return []
+  variants.sequences(@main.glyphs)
+}
+
 // Lists the encodings that weren't read or compared, such as Mac Roman.
 export fn CharacterMap.skipped_encodings(self) -> [Encoding] { @skipped }
 

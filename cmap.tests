@@ -237,6 +237,23 @@ test "a sequence looks up its own glyph, and its base's only if it's a default o
   expect CharacterMap.read(write(assignments)).sequence_glyph(0x845B, 0xE_0100) == 0
 }
 
+test "sequences that were written read back the same, and write the same table again" (
+  batches: List<Batch>,
+) {
+  assignments = glyph_map.to_assignments(own_glyphs())
+  sequences = sequences_from(batches)
+  expected = sequences.filter(item => item.glyph != 0).sorted_by(item => (item.base, item.selector))
+  table = write_with_sequences(assignments, sequences)
+  for map in [
+    CharacterMap.read(table),
+    CharacterMap.read(write_full_range_with_sequences(assignments, sequences)),
+  ] {
+    expect map.sequences() == expected and map.assignments() == assignments
+    expect map.disagreements() == [] and map.flaws() == [] and map.skipped_encodings() == []
+    expect write_with_sequences(map.assignments(), map.sequences()) == table
+  }
+}
+
 // The characters from 0 to 2 are default sequences with U+FE00.
 fn three_defaults() -> (Encoding, List<u8>) {
   (encoding(0, 5), hex("000e 0000001d 00000001  00fe00 00000015 00000000  00000001 000000 02"))
@@ -250,6 +267,7 @@ test "a default sequence has the main subtable's glyph" {
   ]))
 
   expect [0, 1, 2].map(base => map.sequence_glyph(u32(base), 0xFE00)) == [1, 0, 3]
+  expect map.sequences() == [sequence(0, 0xFE00, 1), sequence(2, 0xFE00, 3)]
 }
 
 test "(0, 5) needs one place, format 14 and a Unicode subtable beside it" {

@@ -239,6 +239,43 @@ fn find_last_up_to(entries: [u8], entry_size: u8, count: Size, code_point: u32) 
   if low == 0 { none } else { low - 1 }
 }
 
+// Lists the sequences that have a drawing, in order of base and then selector. `glyphs` has the
+// bases' own drawings.
+pub fn Subtable.sequences(self, glyphs: [Glyph]) -> List<Sequence> {
+  var found = List<Sequence>()
+  for index in 0..Int(@bytes.load_be32(6)) {
+    selector = u32(load_be24(@bytes, record_at(index)))
+    found.append(default_sequences(ranges_of(@bytes, index), selector, glyphs))
+    found.append(explicit_sequences(mappings_of(@bytes, index), selector))
+  }
+
+  found.sort_by(sequence => (sequence.base, sequence.selector))
+  found
+}
+
+fn default_sequences(ranges: [u8], selector: u32, glyphs: [Glyph]) -> List<Sequence> {
+  var found = List<Sequence>()
+  for index in 0..ranges.size / range_size {
+    (first, last) = load_range(ranges, index)
+    for base in first..last + 1 {
+      glyph = glyph_of(glyphs, base)
+      if glyph != missing { found.push(Sequence { base: u32(base), selector, glyph }) }
+    }
+  }
+
+  found
+}
+
+fn explicit_sequences(mappings: [u8], selector: u32) -> List<Sequence> {
+  var found = List<Sequence>()
+  for index in 0..mappings.size / mapping_size {
+    (base, glyph) = load_mapping(mappings, index)
+    if glyph != missing { found.push(Sequence { base: u32(base), selector, glyph }) }
+  }
+
+  found
+}
+
 // Returns where the record at this index is, and so where that many records end.
 fn record_at(index: Size) -> Int { header_size + record_size * index }
 

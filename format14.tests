@@ -100,6 +100,14 @@ test "lists may be shared, empty, missing or in any order, with spare bytes arou
     }
   }
 
+  // Of the bases in the ranges, only U+0042 has a drawing.
+  expect subtable.sequences(List.filled(0x42, u16(0)) + [9, 8]) == [
+    sequence(0x40, 0xFE00, 7),
+    sequence(0x40, 0xE_01EF, 7),
+    sequence(0x42, 0xFE00, 9),
+    sequence(0x42, 0xFE01, 9),
+  ]
+
   // Only 24 bits are stored, and a lookup mustn't drop the rest.
   expect subtable.glyph(0x100_0041, 0xFE00, 9) == 0 and subtable.glyph(0x41, 0x100_FE00, 9) == 0
 }

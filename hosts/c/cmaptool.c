@@ -122,8 +122,8 @@ static int write_table(char *text, size_t size, bool is_full_range) {
   return EXIT_SUCCESS;
 }
 
-// A listing has just the main subtable, so a table that's written from it loses whatever else
-// there was.
+// A listing has just the main subtable and the sequences, so a table that's written from it loses
+// whatever else there was.
 static void warn_of_losses(const cmap_CharacterMap *map) {
   cmap_EncodingSlice skipped = cmap_CharacterMap_skipped_encodings(map);
   for (size_t i = 0; i < skipped.size; i++) {
@@ -146,6 +146,13 @@ static int list(const cmap_CharacterMap *map) {
     printf("U+%04" PRIX32 " %d\n", assignments.data[i].character, assignments.data[i].glyph);
   }
   cmap_drop_AssignmentList(&assignments);
+
+  cmap_SequenceList sequences = cmap_CharacterMap_sequences(map);
+  for (size_t i = 0; i < sequences.size; i++) {
+    cmap_Sequence each = sequences.data[i];
+    printf("U+%04" PRIX32 " U+%04" PRIX32 " %d\n", each.base, each.selector, each.glyph);
+  }
+  cmap_drop_SequenceList(&sequences);
   return EXIT_SUCCESS;
 }
 

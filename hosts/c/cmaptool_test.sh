@@ -171,6 +171,8 @@ expect_table() {
 # Sequences may come anywhere among the characters.
 printf 'U+845B U+E0101 10\nU+845B U+E0100 11\nU+845B 10\n' | ./cmaptool write > table
 expect_table 109  0 3  0 3 0 1C  0 5 0 3C  3 1 0 1C
+expect 0 "$(printf 'U+845B 10\nU+845B U+E0100 11\nU+845B U+E0101 10')" "" list < table
+expect 0 "The Unicode subtables agree" "" check < table
 
 # default_run COUNT gives that many ideographs a glyph each, and the same one with U+FE00.
 default_run() {
@@ -188,6 +190,7 @@ expect_table 93  0 3  0 3 0 1C  0 5 0 3C  3 1 0 1C
 printf 'U+0041 36\nU+20B9F U+E0100 7\nU+0041 U+FE00 0\n' > lines
 ./cmaptool write < lines > table
 expect_table 90  0 3  0 3 0 1C  0 5 0 3C  3 1 0 1C  $a_is_36  E 0 1E 0 1
+expect 0 "$(printf 'U+0041 36\nU+20B9F U+E0100 7')" "" list < table
 ./cmaptool write --full-range < lines > table
 expect_table 86  0 3  0 4 0 1C  0 5 0 38  3 A 0 1C
 sed 2d lines | ./cmaptool write > table
@@ -222,6 +225,9 @@ smile_with() {
 # Two selectors share a range, of U+2639 and U+263A.
 shared="000E 00000028 00000002  00FE0E 00000020 00000000  00FE0F 00000020 00000000 \
   00000001 002639 01"
+smile_with "$shared" > cut
+expect 0 "$(printf 'U+263A 5\nU+263A U+FE0E 5\nU+263A U+FE0F 5')" "" list < cut
+./cmaptool list < cut | ./cmaptool write | expect 0 "The Unicode subtables agree" "" check
 
 # expect_damage OLD NEW ERROR changes that subtable, and wants both commands to refuse it.
 expect_damage() {
@@ -244,3 +250,16 @@ expect 2 "" "cmaptool: the format 4 subtable needs 131102 bytes, and can have on
   write < all
 ./cmaptool write --full-range < all > table
 ./cmaptool list < table | cmp - all
+
+# Every base has a sequence, with default and explicit ones in turn, and each selector has some.
+awk 'BEGIN {
+  split("180B 180C 180D 180F", selectors)
+  for (i = 0; i < 16; i++) selectors[5 + i] = sprintf("FE%02X", i)
+  for (i = 0; i < 240; i++) selectors[21 + i] = sprintf("E01%02X", i)
+  for (c = 0; c < 1114112; c++) {
+    printf "U+%04X U+%s %d\n", c, selectors[1 + int(c / 4) % 260], 65535 - (c + c % 2) % 65535
+  }
+}' >> all
+./cmaptool write --full-range < all > table
+./cmaptool list < table | cmp - all
+expect 0 "The Unicode subtables agree" "" check < table

@@ -24,6 +24,42 @@ static void test_conflict(void) {
   EXPECT(table.failed.conflict.character == 'A' && table.failed.conflict.second_glyph == 2);
 }
 
+static void test_sequences(void) {
+  const cmap_Assignment own = {.character = 0x845B, .glyph = 10};
+  const cmap_Sequence given[] = {{.base = 0x845B, .selector = 0xE0101, .glyph = 10},
+                                 {.base = 0x845B, .selector = 0xE0100, .glyph = 11},
+                                 {.base = 0x845B, .selector = 0xE0100, .glyph = 0}};
+  cmap_AssignmentSlice assignments = {&own, 1};
+
+  cmap_U8ListOrWriteError table = cmap_write_with_sequences(assignments, (cmap_SequenceSlice){given, 2});
+  EXPECT(table.kind == cmap_U8ListOrWriteError_ok && table.ok.size == 109);
+  cmap_CharacterMapOrReadError map = cmap_CharacterMap_read((cmap_Bytes){table.ok.data, table.ok.size});
+  EXPECT(map.kind == cmap_CharacterMapOrReadError_ok);
+
+  // The map keeps no pointer into the table.
+  memset(table.ok.data, 0, table.ok.size);
+  cmap_drop_U8List(&table.ok);
+  EXPECT(cmap_CharacterMap_sequence_glyph(&map.ok, 0x845B, 0xE0100) == 11);
+  EXPECT(cmap_CharacterMap_sequence_glyph(&map.ok, 0x845B, 0xE0101) == 10);
+  EXPECT(cmap_CharacterMap_sequence_glyph(&map.ok, 0x845B, 0xE0102) == 0);
+  cmap_SequenceList listed = cmap_CharacterMap_sequences(&map.ok);
+  EXPECT(listed.size == 2 && listed.data[0].selector == 0xE0100 && listed.data[0].glyph == 11);
+  cmap_drop_SequenceList(&listed);
+  cmap_drop_CharacterMap(&map.ok);
+
+  table = cmap_write_full_range_with_sequences(assignments, (cmap_SequenceSlice){given, 3});
+  EXPECT(table.kind == cmap_U8ListOrWriteError_failed);
+  EXPECT(table.failed.kind == cmap_WriteError_sequence_conflict);
+  EXPECT(table.failed.sequence_conflict.selector == 0xE0100);
+}
+
+// Callers may have stored these numbers, so new cases go after the old ones.
+static void test_old_numbers(void) {
+  EXPECT(cmap_WriteError_overflow == 2);
+  EXPECT(cmap_Reason_array_inside_lists == 10);
+  EXPECT(cmap_FlawKind_wrong_hints == 4);
+}
+
 static void test_overflow(void) {
   enum { MOST_SCATTERED = 32751 };
   static cmap_Assignment scattered[MOST_SCATTERED + 1];
@@ -101,6 +137,9 @@ static void *look_up_repeatedly(void *map) {
     cmap_DisagreementList found = cmap_CharacterMap_disagreements(map);
     EXPECT(found.size == 0 && cmap_CharacterMap_glyph(map, 0x1F600) == 9);
     EXPECT(cmap_CharacterMap_flaws(map).size == 0);
+    cmap_SequenceList sequences = cmap_CharacterMap_sequences(map);
+    EXPECT(sequences.size == 1 && cmap_CharacterMap_sequence_glyph(map, 0x1F600, 0xFE0F) == 9);
+    cmap_drop_SequenceList(&sequences);
     cmap_drop_DisagreementList(&found);
   }
   return NULL;
@@ -108,7 +147,9 @@ static void *look_up_repeatedly(void *map) {
 
 static void test_threads_share_a_map_that_outlives_its_table(void) {
   const cmap_Assignment smile = {.character = 0x1F600, .glyph = 9};
-  cmap_U8ListOrWriteError table = cmap_write((cmap_AssignmentSlice){&smile, 1});
+  const cmap_Sequence picture = {.base = 0x1F600, .selector = 0xFE0F, .glyph = 9};
+  cmap_U8ListOrWriteError table =
+      cmap_write_with_sequences((cmap_AssignmentSlice){&smile, 1}, (cmap_SequenceSlice){&picture, 1});
   EXPECT(table.kind == cmap_U8ListOrWriteError_ok);
   cmap_CharacterMapOrReadError map = cmap_CharacterMap_read((cmap_Bytes){table.ok.data, table.ok.size});
   EXPECT(map.kind == cmap_CharacterMapOrReadError_ok);
@@ -123,6 +164,8 @@ static void test_threads_share_a_map_that_outlives_its_table(void) {
 int main(void) {
   test_full_range_bytes();
   test_conflict();
+  test_sequences();
+  test_old_numbers();
   test_overflow();
   test_null_is_empty();
   test_longest_report();
