@@ -179,7 +179,7 @@ export fn CharacterMap.read(table: [u8]) -> CharacterMap fails ReadError {
   claim if succeeds { result.has_preferred_names(table) }
   claim if succeeds { result.names_every_subtable(table) }
   claim if succeeds { are_skipped(result.skipped_encodings(), table) }
-  claim if succeeds { are_flaws_of(result.flaws(), table) }
+  claim if succeeds { result.has_flaws_of(table) }
   claim terminates
   claim never panics
 
@@ -209,16 +209,23 @@ export fn CharacterMap.read(table: [u8]) -> CharacterMap fails ReadError {
   }
 
   prove are_skipped(skipped, table)
-  map = CharacterMap { main, others, variants, skipped, flaws: find_flaws(table, records) }
+  flaws = find_flaws(table, records, variants, main.glyphs)
+  map = CharacterMap { main, others, variants, skipped, flaws }
   proof none_is_left_out(table, records, all, map)
   map
 }
 
-fn find_flaws(table: [u8], records: [Record]) -> List<Flaw> {
+// `glyphs` has the main subtable's drawings.
+fn find_flaws(
+  table: [u8],
+  records: [Record],
+  variants: format14.Subtable?,
+  glyphs: [u16],
+) -> List<Flaw> {
   proved require soundness.is_sound_table(table), records.size == opentype.record_count(table)
   proved require every index, record in records { record.is_at(table, index) }
 
-  claim are_flaws_of(result, table)
+  claim are_flaws_of(result, table, glyphs)
 
   var found = List<Flaw>()
   for index in 0..records.size {
@@ -228,6 +235,8 @@ fn find_flaws(table: [u8], records: [Record]) -> List<Flaw> {
 
     found.append(flaws_at(table, records, index))
   }
+
+  if variants is some(subtable) { found.append(subtable.flaws(glyphs)) }
 
   // Subtables may lie anywhere, even among the records, and several records may share one.
   found.sort_by(flaw => (flaw.offset, Int(flaw.kind)))

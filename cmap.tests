@@ -268,6 +268,7 @@ test "a default sequence has the main subtable's glyph" {
 
   expect [0, 1, 2].map(base => map.sequence_glyph(u32(base), 0xFE00)) == [1, 0, 3]
   expect map.sequences() == [sequence(0, 0xFE00, 1), sequence(2, 0xFE00, 3)]
+  expect map.flaws() == [Flaw { kind: :base_without_drawing, offset: 28 + 40 + 25 }]
 }
 
 test "(0, 5) needs one place, format 14 and a Unicode subtable beside it" {
@@ -501,6 +502,16 @@ test "flaws are in order even if a subtable lies among the records" {
     (36, :unsorted_record),
     (36, :rival_encoding),
   ]
+}
+
+test "a range's flaw is in order among the others, and once however often (0, 5) repeats" {
+  sequences = Record { encoding: encoding(0, 5), offset: 28 }
+  table = directory.write([Record { encoding: encoding(3, 1), offset: 57 }, sequences, sequences])
+    + three_defaults().1
+    + hex("0004 0010 0000 0000 0000 0000 0000  0000")
+
+  expect flaws_in(table)
+    == [(12, :unsorted_record), (53, :base_without_drawing), (57, :no_last_segment)]
 }
 
 fn kinds_of_flaw(subtable: [u8]) -> List<FlawKind> {

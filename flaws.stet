@@ -19,8 +19,11 @@ pub type FlawKind =
   // A record has format 4 under (0, 4) or (3, 10), or format 12 under any other Unicode encoding.
   // Software chooses a subtable by its encoding, and can then lose the characters above U+FFFF.
   | mismatched_format
+  // In format 14, a default range holds a base that has no drawing, as happens when characters are
+  // cut from a font.
+  | base_without_drawing
 
-// The offset is of the record or the subtable, in bytes from the start of the table.
+// The offset is of the record, the subtable or the range, in bytes from the start of the table.
 pub data Flaw { kind: FlawKind, offset: Int }
 
 // A report is in this order, so it never repeats itself.
@@ -32,10 +35,11 @@ pub spec fn Flaw.comes_before(self, next: Flaw) -> Bool {
 export fn Flaw.message(self) -> Text { "at byte {@offset}: {describe(@kind)}" }
 
 table describe(kind: FlawKind) -> Str {
-  :unsorted_record    => "this record's encoding is lower than the one before it"
-  :rival_encoding     => "software may use this record's subtable in place of those that are compared"
-  :last_array_outside => "the array for U+FFFF lies outside this subtable"
-  :no_last_segment    => "this subtable has no last segment for U+FFFF alone"
-  :wrong_hints        => "this subtable's hints for searching are wrong"
-  :mismatched_format  => "this record's encoding doesn't suit its subtable's format"
+  :unsorted_record      => "this record's encoding is lower than the one before it"
+  :rival_encoding       => "software may use this record's subtable in place of those that are compared"
+  :last_array_outside   => "the array for U+FFFF lies outside this subtable"
+  :no_last_segment      => "this subtable has no last segment for U+FFFF alone"
+  :wrong_hints          => "this subtable's hints for searching are wrong"
+  :mismatched_format    => "this record's encoding doesn't suit its subtable's format"
+  :base_without_drawing => "this default range holds a base that has no drawing"
 }

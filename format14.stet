@@ -9,6 +9,7 @@
 must not panic
 
 import ./errors { ReadError, refuse }
+import ./flaws { Flaw }
 import ./glyph_map { Glyph, glyph_of, last_character, missing }
 import ./variations { Sequence }
 
@@ -117,7 +118,7 @@ fn put_be24(edit output: List<u8>, number: u32) {
 
 // A subtable that has been read. Its lists may be shared or overlap, so that unpacking them could
 // take 260 times the room. It keeps a copy of its bytes instead, and searches those.
-pub type Subtable { bytes: List<u8> }
+pub type Subtable { offset: Size, bytes: List<u8> }
 
 // Reads the subtable at `offset`.
 pub fn read(table: [u8], offset: Size) -> Subtable fails ReadError {
@@ -131,7 +132,7 @@ pub fn read(table: [u8], offset: Size) -> Subtable fails ReadError {
 
   for index in 0..count { check_record(subtable, index, offset) }
 
-  Subtable { bytes: subtable }
+  Subtable { offset, bytes: subtable }
 }
 
 // Each of these checks takes the offset in the table of the bytes that it's given, for its error.
@@ -271,6 +272,28 @@ fn explicit_sequences(mappings: [u8], selector: u32) -> List<Sequence> {
   for index in 0..mappings.size / mapping_size {
     (base, glyph) = load_mapping(mappings, index)
     if glyph != missing { found.push(Sequence { base: u32(base), selector, glyph }) }
+  }
+
+  found
+}
+
+// Returns a flaw for each default range that holds a base with no drawing in `glyphs`.
+pub fn Subtable.flaws(self, glyphs: [Glyph]) -> List<Flaw> {
+  // Lists that start at different offsets can share ranges too, so each range is marked.
+  var found = List<Flaw>(), is_seen = List.filled(@bytes.size, false)
+  for record in 0..Int(@bytes.load_be32(6)) {
+    ranges = ranges_of(@bytes, record)
+    start = entries_at(@bytes, record_at(record) + default_field)
+    for index in 0..ranges.size / range_size {
+      at = start + range_size * index
+      if is_seen[at] { continue }
+
+      is_seen[at] = true
+      (first, last) = load_range(ranges, index)
+      if last >= glyphs.size or glyphs[first..last + 1].has(missing) {
+        found.push(Flaw { kind: :base_without_drawing, offset: @offset + at })
+      }
+    }
   }
 
   found

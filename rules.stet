@@ -181,9 +181,13 @@ spec fn is_read(table: [u8], record: Size) -> Bool {
   opentype.is_unicode(table, record) or opentype.is_variations(table, record)
 }
 
-// Whether these are all of the table's flaws and no others, in order.
-pub spec fn are_flaws_of(found: [Flaw], table: [u8]) -> Bool {
-  every flaw: Flaw { found.has(flaw) == soundness.has_flaw(table, flaw) }
+// Whether the map has all of the table's flaws and no others, in order.
+pub spec fn CharacterMap.has_flaws_of(self, table: [u8]) -> Bool {
+  are_flaws_of(@flaws(), table, @main.glyphs)
+}
+
+spec fn are_flaws_of(found: [Flaw], table: [u8], glyphs: [u16]) -> Bool {
+  every flaw: Flaw { found.has(flaw) == soundness.has_flaw(table, glyphs, flaw) }
     and every index in 1..found.size { found[index - 1].comes_before(found[index]) }
 }
 

@@ -118,8 +118,38 @@ pub spec fn are_apart(ranges: [u8], mappings: [u8]) -> Bool {
   }
 }
 
-pub spec fn has_flaw(table: [u8], flaw: Flaw) -> Bool {
+// `glyphs` has the main subtable's drawings.
+pub spec fn has_flaw(table: [u8], glyphs: [u16], flaw: Flaw) -> Bool {
   any record in 0..opentype.record_count(table) { has_flaw_at(table, record, flaw) }
+    or any record in 0..opentype.record_count(table) {
+      opentype.is_variations(table, record)
+        and flaw.kind is :base_without_drawing
+        and has_flawed_range(
+          opentype.subtable_of(table, record),
+          glyphs,
+          flaw.offset - opentype.offset_of(table, record),
+        )
+    }
+}
+
+// Whether a default range lies at this offset in a format 14 subtable, and has a base with no
+// drawing.
+pub spec fn has_flawed_range(subtable: [u8], glyphs: [u16], offset: Int) -> Bool {
+  any record in 0..opentype.selector_count(subtable) {
+    list = opentype.default_list(subtable, record)
+    any range in 0..opentype.range_count(list) {
+      offset == opentype.default_offset(subtable, record) + 4 + 4 * range
+        and lacks_a_drawing(
+          glyphs,
+          opentype.range_start(list, range),
+          opentype.range_end(list, range),
+        )
+    }
+  }
+}
+
+pub spec fn lacks_a_drawing(glyphs: [u16], first: Int, last: Int) -> Bool {
+  any base in first..=last { (glyphs.get(base) else 0) == 0 }
 }
 
 // Whether the flaw is this record's, or its subtable's.
@@ -142,7 +172,7 @@ pub spec fn record_has_flaw(table: [u8], record: Size, kind: FlawKind) -> Bool {
       opentype.encoding_id(table, record),
       opentype.format(opentype.subtable_of(table, record)),
     ) is (0, 4, 4) | (3, 10, 4) | (0, 0..=3, 12) | (3, 1, 12)
-    :last_array_outside | :no_last_segment | :wrong_hints => false
+    :last_array_outside | :no_last_segment | :wrong_hints | :base_without_drawing => false
   }
 }
 
@@ -153,7 +183,7 @@ spec fn sort_key(table: [u8], record: Size) -> Int {
 pub spec fn subtable_has_flaw(subtable: [u8], kind: FlawKind) -> Bool {
   count = opentype.segment_count(subtable)
   opentype.format(subtable) == 4 and match kind {
-    :unsorted_record | :rival_encoding | :mismatched_format => false
+    :unsorted_record | :rival_encoding | :mismatched_format | :base_without_drawing => false
     // In a sound subtable, that can only be the segment for U+FFFF.
     :last_array_outside => any segment in 0..count {
       not opentype.is_run_or_whole_array(subtable, segment)

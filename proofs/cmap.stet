@@ -73,7 +73,9 @@ proof fn has_no_flaw(table: [u8], assignments: [Assignment]) {
   claim CharacterMap.read(table).flaws().is_empty()
 
   if CharacterMap.read(table) returns map {
-    if map.flaws().first() is some(flaw) { prove not soundness.has_flaw(table, flaw) }
+    if map.flaws().first() is some(flaw) {
+      prove not soundness.has_flaw(table, map.main.glyphs, flaw)
+    }
   }
 }
 

@@ -226,6 +226,8 @@ smile_with() {
 shared="000E 00000028 00000002  00FE0E 00000020 00000000  00FE0F 00000020 00000000 \
   00000001 002639 01"
 smile_with "$shared" > cut
+no_drawing="this default range holds a base that has no drawing"
+expect 1 "at byte 96: $no_drawing" "" check < cut
 expect 0 "$(printf 'U+263A 5\nU+263A U+FE0E 5\nU+263A U+FE0F 5')" "" list < cut
 ./cmaptool list < cut | ./cmaptool write | expect 0 "The Unicode subtables agree" "" check
 
@@ -244,6 +246,22 @@ expect_damage '.*' \
   "000E 00000026 00000001  00FE0F 00000015 0000001D  00000001 00263A 00  00000001 00263A 0009" \
   "93: this base is also in its selector's default ranges"
 
+# All 260 selectors share 4,352 ranges that cover Unicode, and only U+0041 has a drawing.
+selectors="6155 6156 6157 6159 $(seq 65024 65039) $(seq 917760 917999)"
+{
+  words 0 3  0 3 0 1C  0 5 0 3C  3 1 0 1C  $a_is_36  E 0 4F3A 0 104
+  printf "$(echo $selectors | awk '{
+    for (i = 1; i <= NF; i++) {
+      printf "\\%o\\%o\\%o\\0\\0\\13\\66\\0\\0\\0\\0", $i / 65536, $i / 256 % 256, $i % 256
+    }
+    printf "\\0\\0\\21\\0"
+    for (i = 0; i < 4352; i++) printf "\\%o\\%o\\0\\377", i / 256, i % 256
+  }')"
+} > table
+expect_table 20342
+expect 1 "$(seq 2934 4 20338 | sed "s/.*/at byte &: $no_drawing/")" "" check < table
+expect 0 "$(echo 'U+0041 36'; printf 'U+0041 U+%04X 36\n' $selectors)" "" list < table
+
 # The largest input has every character, and no two in a run.
 awk 'BEGIN { for (c = 0; c < 1114112; c++) printf "U+%04X %d\n", c, 65535 - c % 65535 }' > all
 expect 2 "" "cmaptool: the format 4 subtable needs 131102 bytes, and can have only 65535" \
@@ -252,12 +270,9 @@ expect 2 "" "cmaptool: the format 4 subtable needs 131102 bytes, and can have on
 ./cmaptool list < table | cmp - all
 
 # Every base has a sequence, with default and explicit ones in turn, and each selector has some.
-awk 'BEGIN {
-  split("180B 180C 180D 180F", selectors)
-  for (i = 0; i < 16; i++) selectors[5 + i] = sprintf("FE%02X", i)
-  for (i = 0; i < 240; i++) selectors[21 + i] = sprintf("E01%02X", i)
+echo $selectors | awk '{
   for (c = 0; c < 1114112; c++) {
-    printf "U+%04X U+%s %d\n", c, selectors[1 + int(c / 4) % 260], 65535 - (c + c % 2) % 65535
+    printf "U+%04X U+%04X %d\n", c, $(1 + int(c / 4) % 260), 65535 - (c + c % 2) % 65535
   }
 }' >> all
 ./cmaptool write --full-range < all > table
