@@ -1,7 +1,8 @@
 // Has FreeType read the tables that the library writes, since our own reader would share any
 // misreading of OpenType. It also compares the library's reading with FreeType's, on tables laid
 // out as other writers do, on damaged ones, and on each font file among its arguments, whose table
-// it then rebuilds. HarfBuzz, if it's installed, gives a second opinion on tables that pass a check.
+// it then rebuilds. HarfBuzz, if it's installed, gives a second opinion on sequences, and on tables
+// that pass a check.
 #include <dlfcn.h>
 #include <ft2build.h>
 #include FT_FREETYPE_H
@@ -187,28 +188,134 @@ static void test_damage(cmap_U8ListOrWriteError (*write)(cmap_AssignmentSlice)) 
   cmap_drop_U8List(&table.ok);
 }
 
-static uint32_t harfbuzz_glyph(cmap_Bytes file, uint32_t character) {
+static void *new_harfbuzz_font(cmap_Bytes file) {
   enum { READ_ONLY = 1 };
   void *(*new_blob)(const void *, unsigned, int, void *, void *) = dlsym(harfbuzz, "hb_blob_create");
   void *(*new_face)(void *, unsigned) = dlsym(harfbuzz, "hb_face_create");
   void *(*new_font)(void *) = dlsym(harfbuzz, "hb_font_create");
-  int (*look_up)(void *, uint32_t, uint32_t *) = dlsym(harfbuzz, "hb_font_get_nominal_glyph");
-  void (*drop_font)(void *) = dlsym(harfbuzz, "hb_font_destroy");
   void (*drop_face)(void *) = dlsym(harfbuzz, "hb_face_destroy");
   void (*drop_blob)(void *) = dlsym(harfbuzz, "hb_blob_destroy");
 
   void *blob = new_blob(file.data, file.size, READ_ONLY, NULL, NULL);
   void *face = new_face(blob, 0), *font = new_font(face);
-  uint32_t glyph = 0;
-  look_up(font, character, &glyph);
-  drop_font(font);
   drop_face(face);
   drop_blob(blob);
+  return font;
+}
+
+static void drop_harfbuzz_font(void *font) {
+  void (*drop_font)(void *) = dlsym(harfbuzz, "hb_font_destroy");
+  drop_font(font);
+}
+
+static uint32_t harfbuzz_glyph(cmap_Bytes file, uint32_t character) {
+  int (*look_up)(void *, uint32_t, uint32_t *) = dlsym(harfbuzz, "hb_font_get_nominal_glyph");
+  void *font = new_harfbuzz_font(file);
+  uint32_t glyph = 0;
+  look_up(font, character, &glyph);
+  drop_harfbuzz_font(font);
   return glyph;
 }
 
+// Wants each of these sequences to have its glyph, which may be 0, in FreeType and in HarfBuzz.
+static void expect_sequences(cmap_Bytes table, cmap_SequenceSlice wanted) {
+  size_t size;
+  uint8_t *file = make_font(table, &size);
+  FT_Face face;
+  EXPECT(FT_New_Memory_Face(freetype, file, size, 0, &face) == 0);
+  EXPECT(face->num_charmaps == table.data[3]);
+  for (const cmap_Sequence *each = wanted.data; each < wanted.data + wanted.size; each++) {
+    EXPECT(FT_Face_GetCharVariantIndex(face, each->base, each->selector) == each->glyph);
+  }
+  FT_Done_Face(face);
+
+  if (harfbuzz) {
+    int (*look_up)(void *, uint32_t, uint32_t, uint32_t *) =
+        dlsym(harfbuzz, "hb_font_get_variation_glyph");
+    void *font = new_harfbuzz_font((cmap_Bytes){file, size});
+    for (const cmap_Sequence *each = wanted.data; each < wanted.data + wanted.size; each++) {
+      uint32_t glyph = 0;
+      look_up(font, each->base, each->selector, &glyph);
+      EXPECT(glyph == each->glyph);
+    }
+    drop_harfbuzz_font(font);
+  }
+  free(file);
+}
+
+static void expect_written_sequences(cmap_AssignmentSlice assignments, cmap_SequenceSlice sequences) {
+  cmap_U8ListOrWriteError tables[] = {cmap_write_with_sequences(assignments, sequences),
+                                      cmap_write_full_range_with_sequences(assignments, sequences)};
+  for (int i = 0; i < 2; i++) {
+    EXPECT(tables[i].kind == cmap_U8ListOrWriteError_ok);
+    expect_sequences((cmap_Bytes){tables[i].ok.data, tables[i].ok.size}, sequences);
+    cmap_drop_U8List(&tables[i].ok);
+  }
+}
+
+static void test_a_name_with_two_forms(void) {
+  const cmap_Assignment own = {0x845B, 10};
+  const cmap_Sequence forms[] = {{0x845B, 0xE0101, 10}, {0x845B, 0xE0100, 11}, {0x845B, 0xE0102, 0}};
+  expect_written_sequences((cmap_AssignmentSlice){&own, 1}, (cmap_SequenceSlice){forms, 3});
+}
+
+// Gives each selector stretches of default, explicit and missing sequences, from the base `first`.
+static void test_random_sequences(uint32_t first) {
+  enum { BASE_COUNT = 2000, SELECTOR_COUNT = 7 };
+  const uint32_t selectors[SELECTOR_COUNT] = {0xE01EF, 0x180B, 0x180F, 0xFE00, 0xFE0E, 0xFE0F, 0xE0100};
+  static cmap_Assignment assignments[BASE_COUNT];
+  static cmap_Sequence sequences[SELECTOR_COUNT * BASE_COUNT];
+  for (int i = 0; i < BASE_COUNT; i++) {
+    assignments[i] = (cmap_Assignment){first + i, rand() % 400 ? 1 + rand() % 65534 : 0};
+  }
+
+  for (int i = 0, kind = 0, left = 0; i < SELECTOR_COUNT * BASE_COUNT; i++, left--) {
+    if (left == 0) {
+      kind = rand() % 3;
+      left = 1 + rand() % (rand() % 8 ? 4 : 700);
+    }
+    cmap_Assignment own = assignments[i % BASE_COUNT];
+    uint16_t glyph = kind == 0 ? 0 : kind == 1 ? own.glyph : 1 + rand() % 65534;
+    sequences[i] = (cmap_Sequence){own.character, selectors[i / BASE_COUNT], glyph};
+  }
+  expect_written_sequences((cmap_AssignmentSlice){assignments, BASE_COUNT},
+                           (cmap_SequenceSlice){sequences, SELECTOR_COUNT * BASE_COUNT});
+}
+
+// Gives each byte of a format 14 subtable every value in turn. If the library still reads the
+// table, other software has to keep the subtable, and read it the same.
+static void test_damaged_sequences(void) {
+  enum { SUBTABLE_AT = 60, BASE_COUNT = 256, SELECTOR_COUNT = 4 };
+  const cmap_Assignment own[] = {{1, 1}, {2, 2}, {3, 3}, {4, 4}, {5, 5}};
+  const cmap_Sequence given[] = {{1, 0xFE00, 1}, {2, 0xFE00, 2}, {3, 0xFE00, 9}, {5, 0xFE00, 5},
+                                 {7, 0xFE00, 8}, {4, 0xFE02, 4}, {6, 0xFE02, 7}};
+  cmap_U8ListOrWriteError table =
+      cmap_write_with_sequences((cmap_AssignmentSlice){own, 5}, (cmap_SequenceSlice){given, 7});
+  EXPECT(table.kind == cmap_U8ListOrWriteError_ok && table.ok.data[SUBTABLE_AT + 1] == 14);
+
+  cmap_Bytes bytes = {table.ok.data, table.ok.size};
+  for (size_t at = SUBTABLE_AT; at < bytes.size; at++) {
+    // The last of these steps puts the byte back.
+    for (int step = 1; step <= 256; step++) {
+      table.ok.data[at]++;
+      cmap_CharacterMapOrReadError map = cmap_CharacterMap_read(bytes);
+      EXPECT(map.kind == cmap_CharacterMapOrReadError_ok || step < 256);
+      if (map.kind != cmap_CharacterMapOrReadError_ok) continue;
+
+      cmap_Sequence ours[SELECTOR_COUNT * BASE_COUNT];
+      for (int i = 0; i < SELECTOR_COUNT * BASE_COUNT; i++) {
+        uint32_t base = i % BASE_COUNT, selector = 0xFE00 + i / BASE_COUNT;
+        ours[i] = (cmap_Sequence){base, selector, cmap_CharacterMap_sequence_glyph(&map.ok, base, selector)};
+      }
+      expect_sequences(bytes, (cmap_SequenceSlice){ours, SELECTOR_COUNT * BASE_COUNT});
+      cmap_drop_CharacterMap(&map.ok);
+    }
+  }
+  cmap_drop_U8List(&table.ok);
+}
+
 // FreeType starts with the variation sequences if no Unicode record follows theirs, and finds no
-// glyph there. That isn't one of our flaws (see NOTES.md), so the record before them is compared.
+// glyph there. That isn't one of our flaws (see README.md), so the record before them is compared.
 static void pass_over_variations(FT_Face face) {
   EXPECT(face->charmap);
   int index = FT_Get_Charmap_Index(face->charmap);
@@ -315,6 +422,11 @@ int main(int argc, char **argv) {
   harfbuzz = dlopen("libharfbuzz.so.0", RTLD_NOW);
   if (!harfbuzz) puts("HarfBuzz isn't installed, so it wasn't compared.");
   test_directories();
+
+  test_a_name_with_two_forms();
+  const uint32_t first_bases[] = {0, 0x4E00, 0xFC00, CHARACTER_COUNT - 2000};
+  for (int i = 0; i < 20; i++) test_random_sequences(first_bases[i % 4]);
+  test_damaged_sequences();
 
   for (int i = 1; i < argc; i++) test_real_font(argv[i]);
   FT_Done_FreeType(freetype);
