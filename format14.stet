@@ -11,7 +11,11 @@ must not panic
 import ./errors { ReadError, refuse }
 import ./flaws { Flaw }
 import ./glyph_map { Glyph, glyph_of, last_character, missing }
+import ./opentype
+import ./soundness
 import ./variations { Sequence }
+
+part proofs/format14
 
 const header_size = 10
 const record_size = 11
@@ -118,10 +122,16 @@ fn put_be24(edit output: List<u8>, number: u32) {
 
 // A subtable that has been read. Its lists may be shared or overlap, so that unpacking them could
 // take 260 times the room. It keeps a copy of its bytes instead, and searches those.
-pub type Subtable { offset: Size, bytes: List<u8> }
+pub type Subtable { pub readonly offset: u32, pub readonly bytes: List<u8> }
+  claim soundness.is_sound_format14(@bytes)
 
 // Reads the subtable at `offset`.
-pub fn read(table: [u8], offset: Size) -> Subtable fails ReadError {
+pub fn read(table: [u8], offset: u32) -> Subtable fails ReadError {
+  claim succeeds == soundness.is_sound_format14(opentype.subtable_at(table, offset))
+  claim if succeeds {
+    result.offset == offset and result.bytes == opentype.subtable_at(table, offset)
+  }
+
   format = table.be16(offset) else refuse(:truncated, offset)
   if format != 14 { refuse(:not_format14, offset) }
 
@@ -130,13 +140,22 @@ pub fn read(table: [u8], offset: Size) -> Subtable fails ReadError {
   count = Int(subtable.be32(6) else refuse(:truncated, offset))
   if record_at(count) > subtable.size { refuse(:truncated, offset) }
 
-  for index in 0..count { check_record(subtable, index, offset) }
+  for index in 0..count {
+    invariant every earlier in 0..index { soundness.is_sound_selector(subtable, earlier) }
+
+    check_record(subtable, index, offset)
+  }
 
   Subtable { offset, bytes: subtable }
 }
 
 // Each of these checks takes the offset in the table of the bytes that it's given, for its error.
-fn check_record(subtable: [u8], index: Size, offset: Size) fails ReadError {
+fn check_record(subtable: [u8], index: Size, offset: u32) fails ReadError {
+  proved require index < opentype.selector_count(subtable)
+  proved require 10 + 11 * opentype.selector_count(subtable) <= subtable.size
+
+  claim succeeds == soundness.is_sound_selector(subtable, index)
+
   at = record_at(index)
   selector = load_be24(subtable, at)
   if not variations.is_selector(selector) { refuse(:unknown_selector, offset + at) }
@@ -157,6 +176,10 @@ fn check_record(subtable: [u8], index: Size, offset: Size) fails ReadError {
 
 // `field` is where a record has the list's offset.
 fn check_fit(subtable: [u8], field: Size, entry_size: u8, offset: Size) fails ReadError {
+  proved require header_size <= field <= subtable.size - 4
+
+  claim succeeds == soundness.list_fits(subtable, opentype.u32_at(subtable, field), entry_size)
+
   list = Int(subtable.load_be32(field))
   if list == 0 { return }
   if list < record_at(subtable.load_be32(6)) { refuse(:list_inside_records, offset + field) }
@@ -167,9 +190,14 @@ fn check_fit(subtable: [u8], field: Size, entry_size: u8, offset: Size) fails Re
   }
 }
 
-fn check_ranges(ranges: [u8], offset: Int) fails ReadError {
+fn check_ranges(ranges: [u8], offset: Size) fails ReadError {
+  claim succeeds == soundness.are_sound_ranges(ranges)
+
   var previous = -1
   for index in 0..ranges.size / range_size {
+    invariant previous == if index == 0 { -1 } else { opentype.range_end(ranges, index - 1) }
+    invariant every earlier in 0..index { soundness.is_sound_range(ranges, earlier) }
+
     (first, last) = load_range(ranges, index)
     if first <= previous { refuse(:not_ascending, offset + range_size * index) }
     if last > last_character { refuse(:base_too_large, offset + range_size * index) }
@@ -177,9 +205,14 @@ fn check_ranges(ranges: [u8], offset: Int) fails ReadError {
   }
 }
 
-fn check_mappings(mappings: [u8], offset: Int) fails ReadError {
+fn check_mappings(mappings: [u8], offset: Size) fails ReadError {
+  claim succeeds == soundness.are_sound_mappings(mappings)
+
   var previous = -1
   for index in 0..mappings.size / mapping_size {
+    invariant previous == if index == 0 { -1 } else { opentype.mapped_base(mappings, index - 1) }
+    invariant every earlier in 0..index { soundness.is_sound_mapping(mappings, earlier) }
+
     (base, _) = load_mapping(mappings, index)
     if base <= previous { refuse(:not_ascending, offset + mapping_size * index) }
     if base > last_character { refuse(:base_too_large, offset + mapping_size * index) }
@@ -188,9 +221,25 @@ fn check_mappings(mappings: [u8], offset: Int) fails ReadError {
 }
 
 // Both lists are in order, so one pass finds any mapping that's in a range.
-fn check_apart(ranges: [u8], mappings: [u8], mappings_offset: Int) fails ReadError {
+fn check_apart(ranges: [u8], mappings: [u8], mappings_offset: Size) fails ReadError {
+  proved require soundness.are_sound_ranges(ranges), soundness.are_sound_mappings(mappings)
+
+  claim succeeds == soundness.are_apart(ranges, mappings)
+
+  proof ranges_rise(ranges)
+  proof mappings_rise(mappings)
   var range = 0, mapping = 0
   while range < ranges.size / range_size and mapping < mappings.size / mapping_size {
+    invariant every earlier in 0..mapping {
+      not opentype.is_in_ranges(ranges, opentype.mapped_base(mappings, earlier))
+    }
+
+    invariant every earlier in 0..range {
+      every later in mapping..opentype.mapping_count(mappings) {
+        opentype.range_end(ranges, earlier) < opentype.mapped_base(mappings, later)
+      }
+    }
+
     (first, last) = load_range(ranges, range)
     (base, _) = load_mapping(mappings, mapping)
     if base < first {
@@ -203,8 +252,16 @@ fn check_apart(ranges: [u8], mappings: [u8], mappings_offset: Int) fails ReadErr
   }
 }
 
+// What OpenType gives a sequence, if `glyphs` has the bases' own drawings.
+pub spec fn lookup(subtable: [u8], glyphs: [Glyph], base: u32, selector: u32) -> Int {
+  opentype.format14_glyph(subtable, base, selector, glyph_of(glyphs, base))
+}
+
 // Returns a sequence's glyph, or 0 if it has none. `own_glyph` is its base's.
 pub fn Subtable.glyph(self, base: u32, selector: u32, own_glyph: Glyph) -> Glyph {
+  claim result == opentype.format14_glyph(@bytes, base, selector, own_glyph)
+
+  proof selectors_rise(@bytes)
   count = Int(@bytes.load_be32(6))
   index = find_last_up_to(@bytes[header_size..], record_size, count, selector) else return missing
   if load_be24(@bytes, record_at(index)) != selector { return missing }
@@ -213,12 +270,22 @@ pub fn Subtable.glyph(self, base: u32, selector: u32, own_glyph: Glyph) -> Glyph
 }
 
 fn is_in_ranges(ranges: [u8], base: u32) -> Bool {
+  proved require soundness.are_sound_ranges(ranges)
+
+  claim result == opentype.is_in_ranges(ranges, base)
+
+  proof ranges_rise(ranges)
   index = find_last_up_to(ranges, range_size, ranges.size / range_size, base) else return false
   (_, last) = load_range(ranges, index)
   base <= last
 }
 
 fn explicit_glyph(mappings: [u8], base: u32) -> Glyph {
+  proved require soundness.are_sound_mappings(mappings)
+
+  claim result == opentype.explicit_glyph(mappings, base)
+
+  proof mappings_rise(mappings)
   index =
     find_last_up_to(mappings, mapping_size, mappings.size / mapping_size, base) else return missing
   (found, glyph) = load_mapping(mappings, index)
@@ -227,8 +294,19 @@ fn explicit_glyph(mappings: [u8], base: u32) -> Glyph {
 
 // Searches by halves for the last entry that begins with this code point or a lower one.
 fn find_last_up_to(entries: [u8], entry_size: u8, count: Size, code_point: u32) -> Size? {
+  proved require entry_size >= 3, entry_size * count <= entries.size
+
+  spec passed = if result is some(index) { index + 1 } else { 0 }
+
+  claim passed <= count
+  claim passed == 0 or opentype.u24_at(entries, entry_size * (passed - 1)) <= code_point
+  claim passed == count or opentype.u24_at(entries, entry_size * passed) > code_point
+
   var low = 0, high = count
   while low < high {
+    invariant low == 0 or opentype.u24_at(entries, entry_size * (low - 1)) <= code_point
+    invariant high == count or opentype.u24_at(entries, entry_size * high) > code_point
+
     middle = (low + high) / 2
     if load_be24(entries, entry_size * middle) <= code_point {
       low = middle + 1
@@ -243,22 +321,117 @@ fn find_last_up_to(entries: [u8], entry_size: u8, count: Size, code_point: u32) 
 // Lists the sequences that have a drawing, in order of base and then selector. `glyphs` has the
 // bases' own drawings.
 pub fn Subtable.sequences(self, glyphs: [Glyph]) -> List<Sequence> {
+  claim variations.is_tidy(result)
+  claim every item in result {
+    variations.is_in_unicode(item)
+      and item.glyph == lookup(@bytes, glyphs, item.base, item.selector)
+  }
+
+  claim every base: u32 {
+    every selector: u32 {
+      lookup(@bytes, glyphs, base, selector) == 0
+        or any item in result { item.base == base and item.selector == selector }
+    }
+  }
+
+  proof selectors_rise(@bytes)
   var found = List<Sequence>()
   for index in 0..Int(@bytes.load_be32(6)) {
-    selector = u32(load_be24(@bytes, record_at(index)))
-    found.append(default_sequences(ranges_of(@bytes, index), selector, glyphs))
-    found.append(explicit_sequences(mappings_of(@bytes, index), selector))
+    invariant variations.has_no_repeat(found)
+    invariant every item in found {
+      index > 0
+        and item.selector <= opentype.var_selector(@bytes, index - 1)
+        and item.glyph != 0
+        and variations.is_in_unicode(item)
+        and item.glyph == lookup(@bytes, glyphs, item.base, item.selector)
+    }
+
+    invariant every earlier in 0..index {
+      every base: u32 {
+        opentype.record_glyph(@bytes, earlier, base, glyph_of(glyphs, base)) == 0
+          or any item in found {
+            item.base == base and item.selector == opentype.var_selector(@bytes, earlier)
+          }
+      }
+    }
+
+    proof lookups_in_record(@bytes, index, glyphs)
+    found.append(sequences_at(@bytes, index, glyphs))
   }
 
   found.sort_by(sequence => (sequence.base, sequence.selector))
   found
 }
 
+// Lists the sequences of one selector.
+fn sequences_at(subtable: [u8], index: Size, glyphs: [Glyph]) -> List<Sequence> {
+  proved require soundness.is_sound_format14(subtable), index < opentype.selector_count(subtable)
+
+  claim variations.has_no_repeat(result)
+  claim every item in result {
+    item.selector == opentype.var_selector(subtable, index)
+      and variations.is_in_unicode(item)
+      and item.glyph != 0
+      and item.glyph
+        == opentype.record_glyph(subtable, index, item.base, glyph_of(glyphs, item.base))
+  }
+
+  claim every base: u32 {
+    opentype.record_glyph(subtable, index, base, glyph_of(glyphs, base)) == 0
+      or any item in result { item.base == base }
+  }
+
+  selector = u32(load_be24(subtable, record_at(index)))
+  default_sequences(ranges_of(subtable, index), selector, glyphs)
+    + explicit_sequences(mappings_of(subtable, index), selector)
+}
+
 fn default_sequences(ranges: [u8], selector: u32, glyphs: [Glyph]) -> List<Sequence> {
+  proved require soundness.are_sound_ranges(ranges)
+
+  claim variations.has_no_repeat(result)
+  claim every item in result { is_listed_default(item, ranges, selector, glyphs) }
+  claim every base: u32 {
+    if opentype.is_in_ranges(ranges, base) and glyph_of(glyphs, base) != 0 {
+      any item in result { item.base == base }
+    }
+  }
+
+  proof ranges_rise(ranges)
   var found = List<Sequence>()
   for index in 0..ranges.size / range_size {
+    invariant variations.has_no_repeat(found)
+    invariant every item in found {
+      is_listed_default(item, ranges, selector, glyphs)
+        and index > 0
+        and item.base <= opentype.range_end(ranges, index - 1)
+    }
+
+    invariant every earlier in 0..index {
+      are_listed(
+        found,
+        glyphs,
+        opentype.range_start(ranges, earlier),
+        opentype.range_end(ranges, earlier) + 1,
+      )
+    }
+
     (first, last) = load_range(ranges, index)
     for base in first..last + 1 {
+      invariant variations.has_no_repeat(found) and are_listed(found, glyphs, first, base)
+      invariant every item in found {
+        is_listed_default(item, ranges, selector, glyphs) and item.base < base
+      }
+
+      invariant every earlier in 0..index {
+        are_listed(
+          found,
+          glyphs,
+          opentype.range_start(ranges, earlier),
+          opentype.range_end(ranges, earlier) + 1,
+        )
+      }
+
       glyph = glyph_of(glyphs, base)
       if glyph != missing { found.push(Sequence { base: u32(base), selector, glyph }) }
     }
@@ -268,8 +441,29 @@ fn default_sequences(ranges: [u8], selector: u32, glyphs: [Glyph]) -> List<Seque
 }
 
 fn explicit_sequences(mappings: [u8], selector: u32) -> List<Sequence> {
+  proved require soundness.are_sound_mappings(mappings)
+
+  claim variations.has_no_repeat(result)
+  claim every item in result { is_listed_explicit(item, mappings, selector) }
+  claim every base: u32 {
+    opentype.explicit_glyph(mappings, base) == 0 or any item in result { item.base == base }
+  }
+
+  proof mappings_rise(mappings)
   var found = List<Sequence>()
   for index in 0..mappings.size / mapping_size {
+    invariant variations.has_no_repeat(found)
+    invariant every item in found {
+      is_listed_explicit(item, mappings, selector)
+        and index > 0
+        and item.base <= opentype.mapped_base(mappings, index - 1)
+    }
+
+    invariant every earlier in 0..index {
+      opentype.mapped_glyph(mappings, earlier) == 0
+        or any item in found { item.base == opentype.mapped_base(mappings, earlier) }
+    }
+
     (base, glyph) = load_mapping(mappings, index)
     if glyph != missing { found.push(Sequence { base: u32(base), selector, glyph }) }
   }
@@ -279,12 +473,41 @@ fn explicit_sequences(mappings: [u8], selector: u32) -> List<Sequence> {
 
 // Returns a flaw for each default range that holds a base with no drawing in `glyphs`.
 pub fn Subtable.flaws(self, glyphs: [Glyph]) -> List<Flaw> {
+  claim every flaw: Flaw {
+    result.has(flaw)
+      == (flaw.kind is :base_without_drawing
+        and soundness.has_flawed_range(@bytes, glyphs, flaw.offset - @offset))
+  }
+
   // Lists that start at different offsets can share ranges too, so each range is marked.
   var found = List<Flaw>(), is_seen = List.filled(@bytes.size, false)
   for record in 0..Int(@bytes.load_be32(6)) {
+    invariant is_seen.size == @bytes.size and @are_flaws_so_far(glyphs, found, is_seen)
+    invariant every earlier in 0..record {
+      are_seen(
+        @bytes,
+        earlier,
+        opentype.range_count(opentype.default_list(@bytes, earlier)),
+        is_seen,
+      )
+    }
+
+    proof ranges_lie_in_place(@bytes, record, glyphs)
     ranges = ranges_of(@bytes, record)
     start = entries_at(@bytes, record_at(record) + default_field)
     for index in 0..ranges.size / range_size {
+      invariant is_seen.size == @bytes.size and @are_flaws_so_far(glyphs, found, is_seen)
+      invariant every earlier in 0..record {
+        are_seen(
+          @bytes,
+          earlier,
+          opentype.range_count(opentype.default_list(@bytes, earlier)),
+          is_seen,
+        )
+      }
+
+      invariant are_seen(@bytes, record, index, is_seen)
+
       at = start + range_size * index
       if is_seen[at] { continue }
 
@@ -296,6 +519,23 @@ pub fn Subtable.flaws(self, glyphs: [Glyph]) -> List<Flaw> {
     }
   }
 
+  prove every record in 0..opentype.selector_count(@bytes) {
+    list = opentype.default_list(@bytes, record)
+    every range in 0..opentype.range_count(list) {
+      if soundness.lacks_a_drawing(
+        glyphs,
+        opentype.range_start(list, range),
+        opentype.range_end(list, range),
+      ) {
+        any flaw in found {
+          flaw.offset == @offset + opentype.default_offset(@bytes, record) + 4 + 4 * range
+        }
+      }
+    }
+  } by {
+    ranges_lie_in_place(@bytes, record, glyphs)
+  }
+
   found
 }
 
@@ -303,14 +543,27 @@ pub fn Subtable.flaws(self, glyphs: [Glyph]) -> List<Flaw> {
 fn record_at(index: Size) -> Int { header_size + record_size * index }
 
 fn ranges_of(subtable: [u8], index: Size) -> [u8] {
+  proved require record_at(index) + record_size <= subtable.size
+  proved require soundness.list_fits(subtable, opentype.default_offset(subtable, index), 4)
+
+  claim result == opentype.default_list(subtable, index)
+
   entries_of(subtable, record_at(index) + default_field, range_size)
 }
 
 fn mappings_of(subtable: [u8], index: Size) -> [u8] {
+  proved require record_at(index) + record_size <= subtable.size
+  proved require soundness.list_fits(subtable, opentype.explicit_offset(subtable, index), 5)
+
+  claim result == opentype.explicit_list(subtable, index)
+
   entries_of(subtable, record_at(index) + explicit_field, mapping_size)
 }
 
 fn entries_of(subtable: [u8], field: Size, entry_size: u8) -> [u8] {
+  proved require field + 4 <= subtable.size
+  proved require soundness.list_fits(subtable, opentype.u32_at(subtable, field), entry_size)
+
   list = Int(subtable.load_be32(field))
   if list == 0 { return subtable[..0] }
 
@@ -318,17 +571,36 @@ fn entries_of(subtable: [u8], field: Size, entry_size: u8) -> [u8] {
   subtable[start..start + entry_size * Int(subtable.load_be32(list))]
 }
 
-fn entries_at(subtable: [u8], field: Size) -> Int { Int(subtable.load_be32(field)) + count_size }
+fn entries_at(subtable: [u8], field: Size) -> Int {
+  require field + 4 <= subtable.size
+
+  Int(subtable.load_be32(field)) + count_size
+}
 
 // Returns a range's first and last base.
 fn load_range(ranges: [u8], index: Size) -> (Int, Int) {
+  require index < ranges.size / range_size
+
+  claim result == (opentype.range_start(ranges, index), opentype.range_end(ranges, index))
+
   first = load_be24(ranges, range_size * index)
   (first, first + ranges[range_size * index + 3])
 }
 
 // Returns a mapping's base and glyph.
 fn load_mapping(mappings: [u8], index: Size) -> (Int, Glyph) {
+  require index < mappings.size / mapping_size
+
+  claim result.0 == opentype.mapped_base(mappings, index)
+  claim result.1 == opentype.mapped_glyph(mappings, index)
+
   (load_be24(mappings, mapping_size * index), mappings.load_be16(mapping_size * index + 3))
 }
 
-fn load_be24(bytes: [u8], at: Size) -> Int { 0x1_0000 * Int(bytes[at]) + bytes.load_be16(at + 1) }
+fn load_be24(bytes: [u8], at: Size) -> Int {
+  require at + 3 <= bytes.size
+
+  claim result == opentype.u24_at(bytes, at)
+
+  0x1_0000 * Int(bytes[at]) + bytes.load_be16(at + 1)
+}

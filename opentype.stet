@@ -189,6 +189,19 @@ pub fn mapped_glyph(list: [u8], mapping: Size) -> Int { u16_at(list, 5 * mapping
 
 // `own_glyph` is what the main subtable gives the base.
 pub fn format14_glyph(subtable: [u8], base: u32, selector: u32, own_glyph: Int) -> Int {
+  claim every record in 0..selector_count(subtable) {
+    if var_selector(subtable, record) == selector
+        and every earlier in 0..record { var_selector(subtable, earlier) != selector } {
+      result == record_glyph(subtable, record, base, own_glyph)
+    }
+  }
+
+  claim if every record in 0..selector_count(subtable) {
+    var_selector(subtable, record) != selector
+  } {
+    result == 0
+  }
+
   for record in 0..selector_count(subtable) {
     if var_selector(subtable, record) == selector {
       return record_glyph(subtable, record, base, own_glyph)
@@ -204,6 +217,10 @@ pub fn record_glyph(subtable: [u8], record: Size, base: u32, own_glyph: Int) -> 
 }
 
 pub fn is_in_ranges(list: [u8], base: Int) -> Bool {
+  claim result == any range in 0..range_count(list) {
+    range_start(list, range) <= base <= range_end(list, range)
+  }
+
   for range in 0..range_count(list) {
     if range_start(list, range) <= base <= range_end(list, range) { return true }
   }
@@ -212,6 +229,17 @@ pub fn is_in_ranges(list: [u8], base: Int) -> Bool {
 }
 
 pub fn explicit_glyph(list: [u8], base: Int) -> Int {
+  claim every mapping in 0..mapping_count(list) {
+    if mapped_base(list, mapping) == base
+        and every earlier in 0..mapping { mapped_base(list, earlier) != base } {
+      result == mapped_glyph(list, mapping)
+    }
+  }
+
+  claim if every mapping in 0..mapping_count(list) { mapped_base(list, mapping) != base } {
+    result == 0
+  }
+
   for mapping in 0..mapping_count(list) {
     if mapped_base(list, mapping) == base { return mapped_glyph(list, mapping) }
   }
@@ -239,6 +267,14 @@ pub fn is_variations(table: [u8], record: Size) -> Bool {
 
 // Returns the subtable of variation sequences, or no bytes if the table has none.
 pub fn variations_of(table: [u8]) -> [u8] {
+  claim if any record in 0..record_count(table) { is_variations(table, record) } {
+    any record in 0..record_count(table) {
+      is_variations(table, record) and result == subtable_of(table, record)
+    }
+  } else {
+    result.is_empty()
+  }
+
   for record in 0..record_count(table) {
     if is_variations(table, record) { return subtable_of(table, record) }
   }
@@ -334,6 +370,7 @@ pub fn u8_at(bytes: [u8], offset: Int) -> Int { Int(bytes.get(offset) else 0) }
 pub fn u16_at(bytes: [u8], offset: Int) -> Int { Int(bytes.be16(offset) else 0) }
 pub fn u32_at(bytes: [u8], offset: Int) -> Int { Int(bytes.be32(offset) else 0) }
 
-pub fn u24_at(bytes: [u8], offset: Size) -> Int {
+pub fn u24_at(bytes: [u8], offset: Int) -> Int {
+  if offset < 0 or offset > bytes.size - 3 { return 0 }
   65_536 * u8_at(bytes, offset) + u16_at(bytes, offset + 1)
 }
