@@ -216,6 +216,13 @@ pub fn record_glyph(subtable: [u8], record: Size, base: u32, own_glyph: Int) -> 
   explicit_glyph(explicit_list(subtable, record), base)
 }
 
+pub spec fn is_default(subtable: [u8], base: u32, selector: u32) -> Bool {
+  any record in 0..selector_count(subtable) {
+    var_selector(subtable, record) == selector
+      and is_in_ranges(default_list(subtable, record), base)
+  }
+}
+
 pub fn is_in_ranges(list: [u8], base: Int) -> Bool {
   claim result == any range in 0..range_count(list) {
     range_start(list, range) <= base <= range_end(list, range)

@@ -1,0 +1,120 @@
+// Why the bytes of a format 14 subtable that was written give each sequence its glyph, and why its
+// length fits in 32 bits.
+
+part of format14
+
+// Whether the bases are Unicode's, and each is above those before it.
+spec fn are_rising(run: [Sequence]) -> Bool {
+  every index, item in run {
+    item.base <= last_character and every earlier in run[..index] { earlier.base < item.base }
+  }
+}
+
+proof fn bases_outnumber_items(run: [Sequence]) {
+  require are_rising(run)
+  claim every index, item in run { index <= item.base }
+}
+
+// Whether these are whole entries, and no more than there are bases.
+spec fn are_entries(entries: [u8], entry_size: Int) -> Bool {
+  entry_size is 4 | 5 and entries.size % entry_size == 0 and entries.size <= entry_size * 0x11_0000
+}
+
+spec fn are_sound(lists: Lists) -> Bool {
+  opentype.is_variation_selector(lists.selector)
+    and are_entries(lists.ranges, 4)
+    and are_entries(lists.mappings, 5)
+    and soundness.are_sound_lists(lists.ranges, lists.mappings)
+}
+
+// Whether the lists have just those of the sequences that have their selector, each in the right
+// one.
+spec fn describes(lists: Lists, sequences: [Sequence], glyphs: [Glyph]) -> Bool {
+  every base: u32 { describes_base(lists, sequences, glyphs, base) }
+}
+
+spec fn describes_base(lists: Lists, sequences: [Sequence], glyphs: [Glyph], base: u32) -> Bool {
+  own = Sequence { base, selector: lists.selector, glyph: glyph_of(glyphs, base) }
+  if opentype.is_in_ranges(lists.ranges, base) { return sequences.has(own) }
+
+  not sequences.has(own)
+    and variations.is_right_glyph(
+      sequences,
+      base,
+      lists.selector,
+      opentype.explicit_glyph(lists.mappings, base),
+    )
+}
+
+// Whether the plan can be encoded. No two have the same selector, so there are at most 260.
+spec fn is_sound_plan(plan: [Lists]) -> Bool {
+  plan.size <= 260 and every index, lists in plan {
+    are_sound(lists) and (index == 0 or plan[index - 1].selector < lists.selector)
+  }
+}
+
+spec fn selectors_up_to(last: Int) -> Int {
+  if last <= 0x180D {
+    last - 0x180A
+  } else if last <= 0x180F {
+    4
+  } else if last <= 0xFE0F {
+    4 + (last - 0xFDFF)
+  } else {
+    20 + (last - 0xE_00FF)
+  }
+}
+
+// Whether the body, which starts at `body_start`, has this list at `offset`, or none is needed.
+spec fn has_list(body: [u8], body_start: Int, offset: Int, entries: [u8], entry_size: Int) -> Bool {
+  if entries.is_empty() { return offset == 0 }
+
+  at = offset - body_start
+  0 <= at
+    and at + 4 + entries.size <= body.size
+    and entry_size * opentype.u32_at(body, at) == entries.size
+    and body[at + 4..at + 4 + entries.size] == entries
+}
+
+spec fn has_record(records: [u8], body: [u8], body_start: Int, index: Int, lists: Lists) -> Bool {
+  opentype.u24_at(records, 11 * index) == lists.selector
+    and has_list(body, body_start, opentype.u32_at(records, 11 * index + 3), lists.ranges, 4)
+    and has_list(body, body_start, opentype.u32_at(records, 11 * index + 7), lists.mappings, 5)
+}
+
+// Whether the subtable has these lists under its record at `index`.
+spec fn stores(subtable: [u8], index: Size, lists: Lists) -> Bool {
+  opentype.var_selector(subtable, index) == lists.selector
+    and soundness.list_fits(subtable, opentype.default_offset(subtable, index), 4)
+    and soundness.list_fits(subtable, opentype.explicit_offset(subtable, index), 5)
+    and opentype.default_list(subtable, index) == lists.ranges
+    and opentype.explicit_list(subtable, index) == lists.mappings
+}
+
+proof fn lookups_are_exact(subtable: [u8], plan: [Lists], sequences: [Sequence], glyphs: [Glyph]) {
+  require soundness.is_sound_format14(subtable), opentype.selector_count(subtable) == plan.size
+  require variations.is_arranged(sequences)
+  require every index, lists in plan {
+    stores(subtable, index, lists) and describes(lists, sequences, glyphs)
+  }
+
+  require every item in sequences {
+    any lists in plan { lists.selector == item.selector }
+  }
+
+  claim is_exact(subtable, sequences, glyphs)
+
+  prove every base: u32 {
+    every selector: u32 {
+      variations.is_right_glyph(sequences, base, selector, lookup(subtable, glyphs, base, selector))
+        and opentype.is_default(subtable, base, selector)
+          == sequences.has(Sequence { base, selector, glyph: glyph_of(glyphs, base) })
+    }
+  } by {
+    selectors_rise(subtable)
+    if plan.find_where(lists => lists.selector == selector) is some(index) {
+      lookups_in_record(subtable, index, glyphs)
+      prove describes_base(plan[index], sequences, glyphs, base)
+    }
+  }
+}
