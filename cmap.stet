@@ -20,6 +20,9 @@ part rules, proofs/cmap
 // U+FFFF has a drawing. The assignments may be in any order.
 export fn write(assignments: [Assignment]) -> List<u8> fails WriteError {
   claim if succeeds { is_exact(result, assignments) and subtables_agree(result) }
+  claim if succeeds {
+    depends_only_on(result, glyph_map.from_assignments(assignments))
+  }
 
   // Good assignments are only refused if no choice of runs and arrays would fit.
   claim if not glyph_map.are_valid(assignments) {
@@ -50,6 +53,33 @@ export fn write(assignments: [Assignment]) -> List<u8> fails WriteError {
 // may be in any order.
 export fn write_with_sequences(assignments: [Assignment], sequences: [Sequence]) -> List<u8>
     fails WriteError {
+  claim if succeeds { is_written(result, assignments, sequences) }
+  claim if succeeds {
+    depends_only_on(result, glyph_map.from_assignments(assignments))
+  }
+
+  claim if not glyph_map.are_valid(assignments) {
+    fails WriteError(error) and glyph_map.is_fault_in(assignments, error)
+  } else if not variations.are_valid(sequences) {
+    fails WriteError(error) and variations.is_fault_in(sequences, error)
+  } else if fails WriteError(error) {
+    error is :overflow(length)
+      and length > 65_535
+      and format4.is_least_length(length, glyph_map.from_assignments(assignments))
+  }
+
+  claim if succeeds {
+    if any item in assignments { item.character > 0xFFFF and item.glyph != 0 } {
+      has_both_formats(result, variations.have_a_drawing(sequences))
+    } else {
+      has_only_format4(result, variations.have_a_drawing(sequences))
+    }
+  }
+
+  claim if succeeds { is_smallest(result, glyph_map.from_assignments(assignments)) }
+  claim terminates
+  claim never panics
+
   glyphs = glyph_map.from_assignments(assignments)
   variants = write_variants(sequences, glyphs)
   sixteen_bit = format4.write(glyphs)
@@ -73,6 +103,10 @@ export fn write_full_range(assignments: [Assignment]) -> List<u8> fails WriteErr
   claim if fails WriteError(error) { glyph_map.is_fault_in(assignments, error) }
   claim if succeeds { is_exact(result, assignments) and subtables_agree(result) }
   claim if succeeds {
+    depends_only_on(result, glyph_map.from_assignments(assignments))
+  }
+
+  claim if succeeds {
     soundness.is_sound_table(result) and has_only_format12(result, false)
   }
 
@@ -87,6 +121,28 @@ export fn write_full_range_with_sequences(
   assignments: [Assignment],
   sequences: [Sequence],
 ) -> List<u8> fails WriteError {
+  claim succeeds == (glyph_map.are_valid(assignments) and variations.are_valid(sequences))
+  claim if fails WriteError(error) {
+    if glyph_map.are_valid(assignments) {
+      variations.is_fault_in(sequences, error)
+    } else {
+      glyph_map.is_fault_in(assignments, error)
+    }
+  }
+
+  claim if succeeds { is_written(result, assignments, sequences) }
+  claim if succeeds {
+    depends_only_on(result, glyph_map.from_assignments(assignments))
+  }
+
+  claim if succeeds {
+    has_only_format12(result, variations.have_a_drawing(sequences))
+  }
+
+  claim if succeeds { is_smallest(result, glyph_map.from_assignments(assignments)) }
+  claim terminates
+  claim never panics
+
   glyphs = glyph_map.from_assignments(assignments)
   variants = write_variants(sequences, glyphs)
   table_of_one(
@@ -99,12 +155,25 @@ export fn write_full_range_with_sequences(
 
 // Returns the format 14 subtable, or no bytes if the table doesn't need one.
 fn write_variants(sequences: [Sequence], glyphs: [u16]) -> List<u8> fails WriteError {
+  claim succeeds == variations.are_valid(sequences)
+  claim if fails WriteError(error) { variations.is_fault_in(sequences, error) }
+  claim if succeeds { format14.is_exact(result, sequences, glyphs) }
+  claim if succeeds {
+    if variations.have_a_drawing(sequences) {
+      soundness.is_sound_format14(result)
+    } else {
+      result.is_empty()
+    }
+  }
+
   drawn = variations.arrange(sequences)
   if drawn.is_empty() { [] } else { format14.write(drawn, glyphs) }
 }
 
 fn table_of_one(unicode: Encoding, windows: Encoding, subtable: [u8], variants: [u8]) -> List<u8> {
   proved require opentype.is_whole(subtable, 4) or opentype.is_whole(subtable, 12)
+  proved require subtable.size <= 16 + 12 * 0x11_0000
+  proved require variants.is_empty() or opentype.is_whole(variants, 14)
 
   spec extra = if variants.is_empty() { 0 } else { 1 }
 
@@ -113,6 +182,11 @@ fn table_of_one(unicode: Encoding, windows: Encoding, subtable: [u8], variants: 
   claim result.size == 20 + 8 * extra + subtable.size + variants.size
   claim opentype.subtable_of(result, 0) == subtable
     and opentype.subtable_of(result, 1 + extra) == subtable
+  claim if extra == 1 {
+    opentype.is_variations(result, 1)
+      and opentype.offset_of(result, 1) == 28 + subtable.size
+      and opentype.subtable_of(result, 1) == variants
+  }
 
   offset = u32(directory.size(if variants.is_empty() { 2 } else { 3 }))
   var records: List<Record> = [
@@ -131,6 +205,8 @@ fn table_of_one(unicode: Encoding, windows: Encoding, subtable: [u8], variants: 
 
 fn table_of_both(sixteen_bit: [u8], full_range: [u8], variants: [u8]) -> List<u8> {
   proved require opentype.is_whole(sixteen_bit, 4), opentype.is_whole(full_range, 12)
+  proved require full_range.size <= 16 + 12 * 0x11_0000
+  proved require variants.is_empty() or opentype.is_whole(variants, 14)
 
   spec extra = if variants.is_empty() { 0 } else { 1 }
 
@@ -139,6 +215,7 @@ fn table_of_both(sixteen_bit: [u8], full_range: [u8], variants: [u8]) -> List<u8
     and opentype.subtable_of(result, 2 + extra) == sixteen_bit
   claim opentype.subtable_of(result, 1) == full_range
     and opentype.subtable_of(result, 3 + extra) == full_range
+  claim if extra == 1 { opentype.subtable_of(result, 2) == variants }
 
   first = u32(directory.size(if variants.is_empty() { 4 } else { 5 }))
   second = first + u32(sixteen_bit.size)
@@ -175,6 +252,7 @@ pub type CharacterMap {
 export fn CharacterMap.read(table: [u8]) -> CharacterMap fails ReadError {
   claim succeeds == soundness.is_sound_table(table)
   claim if succeeds { result.is_reading_of(table) }
+  claim if succeeds { result.has_sequences_of(table) }
   claim if succeeds { result.has_preferred_main(table) }
   claim if succeeds { result.has_preferred_names(table) }
   claim if succeeds { result.names_every_subtable(table) }
@@ -224,6 +302,7 @@ fn find_flaws(
 ) -> List<Flaw> {
   proved require soundness.is_sound_table(table), records.size == opentype.record_count(table)
   proved require every index, record in records { record.is_at(table, index) }
+  proved require are_variants_of(variants, table)
 
   claim are_flaws_of(result, table, glyphs)
 
@@ -237,6 +316,7 @@ fn find_flaws(
   }
 
   if variants is some(subtable) { found.append(subtable.flaws(glyphs)) }
+  prove every flaw: Flaw { found.has(flaw) == soundness.has_flaw(table, glyphs, flaw) }
 
   // Subtables may lie anywhere, even among the records, and several records may share one.
   found.sort_by(flaw => (flaw.offset, Int(flaw.kind)))
@@ -290,12 +370,29 @@ export fn CharacterMap.assignments(self) -> List<Assignment> {
 
 // Returns a variation sequence's glyph. That's 0 if the table lacks it, even if its base has one.
 export fn CharacterMap.sequence_glyph(self, base: u32, selector: u32) -> u16 {
+  claim every table: List<u8> {
+    if @has_sequences_of(table) {
+      result == opentype.format14_glyph(opentype.variations_of(table), base, selector, @glyph(base))
+    }
+  }
+
+  claim terminates
+
   variants = @variants else return missing
   variants.glyph(base, selector, @glyph(base))
 }
 
 // Lists the variation sequences that have a drawing, in order of base and then selector.
 export fn CharacterMap.sequences(self) -> List<Sequence> {
+  claim variations.is_tidy(result) and variations.are_valid(result)
+  claim every base: u32 {
+    every selector: u32 {
+      variations.is_right_glyph(result, base, selector, @sequence_glyph(base, selector))
+    }
+  }
+
+  claim terminates
+
   variants = @variants else return []
   variants.sequences(@main.glyphs)
 }

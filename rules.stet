@@ -2,13 +2,15 @@
 
 part of cmap
 
-// Whether every subtable is well formed and gives the right glyph for each character in its range,
-// and no character that has a drawing is outside all of their ranges.
+// Whether every subtable of characters is well formed and gives the right glyph for each one in its
+// range, and no character that has a drawing is outside all of their ranges.
 pub spec fn is_exact(table: [u8], assignments: [Assignment]) -> Bool {
   count = opentype.record_count(table)
   count > 0
+    and opentype.is_unicode(table, count - 1)
     and every record in 0..count {
-      is_exact_subtable(opentype.subtable_of(table, record), assignments)
+      opentype.is_variations(table, record)
+        or is_exact_subtable(opentype.subtable_of(table, record), assignments)
     }
     and every item in assignments {
       item.glyph == 0
@@ -24,6 +26,27 @@ pub spec fn is_exact_subtable(subtable: [u8], assignments: [Assignment]) -> Bool
         glyph_map.is_right_glyph(assignments, character, opentype.glyph(subtable, character))
       }
     }
+}
+
+// What both writers claim of a table that may have sequences.
+pub spec fn is_written(table: [u8], assignments: [Assignment], sequences: [Sequence]) -> Bool {
+  is_exact(table, assignments)
+    and subtables_agree(table)
+    and soundness.is_sound_table(table)
+    and glyph_map.from_assignments(assignments) returns glyphs
+    and format14.is_exact(opentype.variations_of(table), sequences, glyphs)
+}
+
+// Whether each subtable of characters is what its format's writer makes of these glyphs alone.
+pub spec fn depends_only_on(table: [u8], glyphs: glyph_map.GlyphMap) -> Bool {
+  every record in 0..opentype.record_count(table) {
+    subtable = opentype.subtable_of(table, record)
+    match opentype.format(subtable) {
+      4 => format4.write(glyphs) returns written and subtable == written
+      12 => subtable == format12.write(glyphs)
+      else => opentype.is_variations(table, record)
+    }
+  }
 }
 
 // These three say which records a table has, in order, and that it has room for just one copy of
@@ -74,14 +97,14 @@ spec fn record_of(table: [u8], record: Size) -> (Int, Int, Int) {
   )
 }
 
-// Whether each subtable is as short as its format allows.
+// Whether each subtable of characters is as short as its format allows.
 pub spec fn is_smallest(table: [u8], glyphs: [u16]) -> Bool {
   every record in 0..opentype.record_count(table) {
     subtable = opentype.subtable_of(table, record)
     if opentype.format(subtable) == 4 {
       format4.is_least_length(subtable.size, glyphs)
     } else {
-      format12.is_least_length(subtable.size, glyphs)
+      opentype.is_variations(table, record) or format12.is_least_length(subtable.size, glyphs)
     }
   }
 }
@@ -89,7 +112,9 @@ pub spec fn is_smallest(table: [u8], glyphs: [u16]) -> Bool {
 pub spec fn subtables_agree(table: [u8]) -> Bool {
   every first in 0..opentype.record_count(table) {
     every second in 0..opentype.record_count(table) {
-      opentype.agree(opentype.subtable_of(table, first), opentype.subtable_of(table, second))
+      opentype.is_variations(table, first)
+        or opentype.is_variations(table, second)
+        or opentype.agree(opentype.subtable_of(table, first), opentype.subtable_of(table, second))
     }
   }
 }
@@ -111,6 +136,24 @@ spec fn is_in(table: [u8], subtable: Subtable) -> Bool {
     opentype.is_unicode(table, record)
       and subtable.is_reading_of(opentype.subtable_of(table, record))
   }
+}
+
+// Whether the map has the subtable that (0, 5) leads to, or has none if there's no such record.
+pub spec fn CharacterMap.has_sequences_of(self, table: [u8]) -> Bool {
+  are_variants_of(@variants, table)
+}
+
+spec fn are_variants_of(variants: format14.Subtable?, table: [u8]) -> Bool {
+  count = opentype.record_count(table)
+  subtable = variants
+    else return every record in 0..count { not opentype.is_variations(table, record) }
+  any record in 0..count { opentype.is_variations(table, record) }
+    and subtable.bytes == opentype.subtable_at(table, subtable.offset)
+    and every record in 0..count {
+      if opentype.is_variations(table, record) {
+        opentype.offset_of(table, record) == subtable.offset
+      }
+    }
 }
 
 // Whether the main subtable is the most preferred one in format 12, or else the most preferred one.
@@ -257,8 +300,8 @@ pub proof fn writing_leaves_no_flaw(assignments: [Assignment]) {
     CharacterMap.read(table).flaws().is_empty()
   }
 
-  if write(assignments) returns table { has_no_flaw(table, assignments) }
-  if write_full_range(assignments) returns table { has_no_flaw(table, assignments) }
+  if write(assignments) returns table { has_no_flaw(table, assignments, []) }
+  if write_full_range(assignments) returns table { has_no_flaw(table, assignments, []) }
 }
 
 // A font builder that reads a table and writes its assignments again changes no character's glyph.
@@ -277,7 +320,9 @@ pub proof fn rewriting_loses_nothing(map: CharacterMap, character: u32) {
 // If nothing is skipped and nothing disagrees, rewriting keeps every drawing that any record's
 // subtable gave. So those are the only two things that a caller has to warn of.
 pub proof fn losses_can_be_foreseen(table: [u8], map: CharacterMap, record: Size, character: u32) {
-  require map.is_reading_of(table), are_skipped(map.skipped_encodings(), table)
+  require map.is_reading_of(table),
+    map.has_sequences_of(table),
+    are_skipped(map.skipped_encodings(), table)
   require map.skipped_encodings().is_empty(), map.disagreements().is_empty()
   require record < opentype.record_count(table)
 
@@ -289,6 +334,114 @@ pub proof fn losses_can_be_foreseen(table: [u8], map: CharacterMap, record: Size
     drawing == 0 or CharacterMap.read(rewritten).glyph(character) == drawing
   }
 
-  main_has_every_drawing(table, map, record, character)
+  if opentype.is_variations(table, record) {
+    prove opentype.format(opentype.subtable_of(table, record)) == 14
+  } else {
+    prove opentype.is_unicode(table, record)
+    main_has_every_drawing(table, map, record, character)
+  }
+
   rewriting_loses_nothing(map, character)
+}
+
+// Whether the map gives a sequence and its base just what they were assigned, and passes a check
+// with nothing skipped.
+pub spec fn CharacterMap.is_as_assigned(
+  self,
+  assignments: [Assignment],
+  sequences: [Sequence],
+  base: u32,
+  selector: u32,
+) -> Bool {
+  glyph_map.is_right_glyph(assignments, base, @glyph(base))
+    and variations.is_right_glyph(sequences, base, selector, @sequence_glyph(base, selector))
+    and @disagreements().is_empty()
+    and @flaws().is_empty()
+    and @skipped_encodings().is_empty()
+}
+
+// A table that was written with sequences is always read, and is just what was assigned.
+pub proof fn sequences_read_back(
+  assignments: [Assignment],
+  sequences: [Sequence],
+  base: u32,
+  selector: u32,
+) {
+  claim if write_with_sequences(assignments, sequences) returns table {
+    CharacterMap.read(table).is_as_assigned(assignments, sequences, base, selector)
+  }
+
+  claim if write_full_range_with_sequences(assignments, sequences) returns table {
+    CharacterMap.read(table).is_as_assigned(assignments, sequences, base, selector)
+  }
+
+  if write_with_sequences(assignments, sequences) returns table {
+    all_reads_back(table, assignments, sequences, base, selector)
+  }
+
+  if write_full_range_with_sequences(assignments, sequences) returns table {
+    all_reads_back(table, assignments, sequences, base, selector)
+  }
+}
+
+// A font builder that lists a table and writes it again changes no sequence's glyph, and no
+// character's. Only format 4 can refuse the listing, by overflowing.
+pub proof fn rewriting_keeps_sequences(map: CharacterMap, base: u32, selector: u32) {
+  spec assignments = map.assignments()
+  spec sequences = map.sequences()
+
+  claim CharacterMap.read(write_full_range_with_sequences(assignments, sequences))
+    .draws_like(map, base, selector)
+  claim if write_with_sequences(assignments, sequences) returns table {
+    CharacterMap.read(table).draws_like(map, base, selector)
+  }
+
+  if write_full_range_with_sequences(assignments, sequences) returns table {
+    rewritten_draws_alike(table, assignments, sequences, map, base, selector)
+  }
+
+  if write_with_sequences(assignments, sequences) returns table {
+    rewritten_draws_alike(table, assignments, sequences, map, base, selector)
+  }
+}
+
+pub spec fn CharacterMap.draws_like(self, other: CharacterMap, base: u32, selector: u32) -> Bool {
+  @glyph(base) == other.glyph(base)
+    and @sequence_glyph(base, selector) == other.sequence_glyph(base, selector)
+}
+
+// Adding sequences changes no byte of the other subtables.
+pub proof fn sequences_change_nothing_else(assignments: [Assignment], sequences: [Sequence]) {
+  claim if write_with_sequences(assignments, sequences) returns table {
+    if write(assignments) returns plain { keeps_subtables(plain, table) }
+  }
+
+  claim if write_full_range_with_sequences(assignments, sequences) returns table {
+    if write_full_range(assignments) returns plain { keeps_subtables(plain, table) }
+  }
+
+  if glyph_map.from_assignments(assignments) returns glyphs {
+    has_sequences = variations.have_a_drawing(sequences)
+    if write_with_sequences(assignments, sequences) returns table {
+      if write(assignments) returns plain {
+        subtables_are_kept(plain, table, glyphs, has_sequences)
+      }
+    }
+
+    if write_full_range_with_sequences(assignments, sequences) returns table {
+      if write_full_range(assignments) returns plain {
+        subtables_are_kept(plain, table, glyphs, has_sequences)
+      }
+    }
+  }
+}
+
+// Whether each of the first table's encodings leads to the same bytes in the second.
+pub spec fn keeps_subtables(before: [u8], after: [u8]) -> Bool {
+  every first in 0..opentype.record_count(before) {
+    any second in 0..opentype.record_count(after) {
+      record_of(before, first) == record_of(after, second)
+        and opentype.subtable_of(before, first) == opentype.subtable_of(after, second)
+    }
+  }
 }

@@ -35,9 +35,13 @@ pub spec fn differ_on(a: Subtable, b: Subtable, character: Int) -> Bool {
 // Whether the record's subtable is sound, and is the only one that its encoding has.
 pub spec fn is_readable(table: [u8], records: [Record], record: Record) -> Bool {
   soundness.is_sound_subtable(opentype.subtable_at(table, record.offset))
-    and every other in records {
-      other.encoding != record.encoding or other.offset == record.offset
-    }
+    and is_only_place(records, record)
+}
+
+pub spec fn is_only_place(records: [Record], record: Record) -> Bool {
+  every other in records {
+    other.encoding != record.encoding or other.offset == record.offset
+  }
 }
 
 // Whether the subtable is this record's, and no encoding that software prefers shares it.
@@ -111,6 +115,24 @@ pub fn read(table: [u8], records: [Record]) -> List<Subtable> fails ReadError {
 }
 
 pub fn read_variants(table: [u8], records: [Record]) -> format14.Subtable? fails ReadError {
+  claim succeeds == every record in records {
+    if record.encoding == directory.variation_sequences {
+      soundness.is_sound_format14(opentype.subtable_at(table, record.offset))
+        and is_only_place(records, record)
+    }
+  }
+
+  claim if succeeds {
+    (result is not none)
+      == any record in records { record.encoding == directory.variation_sequences }
+  }
+
+  claim if succeeds and result is some(subtable) {
+    subtable.bytes == opentype.subtable_at(table, subtable.offset) and every record in records {
+      record.encoding != directory.variation_sequences or record.offset == subtable.offset
+    }
+  }
+
   record = try find_record(records, directory.variation_sequences)
   format14.read(table, record.offset)
 }

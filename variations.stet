@@ -55,6 +55,10 @@ pub spec fn is_right_glyph(sequences: [Sequence], base: u32, selector: u32, glyp
   } and (glyph == 0 or any item in sequences { item.base == base and item.selector == selector })
 }
 
+pub spec fn have_a_drawing(sequences: [Sequence]) -> Bool {
+  any item in sequences { item.glyph != 0 }
+}
+
 // Whether each sequence is listed once, in order of base and then selector, and has a drawing.
 pub spec fn is_tidy(sequences: [Sequence]) -> Bool {
   every index, item in sequences {

@@ -33,29 +33,39 @@ proof fn none_is_left_out(table: [u8], records: [Record], all: [Subtable], map: 
   claim map.names_every_subtable(table)
 }
 
-// What both writers claim of their table.
-spec fn is_written(table: [u8], assignments: [Assignment]) -> Bool {
-  is_exact(table, assignments)
-    and subtables_agree(table)
-    and soundness.is_sound_table(table)
-    and every record in 0..opentype.record_count(table) { opentype.is_unicode(table, record) }
+// What all the writers claim of their table's characters.
+spec fn has_characters(table: [u8], assignments: [Assignment]) -> Bool {
+  is_exact(table, assignments) and subtables_agree(table) and soundness.is_sound_table(table)
 }
 
 // The main subtable has the widest range, so no assigned character is outside it.
 proof fn main_is_exact(table: [u8], assignments: [Assignment], map: CharacterMap, character: u32) {
-  require is_written(table, assignments), map.is_reading_of(table)
+  require has_characters(table, assignments), map.is_reading_of(table)
   claim glyph_map.is_right_glyph(assignments, character, glyph_of(map.main.glyphs, character))
 }
 
 proof fn nothing_disagrees(table: [u8], assignments: [Assignment], map: CharacterMap) {
-  require is_written(table, assignments), map.is_reading_of(table)
+  require has_characters(table, assignments), map.is_reading_of(table)
   claim map.disagreements().is_empty()
 
-  if map.disagreements().first() is some(item) { checking_is_exact(table, map, item.character) }
+  if map.disagreements().first() is some(item) {
+    checking_is_exact(table, map, item.character)
+    prove every first in 0..opentype.record_count(table) {
+      every second in 0..opentype.record_count(table) {
+        if opentype.is_unicode(table, first) and opentype.is_unicode(table, second) {
+          opentype.agree_on(
+            opentype.subtable_of(table, first),
+            opentype.subtable_of(table, second),
+            item.character,
+          )
+        }
+      }
+    }
+  }
 }
 
 proof fn reads_back(table: [u8], assignments: [Assignment], character: u32) {
-  require is_written(table, assignments)
+  require has_characters(table, assignments)
   claim glyph_map.is_right_glyph(assignments, character, CharacterMap.read(table).glyph(character))
   claim CharacterMap.read(table).disagreements().is_empty()
 
@@ -65,18 +75,123 @@ proof fn reads_back(table: [u8], assignments: [Assignment], character: u32) {
   }
 }
 
-proof fn has_no_flaw(table: [u8], assignments: [Assignment]) {
-  require is_written(table, assignments)
-  require has_only_format4(table, false)
-    or has_only_format12(table, false)
-    or has_both_formats(table, false)
+spec fn has_written_records(table: [u8], sequences: [Sequence]) -> Bool {
+  has_sequences = variations.have_a_drawing(sequences)
+  has_only_format4(table, has_sequences)
+    or has_only_format12(table, has_sequences)
+    or has_both_formats(table, has_sequences)
+}
+
+proof fn records_have_no_flaw(
+  table: [u8],
+  assignments: [Assignment],
+  sequences: [Sequence],
+  flaw: Flaw,
+) {
+  require is_exact(table, assignments), has_written_records(table, sequences)
+  claim every record in 0..opentype.record_count(table) {
+    not soundness.has_flaw_at(table, record, flaw)
+  }
+}
+
+// The main subtable gives each base the glyph that the writer took for its own.
+proof fn sequences_are_exact(
+  table: [u8],
+  assignments: [Assignment],
+  sequences: [Sequence],
+  map: CharacterMap,
+) {
+  require is_written(table, assignments, sequences), map.is_reading_of(table)
+  claim format14.is_exact(opentype.variations_of(table), sequences, map.main.glyphs)
+
+  if glyph_map.from_assignments(assignments) returns glyphs {
+    prove every base: u32 { glyph_of(glyphs, base) == glyph_of(map.main.glyphs, base) } by {
+      main_is_exact(table, assignments, map, base)
+    }
+  }
+}
+
+proof fn ranges_have_no_flaw(subtable: [u8], sequences: [Sequence], glyphs: [u16], offset: Int) {
+  require format14.is_exact(subtable, sequences, glyphs)
+  claim not soundness.has_flawed_range(subtable, glyphs, offset)
+
+  prove every record in 0..opentype.selector_count(subtable) {
+    every base in 0..0x200_0000 {
+      if opentype.is_in_ranges(opentype.default_list(subtable, record), base) {
+        glyph_of(glyphs, base) != 0
+      }
+    }
+  } by {
+    prove opentype.is_default(subtable, u32(base), u32(opentype.var_selector(subtable, record)))
+  }
+}
+
+proof fn has_no_flaw(table: [u8], assignments: [Assignment], sequences: [Sequence]) {
+  require is_written(table, assignments, sequences), has_written_records(table, sequences)
   claim CharacterMap.read(table).flaws().is_empty()
 
   if CharacterMap.read(table) returns map {
     if map.flaws().first() is some(flaw) {
+      records_have_no_flaw(table, assignments, sequences, flaw)
+      sequences_are_exact(table, assignments, sequences, map)
+      if map.variants is some(subtable) {
+        prove subtable.bytes == opentype.variations_of(table)
+        ranges_have_no_flaw(
+          subtable.bytes,
+          sequences,
+          map.main.glyphs,
+          flaw.offset - subtable.offset,
+        )
+      }
+
       prove not soundness.has_flaw(table, map.main.glyphs, flaw)
     }
   }
+}
+
+proof fn all_reads_back(
+  table: [u8],
+  assignments: [Assignment],
+  sequences: [Sequence],
+  base: u32,
+  selector: u32,
+) {
+  require is_written(table, assignments, sequences), has_written_records(table, sequences)
+  claim CharacterMap.read(table).is_as_assigned(assignments, sequences, base, selector)
+
+  reads_back(table, assignments, base)
+  has_no_flaw(table, assignments, sequences)
+  if CharacterMap.read(table) returns map {
+    sequences_are_exact(table, assignments, sequences, map)
+    prove map.sequence_glyph(base, selector)
+      == format14.lookup(opentype.variations_of(table), map.main.glyphs, base, selector)
+    nothing_is_skipped(table, sequences, map.skipped_encodings())
+  }
+}
+
+proof fn nothing_is_skipped(table: [u8], sequences: [Sequence], skipped: [Encoding]) {
+  require has_written_records(table, sequences), are_skipped(skipped, table)
+  claim skipped.is_empty()
+
+  prove every record in 0..opentype.record_count(table) { is_read(table, record) }
+
+  if skipped.first() is some(encoding) { prove skipped.has(encoding) }
+}
+
+proof fn rewritten_draws_alike(
+  table: [u8],
+  assignments: [Assignment],
+  sequences: [Sequence],
+  map: CharacterMap,
+  base: u32,
+  selector: u32,
+) {
+  require is_written(table, assignments, sequences), has_written_records(table, sequences)
+  require glyph_map.is_right_glyph(assignments, base, map.glyph(base))
+  require variations.is_right_glyph(sequences, base, selector, map.sequence_glyph(base, selector))
+  claim CharacterMap.read(table).draws_like(map, base, selector)
+
+  all_reads_back(table, assignments, sequences, base, selector)
 }
 
 // The main subtable has the widest range, so every other drawing is compared with its own.
@@ -87,4 +202,26 @@ proof fn main_has_every_drawing(table: [u8], map: CharacterMap, record: Size, ch
   spec drawing = opentype.glyph(opentype.subtable_of(table, record), character)
 
   claim drawing == 0 or map.glyph(character) == drawing
+}
+
+proof fn subtables_are_kept(
+  plain: [u8],
+  table: [u8],
+  glyphs: glyph_map.GlyphMap,
+  has_sequences: Bool,
+) {
+  require depends_only_on(plain, glyphs), depends_only_on(table, glyphs)
+  require (has_only_format4(plain, false) and has_only_format4(table, has_sequences))
+    or (has_only_format12(plain, false) and has_only_format12(table, has_sequences))
+    or (has_both_formats(plain, false) and has_both_formats(table, has_sequences))
+  claim keeps_subtables(plain, table)
+
+  // Windows's records are the second half, and (0, 5) goes in before them.
+  count = opentype.record_count(plain)
+  prove every first in 0..count {
+    second = if has_sequences and 2 * first >= count { first + 1 } else { first }
+    second < opentype.record_count(table)
+      and record_of(plain, first) == record_of(table, second)
+      and opentype.subtable_of(plain, first) == opentype.subtable_of(table, second)
+  }
 }
