@@ -89,7 +89,14 @@ export fn write_with_sequences(assignments: [Assignment], sequences: [Sequence])
     )
   }
 
-  table_of_both(sixteen_bit, format12.write(glyphs), variants)
+  table = table_of_both(sixteen_bit, format12.write(glyphs), variants)
+
+  // With five records, the parts of `is_written` are quicker to prove one at a time.
+  prove opentype.variations_of(table) == variants
+  prove soundness.is_sound_table(table)
+  prove is_exact(table, assignments)
+  prove subtables_agree(table)
+  table
 }
 
 fn needs_full_range(assignments: [Assignment]) -> Bool {

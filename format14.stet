@@ -71,12 +71,6 @@ fn lay_out(sequences: [Sequence], glyphs: [Glyph]) -> List<Lists> {
 
   var plan = List<Lists>(), start = 0
   while start < sequences.size {
-    invariant start <= sequences.size and is_sound_plan(plan)
-    invariant every lists in plan { describes(lists, sequences, glyphs) }
-    invariant every item in sequences[..start] {
-      any lists in plan { lists.selector == item.selector }
-    }
-
     invariant if plan.last() is some(last) {
       start > 0
         and last.selector == sequences[start - 1].selector
@@ -92,14 +86,9 @@ fn lay_out(sequences: [Sequence], glyphs: [Glyph]) -> List<Lists> {
     while end < sequences.size and sequences[end].selector == selector { end += 1 }
 
     run = sequences[start..end]
-    prove every item: Sequence {
-      run.has(item) == (sequences.has(item) and item.selector == selector)
-    }
 
     lists = lists_for(selector, run, glyphs)
-    prove every base: u32 { describes_base(lists, sequences, glyphs, base) } by {
-      prove describes_base(lists, run, glyphs, base)
-    }
+    prove every base: u32 { describes_base(lists, sequences, glyphs, base) }
 
     plan.push(lists)
     start = end
@@ -139,13 +128,8 @@ fn encode_ranges(run: [Sequence]) -> List<u8> {
   var ranges = List<u8>(), start = 0
   while start < run.size {
     invariant start <= run.size and ranges.size % 4 == 0 and ranges.size <= 4 * start
-    invariant soundness.are_sound_ranges(ranges)
     invariant if ranges.size > 0 {
       opentype.range_end(ranges, ranges.size / 4 - 1) == run[start - 1].base
-    }
-
-    invariant every base: u32 {
-      opentype.is_in_ranges(ranges, base) == any item in run[..start] { item.base == base }
     }
 
     first = run[start].base
@@ -334,9 +318,6 @@ fn check_ranges(ranges: [u8], offset: Size) fails ReadError {
 
   var previous = -1
   for index in 0..ranges.size / range_size {
-    invariant previous == if index == 0 { -1 } else { opentype.range_end(ranges, index - 1) }
-    invariant every earlier in 0..index { soundness.is_sound_range(ranges, earlier) }
-
     (first, last) = load_range(ranges, index)
     if first <= previous { refuse(:not_ascending, offset + range_size * index) }
     if last > last_character { refuse(:base_too_large, offset + range_size * index) }
@@ -349,9 +330,6 @@ fn check_mappings(mappings: [u8], offset: Size) fails ReadError {
 
   var previous = -1
   for index in 0..mappings.size / mapping_size {
-    invariant previous == if index == 0 { -1 } else { opentype.mapped_base(mappings, index - 1) }
-    invariant every earlier in 0..index { soundness.is_sound_mapping(mappings, earlier) }
-
     (base, _) = load_mapping(mappings, index)
     if base <= previous { refuse(:not_ascending, offset + mapping_size * index) }
     if base > last_character { refuse(:base_too_large, offset + mapping_size * index) }
@@ -438,6 +416,7 @@ fn find_last_up_to(entries: [u8], entry_size: u8, count: Size, code_point: u32) 
 
   var low = 0, high = count
   while low < high {
+    // The entry before `low` isn't past the code point, and the one at `high` is.
     invariant low == 0 or opentype.u24_at(entries, entry_size * (low - 1)) <= code_point
     invariant high == count or opentype.u24_at(entries, entry_size * high) > code_point
 
@@ -531,39 +510,13 @@ fn default_sequences(ranges: [u8], selector: u32, glyphs: [Glyph]) -> List<Seque
     }
   }
 
-  proof ranges_rise(ranges)
   var found = List<Sequence>()
   for index in 0..ranges.size / range_size {
-    invariant variations.has_no_repeat(found)
-    invariant every item in found {
-      is_listed_default(item, ranges, selector, glyphs)
-        and index > 0
-        and item.base <= opentype.range_end(ranges, index - 1)
-    }
-
-    invariant every earlier in 0..index {
-      are_listed(
-        found,
-        glyphs,
-        opentype.range_start(ranges, earlier),
-        opentype.range_end(ranges, earlier) + 1,
-      )
-    }
-
     (first, last) = load_range(ranges, index)
     for base in first..last + 1 {
       invariant variations.has_no_repeat(found) and are_listed(found, glyphs, first, base)
       invariant every item in found {
         is_listed_default(item, ranges, selector, glyphs) and item.base < base
-      }
-
-      invariant every earlier in 0..index {
-        are_listed(
-          found,
-          glyphs,
-          opentype.range_start(ranges, earlier),
-          opentype.range_end(ranges, earlier) + 1,
-        )
       }
 
       glyph = glyph_of(glyphs, base)
@@ -586,16 +539,10 @@ fn explicit_sequences(mappings: [u8], selector: u32) -> List<Sequence> {
   proof mappings_rise(mappings)
   var found = List<Sequence>()
   for index in 0..mappings.size / mapping_size {
-    invariant variations.has_no_repeat(found)
     invariant every item in found {
       is_listed_explicit(item, mappings, selector)
         and index > 0
         and item.base <= opentype.mapped_base(mappings, index - 1)
-    }
-
-    invariant every earlier in 0..index {
-      opentype.mapped_glyph(mappings, earlier) == 0
-        or any item in found { item.base == opentype.mapped_base(mappings, earlier) }
     }
 
     (base, glyph) = load_mapping(mappings, index)

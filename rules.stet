@@ -337,7 +337,6 @@ pub proof fn losses_can_be_foreseen(table: [u8], map: CharacterMap, record: Size
   if opentype.is_variations(table, record) {
     prove opentype.format(opentype.subtable_of(table, record)) == 14
   } else {
-    prove opentype.is_unicode(table, record)
     main_has_every_drawing(table, map, record, character)
   }
 
@@ -420,6 +419,7 @@ pub proof fn sequences_change_nothing_else(assignments: [Assignment], sequences:
     if write_full_range(assignments) returns plain { keeps_subtables(plain, table) }
   }
 
+  // With either writer, both tables have the subtables that these glyphs alone give.
   if glyph_map.from_assignments(assignments) returns glyphs {
     has_sequences = variations.have_a_drawing(sequences)
     if write_with_sequences(assignments, sequences) returns table {

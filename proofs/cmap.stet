@@ -172,10 +172,6 @@ proof fn all_reads_back(
 proof fn nothing_is_skipped(table: [u8], sequences: [Sequence], skipped: [Encoding]) {
   require has_written_records(table, sequences), are_skipped(skipped, table)
   claim skipped.is_empty()
-
-  prove every record in 0..opentype.record_count(table) { is_read(table, record) }
-
-  if skipped.first() is some(encoding) { prove skipped.has(encoding) }
 }
 
 proof fn rewritten_draws_alike(

@@ -9,12 +9,6 @@ proof fn selectors_rise(subtable: [u8]) {
       opentype.var_selector(subtable, earlier) < opentype.var_selector(subtable, later)
     }
   }
-
-  prove every record in 1..opentype.selector_count(subtable) {
-    opentype.var_selector(subtable, record - 1) < opentype.var_selector(subtable, record)
-  } by {
-    prove soundness.is_sound_selector(subtable, record)
-  }
 }
 
 proof fn ranges_rise(list: [u8]) {

@@ -111,7 +111,6 @@ proof fn lookups_are_exact(subtable: [u8], plan: [Lists], sequences: [Sequence],
           == sequences.has(Sequence { base, selector, glyph: glyph_of(glyphs, base) })
     }
   } by {
-    selectors_rise(subtable)
     if plan.find_where(lists => lists.selector == selector) is some(index) {
       lookups_in_record(subtable, index, glyphs)
       prove describes_base(plan[index], sequences, glyphs, base)
