@@ -49,7 +49,8 @@ Writing sequences:
 Reading:
 - The common subtables are formats 4 (sixteen-bit) and 12 (full-range).
 - The Unicode encodings are, in order of preference, (3, 10), (0, 4), (3, 1), and (0, 3) down to
-  (0, 0). Any other but (0, 5), including Windows Symbol, is skipped, and its subtable isn't examined.
+  (0, 0). Any other but (0, 5), including Windows Symbol, is skipped, and its subtable isn't
+  examined.
 - The main subtable, which answers lookups, is the most preferred one in format 12, or else the most
   preferred one. Each other subtable is compared with it.
 - A subtable's range is all that its format can express. So a character up to U+FFFF that only one

@@ -1,8 +1,8 @@
 # cmap
 A library for C that writes and reads a font's character map, the OpenType `cmap` table. It writes
 format 4 (sixteen-bit) and format 12 (full-range) subtables, choosing the runs and arrays that take
-the fewest bytes. It reads both, and reports a table's flaws and where its subtables disagree. Your
-font builder keeps the outlines and the files.
+the fewest bytes, and format 14 for variation sequences. It reads all three, and reports a table's
+flaws and where its subtables disagree. Your font builder keeps the outlines and the files.
 
 ## Build it and try it
 ```sh
@@ -13,17 +13,20 @@ printf 'U+0041 36\nU+0042 37\nU+1F600 900\n' | out/cmaptool write > out/table
 out/cmaptool list < out/table
 out/cmaptool check < out/table
 ```
+A variation sequence has a selector after its base, as in `U+845B U+E0100 11`, and may be on any line.
+
 `list` and `check` also take a whole .ttf or .otf file. The tool exits with 2 if it can't read or
 write the table. An offset counts from the start of the `cmap` table, and not of the file.
 
 `check` prints the encodings that it skipped, then the flaws, and then the disagreements. A flaw is
 something that we can read but other software may read differently, such as records that are out of
-order. NOTES.md lists the five kinds. If there's a flaw or a disagreement, it exits with 1, and
+order. NOTES.md lists the seven kinds. If there's a flaw or a disagreement, it exits with 1, and
 otherwise it says "The Unicode subtables agree".
 
-`list` prints just the main subtable. On standard error, it warns of each skipped record, and once
-more if subtables disagree, since a table that's written from the listing would lose those. Your own
-builder should look at the same two lists before it writes a table again.
+`list` prints just the main subtable, and then the sequences. On standard error, it warns of each
+skipped record, and once more if subtables disagree, since a table that's written from the listing
+would lose those. Your own builder should look at the same two lists before it writes a table again,
+and should pass the map's sequences as well as its assignments.
 
 ## Call it from C
 ```c
@@ -54,9 +57,12 @@ int main(void) {
 |-|-|
 | `cmap_write` | A table with format 4, and also format 12 if a character above U+FFFF has a drawing. If format 4 overflows, it fails with the length that's needed |
 | `cmap_write_full_range` | A table with format 12 alone, which never overflows |
-| `cmap_CharacterMap_read` | A table's Unicode subtables, or the reason and the offset of what's wrong |
+| `cmap_write_with_sequences`, `cmap_write_full_range_with_sequences` | The same tables, with format 14 too if a sequence has a drawing. They also take a slice of `cmap_Sequence`, which has a `base`, a `selector` and a `glyph` |
+| `cmap_CharacterMap_read` | A table's Unicode subtables and sequences, or the reason and the offset of what's wrong |
 | `cmap_CharacterMap_glyph` | A character's glyph, or 0 |
 | `cmap_CharacterMap_assignments` | All the characters that have a drawing in the main subtable |
+| `cmap_CharacterMap_sequence_glyph` | The glyph of a base and a selector, or 0 if the table lacks that sequence |
+| `cmap_CharacterMap_sequences` | All the sequences that have a drawing, in order of base and then selector |
 | `cmap_CharacterMap_disagreements` | Each character on which subtables differ, with both encodings and glyphs |
 | `cmap_CharacterMap_flaws` | Each flaw's kind and offset. A check needs both this and the disagreements to be empty. This points into the map |
 | `cmap_CharacterMap_skipped_encodings` | The encodings that weren't compared, such as Mac Roman. This points into the map |
@@ -70,9 +76,9 @@ Writing all 1,114,112 characters takes about 25 ms, and reading them about 15 ms
 subtable of DejaVu Sans shrinks from 3,102 bytes to 1,924.
 
 ## Limits
-- Only formats 4 and 12 are read. A Unicode subtable in another format, such as 6 or 13, a repeated
-  last segment, or a length past the table's end gets the whole table refused, though FreeType and
-  HarfBuzz may read it.
+- Only formats 4 and 12 are read, and format 14 under (0, 5). A Unicode subtable in another format,
+  such as 6 or 13, a repeated last segment, or a length past the table's end gets the whole table
+  refused, though FreeType and HarfBuzz may read it.
 - A character up to U+FFFF that only one subtable has is a disagreement, even if you meant it.
 - There's no fallback on overflow, since software that only reads format 4 would lose the whole font.
   To have format 12 alone, call `cmap_write_full_range`.
@@ -80,17 +86,23 @@ subtable of DejaVu Sans shrinks from 3,102 bytes to 1,924.
 - The writer doesn't share arrays, so a table that fits can overflow when it's written again. Two
   blocks of 20,000 characters with the same scattered drawings take 40,040 bytes with a shared array,
   and we would need 80,040.
-- A check knows just five kinds of flaw. NOTES.md's open question has some unusual tables that pass,
-  though other software shows other drawings.
+- A check knows just seven kinds of flaw. If a record for (0, 5), or for (0, 7) and up, has no Unicode
+  record after it, and the table has no (0, 4), FreeType 2.12 starts with that subtable. If it holds
+  variation sequences, no character then has a drawing. That's no flaw, so such a table passes. The
+  library never writes one.
+- A builder that writes a map again with `cmap_write` or `cmap_write_full_range` leaves its sequences
+  behind, and (0, 5) isn't among the skipped encodings to warn it.
+- Selectors may share a list, so a table of 20 KB can have 290 million sequences. Reading and checking
+  it take a few milliseconds, but `list` takes about 40 seconds and 7 GB.
 
 ## What's proved
 These hold for every input. To "look up" is to follow opentype.stet, our plain transcription of the
 standard's lookup, on the table's bytes.
 
 Writing:
-- In each subtable that's written, every assigned character in its range looks up its exact glyph,
-  and every other character gives glyph 0. No character with a drawing is outside all the ranges.
-- The written subtables agree wherever their ranges overlap, have true length fields, and have their
+- In each Unicode subtable that's written, every assigned character in its range looks up its exact
+  glyph, and every other gives glyph 0. No character with a drawing is outside all the ranges.
+- Those subtables agree wherever their ranges overlap, have true length fields, and have their
   segments and groups in order. Format 4 has the right hints for searching, a last segment for U+FFFF
   alone, and every array inside it.
 - The table has just the records that NOTES.md lists, in order, and is no longer than those and one
@@ -102,6 +114,12 @@ Writing:
 - Assignments are refused only if they conflict, go beyond Unicode, or need format 4 and can't fit in
   it by any such choice. All of those are refused. The error names a real conflict, an assigned
   character beyond Unicode, or the exact length that's needed.
+- Every assigned sequence looks up its exact glyph, and every other gives glyph 0. A sequence is in
+  the default ranges exactly when its drawing is its base's own.
+- Format 14 is written exactly when a sequence has a drawing. It comes last, and can't overflow.
+  Adding sequences changes no byte of the other subtables.
+- Sequences are refused exactly when they conflict, or have a bad selector or a base beyond Unicode.
+  The error names one that does, unless the assignments are at fault too.
 
 Reading:
 - A table is read exactly when it's sound, whatever its size. soundness.stet says what that means,
@@ -109,23 +127,28 @@ Reading:
 - A lookup gives what the main subtable does, which is chosen by the order of preference in NOTES.md.
 - The list of assignments has just the characters whose lookup gives a drawing, with that drawing,
   once each and in ascending order.
+- A sequence's lookup gives what the subtable of (0, 5) does, with the main subtable's glyph for a
+  default one. The list of sequences has just those whose lookup gives a drawing, with that drawing,
+  once each and in order.
 - A character is reported exactly when two of the Unicode subtables disagree on it. Each entry has
   both subtables' glyphs and their most preferred encodings. Every subtable that differs from the main
   one is named, even if another has the same glyphs. The report is in order, with no repeats.
 - The list of flaws has every flaw that the table has and no other, once each, in order of offset and
   then of kind. soundness.stet says what a flaw is, following NOTES.md.
-- An encoding is listed as skipped exactly when the table has a record for it and it isn't Unicode's.
+- An encoding is listed as skipped exactly when the table has a record for it, and it's neither
+  Unicode's nor (0, 5).
 
 Both:
-- Every table that's written can be read, gives each character what it was assigned, and has no
-  flaws and no disagreements.
-- Writing a map's assignments again, and reading that, changes no character's glyph. The only refusal
-  on the way is format 4's overflow. That's about the main subtable alone: whatever only another one
-  had, such as variation sequences, isn't carried over.
+- Every table that's written can be read, gives each character and sequence what it was assigned, and
+  has no flaws and no disagreements.
+- Writing a map's assignments and sequences again, and reading that, changes no character's glyph and
+  no sequence's. The only refusal on the way is format 4's overflow. For characters, that's about the
+  main subtable alone: whatever only another one had isn't carried over.
 - If a table has no skipped encoding and no disagreement, writing its assignments again keeps every
-  drawing that any of its subtables gave. That cmaptool warns in the other cases is only tested.
-- No assignments and no table can make the library panic. Writing, reading, listing and checking
-  always end.
+  drawing that any of its subtables gave a character. That cmaptool warns in the other cases is only
+  tested.
+- No assignments, sequences or table can make the library panic. Writing, reading, listing and
+  checking always end.
 
 The proofs stop at the Stet functions. They take opentype.stet and soundness.stet as the definition of
 what's right, and assume that memory doesn't run out. No rule is left to a check at run time.
@@ -133,10 +156,12 @@ what's right, and assume that memory doesn't run out. No rule is left to a check
 ## What's only tested
 - That opentype.stet matches the standard. Tables worked by hand check it. If FreeType is installed,
   it also reads what the library writes, and its reading of shared arrays and of damaged tables is
-  compared with ours.
+  compared with ours. FreeType and HarfBuzz both look up the sequences in written and damaged tables.
 - That a table which passes a check shows the same drawings in other software. FreeType and HarfBuzz,
-  if they're installed, read those that pass among 50,625 small tables. It doesn't hold for all
-  tables: NOTES.md's open question has the exceptions that we know of.
+  if they're installed, read those that pass among 130,321 small tables. It doesn't hold for all
+  tables: the limits above have the exception that we know of.
+- That format 14 is written with the fewest ranges, and no empty or shared list, unused selector or
+  spare byte, and that sequences with no drawing leave the whole table byte for byte as it was.
 - That soundness.stet and the order of preference match NOTES.md.
 - The reason and the offset that are given for a damaged table, the wording of messages, and the
   order of the skipped encodings.
