@@ -1,7 +1,9 @@
 # Notes
 
 ## Open questions about the spec
-None.
+- Mac Roman is to be in the smaller of formats 0 and 6, but format 0 can't hold a glyph above 255, and
+  rule 1 wants every drawing exact. So format 6 is written then, though it may take up to 522 bytes.
+  Does all the software that you have in mind read format 6?
 
 ## Rules that must always hold
 1. Every character that I assigned looks up exactly its drawing.
@@ -22,6 +24,7 @@ None.
     glyph 0.
 13. Adding sequences changes no byte of the other subtables.
 14. If I list a table and write it again, every sequence keeps its drawing.
+15. Asking for Mac Roman changes no byte of the other subtables.
 
 ## Other rules
 Writing:
@@ -45,6 +48,15 @@ Writing sequences:
   otherwise in the explicit list. Its base needn't have a drawing, and never brings in format 12.
 - The subtable comes last, with the fewest ranges and no empty list, unused selector or spare byte.
   Lists aren't shared, and each selector's ranges come just before its explicit list.
+
+Writing Mac Roman:
+- It's written only on request, with either way of writing, and goes under (1, 0). If none of its
+  characters has a drawing, there's no such record.
+- Its 256 codes stand for U+0000 to U+007F, and then for the characters that mac_roman.stet lists.
+  Those are its range. Other characters and sequences play no part.
+- It's in format 0, or in format 6 from the first code that has a drawing to the last. The smaller is
+  taken, and format 0 on a tie. If one of its glyphs is above 255, it's always format 6.
+- Its language is 0. It comes after the Unicode subtables and before format 14, with no spare byte.
 
 Reading:
 - The common subtables are formats 4 (sixteen-bit) and 12 (full-range).
