@@ -254,6 +254,21 @@ pub fn explicit_glyph(list: [u8], base: Int) -> Int {
   0
 }
 
+// Formats 0 and 6 give glyphs to the codes of an encoding such as Mac Roman. Format 0 has a 6-byte
+// header, and then a byte for each of 256 codes. Format 6 has a 10-byte header, and then a 16-bit
+// number for each code from the first.
+pub fn first_code(subtable: [u8]) -> Int { u16_at(subtable, 6) }
+pub fn entry_count(subtable: [u8]) -> Int { u16_at(subtable, 8) }
+
+pub fn code_glyph(subtable: [u8], code: Size) -> Int {
+  entry = code - first_code(subtable)
+  match format(subtable) {
+    0 if code < 256 => u8_at(subtable, 6 + code)
+    6 if 0 <= entry < entry_count(subtable) => u16_at(subtable, 10 + 2 * entry)
+    else => 0
+  }
+}
+
 // A table has a 4-byte header, and then a record of 8 bytes for each encoding.
 pub fn record_count(table: [u8]) -> Int { u16_at(table, 2) }
 pub fn platform_id(table: [u8], record: Size) -> Int { u16_at(table, 4 + 8 * record) }
@@ -318,7 +333,7 @@ pub fn subtable_at(table: [u8], offset: Size) -> [u8] {
 // Returns the length field of the subtable at `offset`.
 pub fn length_at(bytes: [u8], offset: Size) -> Int {
   match u16_at(bytes, offset) {
-    4 => u16_at(bytes, offset + 2)
+    0 | 4 | 6 => u16_at(bytes, offset + 2)
     14 => u32_at(bytes, offset + 2)
     else => u32_at(bytes, offset + 4)
   }
@@ -328,7 +343,7 @@ pub fn format(subtable: [u8]) -> Int { u16_at(subtable, 0) }
 
 // Whether the subtable has this format, and its length field counts all of its bytes.
 pub fn is_whole(subtable: [u8], wanted_format: Int) -> Bool {
-  subtable.size >= (if wanted_format == 14 { 10 } else { 16 })
+  subtable.size >= (if wanted_format is 6 | 14 { 10 } else { 16 })
     and format(subtable) == wanted_format
     and length_at(subtable, 0) == subtable.size
 }
