@@ -34,14 +34,7 @@ export fn write(assignments: [Assignment]) -> List<u8> fails WriteError {
   }
 
   claim if succeeds { soundness.is_sound_table(result) }
-  claim if succeeds {
-    if any item in assignments { item.character > 0xFFFF and item.glyph != 0 } {
-      has_both_formats(result, false)
-    } else {
-      has_only_format4(result, false)
-    }
-  }
-
+  claim if succeeds { has_layout(result, layout_for(assignments, [], Options {})) }
   claim if succeeds { is_smallest(result, glyph_map.from_assignments(assignments)) }
   claim terminates
   claim never panics
@@ -69,38 +62,14 @@ export fn write_with_sequences(assignments: [Assignment], sequences: [Sequence])
   }
 
   claim if succeeds {
-    if any item in assignments { item.character > 0xFFFF and item.glyph != 0 } {
-      has_both_formats(result, variations.have_a_drawing(sequences))
-    } else {
-      has_only_format4(result, variations.have_a_drawing(sequences))
-    }
+    has_layout(result, layout_for(assignments, sequences, Options {}))
   }
 
   claim if succeeds { is_smallest(result, glyph_map.from_assignments(assignments)) }
   claim terminates
   claim never panics
 
-  glyphs = glyph_map.from_assignments(assignments)
-  variants = write_variants(sequences, glyphs)
-  sixteen_bit = format4.write(glyphs)
-  if not needs_full_range(assignments) {
-    return table_of_one(
-      directory.unicode_sixteen_bit, directory.windows_sixteen_bit, sixteen_bit, variants,
-    )
-  }
-
-  table = table_of_both(sixteen_bit, format12.write(glyphs), variants)
-
-  // With five records, the parts of `is_written` are quicker to prove one at a time.
-  prove opentype.variations_of(table) == variants
-  prove soundness.is_sound_table(table)
-  prove is_exact(table, assignments)
-  prove subtables_agree(table)
-  table
-}
-
-fn needs_full_range(assignments: [Assignment]) -> Bool {
-  assignments.any(item => item.character > format4.last_character and item.glyph != missing)
+  write_with_options(assignments, sequences, Options {})
 }
 
 // Returns a `cmap` table with only a format 12 subtable, which never overflows. Software that only
@@ -114,7 +83,8 @@ export fn write_full_range(assignments: [Assignment]) -> List<u8> fails WriteErr
   }
 
   claim if succeeds {
-    soundness.is_sound_table(result) and has_only_format12(result, false)
+    soundness.is_sound_table(result)
+      and has_layout(result, layout_for(assignments, [], Options { is_full_range: true }))
   }
 
   claim if succeeds { is_smallest(result, glyph_map.from_assignments(assignments)) }
@@ -143,7 +113,46 @@ export fn write_full_range_with_sequences(
   }
 
   claim if succeeds {
-    has_only_format12(result, variations.have_a_drawing(sequences))
+    has_layout(result, layout_for(assignments, sequences, Options { is_full_range: true }))
+  }
+
+  claim if succeeds { is_smallest(result, glyph_map.from_assignments(assignments)) }
+  claim terminates
+  claim never panics
+
+  write_with_options(assignments, sequences, Options { is_full_range: true })
+}
+
+// How to write a table.
+pub data Options {
+  // Write format 12 in place of format 4, as `write_full_range` does.
+  is_full_range: Bool = false,
+}
+
+// Like `write_with_sequences`, apart from the options that are set. There needn't be any sequences.
+export fn write_with_options(
+  assignments: [Assignment],
+  sequences: [Sequence],
+  options: Options,
+) -> List<u8> fails WriteError {
+  claim if succeeds { is_written(result, assignments, sequences) }
+  claim if succeeds {
+    depends_only_on(result, glyph_map.from_assignments(assignments))
+  }
+
+  claim if not glyph_map.are_valid(assignments) {
+    fails WriteError(error) and glyph_map.is_fault_in(assignments, error)
+  } else if not variations.are_valid(sequences) {
+    fails WriteError(error) and variations.is_fault_in(sequences, error)
+  } else if fails WriteError(error) {
+    not options.is_full_range
+      and error is :overflow(length)
+      and length > 65_535
+      and format4.is_least_length(length, glyph_map.from_assignments(assignments))
+  }
+
+  claim if succeeds {
+    has_layout(result, layout_for(assignments, sequences, options))
   }
 
   claim if succeeds { is_smallest(result, glyph_map.from_assignments(assignments)) }
@@ -152,12 +161,14 @@ export fn write_full_range_with_sequences(
 
   glyphs = glyph_map.from_assignments(assignments)
   variants = write_variants(sequences, glyphs)
-  table_of_one(
-    directory.unicode_full_range,
-    directory.windows_full_range,
-    format12.write(glyphs),
-    variants,
-  )
+  sixteen_bit: List<u8> = if options.is_full_range { [] } else { format4.write(glyphs) }
+  has_format12 = options.is_full_range or needs_full_range(assignments)
+  full_range: List<u8> = if has_format12 { format12.write(glyphs) } else { [] }
+  assemble(sixteen_bit, full_range, variants)
+}
+
+fn needs_full_range(assignments: [Assignment]) -> Bool {
+  assignments.any(item => item.character > format4.last_character and item.glyph != missing)
 }
 
 // Returns the format 14 subtable, or no bytes if the table doesn't need one.
@@ -177,70 +188,37 @@ fn write_variants(sequences: [Sequence], glyphs: [u16]) -> List<u8> fails WriteE
   if drawn.is_empty() { [] } else { format14.write(drawn, glyphs) }
 }
 
-fn table_of_one(unicode: Encoding, windows: Encoding, subtable: [u8], variants: [u8]) -> List<u8> {
-  proved require opentype.is_whole(subtable, 4) or opentype.is_whole(subtable, 12)
-  proved require subtable.size <= 16 + 12 * 0x11_0000
-  proved require variants.is_empty() or opentype.is_whole(variants, 14)
-
-  spec extra = if variants.is_empty() { 0 } else { 1 }
-
-  claim opentype.record_count(result) == 2 + extra and soundness.has_sound_directory(result)
-  claim unicode.is_at(result, 0) and windows.is_at(result, 1 + extra)
-  claim result.size == 20 + 8 * extra + subtable.size + variants.size
-  claim opentype.subtable_of(result, 0) == subtable
-    and opentype.subtable_of(result, 1 + extra) == subtable
-  claim if extra == 1 {
-    opentype.is_variations(result, 1)
-      and opentype.offset_of(result, 1) == 28 + subtable.size
-      and opentype.subtable_of(result, 1) == variants
-  }
-
-  offset = u32(directory.size(if variants.is_empty() { 2 } else { 3 }))
-  var records: List<Record> = [
-    Record { encoding: unicode, offset },
-    Record { encoding: windows, offset },
-  ]
-  if not variants.is_empty() {
-    records.insert(1, Record {
-      encoding: directory.variation_sequences,
-      offset: offset + u32(subtable.size),
-    })
-  }
-
-  directory.write(records) + subtable + variants
-}
-
-fn table_of_both(sixteen_bit: [u8], full_range: [u8], variants: [u8]) -> List<u8> {
-  proved require opentype.is_whole(sixteen_bit, 4), opentype.is_whole(full_range, 12)
+// Returns a table that has these subtables in this order. One that has no bytes gets no record.
+fn assemble(sixteen_bit: [u8], full_range: [u8], variants: [u8]) -> List<u8> {
+  proved require sixteen_bit.is_empty() or opentype.is_whole(sixteen_bit, 4)
+  proved require full_range.is_empty() or opentype.is_whole(full_range, 12)
   proved require full_range.size <= 16 + 12 * 0x11_0000
   proved require variants.is_empty() or opentype.is_whole(variants, 14)
 
-  spec extra = if variants.is_empty() { 0 } else { 1 }
+  claim soundness.has_sound_directory(result)
+  claim has_layout(result, Layout {
+    has_format4: not sixteen_bit.is_empty(),
+    has_format12: not full_range.is_empty(),
+    has_sequences: not variants.is_empty(),
+  })
 
-  claim has_both_formats(result, extra == 1) and soundness.has_sound_directory(result)
-  claim opentype.subtable_of(result, 0) == sixteen_bit
-    and opentype.subtable_of(result, 2 + extra) == sixteen_bit
-  claim opentype.subtable_of(result, 1) == full_range
-    and opentype.subtable_of(result, 3 + extra) == full_range
-  claim if extra == 1 { opentype.subtable_of(result, 2) == variants }
+  // These offsets count from the directory's end, which depends on how many records there are.
+  full_range_at = u32(sixteen_bit.size)
+  variants_at = full_range_at + u32(full_range.size)
+  var records = List<Record>()
+  add_record(edit records, directory.unicode_sixteen_bit, sixteen_bit, 0)
+  add_record(edit records, directory.unicode_full_range, full_range, full_range_at)
+  add_record(edit records, directory.variation_sequences, variants, variants_at)
+  add_record(edit records, directory.windows_sixteen_bit, sixteen_bit, 0)
+  add_record(edit records, directory.windows_full_range, full_range, full_range_at)
 
-  first = u32(directory.size(if variants.is_empty() { 4 } else { 5 }))
-  second = first + u32(sixteen_bit.size)
-  var records: List<Record> = [
-    Record { encoding: directory.unicode_sixteen_bit, offset: first },
-    Record { encoding: directory.unicode_full_range, offset: second },
-    Record { encoding: directory.windows_sixteen_bit, offset: first },
-    Record { encoding: directory.windows_full_range, offset: second },
-  ]
-
-  if not variants.is_empty() {
-    records.insert(2, Record {
-      encoding: directory.variation_sequences,
-      offset: second + u32(full_range.size),
-    })
-  }
-
+  start = u32(directory.size(records.size))
+  for edit record in records { record.offset += start }
   directory.write(records) + sixteen_bit + full_range + variants
+}
+
+fn add_record(edit records: List<Record>, encoding: Encoding, subtable: [u8], offset: u32) {
+  if not subtable.is_empty() { records.push(Record { encoding, offset }) }
 }
 
 // A `cmap` table that has been read. It keeps no pointer into the table's bytes.

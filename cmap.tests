@@ -344,7 +344,7 @@ test "above U+FFFF, only full-range subtables are compared" {
 }
 
 test "a disagreement names both encodings, and a shared subtable is reported once" {
-  table = table_of_both(format4.write([1]), format12.write([2]), [])
+  table = assemble(format4.write([1]), format12.write([2]), [])
   expect CharacterMap.read(table).disagreements() == [
     Disagreement {
       character: 0,

@@ -28,7 +28,7 @@ pub spec fn is_exact_subtable(subtable: [u8], assignments: [Assignment]) -> Bool
     }
 }
 
-// What both writers claim of a table that may have sequences.
+// What the writers claim of a table that may have sequences.
 pub spec fn is_written(table: [u8], assignments: [Assignment], sequences: [Sequence]) -> Bool {
   is_exact(table, assignments)
     and subtables_agree(table)
@@ -49,43 +49,57 @@ pub spec fn depends_only_on(table: [u8], glyphs: glyph_map.GlyphMap) -> Bool {
   }
 }
 
-// These three say which records a table has, in order, and that it has room for just one copy of
-// each subtable.
-pub spec fn has_only_format4(table: [u8], has_sequences: Bool) -> Bool {
-  extra = if has_sequences { 1 } else { 0 }
-  opentype.record_count(table) == 2 + extra
-    and record_of(table, 0) == (0, 3, 4)
-    and record_of(table, 1 + extra) == (3, 1, 4)
-    and is_rest(table, 20 + opentype.subtable_of(table, 0).size, has_sequences, 1)
+// Which subtables a table has.
+pub data Layout { has_format4: Bool, has_format12: Bool, has_sequences: Bool }
+
+pub spec fn layout_for(
+  assignments: [Assignment],
+  sequences: [Sequence],
+  options: Options,
+) -> Layout {
+  Layout {
+    has_format4: not options.is_full_range,
+    has_format12: options.is_full_range
+      or any item in assignments { item.character > 0xFFFF and item.glyph != 0 },
+    has_sequences: variations.have_a_drawing(sequences),
+  }
 }
 
-pub spec fn has_only_format12(table: [u8], has_sequences: Bool) -> Bool {
-  extra = if has_sequences { 1 } else { 0 }
-  opentype.record_count(table) == 2 + extra
-    and record_of(table, 0) == (0, 4, 12)
-    and record_of(table, 1 + extra) == (3, 10, 12)
-    and is_rest(table, 20 + opentype.subtable_of(table, 0).size, has_sequences, 1)
+// Whether the table has just these subtables' records, in order, and then one copy of each
+// subtable, with no spare byte.
+pub spec fn has_layout(table: [u8], layout: Layout) -> Bool {
+  Layout { has_format4, has_format12, has_sequences } = layout
+
+  // The indexes of the records.
+  full_range = one_if(has_format4)
+  variants = full_range + one_if(has_format12)
+  windows = variants + one_if(has_sequences)
+  count = windows + one_if(has_format4) + one_if(has_format12)
+
+  // The offsets of the subtables.
+  sixteen_bit_at = 4 + 8 * count
+  full_range_at = sixteen_bit_at + size_if(has_format4, table, 0)
+  variants_at = full_range_at + size_if(has_format12, table, full_range)
+
+  opentype.record_count(table) == count
+    and table.size == variants_at + size_if(has_sequences, table, variants)
+    and (not has_format4 or is_record(table, 0, (0, 3, 4), sixteen_bit_at))
+    and (not has_format12 or is_record(table, full_range, (0, 4, 12), full_range_at))
+    and (not has_sequences or is_record(table, variants, (0, 5, 14), variants_at))
+    and (not has_format4 or is_record(table, windows, (3, 1, 4), sixteen_bit_at))
+    and (not has_format12 or is_record(table, count - 1, (3, 10, 12), full_range_at))
 }
 
-pub spec fn has_both_formats(table: [u8], has_sequences: Bool) -> Bool {
-  extra = if has_sequences { 1 } else { 0 }
-  size = 36 + opentype.subtable_of(table, 0).size + opentype.subtable_of(table, 1).size
-  opentype.record_count(table) == 4 + extra
-    and record_of(table, 0) == (0, 3, 4)
-    and record_of(table, 1) == (0, 4, 12)
-    and record_of(table, 2 + extra) == (3, 1, 4)
-    and record_of(table, 3 + extra) == (3, 10, 12)
-    and is_rest(table, size, has_sequences, 2)
+spec fn one_if(is_there: Bool) -> Int {
+  if is_there { 1 } else { 0 }
 }
 
-// Whether the table has just this size, apart from any record for sequences and its subtable, which
-// comes last.
-spec fn is_rest(table: [u8], size: Int, has_sequences: Bool, record: Size) -> Bool {
-  if not has_sequences { return table.size == size }
+spec fn size_if(is_there: Bool, table: [u8], record: Size) -> Int {
+  if is_there { opentype.subtable_of(table, record).size } else { 0 }
+}
 
-  record_of(table, record) == (0, 5, 14)
-    and opentype.offset_of(table, record) == size + 8
-    and table.size == size + 8 + opentype.subtable_of(table, record).size
+spec fn is_record(table: [u8], record: Size, kind: (Int, Int, Int), offset: Int) -> Bool {
+  record_of(table, record) == kind and opentype.offset_of(table, record) == offset
 }
 
 // Returns a record's platform and encoding, and its subtable's format.
@@ -421,16 +435,16 @@ pub proof fn sequences_change_nothing_else(assignments: [Assignment], sequences:
 
   // With either writer, both tables have the subtables that these glyphs alone give.
   if glyph_map.from_assignments(assignments) returns glyphs {
-    has_sequences = variations.have_a_drawing(sequences)
     if write_with_sequences(assignments, sequences) returns table {
       if write(assignments) returns plain {
-        subtables_are_kept(plain, table, glyphs, has_sequences)
+        subtables_are_kept(plain, table, glyphs, layout_for(assignments, sequences, Options {}))
       }
     }
 
     if write_full_range_with_sequences(assignments, sequences) returns table {
       if write_full_range(assignments) returns plain {
-        subtables_are_kept(plain, table, glyphs, has_sequences)
+        layout = layout_for(assignments, sequences, Options { is_full_range: true })
+        subtables_are_kept(plain, table, glyphs, layout)
       }
     }
   }

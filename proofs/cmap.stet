@@ -76,10 +76,9 @@ proof fn reads_back(table: [u8], assignments: [Assignment], character: u32) {
 }
 
 spec fn has_written_records(table: [u8], sequences: [Sequence]) -> Bool {
-  has_sequences = variations.have_a_drawing(sequences)
-  has_only_format4(table, has_sequences)
-    or has_only_format12(table, has_sequences)
-    or has_both_formats(table, has_sequences)
+  any layout: Layout {
+    has_layout(table, layout) and layout.has_sequences == variations.have_a_drawing(sequences)
+  }
 }
 
 proof fn records_have_no_flaw(
@@ -200,22 +199,15 @@ proof fn main_has_every_drawing(table: [u8], map: CharacterMap, record: Size, ch
   claim drawing == 0 or map.glyph(character) == drawing
 }
 
-proof fn subtables_are_kept(
-  plain: [u8],
-  table: [u8],
-  glyphs: glyph_map.GlyphMap,
-  has_sequences: Bool,
-) {
+proof fn subtables_are_kept(plain: [u8], table: [u8], glyphs: glyph_map.GlyphMap, layout: Layout) {
   require depends_only_on(plain, glyphs), depends_only_on(table, glyphs)
-  require (has_only_format4(plain, false) and has_only_format4(table, has_sequences))
-    or (has_only_format12(plain, false) and has_only_format12(table, has_sequences))
-    or (has_both_formats(plain, false) and has_both_formats(table, has_sequences))
+  require has_layout(plain, Layout { ..layout, has_sequences: false }), has_layout(table, layout)
   claim keeps_subtables(plain, table)
 
   // Windows's records are the second half, and (0, 5) goes in before them.
   count = opentype.record_count(plain)
   prove every first in 0..count {
-    second = if has_sequences and 2 * first >= count { first + 1 } else { first }
+    second = if layout.has_sequences and 2 * first >= count { first + 1 } else { first }
     second < opentype.record_count(table)
       and record_of(plain, first) == record_of(table, second)
       and opentype.subtable_of(plain, first) == opentype.subtable_of(table, second)

@@ -215,6 +215,14 @@ for line in 'U+41 U+FE00' 'U+41 U+FE00 65536' 'U+41 U+10000FE00 1' 'U+100000041 
     expect 2 "" "cmaptool: line 2 isn't a character and a glyph from 0 to 65535" write
 done
 
+# Each choice of subtables keeps its bytes from one release to the next.
+for option in "" --full-range; do
+  for more in '' 'U+1F600 200' 'U+0023 U+FE0F 201' 'U+1F600 200\nU+0023 U+FE0F 201'; do
+    printf "U+0023 6\n$more" | ./cmaptool write $option
+  done
+done > tables
+[ "$(cksum < tables)" = "2338375834 688" ]
+
 # smile_with HEX prints a table that gives U+263A glyph 5, and has these bytes under (0, 5).
 smile_with() {
   words 0 3  0 3 0 1C  0 5 0 3C  3 1 0 1C
