@@ -9,6 +9,7 @@ import ./format12
 import ./format14
 import ./format4
 import ./glyph_map { Assignment, glyph_of, missing }
+import ./mac_roman
 import ./opentype
 import ./soundness
 import ./subtables { Subtable }
@@ -127,6 +128,8 @@ export fn write_full_range_with_sequences(
 pub data Options {
   // Write format 12 in place of format 4, as `write_full_range` does.
   is_full_range: Bool = false,
+  // Add a subtable for Mac Roman, (1, 0), if one of its characters has a drawing.
+  has_mac_roman: Bool = false,
 }
 
 // Like `write_with_sequences`, apart from the options that are set. There needn't be any sequences.
@@ -164,7 +167,8 @@ export fn write_with_options(
   sixteen_bit: List<u8> = if options.is_full_range { [] } else { format4.write(glyphs) }
   has_format12 = options.is_full_range or needs_full_range(assignments)
   full_range: List<u8> = if has_format12 { format12.write(glyphs) } else { [] }
-  assemble(sixteen_bit, full_range, variants)
+  mac: List<u8> = if options.has_mac_roman { mac_roman.write(glyphs) } else { [] }
+  assemble(sixteen_bit, full_range, mac, variants)
 }
 
 fn needs_full_range(assignments: [Assignment]) -> Bool {
@@ -189,32 +193,36 @@ fn write_variants(sequences: [Sequence], glyphs: [u16]) -> List<u8> fails WriteE
 }
 
 // Returns a table that has these subtables in this order. One that has no bytes gets no record.
-fn assemble(sixteen_bit: [u8], full_range: [u8], variants: [u8]) -> List<u8> {
+fn assemble(sixteen_bit: [u8], full_range: [u8], mac: [u8], variants: [u8]) -> List<u8> {
   proved require sixteen_bit.is_empty() or opentype.is_whole(sixteen_bit, 4)
   proved require full_range.is_empty() or opentype.is_whole(full_range, 12)
   proved require full_range.size <= 16 + 12 * 0x11_0000
+  proved require mac.is_empty() or opentype.is_whole(mac, 0) or opentype.is_whole(mac, 6)
   proved require variants.is_empty() or opentype.is_whole(variants, 14)
 
   claim soundness.has_sound_directory(result)
   claim has_layout(result, Layout {
     has_format4: not sixteen_bit.is_empty(),
     has_format12: not full_range.is_empty(),
+    has_mac_roman: not mac.is_empty(),
     has_sequences: not variants.is_empty(),
   })
 
   // These offsets count from the directory's end, which depends on how many records there are.
   full_range_at = u32(sixteen_bit.size)
-  variants_at = full_range_at + u32(full_range.size)
+  mac_at = full_range_at + u32(full_range.size)
+  variants_at = mac_at + u32(mac.size)
   var records = List<Record>()
   add_record(edit records, directory.unicode_sixteen_bit, sixteen_bit, 0)
   add_record(edit records, directory.unicode_full_range, full_range, full_range_at)
   add_record(edit records, directory.variation_sequences, variants, variants_at)
+  add_record(edit records, directory.mac_roman, mac, mac_at)
   add_record(edit records, directory.windows_sixteen_bit, sixteen_bit, 0)
   add_record(edit records, directory.windows_full_range, full_range, full_range_at)
 
   start = u32(directory.size(records.size))
   for edit record in records { record.offset += start }
-  directory.write(records) + sixteen_bit + full_range + variants
+  directory.write(records) + sixteen_bit + full_range + mac + variants
 }
 
 fn add_record(edit records: List<Record>, encoding: Encoding, subtable: [u8], offset: u32) {

@@ -1,7 +1,8 @@
 import ./errors { Reason }
 import ./flaws { FlawKind }
 import ./samples {
-  Batch, Stretch, glyphs_from, hex, own_glyphs, scattered, sequence, sequences_from,
+  Batch, Stretch, glyphs_from, hex, mac_roman_characters, own_glyphs, scattered, sequence,
+  sequences_from,
 }
 
 fn assign(character: u32, glyph: u16) -> Assignment { Assignment { character, glyph } }
@@ -164,6 +165,42 @@ test "with sequences, an overflow is reported as without, unless a sequence is a
   expect write_with_sequences(assignments, [sequence(65, 66, 1)]) fails :not_a_selector(_)
 }
 
+test "Mac Roman adds one record and a subtable before format 14, and changes no other" (
+  batches: List<Batch>,
+  sample: Sample,
+  is_full_range: Bool,
+) {
+  assignments = assignments_from(sample)
+  sequences = sequences_from(batches)
+  plain = write_with_options(assignments, sequences, Options { is_full_range })
+  table = write_with_options(assignments, sequences, Options { is_full_range, has_mac_roman: true })
+  characters = mac_roman_characters()
+  if assignments.all(item => item.glyph == 0 or not characters.has(item.character)) {
+    expect table == plain
+    return
+  }
+
+  var parts = parts_of(table)
+  (added, subtable) = parts.remove(parts.size / 2)
+  expect added == encoding(1, 0) and parts == parts_of(plain)
+  expect table.size == plain.size + 8 + subtable.size
+  expect table.ends_with(subtable + opentype.variations_of(plain))
+
+  map = CharacterMap.read(table)
+  expect map.skipped_encodings() == [added] and map.flaws() == [] and map.disagreements() == []
+  for code, character in characters {
+    expect opentype.code_glyph(subtable, code) == map.glyph(character)
+  }
+}
+
+test "a table of all Mac Roman's characters" {
+  characters = mac_roman_characters()
+  assignments = List.filled_by(256, code => assign(characters[code], u16(code)))
+  table = write_with_options(assignments, [], Options { has_mac_roman: true })
+  expect table.size == 790 and opentype.offset_of(table, 1) == 528
+  expect table[528..] == hex("0000 0106 0000") + List.filled_by(256, code => u8(code))
+}
+
 fn encoding(platform_id: u16, encoding_id: u16) -> Encoding {
   Encoding { platform_id, encoding_id }
 }
@@ -211,9 +248,9 @@ test "of any two encodings, lookups use the preferred one, unless only the other
 test "encodings that have neither Unicode's characters nor sequences are skipped and listed" {
   sequences = (encoding(0, 5), hex("000e 0000000a 00000000"))
   unknown = (encoding(0, 7), hex("000e"))
-  mac_roman = (encoding(1, 0), hex("0006 000a 0000 0000 0000"))
+  mac = (encoding(1, 0), hex("0006 000a 0000 0000 0000"))
   windows = (encoding(3, 1), format4.write([1]))
-  map = CharacterMap.read(table_of([sequences, unknown, mac_roman, windows]))
+  map = CharacterMap.read(table_of([sequences, unknown, mac, windows]))
   expect map.skipped_encodings() == [encoding(0, 7), encoding(1, 0)]
 }
 
@@ -344,7 +381,7 @@ test "above U+FFFF, only full-range subtables are compared" {
 }
 
 test "a disagreement names both encodings, and a shared subtable is reported once" {
-  table = assemble(format4.write([1]), format12.write([2]), [])
+  table = assemble(format4.write([1]), format12.write([2]), [], [])
   expect CharacterMap.read(table).disagreements() == [
     Disagreement {
       character: 0,

@@ -20,6 +20,9 @@ pub const windows_full_range = Encoding { platform_id: 3, encoding_id: 10 }
 // This one's subtable has sequences, and no characters.
 pub const variation_sequences = Encoding { platform_id: 0, encoding_id: 5 }
 
+// This one is written on request, and never read.
+pub const mac_roman = Encoding { platform_id: 1, encoding_id: 0 }
+
 // The encodings whose character codes are Unicode's, with those that software prefers first. The
 // last three are from before Unicode 2.0.
 pub const unicode_encodings = [

@@ -6,7 +6,7 @@
 
 must not panic
 
-import ./glyph_map { Glyph, glyph_of, missing }
+import ./glyph_map { Assignment, Glyph, glyph_of, missing }
 
 const code_count = 256
 const format0_size = 6 + code_count
@@ -74,4 +74,10 @@ fn write_format6(first: Code, drawn: [Glyph]) -> List<u8> {
   output.put_be16(u16(drawn.size))
   for glyph in drawn { output.put_be16(glyph) }
   output
+}
+
+pub spec fn has_a_drawing(assignments: [Assignment]) -> Bool {
+  any item in assignments {
+    item.glyph != 0 and any code in 0..256 { character_of(code) == item.character }
+  }
 }

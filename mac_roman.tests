@@ -1,4 +1,3 @@
-import ./glyph_map { Assignment }
 import ./opentype
 import ./samples { hex, mac_roman_characters }
 

@@ -50,7 +50,7 @@ pub spec fn depends_only_on(table: [u8], glyphs: glyph_map.GlyphMap) -> Bool {
 }
 
 // Which subtables a table has.
-pub data Layout { has_format4: Bool, has_format12: Bool, has_sequences: Bool }
+pub data Layout { has_format4: Bool, has_format12: Bool, has_mac_roman: Bool, has_sequences: Bool }
 
 pub spec fn layout_for(
   assignments: [Assignment],
@@ -61,6 +61,7 @@ pub spec fn layout_for(
     has_format4: not options.is_full_range,
     has_format12: options.is_full_range
       or any item in assignments { item.character > 0xFFFF and item.glyph != 0 },
+    has_mac_roman: options.has_mac_roman and mac_roman.has_a_drawing(assignments),
     has_sequences: variations.have_a_drawing(sequences),
   }
 }
@@ -68,24 +69,29 @@ pub spec fn layout_for(
 // Whether the table has just these subtables' records, in order, and then one copy of each
 // subtable, with no spare byte.
 pub spec fn has_layout(table: [u8], layout: Layout) -> Bool {
-  Layout { has_format4, has_format12, has_sequences } = layout
+  Layout { has_format4, has_format12, has_mac_roman, has_sequences } = layout
 
   // The indexes of the records.
   full_range = one_if(has_format4)
   variants = full_range + one_if(has_format12)
-  windows = variants + one_if(has_sequences)
+  mac = variants + one_if(has_sequences)
+  windows = mac + one_if(has_mac_roman)
   count = windows + one_if(has_format4) + one_if(has_format12)
 
   // The offsets of the subtables.
   sixteen_bit_at = 4 + 8 * count
   full_range_at = sixteen_bit_at + size_if(has_format4, table, 0)
-  variants_at = full_range_at + size_if(has_format12, table, full_range)
+  mac_at = full_range_at + size_if(has_format12, table, full_range)
+  variants_at = mac_at + size_if(has_mac_roman, table, mac)
 
   opentype.record_count(table) == count
     and table.size == variants_at + size_if(has_sequences, table, variants)
     and (not has_format4 or is_record(table, 0, (0, 3, 4), sixteen_bit_at))
     and (not has_format12 or is_record(table, full_range, (0, 4, 12), full_range_at))
     and (not has_sequences or is_record(table, variants, (0, 5, 14), variants_at))
+    and (not has_mac_roman
+      or is_record(table, mac, (1, 0, 0), mac_at)
+      or is_record(table, mac, (1, 0, 6), mac_at))
     and (not has_format4 or is_record(table, windows, (3, 1, 4), sixteen_bit_at))
     and (not has_format12 or is_record(table, count - 1, (3, 10, 12), full_range_at))
 }

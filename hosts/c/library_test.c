@@ -53,6 +53,23 @@ static void test_sequences(void) {
   EXPECT(table.failed.sequence_conflict.selector == 0xE0100);
 }
 
+static void test_mac_roman(void) {
+  const cmap_Assignment given[] = {{.character = 'A', .glyph = 36}, {.character = 'C', .glyph = 38}};
+  const uint8_t subtable[] = {0, 6, 0, 16, 0, 0, 0, 'A', 0, 3, 0, 36, 0, 0, 0, 38};
+  cmap_AssignmentSlice assignments = {given, 2};
+  cmap_SequenceSlice none = {NULL, 0};
+
+  cmap_U8ListOrWriteError table =
+      cmap_write_with_options(assignments, none, &(cmap_Options){.has_mac_roman = true});
+  EXPECT(table.kind == cmap_U8ListOrWriteError_ok);
+  EXPECT(table.ok.size == 82 && memcmp(table.ok.data + 66, subtable, sizeof subtable) == 0);
+  cmap_drop_U8List(&table.ok);
+
+  table = cmap_write_with_options(assignments, none, &(cmap_Options){0});
+  EXPECT(table.kind == cmap_U8ListOrWriteError_ok && table.ok.size == 58);
+  cmap_drop_U8List(&table.ok);
+}
+
 // Callers may have stored these numbers, so new cases go after the old ones.
 static void test_old_numbers(void) {
   EXPECT(cmap_WriteError_overflow == 2);
@@ -165,6 +182,7 @@ int main(void) {
   test_full_range_bytes();
   test_conflict();
   test_sequences();
+  test_mac_roman();
   test_old_numbers();
   test_overflow();
   test_null_is_empty();
