@@ -57,6 +57,7 @@ Writing Mac Roman:
 - It's in format 0, or in format 6 from the first code that has a drawing to the last. The smaller is
   taken, and format 0 on a tie. If one of its glyphs is above 255, it's always format 6.
 - Its language is 0. It comes after the Unicode subtables and before format 14, with no spare byte.
+- The tool's `--mac-roman` and `--full-range` may come in either order, once each, after `write`.
 
 Reading:
 - The common subtables are formats 4 (sixteen-bit) and 12 (full-range).

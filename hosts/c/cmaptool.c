@@ -12,7 +12,7 @@
 enum { EXIT_FAILED_CHECK = 1, EXIT_TROUBLE = 2 };
 
 static const char usage[] =
-    "usage: cmaptool write [--full-range] < ASSIGNMENTS > TABLE\n"
+    "usage: cmaptool write [--full-range] [--mac-roman] < ASSIGNMENTS > TABLE\n"
     "       cmaptool list < FONT_OR_TABLE\n"
     "       cmaptool check < FONT_OR_TABLE\n"
     "Each line of ASSIGNMENTS has a character and a glyph, as in: U+0041 36\n"
@@ -91,7 +91,7 @@ static void free_lines(Lines *lines) {
   free(lines->sequences);
 }
 
-static int write_table(char *text, size_t size, bool is_full_range) {
+static int write_table(char *text, size_t size, const cmap_Options *options) {
   size_t line_count = 1;
   for (size_t i = 0; i < size; i++) line_count += text[i] == '\n';
   Lines lines = {.assignments = calloc(line_count, sizeof(cmap_Assignment)),
@@ -111,9 +111,7 @@ static int write_table(char *text, size_t size, bool is_full_range) {
 
   cmap_AssignmentSlice assignments = {lines.assignments, lines.assignment_count};
   cmap_SequenceSlice sequences = {lines.sequences, lines.sequence_count};
-  cmap_U8ListOrWriteError table = is_full_range
-                                      ? cmap_write_full_range_with_sequences(assignments, sequences)
-                                      : cmap_write_with_sequences(assignments, sequences);
+  cmap_U8ListOrWriteError table = cmap_write_with_options(assignments, sequences, options);
   free_lines(&lines);
   if (table.kind != cmap_U8ListOrWriteError_ok) return report(cmap_WriteError_message(&table.failed));
 
@@ -194,9 +192,21 @@ static int read_table(cmap_Bytes file, int (*command)(const cmap_CharacterMap *)
   return status;
 }
 
+// Parses the arguments of `write`, which end with NULL. Each option may be given once.
+static bool parse_options(char **arguments, cmap_Options *options) {
+  for (; *arguments; arguments++) {
+    bool *is_set = strcmp(*arguments, "--full-range") == 0  ? &options->is_full_range
+                   : strcmp(*arguments, "--mac-roman") == 0 ? &options->has_mac_roman
+                                                            : NULL;
+    if (!is_set || *is_set) return false;
+    *is_set = true;
+  }
+  return true;
+}
+
 int main(int argc, char **argv) {
-  bool is_full_range = argc == 3 && strcmp(argv[2], "--full-range") == 0;
-  bool is_write = (argc == 2 || is_full_range) && strcmp(argv[1], "write") == 0;
+  cmap_Options options = {0};
+  bool is_write = argc >= 2 && strcmp(argv[1], "write") == 0 && parse_options(argv + 2, &options);
   bool is_list = argc == 2 && strcmp(argv[1], "list") == 0;
   bool is_check = argc == 2 && strcmp(argv[1], "check") == 0;
   if (!is_write && !is_list && !is_check) {
@@ -206,7 +216,7 @@ int main(int argc, char **argv) {
 
   size_t size;
   char *input = read_input(&size);
-  int status = is_write ? write_table(input, size, is_full_range)
+  int status = is_write ? write_table(input, size, &options)
                         : read_table((cmap_Bytes){(uint8_t *)input, size}, is_list ? list : check);
   free(input);
   if (fflush(stdout) != 0 || ferror(stdout)) die("couldn't write the output");

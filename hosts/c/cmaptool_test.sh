@@ -223,6 +223,73 @@ for option in "" --full-range; do
 done > tables
 [ "$(cksum < tables)" = "2338375834 688" ]
 
+# expect_words_at OFFSET WORD... checks the words at this offset in the file `table`.
+expect_words_at() {
+  offset=$1
+  shift
+  words "$@" | cmp -n $((2 * $#)) - table 0 $offset
+}
+
+# Mac Roman is written on request, and is still skipped when it's read.
+printf 'U+0041 36\nU+0043 38\n' > lines
+./cmaptool write --mac-roman < lines > table
+expect_table 82  0 3  0 3 0 1C  1 0 0 42  3 1 0 1C
+expect_words_at 66  6 10 0 41 3  24 0 26
+expect 0 "(1, 0) wasn't compared
+The Unicode subtables agree" "" check < table
+expect 0 "$(cat lines)" "cmaptool: (1, 0) isn't listed" list < table
+./cmaptool write < lines > table
+expect_table 58  0 2
+
+printf 'U+00C4 98\nU+00C5 99\nU+0082 7\nU+0416 8\n' | ./cmaptool write --mac-roman > table
+expect_table 90  0 3  0 3 0 1C  1 0 0 4C
+expect_words_at 76  6 E 0 80 2  62 63
+
+# Format 0 wins a tie, unless a glyph needs more than a byte.
+printf 'U+0020 3\nU+00FA 126\n' | ./cmaptool write --mac-roman > table
+expect_table 328
+expect_words_at 68  6 104 0 20 7D  3
+printf 'U+0020 3\nU+00F9 127\n' | ./cmaptool write --mac-roman > table
+expect_table 330
+expect_words_at 68  0 106 0
+printf 'U+0020 3\nU+00F9 256\n' | ./cmaptool write --mac-roman > table
+expect_table 330
+expect_words_at 68  6 106 0 20 7E  3
+expect_words_at 328  100
+
+# If none of its characters has a drawing, the option changes nothing.
+printf 'U+0416 8\nU+0041 0\n' > lines
+./cmaptool write --mac-roman < lines > table
+expect_table 52
+./cmaptool write < lines | cmp - table
+./cmaptool write --mac-roman < /dev/null > table
+expect_table 44
+./cmaptool write < /dev/null | cmp - table
+
+# Its record follows that of the sequences, and its subtable comes before theirs.
+printf 'U+0023 6\nU+1F600 200\nU+0023 U+FE0F 201\n' > lines
+./cmaptool write --mac-roman < lines > table
+expect_table 166  0 6  0 3 0 34  0 4 0 54  0 5 0 88  1 0 0 7C  3 1 0 34  3 A 0 54
+expect_words_at 124  6 C 0 23 1  6  E
+for options in "--mac-roman --full-range" "--full-range --mac-roman"; do
+  ./cmaptool write $options < lines > table
+  expect_table 118  0 4  0 4 0 24  0 5 0 58  1 0 0 4C  3 A 0 24
+  expect_words_at 76  6 C 0 23 1  6  E
+done
+
+printf 'U+0041 36\nU+0041 37\n' |
+  expect 2 "" "cmaptool: U+0041 is assigned both glyph 36 and glyph 37" write --mac-roman
+
+usage="usage: cmaptool write [--full-range] [--mac-roman] < ASSIGNMENTS > TABLE
+       cmaptool list < FONT_OR_TABLE
+       cmaptool check < FONT_OR_TABLE
+Each line of ASSIGNMENTS has a character and a glyph, as in: U+0041 36
+A variation sequence has a selector after its base, as in: U+845B U+E0100 11"
+for arguments in "list --mac-roman" "check --mac-roman" "" "--mac-roman write" "write --mac" \
+  "write --mac-roman --mac-roman" "write --full-range --full-range"; do
+  expect 2 "" "$usage" $arguments < table
+done
+
 # smile_with HEX prints a table that gives U+263A glyph 5, and has these bytes under (0, 5).
 smile_with() {
   words 0 3  0 3 0 1C  0 5 0 3C  3 1 0 1C
@@ -274,6 +341,8 @@ expect 0 "$(echo 'U+0041 36'; printf 'U+0041 U+%04X 36\n' $selectors)" "" list <
 awk 'BEGIN { for (c = 0; c < 1114112; c++) printf "U+%04X %d\n", c, 65535 - c % 65535 }' > all
 expect 2 "" "cmaptool: the format 4 subtable needs 131102 bytes, and can have only 65535" \
   write < all
+expect 2 "" "cmaptool: the format 4 subtable needs 131102 bytes, and can have only 65535" \
+  write --mac-roman < all
 ./cmaptool write --full-range < all > table
 ./cmaptool list < table | cmp - all
 
@@ -286,3 +355,10 @@ echo $selectors | awk '{
 ./cmaptool write --full-range < all > table
 ./cmaptool list < table | cmp - all
 expect 0 "The Unicode subtables agree" "" check < table
+
+# Mac Roman adds a record to that, and the longest subtable that it can have.
+size=$(($(wc -c < table) + 8 + 522))
+./cmaptool write --full-range --mac-roman < all > table
+expect_table $size
+./cmaptool list < table 2> warnings | cmp - all
+[ "$(cat warnings)" = "cmaptool: (1, 0) isn't listed" ]
