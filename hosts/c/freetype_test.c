@@ -314,6 +314,39 @@ static void test_damaged_sequences(void) {
   cmap_drop_U8List(&table.ok);
 }
 
+// Wants FreeType to start with a Unicode map, and to give the codes these glyphs in the Mac Roman one.
+static void expect_mac_roman(cmap_AssignmentSlice assignments, const uint16_t by_code[256]) {
+  for (int is_full_range = 0; is_full_range <= 1; is_full_range++) {
+    cmap_Options options = {.is_full_range = is_full_range, .has_mac_roman = true};
+    cmap_U8ListOrWriteError table =
+        cmap_write_with_options(assignments, (cmap_SequenceSlice){NULL, 0}, &options);
+    EXPECT(table.kind == cmap_U8ListOrWriteError_ok);
+
+    size_t size;
+    uint8_t *font = make_font((cmap_Bytes){table.ok.data, table.ok.size}, &size);
+    FT_Face face;
+    EXPECT(FT_New_Memory_Face(freetype, font, size, 0, &face) == 0);
+    EXPECT(face->charmap && face->charmap->encoding == FT_ENCODING_UNICODE);
+    EXPECT(FT_Select_Charmap(face, FT_ENCODING_APPLE_ROMAN) == 0);
+    for (int code = 0; code < 256; code++) EXPECT(FT_Get_Char_Index(face, code) == by_code[code]);
+
+    FT_Done_Face(face);
+    free(font);
+    cmap_drop_U8List(&table.ok);
+  }
+}
+
+// These give format 6, format 0, and then format 6 for a glyph that format 0 can't hold.
+static void test_mac_roman(void) {
+  const cmap_Assignment letters[] = {{'A', 36}, {'C', 38}};
+  expect_mac_roman((cmap_AssignmentSlice){letters, 2}, (uint16_t[256]){[65] = 36, [67] = 38});
+  for (uint16_t glyph = 255; glyph <= 256; glyph++) {
+    const cmap_Assignment spread[] = {{0, 1}, {0xC4, glyph}, {0x2C7, 3}, {0x416, 900}};
+    expect_mac_roman((cmap_AssignmentSlice){spread, 4},
+                     (uint16_t[256]){[0] = 1, [0x80] = glyph, [0xFF] = 3});
+  }
+}
+
 // FreeType starts with the variation sequences if no Unicode record follows theirs, and finds no
 // glyph there. That isn't one of our flaws (see README.md), so the record before them is compared.
 static void pass_over_variations(FT_Face face) {
@@ -427,6 +460,7 @@ int main(int argc, char **argv) {
   const uint32_t first_bases[] = {0, 0x4E00, 0xFC00, CHARACTER_COUNT - 2000};
   for (int i = 0; i < 20; i++) test_random_sequences(first_bases[i % 4]);
   test_damaged_sequences();
+  test_mac_roman();
 
   for (int i = 1; i < argc; i++) test_real_font(argv[i]);
   FT_Done_FreeType(freetype);
