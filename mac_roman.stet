@@ -7,6 +7,9 @@
 must not panic
 
 import ./glyph_map { Assignment, Glyph, glyph_of, missing }
+import ./opentype
+
+part proofs/mac_roman
 
 const code_count = 256
 const format0_size = 6 + code_count
@@ -40,12 +43,16 @@ pub fn character_of(code: Code) -> u16 {
 
 // Returns the smallest subtable that holds Mac Roman's drawings, or no bytes if there are none.
 pub fn write(glyphs: [Glyph]) -> List<u8> {
+  claim result.is_empty() == every code in 0..256 { glyph_of(glyphs, character_of(code)) == 0 }
+  claim if not result.is_empty() { is_exact(result, glyphs) and is_smallest(result, glyphs) }
+
   by_code = List.filled_by(code_count, code => glyph_of(glyphs, character_of(code)))
   first = by_code.find_where(glyph => glyph != missing) else return []
   last = by_code.find_last_where(glyph => glyph != missing) else return []
   drawn = by_code[first..last + 1]
 
   fits_in_bytes = by_code.all(glyph => glyph <= u8.max_value())
+  proof nothing_is_shorter(glyphs, by_code, first, last)
   if fits_in_bytes and format0_size <= format6_header_size + 2 * drawn.size {
     write_format0(by_code)
   } else {
@@ -53,8 +60,28 @@ pub fn write(glyphs: [Glyph]) -> List<u8> {
   }
 }
 
+// Whether the subtable is well formed, and every code looks up its character's glyph.
+pub spec fn is_exact(subtable: [u8], glyphs: [Glyph]) -> Bool {
+  opentype.is_code_table(subtable) and every code in 0..256 {
+    opentype.code_glyph(subtable, code) == glyph_of(glyphs, character_of(code))
+  }
+}
+
+// Whether no subtable that gives the same glyphs is shorter, or as short and in a lower format.
+pub spec fn is_smallest(subtable: [u8], glyphs: [Glyph]) -> Bool {
+  every other: List<u8> {
+    if is_exact(other, glyphs) {
+      subtable.size < other.size
+        or (subtable.size == other.size and opentype.format(subtable) <= opentype.format(other))
+    }
+  }
+}
+
 fn write_format0(by_code: [Glyph]) -> List<u8> {
   proved require by_code.size == code_count, every glyph in by_code { glyph <= u8.max_value() }
+
+  claim opentype.is_code_table(result) and opentype.format(result) == 0
+  claim every code, glyph in by_code { opentype.code_glyph(result, code) == glyph }
 
   var output = List<u8>()
   output.put_be16(0)
@@ -64,7 +91,13 @@ fn write_format0(by_code: [Glyph]) -> List<u8> {
 }
 
 fn write_format6(first: Code, drawn: [Glyph]) -> List<u8> {
-  proved require drawn.size <= code_count
+  proved require first + drawn.size <= code_count
+
+  claim opentype.is_code_table(result) and opentype.format(result) == 6
+  claim result.size == 10 + 2 * drawn.size
+  claim every code in 0..256 {
+    opentype.code_glyph(result, code) == glyph_of(drawn, code - first)
+  }
 
   var output = List<u8>()
   output.put_be16(6)
@@ -72,7 +105,13 @@ fn write_format6(first: Code, drawn: [Glyph]) -> List<u8> {
   output.put_be16(0)  // language
   output.put_be16(u16(first))
   output.put_be16(u16(drawn.size))
-  for glyph in drawn { output.put_be16(glyph) }
+  for index, glyph in drawn {
+    invariant output.size == format6_header_size + 2 * index
+    invariant every at in 0..index { opentype.u16_at(output, 10 + 2 * at) == drawn[at] }
+
+    output.put_be16(glyph)
+  }
+
   output
 }
 

@@ -269,6 +269,15 @@ pub fn code_glyph(subtable: [u8], code: Size) -> Int {
   }
 }
 
+// Whether the subtable has just its header and its glyphs, for codes below 256 and language 0.
+pub spec fn is_code_table(subtable: [u8]) -> Bool {
+  u16_at(subtable, 4) == 0
+    and ((is_whole(subtable, 0) and subtable.size == 262)
+      or (is_whole(subtable, 6)
+        and subtable.size == 10 + 2 * entry_count(subtable)
+        and first_code(subtable) + entry_count(subtable) <= 256))
+}
+
 // A table has a 4-byte header, and then a record of 8 bytes for each encoding.
 pub fn record_count(table: [u8]) -> Int { u16_at(table, 2) }
 pub fn platform_id(table: [u8], record: Size) -> Int { u16_at(table, 4 + 8 * record) }
