@@ -15,7 +15,7 @@ import ./soundness
 import ./subtables { Subtable }
 import ./variations { Sequence }
 
-part rules, proofs/cmap
+part rules, proofs/cmap, proofs/layout
 
 // Returns a `cmap` table with a format 4 subtable, and also a format 12 one if a character above
 // U+FFFF has a drawing. The assignments may be in any order.
@@ -158,6 +158,11 @@ export fn write_with_options(
     has_layout(result, layout_for(assignments, sequences, options))
   }
 
+  claim if succeeds {
+    opentype.variations_of(result)
+      == write_variants(sequences, glyph_map.from_assignments(assignments))
+  }
+
   claim if succeeds { is_smallest(result, glyph_map.from_assignments(assignments)) }
   claim terminates
   claim never panics
@@ -168,7 +173,17 @@ export fn write_with_options(
   has_format12 = options.is_full_range or needs_full_range(assignments)
   full_range: List<u8> = if has_format12 { format12.write(glyphs) } else { [] }
   mac: List<u8> = if options.has_mac_roman { mac_roman.write(glyphs) } else { [] }
-  assemble(sixteen_bit, full_range, mac, variants)
+  table = assemble(sixteen_bit, full_range, mac, variants)
+  proof {
+    records_are_tidy(table, layout_of(sixteen_bit, full_range, mac, variants))
+    variants_are_found(table, sixteen_bit, full_range, mac, variants)
+    mac_roman_is_exact(mac, assignments, glyphs)
+    table_is_exact(table, sixteen_bit, full_range, mac, variants, assignments)
+    exact_subtables_agree(table, assignments)
+    table_is_sound(table, sixteen_bit, full_range, mac, variants)
+  }
+
+  table
 }
 
 fn needs_full_range(assignments: [Assignment]) -> Bool {
@@ -194,19 +209,9 @@ fn write_variants(sequences: [Sequence], glyphs: [u16]) -> List<u8> fails WriteE
 
 // Returns a table that has these subtables in this order. One that has no bytes gets no record.
 fn assemble(sixteen_bit: [u8], full_range: [u8], mac: [u8], variants: [u8]) -> List<u8> {
-  proved require sixteen_bit.is_empty() or opentype.is_whole(sixteen_bit, 4)
-  proved require full_range.is_empty() or opentype.is_whole(full_range, 12)
-  proved require full_range.size <= 16 + 12 * 0x11_0000
-  proved require mac.is_empty() or opentype.is_whole(mac, 0) or opentype.is_whole(mac, 6)
-  proved require variants.is_empty() or opentype.is_whole(variants, 14)
+  proved require are_whole(sixteen_bit, full_range, mac, variants)
 
-  claim soundness.has_sound_directory(result)
-  claim has_layout(result, Layout {
-    has_format4: not sixteen_bit.is_empty(),
-    has_format12: not full_range.is_empty(),
-    has_mac_roman: not mac.is_empty(),
-    has_sequences: not variants.is_empty(),
-  })
+  claim is_made_of(result, sixteen_bit, full_range, mac, variants)
 
   // These offsets count from the directory's end, which depends on how many records there are.
   full_range_at = u32(sixteen_bit.size)

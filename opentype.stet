@@ -296,6 +296,10 @@ pub fn is_variations(table: [u8], record: Size) -> Bool {
   platform_id(table, record) == 0 and encoding_id(table, record) == 5
 }
 
+pub fn is_mac_roman(table: [u8], record: Size) -> Bool {
+  platform_id(table, record) == 1 and encoding_id(table, record) == 0
+}
+
 // Returns the subtable of variation sequences, or no bytes if the table has none.
 pub fn variations_of(table: [u8]) -> [u8] {
   claim if any record in 0..record_count(table) { is_variations(table, record) } {

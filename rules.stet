@@ -9,8 +9,12 @@ pub spec fn is_exact(table: [u8], assignments: [Assignment]) -> Bool {
   count > 0
     and opentype.is_unicode(table, count - 1)
     and every record in 0..count {
-      opentype.is_variations(table, record)
-        or is_exact_subtable(opentype.subtable_of(table, record), assignments)
+      subtable = opentype.subtable_of(table, record)
+      if opentype.is_mac_roman(table, record) {
+        is_exact_mac_roman(subtable, assignments)
+      } else {
+        opentype.is_variations(table, record) or is_exact_subtable(subtable, assignments)
+      }
     }
     and every item in assignments {
       item.glyph == 0
@@ -28,11 +32,19 @@ pub spec fn is_exact_subtable(subtable: [u8], assignments: [Assignment]) -> Bool
     }
 }
 
+pub spec fn is_exact_mac_roman(subtable: [u8], assignments: [Assignment]) -> Bool {
+  opentype.is_code_table(subtable) and every code in 0..256 {
+    character = mac_roman.character_of(code)
+    glyph_map.is_right_glyph(assignments, character, opentype.code_glyph(subtable, code))
+  }
+}
+
 // What the writers claim of a table that may have sequences.
 pub spec fn is_written(table: [u8], assignments: [Assignment], sequences: [Sequence]) -> Bool {
   is_exact(table, assignments)
     and subtables_agree(table)
     and soundness.is_sound_table(table)
+    and has_tidy_records(table)
     and glyph_map.from_assignments(assignments) returns glyphs
     and format14.is_exact(opentype.variations_of(table), sequences, glyphs)
 }
@@ -44,6 +56,7 @@ pub spec fn depends_only_on(table: [u8], glyphs: glyph_map.GlyphMap) -> Bool {
     match opentype.format(subtable) {
       4 => format4.write(glyphs) returns written and subtable == written
       12 => subtable == format12.write(glyphs)
+      0 | 6 => subtable == mac_roman.write(glyphs)
       else => opentype.is_variations(table, record)
     }
   }
@@ -108,6 +121,21 @@ spec fn is_record(table: [u8], record: Size, kind: (Int, Int, Int), offset: Int)
   record_of(table, record) == kind and opentype.offset_of(table, record) == offset
 }
 
+// Whether each record is of a kind that we write, and is higher than all those before it.
+spec fn has_tidy_records(table: [u8]) -> Bool {
+  every record in 0..opentype.record_count(table) {
+    record_of(table, record) is (0, 3, 4)
+        | (0, 4, 12)
+        | (0, 5, 14)
+        | (1, 0, 0 | 6)
+        | (3, 1, 4)
+        | (3, 10, 12)
+      and every earlier in 0..record {
+        soundness.sort_key(table, earlier) < soundness.sort_key(table, record)
+      }
+  }
+}
+
 // Returns a record's platform and encoding, and its subtable's format.
 spec fn record_of(table: [u8], record: Size) -> (Int, Int, Int) {
   (
@@ -123,17 +151,22 @@ pub spec fn is_smallest(table: [u8], glyphs: [u16]) -> Bool {
     subtable = opentype.subtable_of(table, record)
     if opentype.format(subtable) == 4 {
       format4.is_least_length(subtable.size, glyphs)
+    } else if opentype.is_mac_roman(table, record) {
+      mac_roman.is_smallest(subtable, glyphs)
     } else {
       opentype.is_variations(table, record) or format12.is_least_length(subtable.size, glyphs)
     }
   }
 }
 
+// This is about the Unicode subtables, and `mac_roman_agrees` has the rest.
 pub spec fn subtables_agree(table: [u8]) -> Bool {
   every first in 0..opentype.record_count(table) {
     every second in 0..opentype.record_count(table) {
       opentype.is_variations(table, first)
         or opentype.is_variations(table, second)
+        or opentype.is_mac_roman(table, first)
+        or opentype.is_mac_roman(table, second)
         or opentype.agree(opentype.subtable_of(table, first), opentype.subtable_of(table, second))
     }
   }
@@ -372,11 +405,21 @@ pub spec fn CharacterMap.is_as_assigned(
   base: u32,
   selector: u32,
 ) -> Bool {
+  @draws_as_assigned(assignments, sequences, base, selector) and @skipped_encodings().is_empty()
+}
+
+// The same, whatever is skipped.
+pub spec fn CharacterMap.draws_as_assigned(
+  self,
+  assignments: [Assignment],
+  sequences: [Sequence],
+  base: u32,
+  selector: u32,
+) -> Bool {
   glyph_map.is_right_glyph(assignments, base, @glyph(base))
     and variations.is_right_glyph(sequences, base, selector, @sequence_glyph(base, selector))
     and @disagreements().is_empty()
     and @flaws().is_empty()
-    and @skipped_encodings().is_empty()
 }
 
 // A table that was written with sequences is always read, and is just what was assigned.
@@ -396,10 +439,14 @@ pub proof fn sequences_read_back(
 
   if write_with_sequences(assignments, sequences) returns table {
     all_reads_back(table, assignments, sequences, base, selector)
+    only_mac_roman_is_skipped(table, layout_for(assignments, sequences, Options {}))
   }
 
   if write_full_range_with_sequences(assignments, sequences) returns table {
     all_reads_back(table, assignments, sequences, base, selector)
+    only_mac_roman_is_skipped(table, layout_for(assignments, sequences, Options {
+      is_full_range: true,
+    }))
   }
 }
 
@@ -443,14 +490,115 @@ pub proof fn sequences_change_nothing_else(assignments: [Assignment], sequences:
   if glyph_map.from_assignments(assignments) returns glyphs {
     if write_with_sequences(assignments, sequences) returns table {
       if write(assignments) returns plain {
-        subtables_are_kept(plain, table, glyphs, layout_for(assignments, sequences, Options {}))
+        layout = layout_for(assignments, sequences, Options {})
+        subtables_are_kept(plain, table, glyphs, Layout { ..layout, has_sequences: false }, layout)
       }
     }
 
     if write_full_range_with_sequences(assignments, sequences) returns table {
       if write_full_range(assignments) returns plain {
         layout = layout_for(assignments, sequences, Options { is_full_range: true })
-        subtables_are_kept(plain, table, glyphs, layout)
+        subtables_are_kept(plain, table, glyphs, Layout { ..layout, has_sequences: false }, layout)
+      }
+    }
+  }
+}
+
+// With any options, a table is always read, and is just what was assigned. Its Mac Roman subtable
+// is skipped, and nothing else is.
+pub proof fn options_read_back(
+  assignments: [Assignment],
+  sequences: [Sequence],
+  options: Options,
+  base: u32,
+  selector: u32,
+) {
+  claim if write_with_options(assignments, sequences, options) returns table {
+    map = CharacterMap.read(table)
+    map.draws_as_assigned(assignments, sequences, base, selector)
+      and map.skips_just_mac_roman(layout_for(assignments, sequences, options))
+  }
+
+  if write_with_options(assignments, sequences, options) returns table {
+    all_reads_back(table, assignments, sequences, base, selector)
+    only_mac_roman_is_skipped(table, layout_for(assignments, sequences, options))
+  }
+}
+
+pub spec fn CharacterMap.skips_just_mac_roman(self, layout: Layout) -> Bool {
+  @skipped_encodings().is_empty() == not layout.has_mac_roman
+    and every encoding in @skipped_encodings() { encoding == directory.mac_roman }
+}
+
+// With any options, listing a table and writing it again changes no glyph.
+pub proof fn rewriting_with_options(map: CharacterMap, options: Options, base: u32, selector: u32) {
+  claim if write_with_options(map.assignments(), map.sequences(), options) returns table {
+    CharacterMap.read(table).draws_like(map, base, selector)
+  }
+
+  if write_with_options(map.assignments(), map.sequences(), options) returns table {
+    rewritten_draws_alike(table, map.assignments(), map.sequences(), map, base, selector)
+  }
+}
+
+// Software that uses Mac Roman never shows another drawing than software that uses Unicode.
+pub proof fn mac_roman_agrees(
+  assignments: [Assignment],
+  sequences: [Sequence],
+  options: Options,
+  code: mac_roman.Code,
+) {
+  claim if write_with_options(assignments, sequences, options) returns table {
+    every mac in 0..opentype.record_count(table) {
+      every unicode in 0..opentype.record_count(table) {
+        if opentype.is_mac_roman(table, mac) and opentype.is_unicode(table, unicode) {
+          opentype.code_glyph(opentype.subtable_of(table, mac), code)
+            == opentype.glyph(opentype.subtable_of(table, unicode), mac_roman.character_of(code))
+        }
+      }
+    }
+  }
+}
+
+// Asking for Mac Roman gets no table refused, and changes no byte of the other subtables.
+pub proof fn mac_roman_changes_nothing_else(
+  assignments: [Assignment],
+  sequences: [Sequence],
+  is_full_range: Bool,
+) {
+  spec without = Options { is_full_range }
+  spec asked = Options { is_full_range, has_mac_roman: true }
+
+  claim if write_with_options(assignments, sequences, without) returns plain {
+    write_with_options(assignments, sequences, asked) returns table
+      and keeps_subtables(plain, table)
+  }
+
+  if write_with_options(assignments, sequences, without) returns plain {
+    if write_with_options(assignments, sequences, asked) returns table {
+      if glyph_map.from_assignments(assignments) returns glyphs {
+        before = layout_for(assignments, sequences, without)
+        subtables_are_kept(plain, table, glyphs, before, layout_for(assignments, sequences, asked))
+      }
+    }
+  }
+}
+
+// With any options, adding sequences changes no byte of the other subtables, Mac Roman's included.
+pub proof fn sequences_change_nothing_with_options(
+  assignments: [Assignment],
+  sequences: [Sequence],
+  options: Options,
+) {
+  claim if write_with_options(assignments, sequences, options) returns table {
+    if write_with_options(assignments, [], options) returns plain { keeps_subtables(plain, table) }
+  }
+
+  if write_with_options(assignments, sequences, options) returns table {
+    if write_with_options(assignments, [], options) returns plain {
+      if glyph_map.from_assignments(assignments) returns glyphs {
+        layout = layout_for(assignments, sequences, options)
+        subtables_are_kept(plain, table, glyphs, Layout { ..layout, has_sequences: false }, layout)
       }
     }
   }

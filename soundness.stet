@@ -176,7 +176,7 @@ pub spec fn record_has_flaw(table: [u8], record: Size, kind: FlawKind) -> Bool {
   }
 }
 
-spec fn sort_key(table: [u8], record: Size) -> Int {
+pub spec fn sort_key(table: [u8], record: Size) -> Int {
   65_536 * opentype.platform_id(table, record) + opentype.encoding_id(table, record)
 }
 

@@ -75,19 +75,8 @@ proof fn reads_back(table: [u8], assignments: [Assignment], character: u32) {
   }
 }
 
-spec fn has_written_records(table: [u8], sequences: [Sequence]) -> Bool {
-  any layout: Layout {
-    has_layout(table, layout) and layout.has_sequences == variations.have_a_drawing(sequences)
-  }
-}
-
-proof fn records_have_no_flaw(
-  table: [u8],
-  assignments: [Assignment],
-  sequences: [Sequence],
-  flaw: Flaw,
-) {
-  require is_exact(table, assignments), has_written_records(table, sequences)
+proof fn records_have_no_flaw(table: [u8], assignments: [Assignment], flaw: Flaw) {
+  require is_exact(table, assignments), has_tidy_records(table)
   claim every record in 0..opentype.record_count(table) {
     not soundness.has_flaw_at(table, record, flaw)
   }
@@ -126,12 +115,12 @@ proof fn ranges_have_no_flaw(subtable: [u8], sequences: [Sequence], glyphs: [u16
 }
 
 proof fn has_no_flaw(table: [u8], assignments: [Assignment], sequences: [Sequence]) {
-  require is_written(table, assignments, sequences), has_written_records(table, sequences)
+  require is_written(table, assignments, sequences)
   claim CharacterMap.read(table).flaws().is_empty()
 
   if CharacterMap.read(table) returns map {
     if map.flaws().first() is some(flaw) {
-      records_have_no_flaw(table, assignments, sequences, flaw)
+      records_have_no_flaw(table, assignments, flaw)
       sequences_are_exact(table, assignments, sequences, map)
       if map.variants is some(subtable) {
         prove subtable.bytes == opentype.variations_of(table)
@@ -155,8 +144,8 @@ proof fn all_reads_back(
   base: u32,
   selector: u32,
 ) {
-  require is_written(table, assignments, sequences), has_written_records(table, sequences)
-  claim CharacterMap.read(table).is_as_assigned(assignments, sequences, base, selector)
+  require is_written(table, assignments, sequences)
+  claim CharacterMap.read(table).draws_as_assigned(assignments, sequences, base, selector)
 
   reads_back(table, assignments, base)
   has_no_flaw(table, assignments, sequences)
@@ -164,13 +153,30 @@ proof fn all_reads_back(
     sequences_are_exact(table, assignments, sequences, map)
     prove map.sequence_glyph(base, selector)
       == format14.lookup(opentype.variations_of(table), map.main.glyphs, base, selector)
-    nothing_is_skipped(table, sequences, map.skipped_encodings())
   }
 }
 
-proof fn nothing_is_skipped(table: [u8], sequences: [Sequence], skipped: [Encoding]) {
-  require has_written_records(table, sequences), are_skipped(skipped, table)
-  claim skipped.is_empty()
+proof fn only_mac_roman_is_skipped(table: [u8], layout: Layout) {
+  require has_layout(table, layout), soundness.is_sound_table(table)
+  claim CharacterMap.read(table).skips_just_mac_roman(layout)
+
+  records_are_tidy(table, layout)
+  mac = one_if(layout.has_format4) + one_if(layout.has_format12) + one_if(layout.has_sequences)
+  prove every record in 0..opentype.record_count(table) {
+    is_read(table, record) == not (layout.has_mac_roman and record == mac)
+  }
+
+  prove if layout.has_mac_roman {
+    mac < opentype.record_count(table) and not is_read(table, mac)
+  }
+
+  if CharacterMap.read(table) returns map {
+    if map.skipped_encodings().first() is some(encoding) {
+      prove any record in 0..opentype.record_count(table) {
+        encoding.is_at(table, record) and not is_read(table, record)
+      }
+    }
+  }
 }
 
 proof fn rewritten_draws_alike(
@@ -181,7 +187,7 @@ proof fn rewritten_draws_alike(
   base: u32,
   selector: u32,
 ) {
-  require is_written(table, assignments, sequences), has_written_records(table, sequences)
+  require is_written(table, assignments, sequences)
   require glyph_map.is_right_glyph(assignments, base, map.glyph(base))
   require variations.is_right_glyph(sequences, base, selector, map.sequence_glyph(base, selector))
   claim CharacterMap.read(table).draws_like(map, base, selector)
@@ -197,19 +203,4 @@ proof fn main_has_every_drawing(table: [u8], map: CharacterMap, record: Size, ch
   spec drawing = opentype.glyph(opentype.subtable_of(table, record), character)
 
   claim drawing == 0 or map.glyph(character) == drawing
-}
-
-proof fn subtables_are_kept(plain: [u8], table: [u8], glyphs: glyph_map.GlyphMap, layout: Layout) {
-  require depends_only_on(plain, glyphs), depends_only_on(table, glyphs)
-  require has_layout(plain, Layout { ..layout, has_sequences: false }), has_layout(table, layout)
-  claim keeps_subtables(plain, table)
-
-  // Windows's records are the second half, and (0, 5) goes in before them.
-  count = opentype.record_count(plain)
-  prove every first in 0..count {
-    second = if layout.has_sequences and 2 * first >= count { first + 1 } else { first }
-    second < opentype.record_count(table)
-      and record_of(plain, first) == record_of(table, second)
-      and opentype.subtable_of(plain, first) == opentype.subtable_of(table, second)
-  }
 }
