@@ -123,7 +123,6 @@ proof fn has_no_flaw(table: [u8], assignments: [Assignment], sequences: [Sequenc
       records_have_no_flaw(table, assignments, flaw)
       sequences_are_exact(table, assignments, sequences, map)
       if map.variants is some(subtable) {
-        prove subtable.bytes == opentype.variations_of(table)
         ranges_have_no_flaw(
           subtable.bytes,
           sequences,
@@ -160,7 +159,6 @@ proof fn only_mac_roman_is_skipped(table: [u8], layout: Layout) {
   require has_layout(table, layout), soundness.is_sound_table(table)
   claim CharacterMap.read(table).skips_just_mac_roman(layout)
 
-  records_are_tidy(table, layout)
   mac = one_if(layout.has_format4) + one_if(layout.has_format12) + one_if(layout.has_sequences)
   prove every record in 0..opentype.record_count(table) {
     is_read(table, record) == not (layout.has_mac_roman and record == mac)
