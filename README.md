@@ -2,7 +2,8 @@
 A library for C that writes and reads a font's character map, the OpenType `cmap` table. It writes
 format 4 (sixteen-bit) and format 12 (full-range) subtables, choosing the runs and arrays that take
 the fewest bytes, and format 14 for variation sequences. It reads all three, and reports a table's
-flaws and where its subtables disagree. Your font builder keeps the outlines and the files.
+flaws and where its subtables disagree. On request, it also writes a Mac Roman subtable. Your font
+builder keeps the outlines and the files.
 
 ## Build it and try it
 ```sh
@@ -14,6 +15,9 @@ out/cmaptool list < out/table
 out/cmaptool check < out/table
 ```
 A variation sequence has a selector after its base, as in `U+845B U+E0100 11`, and may be on any line.
+
+`write` has two options, which may come in either order. `--full-range` writes format 12 in place of
+format 4. `--mac-roman` adds the subtable (1, 0), which some older Mac software and PDF tools use.
 
 `list` and `check` also take a whole .ttf or .otf file. The tool exits with 2 if it can't read or
 write the table. An offset counts from the start of the `cmap` table, and not of the file.
@@ -58,6 +62,7 @@ int main(void) {
 | `cmap_write` | A table with format 4, and also format 12 if a character above U+FFFF has a drawing. If format 4 overflows, it fails with the length that's needed |
 | `cmap_write_full_range` | A table with format 12 alone, which never overflows |
 | `cmap_write_with_sequences`, `cmap_write_full_range_with_sequences` | The same tables, with format 14 too if a sequence has a drawing. They also take a slice of `cmap_Sequence`, which has a `base`, a `selector` and a `glyph` |
+| `cmap_write_with_options` | Any of those tables, and Mac Roman on request. After the assignments and the sequences, which may be `{NULL, 0}`, it takes a pointer to a `cmap_Options`, as in `&(cmap_Options){.has_mac_roman = true}`. The other option is `is_full_range` |
 | `cmap_CharacterMap_read` | A table's Unicode subtables and sequences, or the reason and the offset of what's wrong |
 | `cmap_CharacterMap_glyph` | A character's glyph, or 0 |
 | `cmap_CharacterMap_assignments` | All the characters that have a drawing in the main subtable |
@@ -92,6 +97,11 @@ subtable of DejaVu Sans shrinks from 3,102 bytes to 1,924.
   library never writes one.
 - A builder that writes a map again with `cmap_write` or `cmap_write_full_range` leaves its sequences
   behind, and (0, 5) isn't among the skipped encodings to warn it.
+- Mac Roman is written but not read, so a check doesn't compare it, and a rebuilt one has only what
+  the assignments give. Each DejaVu font has drawings for five control codes in (1, 0) alone, and a
+  table that's written from its listing lacks those.
+- Format 0 can't hold a glyph above 255. If one of Mac Roman's characters has such a glyph, as in each
+  DejaVu font, the subtable is in format 6, even where that's larger.
 - Selectors may share a list, so a table of 20 KB can have 290 million sequences. Reading and checking
   it take a few milliseconds, but `list` takes about 40 seconds and 7 GB.
 
@@ -105,9 +115,9 @@ Writing:
 - Those subtables agree wherever their ranges overlap, have true length fields, and have their
   segments and groups in order. Format 4 has the right hints for searching, a last segment for U+FFFF
   alone, and every array inside it.
-- The table has just the records that NOTES.md lists, in order, and is no longer than those and one
-  copy of each subtable. `cmap_write` adds format 12 exactly when a character above U+FFFF has a
-  drawing.
+- The table has just the records that NOTES.md lists, in order, and then one copy of each subtable,
+  with no byte between or after them. `cmap_write` adds format 12 exactly when a character above
+  U+FFFF has a drawing.
 - No other choice of runs and arrays gives a shorter format 4 subtable, so long as each array is
   stored separately and U+FFFF has its own segment. No sorted format 12 subtable with the same glyphs
   is shorter.
@@ -120,6 +130,12 @@ Writing:
   Adding sequences changes no byte of the other subtables.
 - Sequences are refused exactly when they conflict, or have a bad selector or a base beyond Unicode.
   The error names one that does, unless the assignments are at fault too.
+- Mac Roman is written exactly when it's asked for and one of its characters has a drawing. It lies
+  after the Unicode subtables and before format 14, with a true length and language 0.
+- Each Mac Roman code looks up its character's exact glyph, or 0 if it has none, as in every Unicode
+  subtable. No subtable in format 0 or 6 with the same glyphs is shorter, and format 0 wins a tie.
+  Which character each code stands for is only tested.
+- Asking for Mac Roman changes no byte of the other subtables, and gets no table refused.
 
 Reading:
 - A table is read exactly when it's sound, whatever its size. soundness.stet says what that means,
@@ -140,7 +156,7 @@ Reading:
 
 Both:
 - Every table that's written can be read, gives each character and sequence what it was assigned, and
-  has no flaws and no disagreements.
+  has no flaws and no disagreements. Its Mac Roman subtable is skipped, and nothing else is.
 - Writing a map's assignments and sequences again, and reading that, changes no character's glyph and
   no sequence's. The only refusal on the way is format 4's overflow. For characters, that's about the
   main subtable alone: whatever only another one had isn't carried over.
@@ -157,6 +173,9 @@ what's right, and assume that memory doesn't run out. No rule is left to a check
 - That opentype.stet matches the standard. Tables worked by hand check it. If FreeType is installed,
   it also reads what the library writes, and its reading of shared arrays and of damaged tables is
   compared with ours. FreeType and HarfBuzz both look up the sequences in written and damaged tables.
+  FreeType looks up Mac Roman's codes in both formats.
+- That mac_roman.stet lists the right 256 characters, since the claims use the same list.
+- That a table without Mac Roman has the bytes that it had before that option existed.
 - That a table which passes a check shows the same drawings in other software. FreeType and HarfBuzz,
   if they're installed, read those that pass among 130,321 small tables. It doesn't hold for all
   tables: the limits above have the exception that we know of.
