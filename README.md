@@ -95,6 +95,8 @@ subtable of DejaVu Sans shrinks from 3,102 bytes to 1,924.
   record after it, and the table has no (0, 4), FreeType 2.12 starts with that subtable. If it holds
   variation sequences, no character then has a drawing. That's no flaw, so such a table passes. The
   library never writes one.
+- A table whose count of records is one too high can pass a check, with the start of a subtable taken
+  for a skipped record. HarfBuzz may then find no drawings. The library never writes one of those.
 - A builder that writes a map again with `cmap_write` or `cmap_write_full_range` leaves its sequences
   behind, and (0, 5) isn't among the skipped encodings to warn it.
 - Mac Roman is written but not read, so a check doesn't compare it, and a rebuilt one has only what
@@ -113,17 +115,17 @@ Writing:
 - In each Unicode subtable that's written, every assigned character in its range looks up its exact
   glyph, and every other gives glyph 0. No character with a drawing is outside all the ranges.
 - Those subtables agree wherever their ranges overlap, have true length fields, and have their
-  segments and groups in order. Format 4 has the right hints for searching, a last segment for U+FFFF
-  alone, and every array inside it.
+  segments and groups in order. Format 4 has the right hints for searching and a last segment for
+  U+FFFF alone, and none of its arrays runs past its end.
 - The table has just the records that NOTES.md lists, in order, and then one copy of each subtable,
   with no byte between or after them. `cmap_write` adds format 12 exactly when a character above
   U+FFFF has a drawing.
 - No other choice of runs and arrays gives a shorter format 4 subtable, so long as each array is
   stored separately and U+FFFF has its own segment. No sorted format 12 subtable with the same glyphs
   is shorter.
-- Assignments are refused only if they conflict, go beyond Unicode, or need format 4 and can't fit in
-  it by any such choice. All of those are refused. The error names a real conflict, an assigned
-  character beyond Unicode, or the exact length that's needed.
+- Assignments are refused exactly when they conflict, go beyond Unicode, or need format 4 and can't
+  fit in it by any such choice. The error names a real conflict, an assigned character beyond Unicode,
+  or the exact length that's needed.
 - Every assigned sequence looks up its exact glyph, and every other gives glyph 0. A sequence is in
   the default ranges exactly when its drawing is its base's own.
 - Format 14 is written exactly when a sequence has a drawing. It comes last, and can't overflow.
@@ -132,42 +134,43 @@ Writing:
   The error names one that does, unless the assignments are at fault too.
 - Mac Roman is written exactly when it's asked for and one of its characters has a drawing. It lies
   after the Unicode subtables and before format 14, with a true length and language 0.
-- Each Mac Roman code looks up its character's exact glyph, or 0 if it has none, as in every Unicode
-  subtable. No subtable in format 0 or 6 with the same glyphs is shorter, and format 0 wins a tie.
-  Which character each code stands for is only tested.
-- Asking for Mac Roman changes no byte of the other subtables, and gets no table refused.
+- Each Mac Roman code looks up the glyph that the Unicode subtables give its character, or 0 if they
+  give none. Which character each code stands for is only tested.
+- No subtable in format 0 or 6 with the same glyphs is shorter, and format 0 wins a tie.
+- Asking for Mac Roman changes no byte of the other subtables, and never makes a write fail.
 
-Reading:
-- A table is read exactly when it's sound, whatever its size. soundness.stet says what that means,
-  following NOTES.md.
+Reading looks inside just the Unicode subtables and (0, 5). Any other, such as Mac Roman, may be wrong
+or cut off in a table that's read and passes a check.
+- A table of any size is read, unless NOTES.md gives a reason to refuse it, and then it's always
+  refused. Those reasons aren't quite the standard's: see the limits above.
 - A lookup gives what the main subtable does, which is chosen by the order of preference in NOTES.md.
 - The list of assignments has just the characters whose lookup gives a drawing, with that drawing,
   once each and in ascending order.
 - A sequence's lookup gives what the subtable of (0, 5) does, with the main subtable's glyph for a
   default one. The list of sequences has just those whose lookup gives a drawing, with that drawing,
   once each and in order.
-- A character is reported exactly when two of the Unicode subtables disagree on it. Each entry has
-  both subtables' glyphs and their most preferred encodings. Every subtable that differs from the main
-  one is named, even if another has the same glyphs. The report is in order, with no repeats.
-- The list of flaws has every flaw that the table has and no other, once each, in order of offset and
-  then of kind. soundness.stet says what a flaw is, following NOTES.md.
+- A character is reported exactly when two of the Unicode subtables disagree on it. It has one entry
+  for each subtable that differs from the main one, with both glyphs and both subtables' most
+  preferred encodings. The report is in order.
+- The list of flaws has every flaw of the seven kinds in NOTES.md, and no other, once each, in order of
+  offset and then of kind. A table with none of those can still go wrong in other software.
 - An encoding is listed as skipped exactly when the table has a record for it, and it's neither
   Unicode's nor (0, 5).
 
 Both:
 - Every table that's written can be read, gives each character and sequence what it was assigned, and
-  has no flaws and no disagreements. Its Mac Roman subtable is skipped, and nothing else is.
-- Writing a map's assignments and sequences again, and reading that, changes no character's glyph and
-  no sequence's. The only refusal on the way is format 4's overflow. For characters, that's about the
-  main subtable alone: whatever only another one had isn't carried over.
-- If a table has no skipped encoding and no disagreement, writing its assignments again keeps every
-  drawing that any of its subtables gave a character. That cmaptool warns in the other cases is only
-  tested.
+  has no flaws and no disagreements. Reading skips its Mac Roman subtable, and nothing else.
+- If you write a map's assignments and sequences again, every character keeps the glyph that the main
+  subtable gave it, and every sequence keeps its glyph. That write fails only if format 4 overflows.
+- A character's drawing in another subtable can be lost that way only if the table has a skipped
+  encoding or a disagreement. That cmaptool warns of those is only tested.
 - No assignments, sequences or table can make the library panic. Writing, reading, listing and
   checking always end.
 
-The proofs stop at the Stet functions. They take opentype.stet and soundness.stet as the definition of
-what's right, and assume that memory doesn't run out. No rule is left to a check at run time.
+The proofs stop at the Stet functions, so your C code has to pass valid pointers and true sizes. They
+take opentype.stet for the standard, and soundness.stet for NOTES.md's refusals and flaws. They assume
+that memory doesn't run out, though listing a small table can take gigabytes, as the limits say. No
+rule is left to a check at run time.
 
 ## What's only tested
 - That opentype.stet matches the standard. Tables worked by hand check it. If FreeType is installed,
@@ -178,12 +181,12 @@ what's right, and assume that memory doesn't run out. No rule is left to a check
 - That a table without Mac Roman has the bytes that it had before that option existed.
 - That a table which passes a check shows the same drawings in other software. FreeType and HarfBuzz,
   if they're installed, read those that pass among 130,321 small tables. It doesn't hold for all
-  tables: the limits above have the exception that we know of.
+  tables: the limits above have the two exceptions that we know of.
 - That format 14 is written with the fewest ranges, and no empty or shared list, unused selector or
   spare byte, and that sequences with no drawing leave the whole table byte for byte as it was.
 - That soundness.stet and the order of preference match NOTES.md.
 - The reason and the offset that are given for a damaged table, the wording of messages, and the
-  order of the skipped encodings.
+  order and repeats of the skipped encodings.
 - The C interface, including its use from several threads, and cmaptool.
 
 Speed and memory were only measured by hand.
