@@ -51,3 +51,54 @@ is new, and the others were tried because those files name them.
 Two smaller things. If `list` refuses a font in `cmaptool list | cmaptool write`, then `write` gets no
 lines, makes an empty table and exits with 0, so a script needs `pipefail`. And the options of
 `cmap_write_with_options` can't be NULL, which crashes, though its sequences may be `{NULL, 0}`.
+
+## 2027-01-09, a second review, at 5bf08ff: no bug found
+
+### What was tried
+This looked where the first review didn't, again through the released library. The other software was
+FreeType 2.12, HarfBuzz 6.0 and Java 17.
+
+- Writing, reading and listing inside `cmap_TRY`, under 7,500 limits on memory. Each call stopped or
+  returned normally, and Valgrind found no leak or bad access under 200 such limits.
+- 4,650 tables with one planted fault, among subtables in any order and at odd offsets, some inside a
+  font. Each was refused with the right reason and offset, which covered 17 of the 18 reasons.
+- 380,000 reads of whole and cut tables beside unreadable pages, on a stack of 80 KB. Also structs with
+  junk in their padding, lookups far above U+10FFFF, and subtables that cross 2 GB and 4 GB.
+- README.md's example in C99, with sanitizers, linked statically and in a shared object, and a C++ caller.
+- The tool and the C tests from before Mac Roman, compiled again. On 2,000 inputs, today's library gave
+  the old one's bytes or refusal, and listing a table and writing it again changed no byte.
+- Lookups by Java in 406 written tables, including empty ones and the largest in format 4, and a list of
+  every character by FreeType and HarfBuzz in 1,500. The only difference was the noncharacter U+FFFF,
+  which Java's lookup and HarfBuzz's list can leave out.
+- A million sequences in six orders meant to slow a sort or a hash, 260 selectors that share two lists
+  of 557,056 entries, and seven subtables that disagree on a million characters. None took 3 s.
+- More odd lines, a closed input or output, a folder as input, and the tool given the wrong kind of its
+  own output. Each was refused with status 2, apart from `U+0x41 36`, which is read as `U+0041 36`.
+
+### For the owner to decide
+These continue the list above. Each passes a check with status 0, and shows a wrong drawing or none in
+other software. None is counted as a bug, since none has one of the seven kinds of flaw, and the library
+never writes one. README.md says that two such cases are known, and doesn't have these yet.
+
+8. **Java prefers an East Asian Windows subtable to (0, 3).** Put the subtable for `U+0041 36` under
+   (0, 3), and the one for `U+0041 99` under (3, 3), with no other record. A check prints "(3, 3) wasn't
+   compared" and "The Unicode subtables agree". FreeType and HarfBuzz give U+0041 glyph 36, and Java
+   gives 99. With (3, 2), or (3, 4) to (3, 7), Java gives 0. Should such a record be a flaw of kind 2,
+   as (3, 0) is, when there's no (3, 1) or (3, 10)?
+9. **Only the first of a font's two `cmap` tables is read, with no warning.** In DejaVu Sans, replace
+   `cmap` with two entries, the tables for `U+0041 36` and then `U+0041 99`. A check prints only "The
+   Unicode subtables agree", and `list` prints only `U+0041 36`. FreeType gives 36, and HarfBuzz 99. A
+   builder that adds its table and forgets to remove the old one makes such a font. Should the tool
+   refuse it?
+10. **HarfBuzz drops a whole table in which many selectors share a list.** Give a drawing to every other
+    character from U+4E00, 1,000 in all, and have the 153 selectors from U+E0100 share one default list
+    of them. The table has 9,755 bytes, and a check prints only "The Unicode subtables agree". FreeType
+    finds every character, and HarfBuzz none, even with no selector. With 152 selectors, or once the
+    table is listed and written again, HarfBuzz reads it. No real font is likely to share so much.
+11. **HarfBuzz drops a whole table that has 33 damaged skipped records.** Between the two records for
+    `U+0041 36`, add (1, 0) to (1, 32), all leading to the bytes 0006 01F4 at the table's end. FreeType
+    gives 36, and HarfBuzz no drawing, though it does with 32 such records. This is the gap in 3, but
+    here the Unicode drawings are lost too.
+
+One smaller thing. A file that starts as a font collection or a WOFF file does is refused with "at byte
+0: the table's version isn't 0", which reads as if a good font's table were damaged.
