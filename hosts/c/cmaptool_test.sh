@@ -60,13 +60,14 @@ done
 a_is_36="4 20 0 4 4 1 0  41 FFFF 0 41 FFFF FFE3 1 0 0"
 a_is_99="4 20 0 4 4 1 0  41 FFFF 0 41 FFFF 0022 1 0 0"
 
-# FreeType or HarfBuzz shows glyph 99 for each of these.
-for encoding in "2 1" "0 6" "3 0"; do
+rival="software may use this record's subtable in place of those that are compared"
+
+# FreeType, HarfBuzz or Java shows glyph 99 for each of these.
+for encoding in "2 1" "0 6" "3 0" "0 7" "3 3"; do
   name="(${encoding% *}, ${encoding#* })"
   words 0 2  0 3 0 14  $encoding 0 34  $a_is_36 $a_is_99 > rival
   expect 1 "$name wasn't compared
-at byte 12: software may use this record's subtable in place of those that are compared" "" \
-    check < rival
+at byte 12: $rival" "" check < rival
   expect 0 "U+0041 36" "cmaptool: $name isn't listed" list < rival
 done
 
@@ -87,10 +88,30 @@ expect 0 "(1, 0) wasn't compared
 The Unicode subtables agree" "" check < skipping
 expect 0 "U+0041 36" "cmaptool: (1, 0) isn't listed" list < skipping
 
-# FreeType starts with (0, 5) in this one, and that's no flaw.
+# In format 12, U+0041 is glyph 36. In format 14, U+0041 U+FE00 is glyph 7.
+full_range="C 0 0 1C 0 0 0 1  0 41 0 41 0 24"
+sequences="E 0 1E 0 1  FE 0 0 0 0 1500 0 100 41 7"
+
+# FreeType starts with (0, 5) in these two, and finds no drawing.
 words 0 2  0 3 0 14  0 5 0 34  $a_is_36  E 0 A 0 0 > no_sequences
-expect 0 "The Unicode subtables agree" "" check < no_sequences
+expect 1 "at byte 12: $rival" "" check < no_sequences
 expect 0 "U+0041 36" "" list < no_sequences
+
+words 0 2  0 3 0 14  0 5 0 34  $a_is_36 $sequences > no_windows
+expect 1 "at byte 12: $rival" "" check < no_windows
+expect 0 "$(printf 'U+0041 36\nU+0041 U+FE00 7')" "" list < no_windows
+./cmaptool list < no_windows | ./cmaptool write > mended
+words 0 3  0 3 0 1C  0 5 0 3C  3 1 0 1C  $a_is_36 $sequences | cmp - mended
+expect 0 "The Unicode subtables agree" "" check < mended
+
+# (0, 4) keeps software from choosing (0, 5), but it takes (3, 1) to keep it from (3, 3).
+words 0 3  0 3 0 1C  0 4 0 3C  0 5 0 58  $a_is_36 $full_range $sequences |
+  expect 0 "The Unicode subtables agree" "" check
+words 0 4  0 3 0 24  0 5 0 44  3 1 0 24  3 3 0 62  $a_is_36 $sequences $a_is_99 |
+  expect 0 "(3, 3) wasn't compared
+The Unicode subtables agree" "" check
+words 0 2  0 4 0 14  3 3 0 30  $full_range $a_is_99 | expect 1 "(3, 3) wasn't compared
+at byte 12: $rival" "" check
 
 # FreeType and HarfBuzz choose format 4 in each of these, and lose U+1F600.
 mismatched="this record's encoding doesn't suit its subtable's format"
