@@ -446,20 +446,32 @@ fn flaws_in(table: [u8]) -> List<(Int, FlawKind)> {
 }
 
 // These are in ascending order.
-table Choice  | platform_id: u16 | encoding_id: u16 | is_unicode: Bool | is_rival: Bool {
-  oldest      | 0                | 0                | true             | false
-  unicode     | 0                | 3                | true             | false
-  variations  | 0                | 5                | false            | false
-  last_resort | 0                | 6                | false            | true
-  unknown     | 0                | 65535            | false            | false
-  mac_roman   | 1                | 0                | false            | false
-  iso_ascii   | 2                | 0                | false            | true
-  iso_unknown | 2                | 9                | false            | true
-  symbol      | 3                | 0                | false            | true
-  windows     | 3                | 1                | true             | false
-  shift_jis   | 3                | 2                | false            | false
-  full_range  | 3                | 10               | true             | false
-  custom      | 4                | 6                | false            | false
+table Choice   | platform_id: u16 | encoding_id: u16 | is_unicode: Bool {
+  oldest       | 0                | 0                | true
+  unicode      | 0                | 3                | true
+  unicode_full | 0                | 4                | true
+  variations   | 0                | 5                | false
+  last_resort  | 0                | 6                | false
+  unknown      | 0                | 65535            | false
+  mac_roman    | 1                | 0                | false
+  iso_ascii    | 2                | 0                | false
+  iso_unknown  | 2                | 9                | false
+  symbol       | 3                | 0                | false
+  windows      | 3                | 1                | true
+  shift_jis    | 3                | 2                | false
+  windows_full | 3                | 10               | true
+  windows_last | 3                | 65535            | false
+  custom       | 4                | 6                | false
+}
+
+fn Choice.is_rival_among(self, choices: [Choice]) -> Bool {
+  match self {
+    :last_resort | :iso_ascii | :iso_unknown | :symbol => true
+    :variations | :unknown =>
+      not choices.any(other => other is :unicode_full | :windows | :windows_full)
+    :shift_jis | :windows_last => not choices.any(other => other is :windows | :windows_full)
+    else => false
+  }
 }
 
 // Subtables, each with the flaws that it has under a Unicode encoding.
@@ -481,9 +493,9 @@ fn flawed_subtables() -> List<(List<u8>, List<FlawKind>)> {
 
 test "a check finds the flaws that a table was built with, and no others" (
   drawn: List<Choice>,
-  picks: [u8; 13],
+  picks: [u8; 15],
 ) {
-  choices = drawn + [Choice.windows]
+  choices = drawn + [each(Choice.unicode, Choice.windows)]
   parts = flawed_subtables()
   no_sequences = hex("000e 0000000a 00000000")
   var records = List<Record>(), expected = List<(Int, FlawKind)>()
@@ -499,10 +511,10 @@ test "a check finds the flaws that a table was built with, and no others" (
       expected.push((4 + 8 * index, :unsorted_record))
     }
 
-    if choice.is_rival { expected.push((4 + 8 * index, :rival_encoding)) }
+    if choice.is_rival_among(choices) { expected.push((4 + 8 * index, :rival_encoding)) }
 
     format = parts[Int(picks[Int(choice)]) % parts.size].0.load_be16(0)
-    if choice.is_unicode and format != (if choice is :full_range { 12 } else { 4 }) {
+    if choice.is_unicode and (format == 12) != (choice is :unicode_full | :windows_full) {
       expected.push((4 + 8 * index, :mismatched_format))
     }
   }

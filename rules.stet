@@ -328,6 +328,36 @@ pub proof fn checking_is_exact(table: [u8], map: CharacterMap, character: u32) {
     }
 }
 
+// In a table that has no flaw, FreeType starts with a subtable that was compared.
+pub proof fn default_is_compared(table: [u8], map: CharacterMap, record: Size) {
+  require map.has_flaws_of(table), map.flaws().is_empty()
+  require record < opentype.record_count(table), is_freetype_default(table, record)
+
+  claim opentype.is_unicode(table, record)
+
+  every_record_passes(table, map)
+  records_ascend(table, record)
+}
+
+// FreeType takes the last record for (0, 4) or (3, 10). If there's none, it takes the last one for
+// (3, 1) or of platform 0 or 2, whatever its subtable holds.
+pub spec fn is_freetype_default(table: [u8], record: Size) -> Bool {
+  weight = freetype_weight(table, record)
+  weight > 0
+    and every earlier in 0..record { freetype_weight(table, earlier) <= weight }
+    and every later in record + 1..opentype.record_count(table) {
+      freetype_weight(table, later) < weight
+    }
+}
+
+spec fn freetype_weight(table: [u8], record: Size) -> Int {
+  match (opentype.platform_id(table, record), opentype.encoding_id(table, record)) {
+    (0, 4) | (3, 10) => 2
+    (0 | 2, _) | (3, 1) => 1
+    else => 0
+  }
+}
+
 // A table that was written is always read. Its map has just what was assigned, and no disagreement.
 pub proof fn reading_undoes_writing(assignments: [Assignment], character: u32) {
   claim if write(assignments) returns table {

@@ -163,16 +163,30 @@ pub spec fn has_flaw_at(table: [u8], record: Size, flaw: Flaw) -> Bool {
 pub spec fn record_has_flaw(table: [u8], record: Size, kind: FlawKind) -> Bool {
   match kind {
     :unsorted_record => record > 0 and sort_key(table, record) < sort_key(table, record - 1)
-    :rival_encoding => (
-      opentype.platform_id(table, record),
-      opentype.encoding_id(table, record),
-    ) is (0, 6) | (3, 0) | (2, _)
+    :rival_encoding => may_be_preferred(table, record)
     :mismatched_format => (
       opentype.platform_id(table, record),
       opentype.encoding_id(table, record),
       opentype.format(opentype.subtable_of(table, record)),
     ) is (0, 4, 4) | (3, 10, 4) | (0, 0..=3, 12) | (3, 1, 12)
     :last_array_outside | :no_last_segment | :wrong_hints | :base_without_drawing => false
+  }
+}
+
+// Whether software may use this record's subtable in place of those that are compared.
+pub spec fn may_be_preferred(table: [u8], record: Size) -> Bool {
+  platform = opentype.platform_id(table, record)
+  encoding = opentype.encoding_id(table, record)
+  has_windows = has_record(table, 3, 1) or has_record(table, 3, 10)
+  (platform, encoding) is (0, 6) | (3, 0) | (2, _)
+    or (platform == 0 and encoding >= 5 and not has_windows and not has_record(table, 0, 4))
+    or (platform == 3 and not has_windows)
+}
+
+pub spec fn has_record(table: [u8], platform: Int, encoding: Int) -> Bool {
+  any record in 0..opentype.record_count(table) {
+    opentype.platform_id(table, record) == platform
+      and opentype.encoding_id(table, record) == encoding
   }
 }
 

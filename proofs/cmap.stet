@@ -33,6 +33,27 @@ proof fn none_is_left_out(table: [u8], records: [Record], all: [Subtable], map: 
   claim map.names_every_subtable(table)
 }
 
+proof fn every_record_passes(table: [u8], map: CharacterMap) {
+  require map.has_flaws_of(table), map.flaws().is_empty()
+  claim every record in 0..opentype.record_count(table) {
+    every kind: flaws.FlawKind { not soundness.record_has_flaw(table, record, kind) }
+  } by {
+    prove not soundness.has_flaw(table, map.main.glyphs, Flaw { kind, offset: 4 + 8 * record })
+  }
+}
+
+proof fn records_ascend(table: [u8], last: Size) {
+  require every record in 0..=last {
+    not soundness.record_has_flaw(table, record, :unsorted_record)
+  }
+
+  claim every earlier in 0..last {
+    soundness.sort_key(table, earlier) <= soundness.sort_key(table, last)
+  }
+
+  if last > 0 { records_ascend(table, last - 1) }
+}
+
 // What all the writers claim of their table's characters.
 spec fn has_characters(table: [u8], assignments: [Assignment]) -> Bool {
   is_exact(table, assignments) and subtables_agree(table) and soundness.is_sound_table(table)

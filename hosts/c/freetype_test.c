@@ -347,17 +347,6 @@ static void test_mac_roman(void) {
   }
 }
 
-// FreeType starts with the variation sequences if no Unicode record follows theirs, and finds no
-// glyph there. That isn't one of our flaws (see README.md), so the record before them is compared.
-static void pass_over_variations(FT_Face face) {
-  EXPECT(face->charmap);
-  int index = FT_Get_Charmap_Index(face->charmap);
-  while (face->charmaps[index]->platform_id == 0 && face->charmaps[index]->encoding_id == 5) {
-    EXPECT(index-- > 0);
-  }
-  EXPECT(FT_Set_Charmap(face, face->charmaps[index]) == 0);
-}
-
 // Returns whether the table passes a check. If so, other software has to show what we list.
 static bool expect_failed_check_or_same_drawings(cmap_Bytes table) {
   cmap_CharacterMapOrReadError map = cmap_CharacterMap_read(table);
@@ -370,7 +359,6 @@ static bool expect_failed_check_or_same_drawings(cmap_Bytes table) {
     uint8_t *font = make_font(table, &size);
     FT_Face face;
     EXPECT(FT_New_Memory_Face(freetype, font, size, 0, &face) == 0);
-    pass_over_variations(face);
     const uint32_t characters[] = {'A', 'B', 0xFFFF, 0x1F600};
     for (int i = 0; i < 4; i++) {
       uint16_t glyph = cmap_CharacterMap_glyph(&map.ok, characters[i]);
@@ -400,7 +388,7 @@ static void test_directories(void) {
       {0, 0, GOOD},  {0, 3, GOOD},  {0, 4, FULL},  {0, 5, VARIATIONS}, {0, 6, OTHER}, {1, 0, OTHER},
       {2, 0, OTHER}, {2, 1, OTHER}, {2, 2, OTHER}, {3, 0, OTHER},      {3, 1, GOOD},  {3, 1, STRAY},
       {3, 2, OTHER}, {3, 10, FULL}, {4, 0, OTHER}, {0, 3, FULL},      {0, 4, GOOD},  {3, 1, FULL},
-      {3, 10, GOOD},
+      {3, 10, GOOD}, {0, 7, OTHER},
   };
   enum { CHOICE_COUNT = sizeof choices / sizeof *choices };
 
@@ -417,9 +405,9 @@ static void test_directories(void) {
     passed += expect_failed_check_or_same_drawings((cmap_Bytes){table, sizeof table});
   }
 
-  // Nine of the choices are harmless. They make 495 sorted directories, of which 35 have no Unicode
-  // subtable.
-  EXPECT(passed == 495 - 35);
+  // Ten of the choices can be harmless. They make 715 sorted directories, of which 70 have no Unicode
+  // subtable. In 146 more, (0, 5), (0, 7) or (3, 2) lacks a record that software would prefer to it.
+  EXPECT(passed == 715 - 70 - 146);
 }
 
 static void test_real_font(const char *path) {
