@@ -97,7 +97,10 @@ Checking:
 - A table with a flaw is still read, so that it can be listed and written again. The kinds are:
   1. A record, even a skipped one, is lower than the one just before it, by platform and then
      encoding. Equal neighbours are fine.
-  2. A record has the encoding (0, 6), (3, 0) or any of platform 2, whatever its subtable holds.
+  2. A record has one of these encodings, whatever its subtable holds and wherever the record is:
+     - (0, 6), (3, 0) or any of platform 2.
+     - (0, 5), or (0, 7) and up, if the table has no record for (0, 4), (3, 1) or (3, 10).
+     - Any of platform 3, if the table has no record for (3, 1) or (3, 10).
   3. The array of the segment for U+FFFF lies outside its subtable, even in part.
   4. There's no last segment that holds U+FFFF alone.
   5. Any of the three hints for searching is wrong. With no segments, hints aren't judged.

@@ -2,7 +2,7 @@
 
 must not panic
 
-import ./directory { Encoding, Record }
+import ./directory { Encoding, Favorites, Record }
 import ./errors { ReadError, WriteError, refuse }
 import ./flaws { Flaw }
 import ./format12
@@ -304,13 +304,14 @@ fn find_flaws(
 
   claim are_flaws_of(result, table, glyphs)
 
+  favorites = directory.favorites_in(records)
   var found = List<Flaw>()
   for index in 0..records.size {
     invariant every flaw: Flaw {
       found.has(flaw) == any record in 0..index { soundness.has_flaw_at(table, record, flaw) }
     }
 
-    found.append(flaws_at(table, records, index))
+    found.append(flaws_at(table, records, favorites, index))
   }
 
   if variants is some(subtable) { found.append(subtable.flaws(glyphs)) }
@@ -323,16 +324,17 @@ fn find_flaws(
 }
 
 // Returns the flaws of one record, and of its subtable.
-fn flaws_at(table: [u8], records: [Record], index: Size) -> List<Flaw> {
+fn flaws_at(table: [u8], records: [Record], favorites: Favorites, index: Size) -> List<Flaw> {
   proved require soundness.is_sound_table(table),
     index < records.size == opentype.record_count(table)
   proved require every at, record in records { record.is_at(table, at) }
+  proved require favorites == directory.favorites_in(records)
 
   claim every flaw: Flaw {
     result.has(flaw) == soundness.has_flaw_at(table, index, flaw)
   }
 
-  var found = directory.flaws_at(records, index)
+  var found = directory.flaws_at(records, favorites, index)
   Record { encoding, offset } = records[index]
   if not directory.unicode_encodings.has(encoding) { return found }
 

@@ -7,8 +7,9 @@ pub type FlawKind =
   // A record is lower than the one before it, by platform and then encoding. Software that searches
   // the records by halves can miss a subtable.
   | unsorted_record
-  // A record has the encoding (0, 6), (3, 0) or one of platform 2. We skip its subtable, and other
-  // software may prefer it.
+  // We don't compare a record's subtable, and other software may prefer it. That's so of (0, 6),
+  // (3, 0) and platform 2. In a table with neither (3, 1) nor (3, 10), it's also so of platform 3,
+  // and of (0, 5) and up unless there's a (0, 4).
   | rival_encoding
   // In format 4, the array of the segment for U+FFFF lies outside the subtable.
   | last_array_outside
