@@ -71,6 +71,14 @@ at byte 12: $rival" "" check < rival
   expect 0 "U+0041 36" "cmaptool: $name isn't listed" list < rival
 done
 
+# With two cmap tables in a font, FreeType uses the first, and HarfBuzz the second.
+two_cmaps="cmaptool: the font has more than one cmap table"
+for second in "$a_is_99" "$a_is_36"; do
+  words 1 0 2 0 0 0  636D 6170 0 0 0 2C 0 34  636D 6170 0 0 0 60 0 34 \
+    0 2  0 3 0 14  3 1 0 14  $a_is_36  0 2  0 3 0 14  3 1 0 14  $second > font
+  for command in check list; do expect 2 "" "$two_cmaps" $command < font; done
+done
+
 # FreeType takes the word after this subtable for the array of U+FFFF.
 words 0 1  3 1 0 C  4 20 0 4 4 1 0  41 FFFF 0 41 FFFF FFE3 1 0 2  7 > stray
 expect 1 "at byte 12: the array for U+FFFF lies outside this subtable" "" check < stray
