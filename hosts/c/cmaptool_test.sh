@@ -79,6 +79,33 @@ for second in "$a_is_99" "$a_is_36"; do
   for command in check list; do expect 2 "" "$two_cmaps" $command < font; done
 done
 
+# These are entries for a font's directory. The cmap tables are at bytes 76 and 128 of 180.
+words 636D 6170 0 0 0 4C 0 34 > cmap_36
+words 636D 6170 0 0 0 80 0 34 > cmap_99
+words 636D 6170 0 0 0 80 0 35 > cmap_cut
+words 6865 6164 0 0 0 4C 0 34 > head
+words 0 2  0 3 0 14  3 1 0 14  $a_is_36  0 2  0 3 0 14  3 1 0 14  $a_is_99 > tables
+for count in 0 1 2 3; do words 1 0 $count 0 0 0 > header$count; done
+
+# expect_only_cmap ENTRY... wants a font to be read just if exactly one of these entries is a cmap,
+# and that one is complete. The entries after them aren't in the directory's count.
+expect_only_cmap() {
+  { cat header$# "$@" cmap_36 cmap_36 cmap_36 cmap_36 | head -c 76; cat tables; } > font
+  case $(echo $(printf '%s\n' "$@" | sed -n 's/cmap_//p')) in
+    36) expect 0 "U+0041 36" "" list < font ;;
+    99) expect 0 "U+0041 99" "" list < font ;;
+    "" | cut) expect 2 "" "cmaptool: the font has no complete cmap table" list < font ;;
+    *) for command in check list; do expect 2 "" "$two_cmaps" $command < font; done ;;
+  esac
+}
+
+entries="cmap_36 cmap_99 cmap_cut head"
+for first in "" $entries; do
+  for second in "" $entries; do
+    for third in "" $entries; do expect_only_cmap $first $second $third; done
+  done
+done
+
 # FreeType takes the word after this subtable for the array of U+FFFF.
 words 0 1  3 1 0 C  4 20 0 4 4 1 0  41 FFFF 0 41 FFFF FFE3 1 0 2  7 > stray
 expect 1 "at byte 12: the array for U+FFFF lies outside this subtable" "" check < stray
