@@ -80,6 +80,10 @@ Reading:
 - If the array of a segment for U+FFFF alone runs past the subtable's end, that's only a flaw, and
   U+FFFF then has no glyph.
 
+Reading a font, in the tool:
+- `check` and `list` refuse a font whose directory has more than one entry for `cmap`, even if the
+  tables are alike or incomplete. An entry that the file's end cuts short doesn't count.
+
 Reading sequences:
 - (0, 5) is read, but doesn't count as a Unicode subtable. Sequences are never disagreements.
 - A default sequence has the drawing that the main subtable gives its base. A sequence that the table

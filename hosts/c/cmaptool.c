@@ -182,7 +182,9 @@ static int check(const cmap_CharacterMap *map) {
 
 static int read_table(cmap_Bytes file, int (*command)(const cmap_CharacterMap *)) {
   cmap_Bytes table = file;
-  if (is_font(file) && !find_cmap(file, &table)) die("the font has no complete cmap table");
+  CmapSearch search = is_font(file) ? find_cmap(file, &table) : CMAP_FOUND;
+  if (search == CMAP_MISSING) die("the font has no complete cmap table");
+  if (search == CMAP_REPEATED) die("the font has more than one cmap table");
 
   cmap_CharacterMapOrReadError map = cmap_CharacterMap_read(table);
   if (map.kind != cmap_CharacterMapOrReadError_ok) return report(cmap_ReadError_message(&map.failed));

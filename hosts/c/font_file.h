@@ -15,19 +15,25 @@ static inline bool is_font(cmap_Bytes file) {
                              memcmp(file.data, "true", 4) == 0);
 }
 
-// The file has to be one that is_font accepts.
-static inline bool find_cmap(cmap_Bytes font, cmap_Bytes *table) {
+typedef enum { CMAP_FOUND, CMAP_MISSING, CMAP_REPEATED } CmapSearch;
+
+// The file has to be one that is_font accepts. Software differs on which of two tables it uses, so
+// neither is returned.
+static inline CmapSearch find_cmap(cmap_Bytes font, cmap_Bytes *table) {
+  const uint8_t *found = NULL;
   size_t table_count = load_be32(font.data + 4) >> 16;
   for (size_t i = 0; i < table_count && 12 + 16 * (i + 1) <= font.size; i++) {
     const uint8_t *record = font.data + 12 + 16 * i;
     if (memcmp(record, "cmap", 4) != 0) continue;
-
-    size_t offset = load_be32(record + 8), size = load_be32(record + 12);
-    if (offset > font.size || size > font.size - offset) return false;
-    *table = (cmap_Bytes){font.data + offset, size};
-    return true;
+    if (found) return CMAP_REPEATED;
+    found = record;
   }
-  return false;
+  if (!found) return CMAP_MISSING;
+
+  size_t offset = load_be32(found + 8), size = load_be32(found + 12);
+  if (offset > font.size || size > font.size - offset) return CMAP_MISSING;
+  *table = (cmap_Bytes){font.data + offset, size};
+  return CMAP_FOUND;
 }
 
 #endif

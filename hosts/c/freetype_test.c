@@ -414,7 +414,7 @@ static void test_real_font(const char *path) {
   FT_Face face;
   EXPECT(FT_New_Face(freetype, path, 0, &face) == 0);
   cmap_Bytes font = {face->stream->base, face->stream->size}, table;
-  EXPECT(font.data && is_font(font) && find_cmap(font, &table));
+  EXPECT(font.data && is_font(font) && find_cmap(font, &table) == CMAP_FOUND);
   expect_same_reading(face, table);
   test_writing();
   FT_Done_Face(face);
