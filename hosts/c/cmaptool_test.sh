@@ -294,8 +294,35 @@ expect_words_at 66  6 10 0 41 3  24 0 26
 expect 0 "(1, 0) wasn't compared
 The Unicode subtables agree" "" check < table
 expect 0 "$(cat lines)" "cmaptool: (1, 0) isn't listed" list < table
+
+# If it's cut off, that's a flaw. A wrong glyph in it isn't.
+past_end="this record's subtable runs past the table's end"
+for size in $(seq 66 81); do
+  head -c $size table > cut
+  expect 1 "(1, 0) wasn't compared
+at byte 12: $past_end" "" check < cut
+  expect 0 "$(cat lines)" "cmaptool: (1, 0) isn't listed" list < cut
+done
+head -c 65 table | expect 2 "" "cmaptool: at byte 28: the table or subtable is cut short" check
+{ head -c 76 table; words 63; tail -c 4 table; } | expect 0 "(1, 0) wasn't compared
+The Unicode subtables agree" "" check
+
 ./cmaptool write < lines > table
 expect_table 58  0 2
+
+# HarfBuzz drops a whole table in which 33 subtables are cut off.
+{
+  words 0 23  0 3 0 11C
+  for n in $(seq 0 32); do words 1 $(printf %X $n) 0 13C; done
+  words 3 1 0 11C  $a_is_36  6 1F4
+} > table
+expect_table 320
+expect 1 "$(seq 0 32 | sed "s/.*/(1, &) wasn't compared/")
+$(seq 12 8 268 | sed "s/.*/at byte &: $past_end/")" "" check < table
+
+# In an unknown format, there's no length to judge.
+words 0 3  0 3 0 1C  1 0 0 3C  3 1 0 1C  $a_is_36  63 1F4 | expect 0 "(1, 0) wasn't compared
+The Unicode subtables agree" "" check
 
 printf 'U+00C4 98\nU+00C5 99\nU+0082 7\nU+0416 8\n' | ./cmaptool write --mac-roman > table
 expect_table 90  0 3  0 3 0 1C  1 0 0 4C
