@@ -537,6 +537,67 @@ test "format 12 suits just (0, 4) and (3, 10), and format 4 the other Unicode en
   expect flaws_in(table_of([(unicode, unsuited)])) == [(4, :mismatched_format)]
 }
 
+test "a skipped subtable is a flaw unless its format, its length field and its length all fit" {
+  windows = (encoding(3, 1), format4.write([1]))
+  for format in List.filled_by(17, number => number) + [0x104, 0xFFFF] {
+    (field_at, field_size) = match format {
+      0 | 2 | 4 | 6 => (2, 2)
+      8 | 10 | 12 | 13 => (4, 4)
+      14 => (2, 4)
+      else => (2, 0)
+    }
+
+    for length in [u32(0), 3, 9, 12, 13, 0x100, 0x1_0000, 0xFFFF_FFFF] {
+      if length > 0xFFFF and field_size < 4 { continue }
+
+      var subtable = hex("{format.hex(4)} ffff ffff ffff ffff ffff")
+      for at in 0..field_size {
+        subtable[field_at + at] = length.be_bytes()[4 - field_size + at]
+      }
+
+      for size in 0..=subtable.size {
+        fits = field_at + field_size <= size and (field_size == 0 or length <= size)
+        found = flaws_in(table_of([windows, (encoding(4, 0), copy subtable[..size])]))
+        expect found == if fits { [] } else { [(12, :subtable_past_end)] }
+      }
+    }
+  }
+}
+
+test "each record that leads beyond the table has a flaw, even a repeated one" {
+  mac = Record { encoding: encoding(1, 0), offset: each<u32>(59, 60, 61, 0x8000_0000, 0xFFFF_FFFF) }
+  table = directory.write([mac, mac, Record { encoding: encoding(3, 1), offset: 28 }])
+  expect flaws_in(table + format4.write([1])) == [(4, :subtable_past_end), (12, :subtable_past_end)]
+}
+
+fn passes_a_check(table: [u8]) -> Bool {
+  map = CharacterMap.read(table) catch _ { return false }
+  map.flaws().is_empty() and map.disagreements().is_empty()
+}
+
+// Between them, these have each choice of subtables, and Mac Roman in both formats.
+fn written_tables() -> List<List<u8>> {
+  var tables = List<List<u8>>()
+  for other in [assign(0x43, 38), assign(0x2C7, 3), assign(0x1_F600, 900)] {
+    for sequences in [List<Sequence>(), [sequence(0x41, 0xFE00, 7)]] {
+      for is_full_range in [false, true] {
+        for has_mac_roman in [false, true] {
+          options = Options { is_full_range, has_mac_roman }
+          tables.push(write_with_options([assign(0x41, 36), other], sequences, options))
+        }
+      }
+    }
+  }
+
+  tables
+}
+
+test "a written table doesn't pass a check if it's cut short anywhere" {
+  for table in written_tables() {
+    for size in 0..=table.size { expect passes_a_check(table[..size]) == (size == table.size) }
+  }
+}
+
 test "flaws are in order even if a subtable lies among the records" {
   // The second and third records are also a format 4 subtable with no segments.
   table = hex(

@@ -23,6 +23,9 @@ pub type FlawKind =
   // In format 14, a default range holds a base that has no drawing, as happens when characters are
   // cut from a font.
   | base_without_drawing
+  // A skipped record's subtable has a format field, a length field or a stated length that runs
+  // past the table's end. Software drops that subtable, and may drop the whole table.
+  | subtable_past_end
 
 // The offset is of the record, the subtable or the range, in bytes from the start of the table.
 pub data Flaw { kind: FlawKind, offset: Int }
@@ -43,4 +46,5 @@ table describe(kind: FlawKind) -> Str {
   :wrong_hints          => "this subtable's hints for searching are wrong"
   :mismatched_format    => "this record's encoding doesn't suit its subtable's format"
   :base_without_drawing => "this default range holds a base that has no drawing"
+  :subtable_past_end    => "this record's subtable runs past the table's end"
 }

@@ -346,7 +346,7 @@ pub fn subtable_at(table: [u8], offset: Size) -> [u8] {
 // Returns the length field of the subtable at `offset`.
 pub fn length_at(bytes: [u8], offset: Size) -> Int {
   match u16_at(bytes, offset) {
-    0 | 4 | 6 => u16_at(bytes, offset + 2)
+    0 | 2 | 4 | 6 => u16_at(bytes, offset + 2)
     14 => u32_at(bytes, offset + 2)
     else => u32_at(bytes, offset + 4)
   }

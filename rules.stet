@@ -328,6 +328,17 @@ pub proof fn checking_is_exact(table: [u8], map: CharacterMap, character: u32) {
     }
 }
 
+// In a table that has no flaw, no subtable is cut off, whether it's read or skipped.
+pub proof fn subtables_are_in_place(table: [u8], map: CharacterMap, record: Size) {
+  require soundness.is_sound_table(table), map.has_flaws_of(table), map.flaws().is_empty()
+  require record < opentype.record_count(table)
+
+  claim soundness.subtable_fits(table, opentype.offset_of(table, record))
+
+  every_record_passes(table, map)
+  prove not soundness.record_has_flaw(table, record, :subtable_past_end)
+}
+
 // In a table that has no flaw, FreeType starts with a subtable that was compared.
 pub proof fn default_is_compared(table: [u8], map: CharacterMap, record: Size) {
   require map.has_flaws_of(table), map.flaws().is_empty()

@@ -169,6 +169,9 @@ pub spec fn record_has_flaw(table: [u8], record: Size, kind: FlawKind) -> Bool {
       opentype.encoding_id(table, record),
       opentype.format(opentype.subtable_of(table, record)),
     ) is (0, 4, 4) | (3, 10, 4) | (0, 0..=3, 12) | (3, 1, 12)
+    :subtable_past_end => not opentype.is_unicode(table, record)
+      and not opentype.is_variations(table, record)
+      and not subtable_fits(table, opentype.offset_of(table, record))
     :last_array_outside | :no_last_segment | :wrong_hints | :base_without_drawing => false
   }
 }
@@ -190,6 +193,17 @@ pub spec fn has_record(table: [u8], platform: Int, encoding: Int) -> Bool {
   }
 }
 
+// Whether a subtable's format field, length field and stated length all end inside the table.
+pub spec fn subtable_fits(table: [u8], offset: Size) -> Bool {
+  length = opentype.length_at(table, offset)
+  offset + 2 <= table.size and match opentype.u16_at(table, offset) {
+    0 | 2 | 4 | 6 => offset + max(4, length) <= table.size
+    8 | 10 | 12 | 13 => offset + max(8, length) <= table.size
+    14 => offset + max(6, length) <= table.size
+    else => true
+  }
+}
+
 pub spec fn sort_key(table: [u8], record: Size) -> Int {
   65_536 * opentype.platform_id(table, record) + opentype.encoding_id(table, record)
 }
@@ -198,6 +212,7 @@ pub spec fn subtable_has_flaw(subtable: [u8], kind: FlawKind) -> Bool {
   count = opentype.segment_count(subtable)
   opentype.format(subtable) == 4 and match kind {
     :unsorted_record | :rival_encoding | :mismatched_format | :base_without_drawing => false
+    :subtable_past_end => false
     // In a sound subtable, that can only be the segment for U+FFFF.
     :last_array_outside => any segment in 0..count {
       not opentype.is_run_or_whole_array(subtable, segment)

@@ -75,6 +75,7 @@ static void test_old_numbers(void) {
   EXPECT(cmap_WriteError_overflow == 2);
   EXPECT(cmap_Reason_array_inside_lists == 10);
   EXPECT(cmap_FlawKind_wrong_hints == 4);
+  EXPECT(cmap_FlawKind_base_without_drawing == 6);
 }
 
 static void test_overflow(void) {
