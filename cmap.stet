@@ -336,6 +336,10 @@ fn flaws_at(table: [u8], records: [Record], favorites: Favorites, index: Size) -
 
   var found = directory.flaws_at(records, favorites, index)
   Record { encoding, offset } = records[index]
+  if encoding.is_skipped() and subtables.is_cut_off(table, offset) {
+    found.push(Flaw { kind: :subtable_past_end, offset: directory.size(index) })
+  }
+
   if not directory.unicode_encodings.has(encoding) { return found }
 
   is_sixteen_bit = table.be16(offset) == 4

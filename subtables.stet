@@ -162,6 +162,19 @@ fn read_one(table: [u8], record: Record) -> Subtable fails ReadError {
   }
 }
 
+// Whether the table ends before the subtable at `offset` does. In a format that we don't know, only
+// the format field has to fit.
+pub fn is_cut_off(table: [u8], offset: Size) -> Bool {
+  length: Int = match table.be16(offset) else return true {
+    0 | 2 | 4 | 6 => table.be16(offset + 2) else return true
+    8 | 10 | 12 | 13 => table.be32(offset + 4) else return true
+    14 => table.be32(offset + 2) else return true
+    else => return false
+  }
+
+  offset + length > table.size
+}
+
 // Returns the characters to which two subtables give different glyphs, in ascending order. One that
 // either format can't express isn't compared.
 pub fn differences(a: Subtable, b: Subtable) -> List<u32> {
