@@ -169,6 +169,27 @@ cmaptool: (0, 7) isn't listed
 cmaptool: (1, 0) isn't listed
 $disagree" list
 
+# with_count COUNT prints the file `table` with another count of records.
+with_count() { words 0 "$1"; tail -c +5 table; }
+
+# With one record too many, a subtable's start is taken for the last, and HarfBuzz finds no drawing.
+too_early="this record's subtable starts before the records end"
+echo 'U+0041 36' | ./cmaptool write > table
+with_count 3 | expect 1 "(4, 32) wasn't compared
+at byte 4: $too_early
+at byte 12: $too_early
+at byte 20: $too_early" "" check
+with_count 3 | expect 0 "U+0041 36" "cmaptool: (4, 32) isn't listed" list
+with_count 3 | ./cmaptool list 2> warnings | ./cmaptool write | cmp - table
+
+# This has DejaVu Sans's five records. As there, the sixth leads beyond the records.
+{ printf 'U+%X 5\n' 65 $(seq 4096 256 11520); echo 'U+1F600 900'; } |
+  ./cmaptool write --mac-roman > table
+with_count 6 | expect 1 "(1, 0) wasn't compared
+(4, 272) wasn't compared
+at byte 4: $too_early
+at byte 28: $too_early" "" check
+
 # Each of these subtables has a file of the drawings that it gives.
 echo 'U+0041 36' | tee drawings1 > drawings4
 echo 'U+0041 99' > drawings2
