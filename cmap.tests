@@ -598,6 +598,31 @@ test "a written table doesn't pass a check if it's cut short anywhere" {
   }
 }
 
+test "a written table doesn't pass a check if its count of records is too high" {
+  for table in written_tables() {
+    for count in table[3]..=255 {
+      expect passes_a_check(table[..3] + [count] + table[4..]) == (count == table[3])
+    }
+  }
+}
+
+test "a subtable may start where the records end, and no sooner" {
+  windows = Record { encoding: encoding(3, 1), offset: 28 }
+  for offset in 0..=28 {
+    custom = Record { encoding: encoding(4, 0), offset: u32(offset) }
+    found = flaws_in(directory.write([windows, custom, custom]) + format4.write([1]))
+    expect found.filter(flaw => flaw.1 is :subtable_inside_records).map(flaw => flaw.0)
+      == if offset < 28 { [12, 20] } else { [] }
+  }
+}
+
+test "the subtable of (0, 5) may not start among the records either" {
+  // The last record is also the start of a format 14 subtable with no selectors.
+  table = hex("0000 0003  0000 0005 00000014  0003 0001 0000001e  000e 0000 000a0000  0000")
+  expect flaws_in(table + format4.write([1]))
+    == [(4, :subtable_inside_records), (20, :subtable_past_end)]
+}
+
 test "flaws are in order even if a subtable lies among the records" {
   // The second and third records are also a format 4 subtable with no segments.
   table = hex(
@@ -606,11 +631,16 @@ test "flaws are in order even if a subtable lies among the records" {
   )
 
   expect flaws_in(table) == [
+    (4, :subtable_inside_records),
     (12, :unsorted_record),
     (12, :no_last_segment),
+    (12, :subtable_inside_records),
+    (20, :subtable_inside_records),
     (28, :unsorted_record),
+    (28, :subtable_inside_records),
     (36, :unsorted_record),
     (36, :rival_encoding),
+    (36, :subtable_inside_records),
   ]
 }
 

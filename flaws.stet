@@ -26,6 +26,8 @@ pub type FlawKind =
   // A skipped record's subtable has a format field, a length field or a stated length that runs
   // past the table's end. Software drops that subtable, and may drop the whole table.
   | subtable_past_end
+  // A record's subtable starts before the records end, as happens when their count is too high.
+  | subtable_inside_records
 
 // The offset is of the record, the subtable or the range, in bytes from the start of the table.
 pub data Flaw { kind: FlawKind, offset: Int }
@@ -39,12 +41,13 @@ pub spec fn Flaw.comes_before(self, next: Flaw) -> Bool {
 export fn Flaw.message(self) -> Text { "at byte {@offset}: {describe(@kind)}" }
 
 table describe(kind: FlawKind) -> Str {
-  :unsorted_record      => "this record's encoding is lower than the one before it"
-  :rival_encoding       => "software may use this record's subtable in place of those that are compared"
-  :last_array_outside   => "the array for U+FFFF lies outside this subtable"
-  :no_last_segment      => "this subtable has no last segment for U+FFFF alone"
-  :wrong_hints          => "this subtable's hints for searching are wrong"
-  :mismatched_format    => "this record's encoding doesn't suit its subtable's format"
-  :base_without_drawing => "this default range holds a base that has no drawing"
-  :subtable_past_end    => "this record's subtable runs past the table's end"
+  :unsorted_record         => "this record's encoding is lower than the one before it"
+  :rival_encoding          => "software may use this record's subtable in place of those that are compared"
+  :last_array_outside      => "the array for U+FFFF lies outside this subtable"
+  :no_last_segment         => "this subtable has no last segment for U+FFFF alone"
+  :wrong_hints             => "this subtable's hints for searching are wrong"
+  :mismatched_format       => "this record's encoding doesn't suit its subtable's format"
+  :base_without_drawing    => "this default range holds a base that has no drawing"
+  :subtable_past_end       => "this record's subtable runs past the table's end"
+  :subtable_inside_records => "this record's subtable starts before the records end"
 }

@@ -328,15 +328,22 @@ pub proof fn checking_is_exact(table: [u8], map: CharacterMap, character: u32) {
     }
 }
 
-// In a table that has no flaw, no subtable is cut off, whether it's read or skipped.
+// In a table that has no flaw, every subtable lies between the records' end and the table's,
+// whether it's read or skipped.
 pub proof fn subtables_are_in_place(table: [u8], map: CharacterMap, record: Size) {
   require soundness.is_sound_table(table), map.has_flaws_of(table), map.flaws().is_empty()
   require record < opentype.record_count(table)
 
-  claim soundness.subtable_fits(table, opentype.offset_of(table, record))
+  claim is_in_place(table, record)
 
   every_record_passes(table, map)
+  prove not soundness.record_has_flaw(table, record, :subtable_inside_records)
   prove not soundness.record_has_flaw(table, record, :subtable_past_end)
+}
+
+pub spec fn is_in_place(table: [u8], record: Size) -> Bool {
+  offset = opentype.offset_of(table, record)
+  offset >= 4 + 8 * opentype.record_count(table) and soundness.subtable_fits(table, offset)
 }
 
 // In a table that has no flaw, FreeType starts with a subtable that was compared.

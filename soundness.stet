@@ -172,6 +172,8 @@ pub spec fn record_has_flaw(table: [u8], record: Size, kind: FlawKind) -> Bool {
     :subtable_past_end => not opentype.is_unicode(table, record)
       and not opentype.is_variations(table, record)
       and not subtable_fits(table, opentype.offset_of(table, record))
+    :subtable_inside_records =>
+      opentype.offset_of(table, record) < 4 + 8 * opentype.record_count(table)
     :last_array_outside | :no_last_segment | :wrong_hints | :base_without_drawing => false
   }
 }
@@ -212,7 +214,7 @@ pub spec fn subtable_has_flaw(subtable: [u8], kind: FlawKind) -> Bool {
   count = opentype.segment_count(subtable)
   opentype.format(subtable) == 4 and match kind {
     :unsorted_record | :rival_encoding | :mismatched_format | :base_without_drawing => false
-    :subtable_past_end => false
+    :subtable_past_end | :subtable_inside_records => false
     // In a sound subtable, that can only be the segment for U+FFFF.
     :last_array_outside => any segment in 0..count {
       not opentype.is_run_or_whole_array(subtable, segment)

@@ -129,22 +129,26 @@ static void test_longest_report(void) {
   cmap_drop_CharacterMap(&map.ok);
 }
 
-// Every record is ISO's and out of order, but for the first, whose subtable has no segments.
+// Every record is ISO's and out of order, but for the first, whose subtable has no segments. The rest
+// lead to the 14 of (2, 14), and the offset after that is taken for a length that's too long.
 static void test_most_flaws(void) {
   enum { RECORD_COUNT = 0xFFFF, SUBTABLE_AT = 4 + 8 * RECORD_COUNT };
+  enum { FOURTEEN_AT = 6 + 8 * (0x10000 - 14) };
   static uint8_t table[SUBTABLE_AT + 16];
   uint8_t *at = put_be32(put_be32(put_be32(table, RECORD_COUNT), 0x30001), SUBTABLE_AT);
-  for (int i = 1; i < RECORD_COUNT; i++) at = put_be32(put_be32(at, 0x30000 - i), 0);
+  for (int i = 1; i < RECORD_COUNT; i++) at = put_be32(put_be32(at, 0x30000 - i), FOURTEEN_AT);
   put_be32(at, 4 << 16 | 16);
 
   cmap_CharacterMapOrReadError map = cmap_CharacterMap_read((cmap_Bytes){table, sizeof table});
   EXPECT(map.kind == cmap_CharacterMapOrReadError_ok);
   cmap_FlawSlice flaws = cmap_CharacterMap_flaws(&map.ok);
-  EXPECT(flaws.size == 2 * (RECORD_COUNT - 1) + 1);
+  EXPECT(flaws.size == 4 * (RECORD_COUNT - 1) + 1);
   const cmap_Flaw *flaw = flaws.data;
-  for (int offset = 12; offset < SUBTABLE_AT; offset += 8, flaw += 2) {
+  for (int offset = 12; offset < SUBTABLE_AT; offset += 8, flaw += 4) {
     EXPECT(flaw[0].kind == cmap_FlawKind_unsorted_record && flaw[0].offset == offset);
     EXPECT(flaw[1].kind == cmap_FlawKind_rival_encoding && flaw[1].offset == offset);
+    EXPECT(flaw[2].kind == cmap_FlawKind_subtable_past_end && flaw[2].offset == offset);
+    EXPECT(flaw[3].kind == cmap_FlawKind_subtable_inside_records && flaw[3].offset == offset);
   }
   EXPECT(flaw->kind == cmap_FlawKind_no_last_segment && flaw->offset == SUBTABLE_AT);
   cmap_drop_CharacterMap(&map.ok);
