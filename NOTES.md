@@ -63,7 +63,7 @@ Reading:
 - The common subtables are formats 4 (sixteen-bit) and 12 (full-range).
 - The Unicode encodings are, in order of preference, (3, 10), (0, 4), (3, 1), and (0, 3) down to
   (0, 0). Any other but (0, 5), including Windows Symbol, is skipped. Its subtable's extent is
-  checked (kind 8), and nothing else in it is judged or compared.
+  checked (kinds 8 and 9), and nothing else in it is judged or compared.
 - The main subtable, which answers lookups, is the most preferred one in format 12, or else the most
   preferred one. Each other subtable is compared with it.
 - A subtable's range is all that its format can express. So a character up to U+FFFF that only one
@@ -114,7 +114,9 @@ Checking:
      the table's end. The length is in bytes 2 and 3 for formats 0, 2, 4 and 6, in bytes 4 to 7 for
      formats 8, 10, 12 and 13, and in bytes 2 to 5 for format 14. In any other format, only the format
      field has to fit.
-- Kinds 1, 2, 6 and 8 have the record's offset, and are given for each record, even a repeated one.
+  9. A record, even a skipped one, has an offset that's less than 4 plus 8 for each record.
+- Kinds 1, 2, 6, 8 and 9 have the record's offset, and are given for each record, even a repeated one.
+  One record may have several.
 - Kinds 3 to 5 apply to every Unicode subtable in format 4, and have its offset. Each is given once
   for a subtable, however many encodings share it.
 - Kind 7 has the range's offset, and is given once for the range, however many selectors share it.

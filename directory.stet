@@ -122,6 +122,10 @@ pub fn flaws_at(records: [Record], favorites: Favorites, index: Size) -> List<Fl
   }
 
   if encoding.is_rival(favorites) { found.push(Flaw { kind: :rival_encoding, offset }) }
+  if records[index].offset < size(records.size) {
+    found.push(Flaw { kind: :subtable_inside_records, offset })
+  }
+
   found
 }
 
