@@ -238,6 +238,12 @@ for line in 'U+41 65536' 'U+100000041 1' 'U+41 -1' 'U+41' 'U+41 1 2' 'A 1' 'U+41
     expect 2 "" "cmaptool: line 2 isn't a character and a glyph from 0 to 65535" write
 done
 
+bad_line="isn't a character and a glyph from 0 to 65535"
+for line in 'U+0x41 3' 'U+0X41 3'; do echo "$line" | expect 2 "" "cmaptool: line 1 $bad_line" write; done
+printf 'U+0041 36\nU+0041 U+0xFE00 7\n' | expect 2 "" "cmaptool: line 2 $bad_line" write
+for line in 'U+41 36' 'U+000000041 36'; do echo "$line" | ./cmaptool write | expect 0 "U+0041 36" "" list; done
+echo 'U+00e9 5' | ./cmaptool write | expect 0 "U+00E9 5" "" list
+
 # expect_table SIZE WORD... checks the size of the file `table`, and the words that it starts with.
 expect_table() {
   [ "$(wc -c < table)" -eq "$1" ] || { echo "wanted $1 bytes, and got $(wc -c < table)"; exit 1; }
