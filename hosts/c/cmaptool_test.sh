@@ -244,6 +244,22 @@ printf 'U+0041 36\nU+0041 U+0xFE00 7\n' | expect 2 "" "cmaptool: line 2 $bad_lin
 for line in 'U+41 36' 'U+000000041 36'; do echo "$line" | ./cmaptool write | expect 0 "U+0041 36" "" list; done
 echo 'U+00e9 5' | ./cmaptool write | expect 0 "U+00E9 5" "" list
 
+# This puts each printable character at each place in two good lines. A line has to be refused as a
+# bad one exactly when it no longer has the right form. No number grows too large for its field.
+awk 'BEGIN {
+  split("U+041 03,U+041 U+0FE00 07", good, ",")
+  for (n in good) for (at = 0; at <= length(good[n]); at++) for (code = 32; code < 127; code++) {
+    printf "%s%c%s\n", substr(good[n], 1, at), code, substr(good[n], at + 1)
+  }
+}' > mistyped
+while IFS= read -r line; do
+  printf '%s\n' "$line" | ./cmaptool write > table 2> errors || {
+    read -r error < errors
+    [ "$error" != "cmaptool: line 1 $bad_line" ] || printf '%s\n' "$line"
+  }
+done < mistyped > refused
+grep -Ev '^ *(U\+[0-9A-Fa-f]+ +){1,2}[0-9]+ *$' mistyped | diff - refused
+
 # expect_table SIZE WORD... checks the size of the file `table`, and the words that it starts with.
 expect_table() {
   [ "$(wc -c < table)" -eq "$1" ] || { echo "wanted $1 bytes, and got $(wc -c < table)"; exit 1; }
