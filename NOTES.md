@@ -37,6 +37,8 @@ Writing:
 - With no assignments, the table is valid and maps nothing.
 - If format 4 overflows, the writer doesn't fall back to format 12 alone. The caller may ask for that.
 - Segments never share an array, even if that would make a subtable fit.
+- In the tool's lines, a character, base or selector is `U+` and then hexadecimal digits alone, in
+  either case and with any number of leading zeros.
 
 Writing sequences:
 - The selectors are U+180B to U+180D, U+180F, U+FE00 to U+FE0F and U+E0100 to U+E01EF. Any other is

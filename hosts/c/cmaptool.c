@@ -53,13 +53,18 @@ typedef struct {
 // Parses the code point at *cursor, and moves past it and the blanks that have to follow it.
 static bool parse_code_point(char **cursor, uint32_t *code_point) {
   char *at = *cursor;
-  if (strncmp(at, "U+", 2) != 0 || strspn(at + 2, "0123456789ABCDEFabcdef") == 0) return false;
-  unsigned long long number = strtoull(at + 2, &at, 16);
-  size_t blanks = strspn(at, " \t");
-  if (blanks == 0 || number > UINT32_MAX) return false;
+  if (strncmp(at, "U+", 2) != 0) return false;
+  at += 2;
+
+  // The digits are counted here, since strtoull would also take a 0x before them.
+  size_t digits = strspn(at, "0123456789ABCDEFabcdef");
+  size_t blanks = strspn(at + digits, " \t");
+  if (digits == 0 || blanks == 0) return false;
+  unsigned long long number = strtoull(at, NULL, 16);
+  if (number > UINT32_MAX) return false;
 
   *code_point = (uint32_t)number;
-  *cursor = at + blanks;
+  *cursor = at + digits + blanks;
   return true;
 }
 
