@@ -121,7 +121,8 @@ spec fn is_record(table: [u8], record: Size, kind: (Int, Int, Int), offset: Int)
   record_of(table, record) == kind and opentype.offset_of(table, record) == offset
 }
 
-// Whether each record is of a kind that we write, and is higher than all those before it.
+// Whether each record is of a kind that we write, leads beyond the records, and is higher than all
+// those before it.
 spec fn has_tidy_records(table: [u8]) -> Bool {
   every record in 0..opentype.record_count(table) {
     record_of(table, record) is (0, 3, 4)
@@ -130,6 +131,7 @@ spec fn has_tidy_records(table: [u8]) -> Bool {
         | (1, 0, 0 | 6)
         | (3, 1, 4)
         | (3, 10, 12)
+      and opentype.offset_of(table, record) >= 4 + 8 * opentype.record_count(table)
       and every earlier in 0..record {
         soundness.sort_key(table, earlier) < soundness.sort_key(table, record)
       }
@@ -605,6 +607,10 @@ pub proof fn mac_roman_agrees(
         }
       }
     }
+  }
+
+  if write_with_options(assignments, sequences, options) returns table {
+    exact_mac_roman_agrees(table, assignments, code)
   }
 }
 

@@ -95,6 +95,18 @@ proof fn exact_subtables_agree(table: [u8], assignments: [Assignment]) {
   claim subtables_agree(table)
 }
 
+proof fn exact_mac_roman_agrees(table: [u8], assignments: [Assignment], code: mac_roman.Code) {
+  require is_exact(table, assignments)
+  claim every mac in 0..opentype.record_count(table) {
+    every unicode in 0..opentype.record_count(table) {
+      if opentype.is_mac_roman(table, mac) and opentype.is_unicode(table, unicode) {
+        opentype.code_glyph(opentype.subtable_of(table, mac), code)
+          == opentype.glyph(opentype.subtable_of(table, unicode), mac_roman.character_of(code))
+      }
+    }
+  }
+}
+
 proof fn table_is_sound(
   table: [u8],
   sixteen_bit: [u8],
