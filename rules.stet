@@ -339,8 +339,6 @@ pub proof fn subtables_are_in_place(table: [u8], map: CharacterMap, record: Size
   claim is_in_place(table, record)
 
   every_record_passes(table, map)
-  prove not soundness.record_has_flaw(table, record, :subtable_inside_records)
-  prove not soundness.record_has_flaw(table, record, :subtable_past_end)
 }
 
 pub spec fn is_in_place(table: [u8], record: Size) -> Bool {

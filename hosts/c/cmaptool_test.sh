@@ -83,7 +83,7 @@ done
 words 636D 6170 0 0 0 4C 0 34 > cmap_36
 words 636D 6170 0 0 0 80 0 34 > cmap_99
 words 636D 6170 0 0 0 80 0 35 > cmap_cut
-words 6865 6164 0 0 0 4C 0 34 > head
+words 6865 6164 0 0 0 4C 0 34 > not_cmap
 words 0 2  0 3 0 14  3 1 0 14  $a_is_36  0 2  0 3 0 14  3 1 0 14  $a_is_99 > tables
 for count in 0 1 2 3; do words 1 0 $count 0 0 0 > header$count; done
 
@@ -99,7 +99,7 @@ expect_only_cmap() {
   esac
 }
 
-entries="cmap_36 cmap_99 cmap_cut head"
+entries="cmap_36 cmap_99 cmap_cut not_cmap"
 for first in "" $entries; do
   for second in "" $entries; do
     for third in "" $entries; do expect_only_cmap $first $second $third; done
@@ -239,9 +239,13 @@ for line in 'U+41 65536' 'U+100000041 1' 'U+41 -1' 'U+41' 'U+41 1 2' 'A 1' 'U+41
 done
 
 bad_line="isn't a character and a glyph from 0 to 65535"
-for line in 'U+0x41 3' 'U+0X41 3'; do echo "$line" | expect 2 "" "cmaptool: line 1 $bad_line" write; done
+for line in 'U+0x41 3' 'U+0X41 3'; do
+  echo "$line" | expect 2 "" "cmaptool: line 1 $bad_line" write
+done
 printf 'U+0041 36\nU+0041 U+0xFE00 7\n' | expect 2 "" "cmaptool: line 2 $bad_line" write
-for line in 'U+41 36' 'U+000000041 36'; do echo "$line" | ./cmaptool write | expect 0 "U+0041 36" "" list; done
+for line in 'U+41 36' 'U+000000041 36'; do
+  echo "$line" | ./cmaptool write | expect 0 "U+0041 36" "" list
+done
 echo 'U+00e9 5' | ./cmaptool write | expect 0 "U+00E9 5" "" list
 
 # This puts each printable character at each place in two good lines. A line has to be refused as a
