@@ -1,9 +1,7 @@
 # Notes
 
 ## Open questions about the spec
-- Mac Roman is to be in the smaller of formats 0 and 6, but format 0 can't hold a glyph above 255, and
-  rule 1 wants every drawing exact. So format 6 is written then, though it may take up to 522 bytes.
-  Does all the software that you have in mind read format 6?
+None.
 
 ## Rules that must always hold
 1. Every character that I assigned looks up exactly its drawing.
@@ -16,8 +14,8 @@
 7. A damaged table is refused, and never crashes my font builder. A sound one is read, however large.
 8. A table that I wrote reads back the same. If I read a table and write its assignments again, no
    character's drawing changes from what the main subtable gave.
-9. When I check a table, I'm told of every flaw that it has, and no other.
-10. A table that the library writes has no flaw.
+9. When I check a table, I'm told of every flaw of the nine kinds below, and no other.
+10. A table that the library writes has no flaw, and keeps its bytes from one release to the next.
 11. If I list a table and write it again, no character loses a drawing that any subtable gave it,
     unless I'm warned.
 12. Every variation sequence that I assigned looks up exactly its drawing, and every other gives
@@ -57,7 +55,8 @@ Writing Mac Roman:
 - Its 256 codes stand for U+0000 to U+007F, and then for the characters that mac_roman.stet lists.
   Those are its range. Other characters and sequences play no part.
 - It's in format 0, or in format 6 from the first code that has a drawing to the last. The smaller is
-  taken, and format 0 on a tie. If one of its glyphs is above 255, it's always format 6.
+  taken, and format 0 on a tie. If one of its glyphs is above 255, it's always format 6, even where
+  that's larger.
 - Its language is 0. It comes after the Unicode subtables and before format 14, with no spare byte.
 - The tool's `--mac-roman` and `--full-range` may come in either order, once each, after `write`.
 

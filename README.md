@@ -19,12 +19,13 @@ A variation sequence has a selector after its base, as in `U+845B U+E0100 11`, a
 `write` has two options, which may come in either order. `--full-range` writes format 12 in place of
 format 4. `--mac-roman` adds the subtable (1, 0), which some older Mac software and PDF tools use.
 
-`list` and `check` also take a whole .ttf or .otf file. The tool exits with 2 if it can't read or
-write the table. An offset counts from the start of the `cmap` table, and not of the file.
+`list` and `check` also take a whole .ttf or .otf file, and refuse one that has more than one `cmap`
+table. The tool exits with 2 if it can't read or write the table. An offset counts from the start of
+the `cmap` table, and not of the file.
 
 `check` prints the encodings that it skipped, then the flaws, and then the disagreements. A flaw is
 something that we can read but other software may read differently, such as records that are out of
-order. NOTES.md lists the seven kinds. If there's a flaw or a disagreement, it exits with 1, and
+order. NOTES.md lists the nine kinds. If there's a flaw or a disagreement, it exits with 1, and
 otherwise it says "The Unicode subtables agree".
 
 `list` prints just the main subtable, and then the sequences. On standard error, it warns of each
@@ -91,12 +92,16 @@ subtable of DejaVu Sans shrinks from 3,102 bytes to 1,924.
 - The writer doesn't share arrays, so a table that fits can overflow when it's written again. Two
   blocks of 20,000 characters with the same scattered drawings take 40,040 bytes with a shared array,
   and we would need 80,040.
-- A check knows just seven kinds of flaw. If a record for (0, 5), or for (0, 7) and up, has no Unicode
-  record after it, and the table has no (0, 4), FreeType 2.12 starts with that subtable. If it holds
-  variation sequences, no character then has a drawing. That's no flaw, so such a table passes. The
-  library never writes one.
-- A table whose count of records is one too high can pass a check, with the start of a subtable taken
-  for a skipped record. HarfBuzz may then find no drawings. The library never writes one of those.
+- Font collections and WOFF files aren't read. The tool takes one for a bare table, and refuses it
+  with "the table's version isn't 0".
+- A check knows nine kinds of flaw, and can't foresee all software. These tables are known to pass and
+  still go wrong, and the library never writes one:
+  - A skipped subtable that lies within the table, but has wrong glyphs or is damaged inside. FreeType
+    shows a wrong Mac Roman glyph as it stands. If 33 skipped records lead to damaged subtables,
+    HarfBuzz 6.0 drops the whole table.
+  - Many selectors that share a long list. With 153 that share 1,000 ranges, HarfBuzz 6.0 drops the
+    whole table. Listing it and writing it again mends that.
+- Java's lookup and HarfBuzz's list of characters can leave out a drawing for the noncharacter U+FFFF.
 - A builder that writes a map again with `cmap_write` or `cmap_write_full_range` leaves its sequences
   behind, and (0, 5) isn't among the skipped encodings to warn it.
 - Mac Roman is written but not read, so a check doesn't compare it, and a rebuilt one has only what
@@ -139,8 +144,8 @@ Writing:
 - No subtable in format 0 or 6 with the same glyphs is shorter, and format 0 wins a tie.
 - Asking for Mac Roman changes no byte of the other subtables, and never makes a write fail.
 
-Reading looks inside just the Unicode subtables and (0, 5). Any other, such as Mac Roman, may be wrong
-or cut off in a table that's read and passes a check.
+Reading looks inside just the Unicode subtables and (0, 5). Of any other, such as Mac Roman, it judges
+only where it starts and ends, so its contents may be wrong in a table that passes a check.
 - A table of any size is read, unless NOTES.md gives a reason to refuse it, and then it's always
   refused. Those reasons aren't quite the standard's: see the limits above.
 - A lookup gives what the main subtable does, which is chosen by the order of preference in NOTES.md.
@@ -152,8 +157,12 @@ or cut off in a table that's read and passes a check.
 - A character is reported exactly when two of the Unicode subtables disagree on it. It has one entry
   for each subtable that differs from the main one, with both glyphs and both subtables' most
   preferred encodings. The report is in order.
-- The list of flaws has every flaw of the seven kinds in NOTES.md, and no other, once each, in order of
+- The list of flaws has every flaw of the nine kinds in NOTES.md, and no other, once each, in order of
   offset and then of kind. A table with none of those can still go wrong in other software.
+- In a table with no flaw, every subtable, even a skipped one, starts after the records and ends
+  within the table. In an unknown format, only the format field is known to fit.
+- In a table with no flaw, the record that FreeType would choose by its encoding is one that's
+  compared. That takes rules.stet's account of how FreeType chooses on trust.
 - An encoding is listed as skipped exactly when the table has a record for it, and it's neither
   Unicode's nor (0, 5).
 
@@ -180,14 +189,16 @@ rule is left to a check at run time.
 - That mac_roman.stet lists the right 256 characters, since the claims use the same list.
 - That a table without Mac Roman has the bytes that it had before that option existed.
 - That a table which passes a check shows the same drawings in other software. FreeType and HarfBuzz,
-  if they're installed, read those that pass among 130,321 small tables. It doesn't hold for all
-  tables: the limits above have the two exceptions that we know of.
+  if they're installed, read those that pass among 160,000 small tables. It doesn't hold for all
+  tables or all software: see the limits above. No test runs Java.
+- That a written table no longer passes a check once it's cut short, or its count of records is raised.
 - That format 14 is written with the fewest ranges, and no empty or shared list, unused selector or
   spare byte, and that sequences with no drawing leave the whole table byte for byte as it was.
 - That soundness.stet and the order of preference match NOTES.md.
 - The reason and the offset that are given for a damaged table, the wording of messages, and the
   order and repeats of the skipped encodings.
-- The C interface, including its use from several threads, and cmaptool.
+- The C interface, including its use from several threads, and cmaptool, including how it reads lines
+  and finds a font's only `cmap` table.
 
 Speed and memory were only measured by hand.
 
