@@ -4,25 +4,21 @@
 None.
 
 ## Rules that must always hold
-1. Every character that I assigned looks up exactly its drawing.
-2. Every other character gives the missing-character drawing, glyph 0.
-3. The subtables that are written agree wherever their ranges overlap.
-4. If a subtable would overflow its length field, I'm told, and no character is dropped to fit.
-5. No other choice of runs and unshared arrays would make my sixteen-bit subtable smaller, and no
+1. Every character and variation sequence that I assigned looks up exactly its drawing. Every other
+   gives the missing-character drawing, glyph 0.
+2. The subtables that are written agree wherever their ranges overlap.
+3. If a subtable would overflow its length field, I'm told, and no character is dropped to fit.
+4. No other choice of runs and unshared arrays would make my sixteen-bit subtable smaller, and no
    other choice of groups would make my full-range one smaller.
-6. When I check a table, I'm told of every character on which its subtables disagree, and no other.
+5. Adding sequences, or asking for Mac Roman, changes no byte of the other subtables.
+6. A table that I wrote reads back the same and has no flaw. The same request gives the same bytes in
+   every release.
 7. A damaged table is refused, and never crashes my font builder. A sound one is read, however large.
-8. A table that I wrote reads back the same. If I read a table and write its assignments again, no
-   character's drawing changes from what the main subtable gave.
-9. When I check a table, I'm told of every flaw of the nine kinds below, and no other.
-10. A table that the library writes has no flaw, and keeps its bytes from one release to the next.
-11. If I list a table and write it again, no character loses a drawing that any subtable gave it,
-    unless I'm warned.
-12. Every variation sequence that I assigned looks up exactly its drawing, and every other gives
-    glyph 0.
-13. Adding sequences changes no byte of the other subtables.
-14. If I list a table and write it again, every sequence keeps its drawing.
-15. Asking for Mac Roman changes no byte of the other subtables.
+8. When I check a table, I'm told of every character on which its subtables disagree, and of every
+   flaw of the nine kinds below, and of no others.
+9. If I list a table and write it again, every character keeps the drawing that the main subtable gave
+   it, and every sequence keeps its own. No character loses a drawing that another subtable gave it,
+   unless I'm warned.
 
 ## Other rules
 Writing:

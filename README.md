@@ -109,6 +109,9 @@ subtable of DejaVu Sans shrinks from 3,102 bytes to 1,924.
   table that's written from its listing lacks those.
 - Format 0 can't hold a glyph above 255. If one of Mac Roman's characters has such a glyph, as in each
   DejaVu font, the subtable is in format 6, even where that's larger.
+- The pointer to the options of `cmap_write_with_options` can't be NULL, which crashes.
+- If `list` refuses a font in `cmaptool list | cmaptool write`, then `write` gets no lines, makes an
+  empty table and exits with 0. Use `set -o pipefail` in such a script.
 - Selectors may share a list, so a table of 20 KB can have 290 million sequences. Reading and checking
   it take a few milliseconds, but `list` takes about 40 seconds and 7 GB.
 
