@@ -70,6 +70,31 @@ static void test_mac_roman(void) {
   cmap_drop_U8List(&table.ok);
 }
 
+// Frees both tables.
+static void expect_same_table(cmap_U8ListOrWriteError a, cmap_U8ListOrWriteError b, size_t size) {
+  EXPECT(a.kind == cmap_U8ListOrWriteError_ok && b.kind == cmap_U8ListOrWriteError_ok);
+  EXPECT(a.ok.size == size && b.ok.size == size && memcmp(a.ok.data, b.ok.data, size) == 0);
+  cmap_drop_U8List(&a.ok);
+  cmap_drop_U8List(&b.ok);
+}
+
+static void test_each_writer_matches_its_options(void) {
+  const cmap_Assignment given[] = {{'A', 36}, {0x1F600, 900}};
+  const cmap_Sequence sequence = {.base = 'A', .selector = 0xFE00, .glyph = 7};
+  cmap_AssignmentSlice assignments = {given, 2};
+  cmap_SequenceSlice one = {&sequence, 1}, none = {NULL, 0};
+  const cmap_Options usual = {0}, full_range = {.is_full_range = true};
+
+  expect_same_table(cmap_write(assignments),
+                    cmap_write_with_options(assignments, none, &usual), 108);
+  expect_same_table(cmap_write_full_range(assignments),
+                    cmap_write_with_options(assignments, none, &full_range), 60);
+  expect_same_table(cmap_write_with_sequences(assignments, one),
+                    cmap_write_with_options(assignments, one, &usual), 146);
+  expect_same_table(cmap_write_full_range_with_sequences(assignments, one),
+                    cmap_write_with_options(assignments, one, &full_range), 98);
+}
+
 // Callers may have stored these numbers, so new cases go after the old ones.
 static void test_old_numbers(void) {
   EXPECT(cmap_WriteError_overflow == 2);
@@ -188,6 +213,7 @@ int main(void) {
   test_conflict();
   test_sequences();
   test_mac_roman();
+  test_each_writer_matches_its_options();
   test_old_numbers();
   test_overflow();
   test_null_is_empty();

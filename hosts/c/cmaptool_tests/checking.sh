@@ -176,3 +176,27 @@ test_one_record_too_many_is_a_flaw_of_just_those_that_lead_into_it() {
   with_count 6 good | expect_failed_check "(1, 0) wasn't compared" "(4, 272) wasn't compared" \
     "at byte 4: $too_early" "at byte 28: $too_early"
 }
+
+# ---- All at once ----
+
+test_a_table_with_all_nine_kinds_is_reported_in_order_and_still_listed() {
+  bytes 0000 0006  0003 0001 00000034  0000 0003 00000054  0000 0004 00000070 \
+    0000 0005 00000088  0002 0000 00000000  0004 0000 FFFFFFFF \
+    0004 0020 0000 0004 0000 0000 0000 0041 FFFF 0000 0041 FFFF FFE3 0001 0000 0002 \
+    000C 0000 0000001C 00000000 00000001 00000041 00000041 00000024 \
+    0004 0018 0000 0002 0002 0000 0000 0041 0000 0041 0022 0000 \
+    000E 0000001D 00000001 00FE00 00000015 00000000 00000001 000041 01 > table
+  expect_table table 165
+  expect_failed_check "(2, 0) wasn't compared" "(4, 0) wasn't compared" \
+    "at byte 12: $unsorted" "at byte 12: $mismatched" \
+    "at byte 20: $mismatched" \
+    "at byte 36: $rival" "at byte 36: $too_early" \
+    "at byte 44: $past_end" \
+    "at byte 52: $array_outside" "at byte 52: $wrong_hints" \
+    "at byte 112: $no_last_segment" \
+    "at byte 161: $no_drawing" \
+    "U+0041 is glyph 36 in (0, 3) and glyph 99 in (0, 4)" < table
+  expect 0 "$(lines 'U+0041 36' 'U+0041 U+FE00 36')" \
+    "$(lines "cmaptool: (2, 0) isn't listed" "cmaptool: (4, 0) isn't listed" "$disagree")" \
+    list < table
+}

@@ -22,6 +22,14 @@ font_with() (
   words $table_of_a  0 2  0 3 0 14  3 1 0 14  $a_is_99
 )
 
+# font_with_a_cut_entry TAG prints a font with six entries. The first is a cmap's, and its table lies
+# among the next four. The last is a cmap's too, but lacks its last byte.
+font_with_a_cut_entry() {
+  printf %s "$1"
+  words 6 0 0 0  636D 6170 0 0 0 1C 0 34  $table_of_a  0 0 0 0 0 0  636D 6170 0 0 0 0 0
+  bytes 00
+}
+
 test_a_fonts_table_is_read_if_all_of_it_is_there() {
   lines 'U+0041 3' 'U+0042 4' 'U+1F600 9' | cmaptool write > table
   { printf 'OTTO\0\1\0\0\0\0\0\0cmap\0\0\0\0\0\0\0\34\0\0\0\154'; cat table; } > font
@@ -52,5 +60,16 @@ test_a_font_is_read_exactly_when_one_entry_is_a_cmap_and_that_is_complete() {
         esac
       done
     done
+  done
+}
+
+test_an_entry_that_the_files_end_cuts_short_does_not_count() {
+  font_with_a_cut_entry true | expect_listing 'U+0041 36'
+  { font_with_a_cut_entry true; bytes 00; } | expect_refusal "$two_cmaps" list
+}
+
+test_a_collection_or_a_woff_file_is_taken_for_a_table() {
+  for tag in ttcf wOFF wOF2; do
+    font_with_a_cut_entry $tag | expect_refusal "at byte 0: the table's version isn't 0" list
   done
 }

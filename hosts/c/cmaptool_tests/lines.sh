@@ -8,6 +8,11 @@ test_lines_may_be_unsorted_or_empty_and_end_in_crlf_or_nothing() {
   expect_listing 'U+0041 3' 'U+0042 4' 'U+1F600 9' < table
 }
 
+test_tabs_and_spaces_may_surround_the_fields_or_fill_a_line() {
+  printf '\t U+0041\t36\t\r\n \t\r\n' | cmaptool write > table
+  expect_table table 52 $table_of_a
+}
+
 test_digits_may_be_in_lower_case_and_have_any_leading_zeros() {
   echo 'U+41 36' | cmaptool write | expect_listing 'U+0041 36'
   echo 'U+000000041 36' | cmaptool write | expect_listing 'U+0041 36'
@@ -31,6 +36,14 @@ test_0x_before_the_digits_is_refused() {
   echo 'U+0x41 3' | expect_refusal "$(bad_line 1)" write
   echo 'U+0X41 3' | expect_refusal "$(bad_line 1)" write
   lines 'U+0041 36' 'U+0041 U+0xFE00 7' | expect_refusal "$(bad_line 2)" write
+}
+
+test_a_small_u_is_refused_and_empty_lines_are_counted() {
+  printf '\n\nu+0041 36' | expect_refusal "$(bad_line 3)" write
+}
+
+test_a_byte_order_mark_is_refused() {
+  { bytes EF BB BF; echo 'U+0041 36'; } | expect_refusal "$(bad_line 1)" write
 }
 
 # This puts each printable character at each place in two good lines. No number grows too large for

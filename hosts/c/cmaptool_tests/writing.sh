@@ -78,3 +78,12 @@ test_a_wrong_sequence_is_refused() {
       expect_refusal "U+110000 U+FE00 has a base beyond the end of Unicode" write $option
   done
 }
+
+test_characters_are_judged_before_sequences_and_each_ones_range_before_conflicts() {
+  lines 'U+0041 U+FE00 1' 'U+0041 U+FE00 2' 'U+110000 U+0301 5' \
+    'U+0042 1' 'U+0042 2' 'U+110000 1' > given
+  expect_refusal "U+110000 is beyond the end of Unicode" write < given
+  head -n 5 given | expect_refusal "U+0042 is assigned both glyph 1 and glyph 2" write
+  head -n 3 given | expect_refusal "U+110000 U+0301 doesn't end with a variation selector" write
+  head -n 2 given | expect_refusal "U+0041 U+FE00 is assigned both glyph 1 and glyph 2" write
+}
