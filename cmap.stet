@@ -17,56 +17,28 @@ import ./variations { Sequence }
 
 part rules, proofs/cmap, proofs/layout
 
+// These four writers are short for a call of `write_with_options`. Each claims to end just as that
+// call does, so all that's proved of it is proved of them.
+
 // Returns a `cmap` table with a format 4 subtable, and also a format 12 one if a character above
 // U+FFFF has a drawing. The assignments may be in any order.
 export fn write(assignments: [Assignment]) -> List<u8> fails WriteError {
-  claim if succeeds { is_exact(result, assignments) and subtables_agree(result) }
-  claim if succeeds {
-    depends_only_on(result, glyph_map.from_assignments(assignments))
-  }
+  spec general = write_with_options(assignments, [], Options {})
 
-  // Good assignments are only refused if no choice of runs and arrays would fit.
-  claim if not glyph_map.are_valid(assignments) {
-    fails WriteError(error) and glyph_map.is_fault_in(assignments, error)
-  } else if fails WriteError(error) {
-    error is :overflow(length)
-      and length > 65_535
-      and format4.is_least_length(length, glyph_map.from_assignments(assignments))
-  }
-
-  claim if succeeds { soundness.is_sound_table(result) }
-  claim if succeeds { has_layout(result, layout_for(assignments, [], Options {})) }
-  claim if succeeds { is_smallest(result, glyph_map.from_assignments(assignments)) }
+  claim if succeeds { result == general } else { fails WriteError(error) and general fails error }
   claim terminates
   claim never panics
 
-  write_with_sequences(assignments, [])
+  write_with_options(assignments, [], Options {})
 }
 
 // Like `write`, but adds a format 14 subtable if a variation sequence has a drawing. The sequences
 // may be in any order.
 export fn write_with_sequences(assignments: [Assignment], sequences: [Sequence]) -> List<u8>
     fails WriteError {
-  claim if succeeds { is_written(result, assignments, sequences) }
-  claim if succeeds {
-    depends_only_on(result, glyph_map.from_assignments(assignments))
-  }
+  spec general = write_with_options(assignments, sequences, Options {})
 
-  claim if not glyph_map.are_valid(assignments) {
-    fails WriteError(error) and glyph_map.is_fault_in(assignments, error)
-  } else if not variations.are_valid(sequences) {
-    fails WriteError(error) and variations.is_fault_in(sequences, error)
-  } else if fails WriteError(error) {
-    error is :overflow(length)
-      and length > 65_535
-      and format4.is_least_length(length, glyph_map.from_assignments(assignments))
-  }
-
-  claim if succeeds {
-    has_layout(result, layout_for(assignments, sequences, Options {}))
-  }
-
-  claim if succeeds { is_smallest(result, glyph_map.from_assignments(assignments)) }
+  claim if succeeds { result == general } else { fails WriteError(error) and general fails error }
   claim terminates
   claim never panics
 
@@ -76,22 +48,13 @@ export fn write_with_sequences(assignments: [Assignment], sequences: [Sequence])
 // Returns a `cmap` table with only a format 12 subtable, which never overflows. Software that only
 // knows format 4 can't use it.
 export fn write_full_range(assignments: [Assignment]) -> List<u8> fails WriteError {
-  claim succeeds == glyph_map.are_valid(assignments)
-  claim if fails WriteError(error) { glyph_map.is_fault_in(assignments, error) }
-  claim if succeeds { is_exact(result, assignments) and subtables_agree(result) }
-  claim if succeeds {
-    depends_only_on(result, glyph_map.from_assignments(assignments))
-  }
+  spec general = write_with_options(assignments, [], Options { is_full_range: true })
 
-  claim if succeeds {
-    soundness.is_sound_table(result)
-      and has_layout(result, layout_for(assignments, [], Options { is_full_range: true }))
-  }
-
-  claim if succeeds { is_smallest(result, glyph_map.from_assignments(assignments)) }
+  claim if succeeds { result == general } else { fails WriteError(error) and general fails error }
   claim terminates
+  claim never panics
 
-  write_full_range_with_sequences(assignments, [])
+  write_with_options(assignments, [], Options { is_full_range: true })
 }
 
 // Like `write_full_range`, but adds a format 14 subtable if a variation sequence has a drawing.
@@ -99,25 +62,9 @@ export fn write_full_range_with_sequences(
   assignments: [Assignment],
   sequences: [Sequence],
 ) -> List<u8> fails WriteError {
-  claim succeeds == (glyph_map.are_valid(assignments) and variations.are_valid(sequences))
-  claim if fails WriteError(error) {
-    if glyph_map.are_valid(assignments) {
-      variations.is_fault_in(sequences, error)
-    } else {
-      glyph_map.is_fault_in(assignments, error)
-    }
-  }
+  spec general = write_with_options(assignments, sequences, Options { is_full_range: true })
 
-  claim if succeeds { is_written(result, assignments, sequences) }
-  claim if succeeds {
-    depends_only_on(result, glyph_map.from_assignments(assignments))
-  }
-
-  claim if succeeds {
-    has_layout(result, layout_for(assignments, sequences, Options { is_full_range: true }))
-  }
-
-  claim if succeeds { is_smallest(result, glyph_map.from_assignments(assignments)) }
+  claim if succeeds { result == general } else { fails WriteError(error) and general fails error }
   claim terminates
   claim never panics
 

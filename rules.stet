@@ -39,7 +39,7 @@ pub spec fn is_exact_mac_roman(subtable: [u8], assignments: [Assignment]) -> Boo
   }
 }
 
-// What the writers claim of a table that may have sequences.
+// Whether the table is sound and tidy, and has just what was assigned.
 pub spec fn is_written(table: [u8], assignments: [Assignment], sequences: [Sequence]) -> Bool {
   is_exact(table, assignments)
     and subtables_agree(table)
@@ -376,88 +376,32 @@ spec fn freetype_weight(table: [u8], record: Size) -> Int {
   }
 }
 
-// A table that was written is always read. Its map has just what was assigned, and no disagreement.
-pub proof fn reading_undoes_writing(assignments: [Assignment], character: u32) {
-  claim if write(assignments) returns table {
-    map = CharacterMap.read(table)
-    glyph_map.is_right_glyph(assignments, character, map.glyph(character))
-      and map.disagreements().is_empty()
-  }
+// The rest are about `write_with_options`, and so about the four writers that are short for it.
 
-  claim if write_full_range(assignments) returns table {
-    map = CharacterMap.read(table)
-    glyph_map.is_right_glyph(assignments, character, map.glyph(character))
-      and map.disagreements().is_empty()
-  }
-
-  if write(assignments) returns table { reads_back(table, assignments, character) }
-  if write_full_range(assignments) returns table { reads_back(table, assignments, character) }
-}
-
-// A table that the library writes has no flaw.
-pub proof fn writing_leaves_no_flaw(assignments: [Assignment]) {
-  claim if write(assignments) returns table { CharacterMap.read(table).flaws().is_empty() }
-  claim if write_full_range(assignments) returns table {
-    CharacterMap.read(table).flaws().is_empty()
-  }
-
-  if write(assignments) returns table { has_no_flaw(table, assignments, []) }
-  if write_full_range(assignments) returns table { has_no_flaw(table, assignments, []) }
-}
-
-// A font builder that reads a table and writes its assignments again changes no character's glyph.
-// Only format 4 can refuse them, by overflowing.
-pub proof fn rewriting_loses_nothing(map: CharacterMap, character: u32) {
-  spec assignments = map.assignments()
-
-  claim CharacterMap.read(write_full_range(assignments)).glyph(character) == map.glyph(character)
-  claim if write(assignments) returns table {
-    CharacterMap.read(table).glyph(character) == map.glyph(character)
-  }
-
-  reading_undoes_writing(assignments, character)
-}
-
-// If nothing is skipped and nothing disagrees, rewriting keeps every drawing that any record's
-// subtable gave. So those are the only two things that a caller has to warn of.
-pub proof fn losses_can_be_foreseen(table: [u8], map: CharacterMap, record: Size, character: u32) {
-  require map.is_reading_of(table),
-    map.has_sequences_of(table),
-    are_skipped(map.skipped_encodings(), table)
-  require map.skipped_encodings().is_empty(), map.disagreements().is_empty()
-  require record < opentype.record_count(table)
-
-  spec drawing = opentype.glyph(opentype.subtable_of(table, record), character)
-  spec assignments = map.assignments()
-
-  claim drawing == 0 or CharacterMap.read(write_full_range(assignments)).glyph(character) == drawing
-  claim if write(assignments) returns rewritten {
-    drawing == 0 or CharacterMap.read(rewritten).glyph(character) == drawing
-  }
-
-  if opentype.is_variations(table, record) {
-    prove opentype.format(opentype.subtable_of(table, record)) == 14
-  } else {
-    main_has_every_drawing(table, map, record, character)
-  }
-
-  rewriting_loses_nothing(map, character)
-}
-
-// Whether the map gives a sequence and its base just what they were assigned, and passes a check
-// with nothing skipped.
-pub spec fn CharacterMap.is_as_assigned(
-  self,
+// A table that was written is always read. It has just what was assigned, and passes a check. Its
+// Mac Roman subtable is skipped, and nothing else is.
+pub proof fn reading_undoes_writing(
   assignments: [Assignment],
   sequences: [Sequence],
+  options: Options,
   base: u32,
   selector: u32,
-) -> Bool {
-  @draws_as_assigned(assignments, sequences, base, selector) and @skipped_encodings().is_empty()
+) {
+  claim if write_with_options(assignments, sequences, options) returns table {
+    map = CharacterMap.read(table)
+    map.is_as_assigned(assignments, sequences, base, selector)
+      and map.skips_just_mac_roman(layout_for(assignments, sequences, options))
+  }
+
+  if write_with_options(assignments, sequences, options) returns table {
+    reads_back(table, assignments, sequences, base, selector)
+    only_mac_roman_is_skipped(table, layout_for(assignments, sequences, options))
+  }
 }
 
-// The same, whatever is skipped.
-pub spec fn CharacterMap.draws_as_assigned(
+// Whether the map gives a sequence and its base, which may be any character, just what they were
+// assigned, and passes a check.
+pub spec fn CharacterMap.is_as_assigned(
   self,
   assignments: [Assignment],
   sequences: [Sequence],
@@ -470,123 +414,66 @@ pub spec fn CharacterMap.draws_as_assigned(
     and @flaws().is_empty()
 }
 
-// A table that was written with sequences is always read, and is just what was assigned.
-pub proof fn sequences_read_back(
-  assignments: [Assignment],
-  sequences: [Sequence],
-  base: u32,
-  selector: u32,
-) {
-  claim if write_with_sequences(assignments, sequences) returns table {
-    CharacterMap.read(table).is_as_assigned(assignments, sequences, base, selector)
-  }
-
-  claim if write_full_range_with_sequences(assignments, sequences) returns table {
-    CharacterMap.read(table).is_as_assigned(assignments, sequences, base, selector)
-  }
-
-  if write_with_sequences(assignments, sequences) returns table {
-    all_reads_back(table, assignments, sequences, base, selector)
-    only_mac_roman_is_skipped(table, layout_for(assignments, sequences, Options {}))
-  }
-
-  if write_full_range_with_sequences(assignments, sequences) returns table {
-    all_reads_back(table, assignments, sequences, base, selector)
-    only_mac_roman_is_skipped(table, layout_for(assignments, sequences, Options {
-      is_full_range: true,
-    }))
-  }
-}
-
-// A font builder that lists a table and writes it again changes no sequence's glyph, and no
-// character's. Only format 4 can refuse the listing, by overflowing.
-pub proof fn rewriting_keeps_sequences(map: CharacterMap, base: u32, selector: u32) {
-  spec assignments = map.assignments()
-  spec sequences = map.sequences()
-
-  claim CharacterMap.read(write_full_range_with_sequences(assignments, sequences))
-    .draws_like(map, base, selector)
-  claim if write_with_sequences(assignments, sequences) returns table {
-    CharacterMap.read(table).draws_like(map, base, selector)
-  }
-
-  if write_full_range_with_sequences(assignments, sequences) returns table {
-    rewritten_draws_alike(table, assignments, sequences, map, base, selector)
-  }
-
-  if write_with_sequences(assignments, sequences) returns table {
-    rewritten_draws_alike(table, assignments, sequences, map, base, selector)
-  }
-}
-
-pub spec fn CharacterMap.draws_like(self, other: CharacterMap, base: u32, selector: u32) -> Bool {
-  @glyph(base) == other.glyph(base)
-    and @sequence_glyph(base, selector) == other.sequence_glyph(base, selector)
-}
-
-// Adding sequences changes no byte of the other subtables.
-pub proof fn sequences_change_nothing_else(assignments: [Assignment], sequences: [Sequence]) {
-  claim if write_with_sequences(assignments, sequences) returns table {
-    if write(assignments) returns plain { keeps_subtables(plain, table) }
-  }
-
-  claim if write_full_range_with_sequences(assignments, sequences) returns table {
-    if write_full_range(assignments) returns plain { keeps_subtables(plain, table) }
-  }
-
-  // With either writer, both tables have the subtables that these glyphs alone give.
-  if glyph_map.from_assignments(assignments) returns glyphs {
-    if write_with_sequences(assignments, sequences) returns table {
-      if write(assignments) returns plain {
-        layout = layout_for(assignments, sequences, Options {})
-        subtables_are_kept(plain, table, glyphs, Layout { ..layout, has_sequences: false }, layout)
-      }
-    }
-
-    if write_full_range_with_sequences(assignments, sequences) returns table {
-      if write_full_range(assignments) returns plain {
-        layout = layout_for(assignments, sequences, Options { is_full_range: true })
-        subtables_are_kept(plain, table, glyphs, Layout { ..layout, has_sequences: false }, layout)
-      }
-    }
-  }
-}
-
-// With any options, a table is always read, and is just what was assigned. Its Mac Roman subtable
-// is skipped, and nothing else is.
-pub proof fn options_read_back(
-  assignments: [Assignment],
-  sequences: [Sequence],
-  options: Options,
-  base: u32,
-  selector: u32,
-) {
-  claim if write_with_options(assignments, sequences, options) returns table {
-    map = CharacterMap.read(table)
-    map.draws_as_assigned(assignments, sequences, base, selector)
-      and map.skips_just_mac_roman(layout_for(assignments, sequences, options))
-  }
-
-  if write_with_options(assignments, sequences, options) returns table {
-    all_reads_back(table, assignments, sequences, base, selector)
-    only_mac_roman_is_skipped(table, layout_for(assignments, sequences, options))
-  }
-}
-
 pub spec fn CharacterMap.skips_just_mac_roman(self, layout: Layout) -> Bool {
   @skipped_encodings().is_empty() == not layout.has_mac_roman
     and every encoding in @skipped_encodings() { encoding == directory.mac_roman }
 }
 
-// With any options, listing a table and writing it again changes no glyph.
-pub proof fn rewriting_with_options(map: CharacterMap, options: Options, base: u32, selector: u32) {
-  claim if write_with_options(map.assignments(), map.sequences(), options) returns table {
-    CharacterMap.read(table).draws_like(map, base, selector)
+// A font builder that lists a table and writes it again changes no character's glyph, and no
+// sequence's unless it leaves those out. Only format 4 can refuse the listing, by overflowing.
+pub proof fn rewriting_loses_nothing(
+  map: CharacterMap,
+  passes_sequences: Bool,
+  options: Options,
+  base: u32,
+  selector: u32,
+) {
+  spec assignments = map.assignments()
+  spec sequences = if passes_sequences { map.sequences() } else { [] }
+
+  claim if write_with_options(assignments, sequences, options) fails WriteError(error) {
+    error is :overflow(_) and not options.is_full_range
   }
 
-  if write_with_options(map.assignments(), map.sequences(), options) returns table {
-    rewritten_draws_alike(table, map.assignments(), map.sequences(), map, base, selector)
+  claim if write_with_options(assignments, sequences, options) returns table {
+    again = CharacterMap.read(table)
+    again.glyph(base) == map.glyph(base)
+      and (not passes_sequences
+        or again.sequence_glyph(base, selector) == map.sequence_glyph(base, selector))
   }
+
+  reading_undoes_writing(assignments, sequences, options, base, selector)
+}
+
+// If nothing is skipped and nothing disagrees, rewriting keeps every drawing that any record's
+// subtable gave. So those are the only two things that a caller has to warn of.
+pub proof fn losses_can_be_foreseen(
+  table: [u8],
+  map: CharacterMap,
+  sequences: [Sequence],
+  options: Options,
+  record: Size,
+  character: u32,
+) {
+  require map.is_reading_of(table),
+    map.has_sequences_of(table),
+    are_skipped(map.skipped_encodings(), table)
+  require map.skipped_encodings().is_empty(), map.disagreements().is_empty()
+  require record < opentype.record_count(table)
+
+  spec drawing = opentype.glyph(opentype.subtable_of(table, record), character)
+
+  claim if write_with_options(map.assignments(), sequences, options) returns rewritten {
+    drawing == 0 or CharacterMap.read(rewritten).glyph(character) == drawing
+  }
+
+  if opentype.is_variations(table, record) {
+    prove opentype.format(opentype.subtable_of(table, record)) == 14
+  } else {
+    main_has_every_drawing(table, map, record, character)
+  }
+
+  reading_undoes_writing(map.assignments(), sequences, options, character, 0)
 }
 
 // Software that uses Mac Roman never shows another drawing than software that uses Unicode.
@@ -636,8 +523,8 @@ pub proof fn mac_roman_changes_nothing_else(
   }
 }
 
-// With any options, adding sequences changes no byte of the other subtables, Mac Roman's included.
-pub proof fn sequences_change_nothing_with_options(
+// Adding sequences changes no byte of the other subtables, Mac Roman's included.
+pub proof fn sequences_change_nothing_else(
   assignments: [Assignment],
   sequences: [Sequence],
   options: Options,

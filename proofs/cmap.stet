@@ -54,19 +54,14 @@ proof fn records_ascend(table: [u8], last: Size) {
   if last > 0 { records_ascend(table, last - 1) }
 }
 
-// What all the writers claim of their table's characters.
-spec fn has_characters(table: [u8], assignments: [Assignment]) -> Bool {
-  is_exact(table, assignments) and subtables_agree(table) and soundness.is_sound_table(table)
-}
-
 // The main subtable has the widest range, so no assigned character is outside it.
 proof fn main_is_exact(table: [u8], assignments: [Assignment], map: CharacterMap, character: u32) {
-  require has_characters(table, assignments), map.is_reading_of(table)
+  require is_exact(table, assignments), soundness.is_sound_table(table), map.is_reading_of(table)
   claim glyph_map.is_right_glyph(assignments, character, glyph_of(map.main.glyphs, character))
 }
 
-proof fn nothing_disagrees(table: [u8], assignments: [Assignment], map: CharacterMap) {
-  require has_characters(table, assignments), map.is_reading_of(table)
+proof fn nothing_disagrees(table: [u8], map: CharacterMap) {
+  require subtables_agree(table), map.is_reading_of(table)
   claim map.disagreements().is_empty()
 
   if map.disagreements().first() is some(item) {
@@ -82,17 +77,6 @@ proof fn nothing_disagrees(table: [u8], assignments: [Assignment], map: Characte
         }
       }
     }
-  }
-}
-
-proof fn reads_back(table: [u8], assignments: [Assignment], character: u32) {
-  require has_characters(table, assignments)
-  claim glyph_map.is_right_glyph(assignments, character, CharacterMap.read(table).glyph(character))
-  claim CharacterMap.read(table).disagreements().is_empty()
-
-  if CharacterMap.read(table) returns map {
-    main_is_exact(table, assignments, map, character)
-    nothing_disagrees(table, assignments, map)
   }
 }
 
@@ -157,7 +141,7 @@ proof fn has_no_flaw(table: [u8], assignments: [Assignment], sequences: [Sequenc
   }
 }
 
-proof fn all_reads_back(
+proof fn reads_back(
   table: [u8],
   assignments: [Assignment],
   sequences: [Sequence],
@@ -165,11 +149,12 @@ proof fn all_reads_back(
   selector: u32,
 ) {
   require is_written(table, assignments, sequences)
-  claim CharacterMap.read(table).draws_as_assigned(assignments, sequences, base, selector)
+  claim CharacterMap.read(table).is_as_assigned(assignments, sequences, base, selector)
 
-  reads_back(table, assignments, base)
   has_no_flaw(table, assignments, sequences)
   if CharacterMap.read(table) returns map {
+    main_is_exact(table, assignments, map, base)
+    nothing_disagrees(table, map)
     sequences_are_exact(table, assignments, sequences, map)
     prove map.sequence_glyph(base, selector)
       == format14.lookup(opentype.variations_of(table), map.main.glyphs, base, selector)
@@ -196,22 +181,6 @@ proof fn only_mac_roman_is_skipped(table: [u8], layout: Layout) {
       }
     }
   }
-}
-
-proof fn rewritten_draws_alike(
-  table: [u8],
-  assignments: [Assignment],
-  sequences: [Sequence],
-  map: CharacterMap,
-  base: u32,
-  selector: u32,
-) {
-  require is_written(table, assignments, sequences)
-  require glyph_map.is_right_glyph(assignments, base, map.glyph(base))
-  require variations.is_right_glyph(sequences, base, selector, map.sequence_glyph(base, selector))
-  claim CharacterMap.read(table).draws_like(map, base, selector)
-
-  all_reads_back(table, assignments, sequences, base, selector)
 }
 
 // The main subtable has the widest range, so every other drawing is compared with its own.
