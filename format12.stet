@@ -21,6 +21,8 @@ pub fn write(glyphs: GlyphMap) -> List<u8> {
   claim soundness.is_sound_format12(result)
   claim is_exact(result, glyphs) and opentype.has_standard_fields(result)
   claim is_least_length(result.size, glyphs) and result.size <= 16 + 12 * 0x11_0000
+  claim terminates
+  claim never panics
 
   groups = find_groups(glyphs)
   var output = List<u8>()

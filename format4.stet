@@ -47,6 +47,9 @@ pub fn write(glyphs: GlyphMap) -> List<u8> fails WriteError {
     error is :overflow(length) and length > 65_535 and is_least_length(length, glyphs)
   }
 
+  claim terminates
+  claim never panics
+
   var plan = segments.plan(glyphs.first_items(last_character))
   plan.push(last_segment)
   length = fixed_size + plan.sum(segment => segment.size())

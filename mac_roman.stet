@@ -45,6 +45,8 @@ pub fn character_of(code: Code) -> u16 {
 pub fn write(glyphs: [Glyph]) -> List<u8> {
   claim result.is_empty() == every code in 0..256 { glyph_of(glyphs, character_of(code)) == 0 }
   claim if not result.is_empty() { is_exact(result, glyphs) and is_smallest(result, glyphs) }
+  claim terminates
+  claim never panics
 
   by_code = List.filled_by(code_count, code => glyph_of(glyphs, character_of(code)))
   first = by_code.find_where(glyph => glyph != missing) else return []
