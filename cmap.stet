@@ -11,9 +11,9 @@ import ./format4
 import ./glyph_map { Assignment, glyph_of, missing }
 import ./mac_roman
 import ./opentype
+import ./sequence_list { Sequence }
 import ./soundness
-import ./subtables { Subtable }
-import ./variations { Sequence }
+import ./subtables { UnicodeSubtable }
 
 part rules, proofs/cmap, proofs/layout
 
@@ -92,8 +92,8 @@ export fn write_with_options(
 
   claim if not glyph_map.are_valid(assignments) {
     fails WriteError(error) and glyph_map.is_fault_in(assignments, error)
-  } else if not variations.are_valid(sequences) {
-    fails WriteError(error) and variations.is_fault_in(sequences, error)
+  } else if not sequence_list.are_valid(sequences) {
+    fails WriteError(error) and sequence_list.is_fault_in(sequences, error)
   } else if fails WriteError(error) {
     not options.is_full_range
       and error is :overflow(length)
@@ -106,8 +106,8 @@ export fn write_with_options(
   }
 
   claim if succeeds {
-    opentype.variations_of(result)
-      == write_variants(sequences, glyph_map.from_assignments(assignments))
+    opentype.sequence_subtable_of(result)
+      == write_sequence_subtable(sequences, glyph_map.from_assignments(assignments))
   }
 
   claim if succeeds { is_smallest(result, glyph_map.from_assignments(assignments)) }
@@ -115,66 +115,66 @@ export fn write_with_options(
   claim never panics
 
   glyphs = glyph_map.from_assignments(assignments)
-  variants = write_variants(sequences, glyphs)
+  sequence_subtable = write_sequence_subtable(sequences, glyphs)
   sixteen_bit: List<u8> = if options.is_full_range { [] } else { format4.write(glyphs) }
   has_format12 = options.is_full_range or needs_full_range(assignments)
   full_range: List<u8> = if has_format12 { format12.write(glyphs) } else { [] }
   mac: List<u8> = if options.has_mac_roman { mac_roman.write(glyphs) } else { [] }
-  table = assemble(sixteen_bit, full_range, mac, variants)
+  table = assemble(sixteen_bit, full_range, mac, sequence_subtable)
   proof {
-    records_are_tidy(table, layout_of(sixteen_bit, full_range, mac, variants))
-    variants_are_found(table, sixteen_bit, full_range, mac, variants)
+    records_are_tidy(table, layout_of(sixteen_bit, full_range, mac, sequence_subtable))
+    sequences_are_found(table, sixteen_bit, full_range, mac, sequence_subtable)
     mac_roman_is_exact(mac, assignments, glyphs)
-    table_is_exact(table, sixteen_bit, full_range, mac, variants, assignments)
+    table_is_exact(table, sixteen_bit, full_range, mac, sequence_subtable, assignments)
     exact_subtables_agree(table, assignments)
-    table_is_sound(table, sixteen_bit, full_range, mac, variants)
+    table_is_sound(table, sixteen_bit, full_range, mac, sequence_subtable)
   }
 
   table
 }
 
 fn needs_full_range(assignments: [Assignment]) -> Bool {
-  assignments.any(item => item.character > format4.last_character and item.glyph != missing)
+  assignments.any(item => item.character > format4.last_sixteen_bit and item.glyph != missing)
 }
 
 // Returns the format 14 subtable, or no bytes if the table doesn't need one.
-fn write_variants(sequences: [Sequence], glyphs: [u16]) -> List<u8> fails WriteError {
-  claim succeeds == variations.are_valid(sequences)
-  claim if fails WriteError(error) { variations.is_fault_in(sequences, error) }
+fn write_sequence_subtable(sequences: [Sequence], glyphs: [u16]) -> List<u8> fails WriteError {
+  claim succeeds == sequence_list.are_valid(sequences)
+  claim if fails WriteError(error) { sequence_list.is_fault_in(sequences, error) }
   claim if succeeds { format14.is_exact(result, sequences, glyphs) }
   claim if succeeds {
-    if variations.have_a_drawing(sequences) {
+    if sequence_list.have_a_drawing(sequences) {
       soundness.is_sound_format14(result)
     } else {
       result.is_empty()
     }
   }
 
-  drawn = variations.arrange(sequences)
+  drawn = sequence_list.arrange(sequences)
   if drawn.is_empty() { [] } else { format14.write(drawn, glyphs) }
 }
 
 // Returns a table that has these subtables in this order. One that has no bytes gets no record.
-fn assemble(sixteen_bit: [u8], full_range: [u8], mac: [u8], variants: [u8]) -> List<u8> {
-  proved require are_whole(sixteen_bit, full_range, mac, variants)
+fn assemble(sixteen_bit: [u8], full_range: [u8], mac: [u8], sequences: [u8]) -> List<u8> {
+  proved require are_whole(sixteen_bit, full_range, mac, sequences)
 
-  claim is_made_of(result, sixteen_bit, full_range, mac, variants)
+  claim is_made_of(result, sixteen_bit, full_range, mac, sequences)
 
   // These offsets count from the directory's end, which depends on how many records there are.
   full_range_at = u32(sixteen_bit.size)
   mac_at = full_range_at + u32(full_range.size)
-  variants_at = mac_at + u32(mac.size)
+  sequences_at = mac_at + u32(mac.size)
   var records = List<Record>()
   add_record(edit records, directory.unicode_sixteen_bit, sixteen_bit, 0)
   add_record(edit records, directory.unicode_full_range, full_range, full_range_at)
-  add_record(edit records, directory.variation_sequences, variants, variants_at)
+  add_record(edit records, directory.variation_sequences, sequences, sequences_at)
   add_record(edit records, directory.mac_roman, mac, mac_at)
   add_record(edit records, directory.windows_sixteen_bit, sixteen_bit, 0)
   add_record(edit records, directory.windows_full_range, full_range, full_range_at)
 
   start = u32(directory.size(records.size))
   for edit record in records { record.offset += start }
-  directory.write(records) + sixteen_bit + full_range + mac + variants
+  directory.write(records) + sixteen_bit + full_range + mac + sequences
 }
 
 fn add_record(edit records: List<Record>, encoding: Encoding, subtable: [u8], offset: u32) {
@@ -184,9 +184,9 @@ fn add_record(edit records: List<Record>, encoding: Encoding, subtable: [u8], of
 // A `cmap` table that has been read. It keeps no pointer into the table's bytes.
 pub type CharacterMap {
   // The subtable that software would choose. No other has a wider range.
-  main: Subtable,
-  others: List<Subtable>,
-  variants: format14.Subtable?,
+  main: UnicodeSubtable,
+  others: List<UnicodeSubtable>,
+  sequence_subtable: format14.SequenceSubtable?,
   skipped: List<Encoding>,
   flaws: List<Flaw>,
 }
@@ -209,7 +209,7 @@ export fn CharacterMap.read(table: [u8]) -> CharacterMap fails ReadError {
   records = directory.read(table)
   var others = subtables.read(table, records)
   if others.is_empty() { refuse(:no_unicode_subtable, 0) }
-  variants = subtables.read_variants(table, records)
+  sequence_subtable = subtables.read_sequence_subtable(table, records)
 
   prove every subtable in others { has_preferred_name(table, subtable) } by {
     name_is_preferred(table, records, subtable)
@@ -232,8 +232,8 @@ export fn CharacterMap.read(table: [u8]) -> CharacterMap fails ReadError {
   }
 
   prove are_skipped(skipped, table)
-  flaws = find_flaws(table, records, variants, main.glyphs)
-  map = CharacterMap { main, others, variants, skipped, flaws }
+  flaws = find_flaws(table, records, sequence_subtable, main.glyphs)
+  map = CharacterMap { main, others, sequence_subtable, skipped, flaws }
   proof none_is_left_out(table, records, all, map)
   map
 }
@@ -242,12 +242,12 @@ export fn CharacterMap.read(table: [u8]) -> CharacterMap fails ReadError {
 fn find_flaws(
   table: [u8],
   records: [Record],
-  variants: format14.Subtable?,
+  sequence_subtable: format14.SequenceSubtable?,
   glyphs: [u16],
 ) -> List<Flaw> {
   proved require soundness.is_sound_table(table), records.size == opentype.record_count(table)
   proved require every index, record in records { record.is_at(table, index) }
-  proved require are_variants_of(variants, table)
+  proved require is_sequence_subtable_of(sequence_subtable, table)
 
   claim are_flaws_of(result, table, glyphs)
 
@@ -261,7 +261,7 @@ fn find_flaws(
     found.append(flaws_at(table, records, favorites, index))
   }
 
-  if variants is some(subtable) { found.append(subtable.flaws(glyphs)) }
+  if sequence_subtable is some(subtable) { found.append(subtable.flaws(glyphs)) }
   prove every flaw: Flaw { found.has(flaw) == soundness.has_flaw(table, glyphs, flaw) }
 
   // Subtables may lie anywhere, even among the records, and several records may share one.
@@ -323,29 +323,34 @@ export fn CharacterMap.assignments(self) -> List<Assignment> {
 export fn CharacterMap.sequence_glyph(self, base: u32, selector: u32) -> u16 {
   claim every table: List<u8> {
     if @has_sequences_of(table) {
-      result == opentype.format14_glyph(opentype.variations_of(table), base, selector, @glyph(base))
+      result == opentype.format14_glyph(
+        opentype.sequence_subtable_of(table),
+        base,
+        selector,
+        @glyph(base),
+      )
     }
   }
 
   claim terminates
 
-  variants = @variants else return missing
-  variants.glyph(base, selector, @glyph(base))
+  subtable = @sequence_subtable else return missing
+  subtable.glyph(base, selector, @glyph(base))
 }
 
 // Lists the variation sequences that have a drawing, in order of base and then selector.
 export fn CharacterMap.sequences(self) -> List<Sequence> {
-  claim variations.is_tidy(result) and variations.are_valid(result)
+  claim sequence_list.is_tidy(result) and sequence_list.are_valid(result)
   claim every base: u32 {
     every selector: u32 {
-      variations.is_right_glyph(result, base, selector, @sequence_glyph(base, selector))
+      sequence_list.is_right_glyph(result, base, selector, @sequence_glyph(base, selector))
     }
   }
 
   claim terminates
 
-  variants = @variants else return []
-  variants.sequences(@main.glyphs)
+  subtable = @sequence_subtable else return []
+  subtable.sequences(@main.glyphs)
 }
 
 // Lists the encodings that weren't read or compared, such as Mac Roman.

@@ -151,11 +151,11 @@ test "sequences add one record and a last subtable, and change no other" (
       continue
     }
 
-    variants = copy opentype.variations_of(table)
+    added = copy opentype.sequence_subtable_of(table)
     var parts = parts_of(plain)
-    parts.insert(parts.size / 2, (encoding(0, 5), variants))
+    parts.insert(parts.size / 2, (encoding(0, 5), added))
     expect parts_of(table) == parts
-    expect table.size == plain.size + 8 + variants.size and table.ends_with(variants)
+    expect table.size == plain.size + 8 + added.size and table.ends_with(added)
   }
 }
 
@@ -184,7 +184,7 @@ test "Mac Roman adds one record and a subtable before format 14, and changes no 
   (added, subtable) = parts.remove(parts.size / 2)
   expect added == encoding(1, 0) and parts == parts_of(plain)
   expect table.size == plain.size + 8 + subtable.size
-  expect table.ends_with(subtable + opentype.variations_of(plain))
+  expect table.ends_with(subtable + opentype.sequence_subtable_of(plain))
 
   map = CharacterMap.read(table)
   expect map.skipped_encodings() == [added] and map.flaws() == [] and map.disagreements() == []
@@ -450,7 +450,7 @@ table Choice   | platform_id: u16 | encoding_id: u16 | is_unicode: Bool {
   oldest       | 0                | 0                | true
   unicode      | 0                | 3                | true
   unicode_full | 0                | 4                | true
-  variations   | 0                | 5                | false
+  sequences    | 0                | 5                | false
   last_resort  | 0                | 6                | false
   unknown      | 0                | 65535            | false
   mac_roman    | 1                | 0                | false
@@ -467,7 +467,7 @@ table Choice   | platform_id: u16 | encoding_id: u16 | is_unicode: Bool {
 fn Choice.is_rival_among(self, choices: [Choice]) -> Bool {
   match self {
     :last_resort | :iso_ascii | :iso_unknown | :symbol => true
-    :variations | :unknown =>
+    :sequences | :unknown =>
       not choices.any(other => other is :unicode_full | :windows | :windows_full)
     :shift_jis | :windows_last => not choices.any(other => other is :windows | :windows_full)
     else => false
@@ -504,7 +504,7 @@ test "a check finds the flaws that a table was built with, and no others" (
 
   for index, choice in choices {
     offset = u32(
-      offsets[if choice is :variations { parts.size } else { Int(picks[Int(choice)]) % parts.size }]
+      offsets[if choice is :sequences { parts.size } else { Int(picks[Int(choice)]) % parts.size }]
     )
     records.push(Record { encoding: encoding(choice.platform_id, choice.encoding_id), offset })
     if index > 0 and Int(choice) < Int(choices[index - 1]) {

@@ -2,7 +2,7 @@
 
 must not panic
 
-import ./variations { Sequence }
+import ./sequence_list { Sequence }
 
 // A character that was assigned two different glyphs, in the order that they were given.
 pub data Conflict { character: u32, first_glyph: u16, second_glyph: u16 }

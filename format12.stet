@@ -4,7 +4,7 @@
 must not panic
 
 import ./errors { ReadError, refuse }
-import ./glyph_map { Glyph, GlyphMap, glyph_of, last_character, missing }
+import ./glyph_map { Glyph, GlyphMap, glyph_of, last_code_point, missing }
 import ./opentype
 import ./soundness
 
@@ -112,7 +112,7 @@ pub fn read(table: [u8], offset: Size) -> GlyphMap fails ReadError {
     last = Int(subtable.load_be32(at + 4))
     first_glyph = Int(subtable.load_be32(at + 8))
     if first < glyphs.size or last < first { refuse(:out_of_order, offset + at) }
-    if last > last_character { refuse(:character_too_large, offset + at) }
+    if last > last_code_point { refuse(:character_too_large, offset + at) }
     if first_glyph + (last - first) > Glyph.max_value() { refuse(:glyph_too_large, offset + at) }
 
     proof {

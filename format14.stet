@@ -10,10 +10,10 @@ must not panic
 
 import ./errors { ReadError, refuse }
 import ./flaws { Flaw }
-import ./glyph_map { Glyph, glyph_of, last_character, missing }
+import ./glyph_map { Glyph, glyph_of, last_code_point, missing }
 import ./opentype
+import ./sequence_list { Sequence }
 import ./soundness
-import ./variations { Sequence }
 
 part proofs/format14/reading, proofs/format14/writing
 
@@ -35,7 +35,7 @@ data Lists { selector: u32, ranges: List<u8>, mappings: List<u8> }
 // Writes sequences that have been arranged. `glyphs` has their bases' own drawings. Even a mapping
 // for every sequence would take only 1.5 GB, so the 32-bit length can't overflow.
 pub fn write(sequences: [Sequence], glyphs: [Glyph]) -> List<u8> {
-  proved require variations.is_arranged(sequences)
+  proved require sequence_list.is_arranged(sequences)
 
   claim soundness.is_sound_format14(result) and is_exact(result, sequences, glyphs)
 
@@ -50,8 +50,12 @@ pub spec fn is_exact(subtable: [u8], sequences: [Sequence], glyphs: [Glyph]) -> 
   every base: u32 {
     every selector: u32 {
       own = Sequence { base, selector, glyph: glyph_of(glyphs, base) }
-      variations.is_right_glyph(sequences, base, selector, lookup(subtable, glyphs, base, selector))
-        and opentype.is_default(subtable, base, selector) == (own.glyph != 0 and sequences.has(own))
+      sequence_list.is_right_glyph(
+        sequences,
+        base,
+        selector,
+        lookup(subtable, glyphs, base, selector),
+      ) and opentype.is_default(subtable, base, selector) == (own.glyph != 0 and sequences.has(own))
     }
   }
 }
@@ -62,7 +66,7 @@ pub spec fn lookup(subtable: [u8], glyphs: [Glyph], base: u32, selector: u32) ->
 }
 
 fn lay_out(sequences: [Sequence], glyphs: [Glyph]) -> List<Lists> {
-  proved require variations.is_arranged(sequences)
+  proved require sequence_list.is_arranged(sequences)
 
   claim is_sound_plan(result) and every lists in result { describes(lists, sequences, glyphs) }
   claim every item in sequences {
@@ -149,7 +153,7 @@ fn encode_ranges(run: [Sequence]) -> List<u8> {
 }
 
 fn add_range(edit ranges: List<u8>, first: u32, additional_count: u8) {
-  proved require ranges.size % 4 == 0, first <= last_character
+  proved require ranges.size % 4 == 0, first <= last_code_point
 
   spec count = old ranges.size / 4
 
@@ -245,11 +249,11 @@ fn put_be24(edit output: List<u8>, number: u32) {
 
 // A subtable that has been read. Its lists may be shared or overlap, so that unpacking them could
 // take 260 times the room. It keeps a copy of its bytes instead, and searches those.
-pub type Subtable { pub readonly offset: u32, pub readonly bytes: List<u8> }
+pub type SequenceSubtable { pub readonly offset: u32, pub readonly bytes: List<u8> }
   claim soundness.is_sound_format14(@bytes)
 
 // Reads the subtable at `offset`.
-pub fn read(table: [u8], offset: u32) -> Subtable fails ReadError {
+pub fn read(table: [u8], offset: u32) -> SequenceSubtable fails ReadError {
   claim succeeds == soundness.is_sound_format14(opentype.subtable_at(table, offset))
   claim if succeeds {
     result.offset == offset and result.bytes == opentype.subtable_at(table, offset)
@@ -269,7 +273,7 @@ pub fn read(table: [u8], offset: u32) -> Subtable fails ReadError {
     check_record(subtable, index, offset)
   }
 
-  Subtable { offset, bytes: subtable }
+  SequenceSubtable { offset, bytes: subtable }
 }
 
 // Each of these checks takes the offset in the table of the bytes that it's given, for its error.
@@ -281,7 +285,7 @@ fn check_record(subtable: [u8], index: Size, offset: u32) fails ReadError {
 
   at = record_at(index)
   selector = load_be24(subtable, at)
-  if not variations.is_selector(selector) { refuse(:unknown_selector, offset + at) }
+  if not sequence_list.is_selector(selector) { refuse(:unknown_selector, offset + at) }
   if index > 0 and selector <= load_be24(subtable, at - record_size) {
     refuse(:not_ascending, offset + at)
   }
@@ -320,7 +324,7 @@ fn check_ranges(ranges: [u8], offset: Size) fails ReadError {
   for index in 0..ranges.size / range_size {
     (first, last) = load_range(ranges, index)
     if first <= previous { refuse(:not_ascending, offset + range_size * index) }
-    if last > last_character { refuse(:base_too_large, offset + range_size * index) }
+    if last > last_code_point { refuse(:base_too_large, offset + range_size * index) }
     previous = last
   }
 }
@@ -332,7 +336,7 @@ fn check_mappings(mappings: [u8], offset: Size) fails ReadError {
   for index in 0..mappings.size / mapping_size {
     (base, _) = load_mapping(mappings, index)
     if base <= previous { refuse(:not_ascending, offset + mapping_size * index) }
-    if base > last_character { refuse(:base_too_large, offset + mapping_size * index) }
+    if base > last_code_point { refuse(:base_too_large, offset + mapping_size * index) }
     previous = base
   }
 }
@@ -370,7 +374,7 @@ fn check_apart(ranges: [u8], mappings: [u8], mappings_offset: Size) fails ReadEr
 }
 
 // Returns a sequence's glyph, or 0 if it has none. `own_glyph` is its base's.
-pub fn Subtable.glyph(self, base: u32, selector: u32, own_glyph: Glyph) -> Glyph {
+pub fn SequenceSubtable.glyph(self, base: u32, selector: u32, own_glyph: Glyph) -> Glyph {
   claim result == opentype.format14_glyph(@bytes, base, selector, own_glyph)
 
   proof selectors_rise(@bytes)
@@ -433,10 +437,10 @@ fn find_last_up_to(entries: [u8], entry_size: u8, count: Size, code_point: u32) 
 
 // Lists the sequences that have a drawing, in order of base and then selector. `glyphs` has the
 // bases' own drawings.
-pub fn Subtable.sequences(self, glyphs: [Glyph]) -> List<Sequence> {
-  claim variations.is_tidy(result)
+pub fn SequenceSubtable.sequences(self, glyphs: [Glyph]) -> List<Sequence> {
+  claim sequence_list.is_tidy(result)
   claim every item in result {
-    variations.is_in_unicode(item)
+    sequence_list.is_in_unicode(item)
       and item.glyph == lookup(@bytes, glyphs, item.base, item.selector)
   }
 
@@ -450,12 +454,12 @@ pub fn Subtable.sequences(self, glyphs: [Glyph]) -> List<Sequence> {
   proof selectors_rise(@bytes)
   var found = List<Sequence>()
   for index in 0..Int(@bytes.load_be32(6)) {
-    invariant variations.has_no_repeat(found)
+    invariant sequence_list.has_no_repeat(found)
     invariant every item in found {
       index > 0
         and item.selector <= opentype.var_selector(@bytes, index - 1)
         and item.glyph != 0
-        and variations.is_in_unicode(item)
+        and sequence_list.is_in_unicode(item)
         and item.glyph == lookup(@bytes, glyphs, item.base, item.selector)
     }
 
@@ -480,10 +484,10 @@ pub fn Subtable.sequences(self, glyphs: [Glyph]) -> List<Sequence> {
 fn sequences_at(subtable: [u8], index: Size, glyphs: [Glyph]) -> List<Sequence> {
   proved require soundness.is_sound_format14(subtable), index < opentype.selector_count(subtable)
 
-  claim variations.has_no_repeat(result)
+  claim sequence_list.has_no_repeat(result)
   claim every item in result {
     item.selector == opentype.var_selector(subtable, index)
-      and variations.is_in_unicode(item)
+      and sequence_list.is_in_unicode(item)
       and item.glyph != 0
       and item.glyph
         == opentype.record_glyph(subtable, index, item.base, glyph_of(glyphs, item.base))
@@ -502,7 +506,7 @@ fn sequences_at(subtable: [u8], index: Size, glyphs: [Glyph]) -> List<Sequence> 
 fn default_sequences(ranges: [u8], selector: u32, glyphs: [Glyph]) -> List<Sequence> {
   proved require soundness.are_sound_ranges(ranges)
 
-  claim variations.has_no_repeat(result)
+  claim sequence_list.has_no_repeat(result)
   claim every item in result { is_listed_default(item, ranges, selector, glyphs) }
   claim every base: u32 {
     if opentype.is_in_ranges(ranges, base) and glyph_of(glyphs, base) != 0 {
@@ -514,7 +518,7 @@ fn default_sequences(ranges: [u8], selector: u32, glyphs: [Glyph]) -> List<Seque
   for index in 0..ranges.size / range_size {
     (first, last) = load_range(ranges, index)
     for base in first..last + 1 {
-      invariant variations.has_no_repeat(found) and are_listed(found, glyphs, first, base)
+      invariant sequence_list.has_no_repeat(found) and are_listed(found, glyphs, first, base)
       invariant every item in found {
         is_listed_default(item, ranges, selector, glyphs) and item.base < base
       }
@@ -530,7 +534,7 @@ fn default_sequences(ranges: [u8], selector: u32, glyphs: [Glyph]) -> List<Seque
 fn explicit_sequences(mappings: [u8], selector: u32) -> List<Sequence> {
   proved require soundness.are_sound_mappings(mappings)
 
-  claim variations.has_no_repeat(result)
+  claim sequence_list.has_no_repeat(result)
   claim every item in result { is_listed_explicit(item, mappings, selector) }
   claim every base: u32 {
     opentype.explicit_glyph(mappings, base) == 0 or any item in result { item.base == base }
@@ -553,7 +557,7 @@ fn explicit_sequences(mappings: [u8], selector: u32) -> List<Sequence> {
 }
 
 // Returns a flaw for each default range that holds a base with no drawing in `glyphs`.
-pub fn Subtable.flaws(self, glyphs: [Glyph]) -> List<Flaw> {
+pub fn SequenceSubtable.flaws(self, glyphs: [Glyph]) -> List<Flaw> {
   claim every flaw: Flaw {
     result.has(flaw)
       == (flaw.kind is :base_without_drawing

@@ -54,7 +54,7 @@ fn least_length(sequences: [Sequence], glyphs: [u16]) -> Int {
 
 test "every sequence looks up its glyph, in the fewest bytes" (batches: List<Batch>) {
   glyphs = own_glyphs()
-  sequences = variations.arrange(sequences_from(batches))
+  sequences = sequence_list.arrange(sequences_from(batches))
   subtable = write(sequences, glyphs)
   expect subtable.size == least_length(sequences, glyphs)
 

@@ -19,7 +19,8 @@ import ./soundness
 
 part proofs/format4
 
-pub const last_character = 0xFFFF
+// The last character that the format can express.
+pub const last_sixteen_bit = 0xFFFF
 
 const header_size = 14
 
@@ -29,7 +30,7 @@ const fixed_size = header_size + 2
 const max_length = 0xFFFF
 
 // The format wants a last segment that holds just U+FFFF, whether or not that has a glyph.
-const last_segment = Segment { start: last_character, end: last_character + 1, kind: :run }
+const last_segment = Segment { start: last_sixteen_bit, end: last_sixteen_bit + 1, kind: :run }
 
 // Writes the characters up to U+FFFF, which are all that the format can express.
 pub fn write(glyphs: GlyphMap) -> List<u8> fails WriteError {
@@ -50,7 +51,7 @@ pub fn write(glyphs: GlyphMap) -> List<u8> fails WriteError {
   claim terminates
   claim never panics
 
-  var plan = segments.plan(glyphs.first_items(last_character))
+  var plan = segments.plan(glyphs.first_items(last_sixteen_bit))
   plan.push(last_segment)
   length = fixed_size + plan.sum(segment => segment.size())
   if length > max_length { fail :overflow(length) }
@@ -201,7 +202,7 @@ pub fn read(table: [u8], offset: Size) -> GlyphMap fails ReadError {
     array_at = distance_at + distance
     if distance == 0 {
       glyphs.append(List.filled_by(count, step => u16(first + step) +% delta))
-    } else if first == last_character and array_at + 2 > subtable.size {
+    } else if first == last_sixteen_bit and array_at + 2 > subtable.size {
       // Some font editors leave junk in the last segment's distance, and it's taken to have no
       // glyph.
       glyphs.push(missing)
@@ -244,7 +245,7 @@ pub fn flaws_at(table: [u8], offset: Size) -> List<Flaw> {
   var found = List<Flaw>()
   first_at = fixed_size + 2 * list_size - 2
   distance_at = first_at + 2 * list_size
-  if subtable.load_be16(first_at) != last_character {
+  if subtable.load_be16(first_at) != last_sixteen_bit {
     found.push(Flaw { kind: :no_last_segment, offset })
   } else if distance_at + subtable.load_be16(distance_at) + 2 > subtable.size {
     found.push(Flaw { kind: :last_array_outside, offset })

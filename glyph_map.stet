@@ -4,7 +4,8 @@ must not panic
 
 import ./errors { Conflict, WriteError }
 
-pub const last_character = 0x10_FFFF
+// The end of Unicode.
+pub const last_code_point = 0x10_FFFF
 
 // The number of a drawing in the font.
 pub type Glyph = u16
@@ -17,7 +18,7 @@ pub data Assignment { character: u32, glyph: u16 }
 
 // The glyphs, indexed by character. Characters past its end are missing. It takes 2.2 MB at most,
 // and saves sorting the assignments or searching them.
-pub type GlyphMap = List<Glyph> where it.size <= last_character + 1
+pub type GlyphMap = List<Glyph> where it.size <= last_code_point + 1
 
 pub fn glyph_of(glyphs: [Glyph], character: Int) -> Glyph { glyphs.get(character) else missing }
 
@@ -68,7 +69,7 @@ pub fn from_assignments(assignments: [Assignment]) -> GlyphMap fails WriteError 
 
   var size = 0
   for assignment in assignments {
-    if assignment.character > last_character { fail :beyond_unicode(assignment.character) }
+    if assignment.character > last_code_point { fail :beyond_unicode(assignment.character) }
     size = max(size, Int(assignment.character) + 1)
   }
 

@@ -8,7 +8,7 @@ test "assignments may be unsorted and repeated" {
 }
 
 test "with no assignments, every character is missing" {
-  expect glyph_of(from_assignments([]), each(0, 65, last_character)) == missing
+  expect glyph_of(from_assignments([]), each(0, 65, last_code_point)) == missing
 }
 
 test "two glyphs for one character are refused, even if one is the missing glyph" {

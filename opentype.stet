@@ -292,7 +292,7 @@ pub fn is_unicode(table: [u8], record: Size) -> Bool {
   (platform == 0 and encoding <= 4) or (platform == 3 and encoding is 1 | 10)
 }
 
-pub fn is_variations(table: [u8], record: Size) -> Bool {
+pub fn is_for_sequences(table: [u8], record: Size) -> Bool {
   platform_id(table, record) == 0 and encoding_id(table, record) == 5
 }
 
@@ -301,17 +301,17 @@ pub fn is_mac_roman(table: [u8], record: Size) -> Bool {
 }
 
 // Returns the subtable of variation sequences, or no bytes if the table has none.
-pub fn variations_of(table: [u8]) -> [u8] {
-  claim if any record in 0..record_count(table) { is_variations(table, record) } {
+pub fn sequence_subtable_of(table: [u8]) -> [u8] {
+  claim if any record in 0..record_count(table) { is_for_sequences(table, record) } {
     any record in 0..record_count(table) {
-      is_variations(table, record) and result == subtable_of(table, record)
+      is_for_sequences(table, record) and result == subtable_of(table, record)
     }
   } else {
     result.is_empty()
   }
 
   for record in 0..record_count(table) {
-    if is_variations(table, record) { return subtable_of(table, record) }
+    if is_for_sequences(table, record) { return subtable_of(table, record) }
   }
 
   table[..0]

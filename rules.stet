@@ -13,7 +13,7 @@ pub spec fn is_exact(table: [u8], assignments: [Assignment]) -> Bool {
       if opentype.is_mac_roman(table, record) {
         is_exact_mac_roman(subtable, assignments)
       } else {
-        opentype.is_variations(table, record) or is_exact_subtable(subtable, assignments)
+        opentype.is_for_sequences(table, record) or is_exact_subtable(subtable, assignments)
       }
     }
     and every item in assignments {
@@ -46,7 +46,7 @@ pub spec fn is_written(table: [u8], assignments: [Assignment], sequences: [Seque
     and soundness.is_sound_table(table)
     and has_tidy_records(table)
     and glyph_map.from_assignments(assignments) returns glyphs
-    and format14.is_exact(opentype.variations_of(table), sequences, glyphs)
+    and format14.is_exact(opentype.sequence_subtable_of(table), sequences, glyphs)
 }
 
 // Whether each subtable of characters is what its format's writer makes of these glyphs alone.
@@ -57,7 +57,7 @@ pub spec fn depends_only_on(table: [u8], glyphs: glyph_map.GlyphMap) -> Bool {
       4 => format4.write(glyphs) returns written and subtable == written
       12 => subtable == format12.write(glyphs)
       0 | 6 => subtable == mac_roman.write(glyphs)
-      else => opentype.is_variations(table, record)
+      else => opentype.is_for_sequences(table, record)
     }
   }
 }
@@ -75,7 +75,7 @@ pub spec fn layout_for(
     has_format12: options.is_full_range
       or any item in assignments { item.character > 0xFFFF and item.glyph != 0 },
     has_mac_roman: options.has_mac_roman and mac_roman.has_a_drawing(assignments),
-    has_sequences: variations.have_a_drawing(sequences),
+    has_sequences: sequence_list.have_a_drawing(sequences),
   }
 }
 
@@ -86,8 +86,8 @@ pub spec fn has_layout(table: [u8], layout: Layout) -> Bool {
 
   // The indexes of the records.
   full_range = one_if(has_format4)
-  variants = full_range + one_if(has_format12)
-  mac = variants + one_if(has_sequences)
+  sequences = full_range + one_if(has_format12)
+  mac = sequences + one_if(has_sequences)
   windows = mac + one_if(has_mac_roman)
   count = windows + one_if(has_format4) + one_if(has_format12)
 
@@ -95,13 +95,13 @@ pub spec fn has_layout(table: [u8], layout: Layout) -> Bool {
   sixteen_bit_at = 4 + 8 * count
   full_range_at = sixteen_bit_at + size_if(has_format4, table, 0)
   mac_at = full_range_at + size_if(has_format12, table, full_range)
-  variants_at = mac_at + size_if(has_mac_roman, table, mac)
+  sequences_at = mac_at + size_if(has_mac_roman, table, mac)
 
   opentype.record_count(table) == count
-    and table.size == variants_at + size_if(has_sequences, table, variants)
+    and table.size == sequences_at + size_if(has_sequences, table, sequences)
     and (not has_format4 or is_record(table, 0, (0, 3, 4), sixteen_bit_at))
     and (not has_format12 or is_record(table, full_range, (0, 4, 12), full_range_at))
-    and (not has_sequences or is_record(table, variants, (0, 5, 14), variants_at))
+    and (not has_sequences or is_record(table, sequences, (0, 5, 14), sequences_at))
     and (not has_mac_roman
       or is_record(table, mac, (1, 0, 0), mac_at)
       or is_record(table, mac, (1, 0, 6), mac_at))
@@ -156,7 +156,7 @@ pub spec fn is_smallest(table: [u8], glyphs: [u16]) -> Bool {
     } else if opentype.is_mac_roman(table, record) {
       mac_roman.is_smallest(subtable, glyphs)
     } else {
-      opentype.is_variations(table, record) or format12.is_least_length(subtable.size, glyphs)
+      opentype.is_for_sequences(table, record) or format12.is_least_length(subtable.size, glyphs)
     }
   }
 }
@@ -165,8 +165,8 @@ pub spec fn is_smallest(table: [u8], glyphs: [u16]) -> Bool {
 pub spec fn subtables_agree(table: [u8]) -> Bool {
   every first in 0..opentype.record_count(table) {
     every second in 0..opentype.record_count(table) {
-      opentype.is_variations(table, first)
-        or opentype.is_variations(table, second)
+      opentype.is_for_sequences(table, first)
+        or opentype.is_for_sequences(table, second)
         or opentype.is_mac_roman(table, first)
         or opentype.is_mac_roman(table, second)
         or opentype.agree(opentype.subtable_of(table, first), opentype.subtable_of(table, second))
@@ -186,7 +186,7 @@ pub spec fn CharacterMap.is_reading_of(self, table: [u8]) -> Bool {
     }
 }
 
-spec fn is_in(table: [u8], subtable: Subtable) -> Bool {
+spec fn is_in(table: [u8], subtable: UnicodeSubtable) -> Bool {
   any record in 0..opentype.record_count(table) {
     opentype.is_unicode(table, record)
       and subtable.is_reading_of(opentype.subtable_of(table, record))
@@ -195,17 +195,20 @@ spec fn is_in(table: [u8], subtable: Subtable) -> Bool {
 
 // Whether the map has the subtable that (0, 5) leads to, or has none if there's no such record.
 pub spec fn CharacterMap.has_sequences_of(self, table: [u8]) -> Bool {
-  are_variants_of(@variants, table)
+  is_sequence_subtable_of(@sequence_subtable, table)
 }
 
-spec fn are_variants_of(variants: format14.Subtable?, table: [u8]) -> Bool {
+spec fn is_sequence_subtable_of(
+  sequence_subtable: format14.SequenceSubtable?,
+  table: [u8],
+) -> Bool {
   count = opentype.record_count(table)
-  subtable = variants
-    else return every record in 0..count { not opentype.is_variations(table, record) }
-  any record in 0..count { opentype.is_variations(table, record) }
+  subtable = sequence_subtable
+    else return every record in 0..count { not opentype.is_for_sequences(table, record) }
+  any record in 0..count { opentype.is_for_sequences(table, record) }
     and subtable.bytes == opentype.subtable_at(table, subtable.offset)
     and every record in 0..count {
-      if opentype.is_variations(table, record) {
+      if opentype.is_for_sequences(table, record) {
         opentype.offset_of(table, record) == subtable.offset
       }
     }
@@ -233,7 +236,7 @@ pub spec fn CharacterMap.has_preferred_names(self, table: [u8]) -> Bool {
   }
 }
 
-spec fn has_preferred_name(table: [u8], subtable: Subtable) -> Bool {
+spec fn has_preferred_name(table: [u8], subtable: UnicodeSubtable) -> Bool {
   any record in 0..opentype.record_count(table) {
     subtable.encoding.is_at(table, record)
       and opentype.is_unicode(table, record)
@@ -276,7 +279,7 @@ pub spec fn are_skipped(encodings: [Encoding], table: [u8]) -> Bool {
 }
 
 spec fn is_read(table: [u8], record: Size) -> Bool {
-  opentype.is_unicode(table, record) or opentype.is_variations(table, record)
+  opentype.is_unicode(table, record) or opentype.is_for_sequences(table, record)
 }
 
 // Whether the map has all of the table's flaws and no others, in order.
@@ -289,7 +292,7 @@ spec fn are_flaws_of(found: [Flaw], table: [u8], glyphs: [u16]) -> Bool {
     and every index in 1..found.size { found[index - 1].comes_before(found[index]) }
 }
 
-pub spec fn Disagreement.is_between(self, main: Subtable, other: Subtable) -> Bool {
+pub spec fn Disagreement.is_between(self, main: UnicodeSubtable, other: UnicodeSubtable) -> Bool {
   subtables.differ_on(main, other, @character)
     and @main_encoding == main.encoding
     and @main_glyph == glyph_of(main.glyphs, @character)
@@ -303,7 +306,11 @@ pub spec fn Disagreement.comes_before(self, next: Disagreement) -> Bool {
     or (@other_encoding == next.other_encoding and @character < next.character)
 }
 
-pub spec fn are_all_listed(found: [Disagreement], main: Subtable, other: Subtable) -> Bool {
+pub spec fn are_all_listed(
+  found: [Disagreement],
+  main: UnicodeSubtable,
+  other: UnicodeSubtable,
+) -> Bool {
   every character: u32 {
     if subtables.differ_on(main, other, character) {
       any item in found { item.character == character and item.is_between(main, other) }
@@ -409,7 +416,7 @@ pub spec fn CharacterMap.is_as_assigned(
   selector: u32,
 ) -> Bool {
   glyph_map.is_right_glyph(assignments, base, @glyph(base))
-    and variations.is_right_glyph(sequences, base, selector, @sequence_glyph(base, selector))
+    and sequence_list.is_right_glyph(sequences, base, selector, @sequence_glyph(base, selector))
     and @disagreements().is_empty()
     and @flaws().is_empty()
 }
@@ -467,7 +474,7 @@ pub proof fn losses_can_be_foreseen(
     drawing == 0 or CharacterMap.read(rewritten).glyph(character) == drawing
   }
 
-  if opentype.is_variations(table, record) {
+  if opentype.is_for_sequences(table, record) {
     prove opentype.format(opentype.subtable_of(table, record)) == 14
   } else {
     main_has_every_drawing(table, map, record, character)

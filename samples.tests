@@ -1,7 +1,7 @@
 // What the tests of several modules build their inputs from.
 
 import codec
-import ./variations { Sequence }
+import ./sequence_list { Sequence }
 
 // Reads hexadecimal digits, ignoring spaces.
 pub fn hex(digits: Str) -> List<u8> {

@@ -10,12 +10,12 @@ pub spec fn is_sound_table(table: [u8]) -> Bool {
     and any record in 0..count { opentype.is_unicode(table, record) }
     and every record in 0..count {
       if opentype.is_unicode(table, record) {
-        is_sound_subtable(opentype.subtable_of(table, record)) and has_no_rival(table, record)
+        is_sound_subtable(opentype.subtable_of(table, record)) and has_one_offset(table, record)
       }
     }
     and every record in 0..count {
-      if opentype.is_variations(table, record) {
-        is_sound_format14(opentype.subtable_of(table, record)) and has_no_rival(table, record)
+      if opentype.is_for_sequences(table, record) {
+        is_sound_format14(opentype.subtable_of(table, record)) and has_one_offset(table, record)
       }
     }
 }
@@ -26,7 +26,7 @@ pub spec fn has_sound_directory(table: [u8]) -> Bool {
 }
 
 // Whether every record with this one's encoding leads to the same place.
-pub spec fn has_no_rival(table: [u8], record: Size) -> Bool {
+pub spec fn has_one_offset(table: [u8], record: Size) -> Bool {
   every other in 0..opentype.record_count(table) {
     opentype.platform_id(table, other) != opentype.platform_id(table, record)
       or opentype.encoding_id(table, other) != opentype.encoding_id(table, record)
@@ -122,7 +122,7 @@ pub spec fn are_apart(ranges: [u8], mappings: [u8]) -> Bool {
 pub spec fn has_flaw(table: [u8], glyphs: [u16], flaw: Flaw) -> Bool {
   any record in 0..opentype.record_count(table) { has_flaw_at(table, record, flaw) }
     or any record in 0..opentype.record_count(table) {
-      opentype.is_variations(table, record)
+      opentype.is_for_sequences(table, record)
         and flaw.kind is :base_without_drawing
         and has_flawed_range(
           opentype.subtable_of(table, record),
@@ -170,7 +170,7 @@ pub spec fn record_has_flaw(table: [u8], record: Size, kind: FlawKind) -> Bool {
       opentype.format(opentype.subtable_of(table, record)),
     ) is (0, 4, 4) | (3, 10, 4) | (0, 0..=3, 12) | (3, 1, 12)
     :subtable_past_end => not opentype.is_unicode(table, record)
-      and not opentype.is_variations(table, record)
+      and not opentype.is_for_sequences(table, record)
       and not subtable_fits(table, opentype.offset_of(table, record))
     :subtable_inside_records =>
       opentype.offset_of(table, record) < 4 + 8 * opentype.record_count(table)

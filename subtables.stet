@@ -12,22 +12,22 @@ import ./opentype
 import ./soundness
 
 // If several encodings share a subtable, it goes by the one that software prefers.
-pub data Subtable { encoding: Encoding, is_full_range: Bool, glyphs: GlyphMap }
+pub data UnicodeSubtable { encoding: Encoding, is_full_range: Bool, glyphs: GlyphMap }
 
 // Whether this is what OpenType says that these bytes mean.
-pub spec fn Subtable.is_reading_of(self, bytes: [u8]) -> Bool {
+pub spec fn UnicodeSubtable.is_reading_of(self, bytes: [u8]) -> Bool {
   @is_full_range == (opentype.format(bytes) != 4) and every character: u32 {
     glyph_of(@glyphs, character) == opentype.glyph(bytes, character)
   }
 }
 
-pub spec fn Subtable.is_at(self, table: [u8], record: Record) -> Bool {
+pub spec fn UnicodeSubtable.is_at(self, table: [u8], record: Record) -> Bool {
   directory.unicode_encodings.has(record.encoding)
     and @is_reading_of(opentype.subtable_at(table, record.offset))
 }
 
 // Whether both formats can express the character, and give it different glyphs.
-pub spec fn differ_on(a: Subtable, b: Subtable, character: Int) -> Bool {
+pub spec fn differ_on(a: UnicodeSubtable, b: UnicodeSubtable, character: Int) -> Bool {
   (character <= 0xFFFF or (a.is_full_range and b.is_full_range))
     and glyph_of(a.glyphs, character) != glyph_of(b.glyphs, character)
 }
@@ -45,21 +45,26 @@ pub spec fn is_only_place(records: [Record], record: Record) -> Bool {
 }
 
 // Whether the subtable is this record's, and no encoding that software prefers shares it.
-pub spec fn Subtable.is_named_by(self, table: [u8], records: [Record], record: Record) -> Bool {
+pub spec fn UnicodeSubtable.is_named_by(
+  self,
+  table: [u8],
+  records: [Record],
+  record: Record,
+) -> Bool {
   @encoding == record.encoding and @is_at(table, record) and every other in records {
     other.offset != record.offset or @encoding.rank() <= other.encoding.rank()
   }
 }
 
 // Whether each subtable's encoding is preferred to those after it.
-pub spec fn are_in_order(subtables: [Subtable]) -> Bool {
+pub spec fn are_in_order(subtables: [UnicodeSubtable]) -> Bool {
   every index, subtable in subtables {
     every earlier in subtables[..index] { earlier.encoding.rank() < subtable.encoding.rank() }
   }
 }
 
 // Returns each Unicode subtable once, with those that software prefers first.
-pub fn read(table: [u8], records: [Record]) -> List<Subtable> fails ReadError {
+pub fn read(table: [u8], records: [Record]) -> List<UnicodeSubtable> fails ReadError {
   claim succeeds == every record in records {
     if directory.unicode_encodings.has(record.encoding) { is_readable(table, records, record) }
   }
@@ -82,7 +87,7 @@ pub fn read(table: [u8], records: [Record]) -> List<Subtable> fails ReadError {
     }
   }
 
-  var subtables = List<Subtable>(), offsets = List<u32>()
+  var subtables = List<UnicodeSubtable>(), offsets = List<u32>()
   for done, encoding in directory.unicode_encodings {
     invariant offsets.size == subtables.size
     invariant every subtable in subtables {
@@ -114,7 +119,8 @@ pub fn read(table: [u8], records: [Record]) -> List<Subtable> fails ReadError {
   subtables
 }
 
-pub fn read_variants(table: [u8], records: [Record]) -> format14.Subtable? fails ReadError {
+pub fn read_sequence_subtable(table: [u8], records: [Record]) -> format14.SequenceSubtable?
+    fails ReadError {
   claim succeeds == every record in records {
     if record.encoding == directory.variation_sequences {
       soundness.is_sound_format14(opentype.subtable_at(table, record.offset))
@@ -140,12 +146,13 @@ pub fn read_variants(table: [u8], records: [Record]) -> format14.Subtable? fails
 // An encoding's record may repeat, so long as it leads to the same place.
 fn find_record(records: [Record], encoding: Encoding) -> Record? fails ReadError {
   record = try records.first_where(record => record.encoding == encoding)
-  rival = records.find_where(other => other.encoding == encoding and other.offset != record.offset)
-  if rival is some(index) { refuse(:duplicate_encoding, directory.size(index)) }
+  elsewhere =
+    records.find_where(other => other.encoding == encoding and other.offset != record.offset)
+  if elsewhere is some(index) { refuse(:duplicate_encoding, directory.size(index)) }
   record
 }
 
-fn read_one(table: [u8], record: Record) -> Subtable fails ReadError {
+fn read_one(table: [u8], record: Record) -> UnicodeSubtable fails ReadError {
   claim succeeds == soundness.is_sound_subtable(opentype.subtable_at(table, record.offset))
   claim if succeeds {
     result.encoding == record.encoding
@@ -154,8 +161,8 @@ fn read_one(table: [u8], record: Record) -> Subtable fails ReadError {
 
   Record { encoding, offset } = record
   match table.be16(offset) else refuse(:truncated, offset) {
-    4 => Subtable { encoding, is_full_range: false, glyphs: format4.read(table, offset) }
-    12 => Subtable { encoding, is_full_range: true, glyphs: format12.read(table, offset) }
+    4 => UnicodeSubtable { encoding, is_full_range: false, glyphs: format4.read(table, offset) }
+    12 => UnicodeSubtable { encoding, is_full_range: true, glyphs: format12.read(table, offset) }
 
     // Skipping it would let a table pass as agreeing when one of its subtables doesn't.
     else => refuse(:unsupported_format, offset)
@@ -177,7 +184,7 @@ pub fn is_cut_off(table: [u8], offset: Size) -> Bool {
 
 // Returns the characters to which two subtables give different glyphs, in ascending order. One that
 // either format can't express isn't compared.
-pub fn differences(a: Subtable, b: Subtable) -> List<u32> {
+pub fn differences(a: UnicodeSubtable, b: UnicodeSubtable) -> List<u32> {
   claim every character in result { differ_on(a, b, character) }
   claim every index in 1..result.size { result[index - 1] < result[index] }
   claim every character: u32 {
@@ -185,7 +192,7 @@ pub fn differences(a: Subtable, b: Subtable) -> List<u32> {
   }
 
   var end = max(a.glyphs.size, b.glyphs.size)
-  if not (a.is_full_range and b.is_full_range) { end = min(end, format4.last_character + 1) }
+  if not (a.is_full_range and b.is_full_range) { end = min(end, format4.last_sixteen_bit + 1) }
 
   var characters = List<u32>()
   for character in 0..end {

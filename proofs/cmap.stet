@@ -2,7 +2,7 @@
 
 part of cmap
 
-proof fn name_is_preferred(table: [u8], records: [Record], subtable: Subtable) {
+proof fn name_is_preferred(table: [u8], records: [Record], subtable: UnicodeSubtable) {
   require records.size == opentype.record_count(table)
   require every index, record in records { record.is_at(table, index) }
   require any record in records { subtable.is_named_by(table, records, record) }
@@ -14,7 +14,12 @@ proof fn name_is_preferred(table: [u8], records: [Record], subtable: Subtable) {
   }
 }
 
-proof fn none_is_left_out(table: [u8], records: [Record], all: [Subtable], map: CharacterMap) {
+proof fn none_is_left_out(
+  table: [u8],
+  records: [Record],
+  all: [UnicodeSubtable],
+  map: CharacterMap,
+) {
   require records.size == opentype.record_count(table)
   require every index, record in records { record.is_at(table, index) }
   require every index, record in records {
@@ -95,7 +100,7 @@ proof fn sequences_are_exact(
   map: CharacterMap,
 ) {
   require is_written(table, assignments, sequences), map.is_reading_of(table)
-  claim format14.is_exact(opentype.variations_of(table), sequences, map.main.glyphs)
+  claim format14.is_exact(opentype.sequence_subtable_of(table), sequences, map.main.glyphs)
 
   if glyph_map.from_assignments(assignments) returns glyphs {
     prove every base: u32 { glyph_of(glyphs, base) == glyph_of(map.main.glyphs, base) } by {
@@ -127,7 +132,7 @@ proof fn has_no_flaw(table: [u8], assignments: [Assignment], sequences: [Sequenc
     if map.flaws().first() is some(flaw) {
       records_have_no_flaw(table, assignments, flaw)
       sequences_are_exact(table, assignments, sequences, map)
-      if map.variants is some(subtable) {
+      if map.sequence_subtable is some(subtable) {
         ranges_have_no_flaw(
           subtable.bytes,
           sequences,
@@ -157,7 +162,7 @@ proof fn reads_back(
     nothing_disagrees(table, map)
     sequences_are_exact(table, assignments, sequences, map)
     prove map.sequence_glyph(base, selector)
-      == format14.lookup(opentype.variations_of(table), map.main.glyphs, base, selector)
+      == format14.lookup(opentype.sequence_subtable_of(table), map.main.glyphs, base, selector)
   }
 }
 

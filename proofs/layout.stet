@@ -2,20 +2,20 @@
 
 part of cmap
 
-spec fn are_whole(sixteen_bit: [u8], full_range: [u8], mac: [u8], variants: [u8]) -> Bool {
+spec fn are_whole(sixteen_bit: [u8], full_range: [u8], mac: [u8], sequences: [u8]) -> Bool {
   (sixteen_bit.is_empty() or opentype.is_whole(sixteen_bit, 4))
     and (full_range.is_empty() or opentype.is_whole(full_range, 12))
     and full_range.size <= 16 + 12 * 0x11_0000
     and (mac.is_empty() or opentype.is_code_table(mac))
-    and (variants.is_empty() or opentype.is_whole(variants, 14))
+    and (sequences.is_empty() or opentype.is_whole(sequences, 14))
 }
 
-spec fn layout_of(sixteen_bit: [u8], full_range: [u8], mac: [u8], variants: [u8]) -> Layout {
+spec fn layout_of(sixteen_bit: [u8], full_range: [u8], mac: [u8], sequences: [u8]) -> Layout {
   Layout {
     has_format4: not sixteen_bit.is_empty(),
     has_format12: not full_range.is_empty(),
     has_mac_roman: not mac.is_empty(),
-    has_sequences: not variants.is_empty(),
+    has_sequences: not sequences.is_empty(),
   }
 }
 
@@ -24,16 +24,16 @@ spec fn is_made_of(
   sixteen_bit: [u8],
   full_range: [u8],
   mac: [u8],
-  variants: [u8],
+  sequences: [u8],
 ) -> Bool {
   soundness.has_sound_directory(table)
-    and has_layout(table, layout_of(sixteen_bit, full_range, mac, variants))
+    and has_layout(table, layout_of(sixteen_bit, full_range, mac, sequences))
     and every record in 0..opentype.record_count(table) {
       subtable = opentype.subtable_of(table, record)
       match opentype.format(subtable) {
         4 => subtable == sixteen_bit
         12 => subtable == full_range
-        14 => subtable == variants
+        14 => subtable == sequences
         else => subtable == mac
       }
     }
@@ -44,15 +44,15 @@ proof fn records_are_tidy(table: [u8], layout: Layout) {
   claim has_tidy_records(table)
 }
 
-proof fn variants_are_found(
+proof fn sequences_are_found(
   table: [u8],
   sixteen_bit: [u8],
   full_range: [u8],
   mac: [u8],
-  variants: [u8],
+  sequences: [u8],
 ) {
-  require is_made_of(table, sixteen_bit, full_range, mac, variants), has_tidy_records(table)
-  claim opentype.variations_of(table) == variants
+  require is_made_of(table, sixteen_bit, full_range, mac, sequences), has_tidy_records(table)
+  claim opentype.sequence_subtable_of(table) == sequences
 }
 
 // Whether these are the glyphs that were assigned.
@@ -74,10 +74,10 @@ proof fn table_is_exact(
   sixteen_bit: [u8],
   full_range: [u8],
   mac: [u8],
-  variants: [u8],
+  sequences: [u8],
   assignments: [Assignment],
 ) {
-  require is_made_of(table, sixteen_bit, full_range, mac, variants), has_tidy_records(table)
+  require is_made_of(table, sixteen_bit, full_range, mac, sequences), has_tidy_records(table)
   require not sixteen_bit.is_empty() or not full_range.is_empty()
   require sixteen_bit.is_empty() or is_exact_subtable(sixteen_bit, assignments)
   require if full_range.is_empty() {
@@ -112,13 +112,13 @@ proof fn table_is_sound(
   sixteen_bit: [u8],
   full_range: [u8],
   mac: [u8],
-  variants: [u8],
+  sequences: [u8],
 ) {
-  require is_made_of(table, sixteen_bit, full_range, mac, variants), has_tidy_records(table)
+  require is_made_of(table, sixteen_bit, full_range, mac, sequences), has_tidy_records(table)
   require not sixteen_bit.is_empty() or not full_range.is_empty()
   require sixteen_bit.is_empty() or soundness.is_sound_format4(sixteen_bit)
   require full_range.is_empty() or soundness.is_sound_format12(full_range)
-  require variants.is_empty() or soundness.is_sound_format14(variants)
+  require sequences.is_empty() or soundness.is_sound_format14(sequences)
   claim soundness.is_sound_table(table)
 }
 
@@ -134,7 +134,8 @@ proof fn subtables_are_kept(
   require before.has_format4 == after.has_format4, before.has_format12 == after.has_format12
   require if before.has_mac_roman { after.has_mac_roman }
   require if before.has_sequences {
-    after.has_sequences and opentype.variations_of(plain) == opentype.variations_of(table)
+    after.has_sequences
+      and opentype.sequence_subtable_of(plain) == opentype.sequence_subtable_of(table)
   }
 
   claim keeps_subtables(plain, table)

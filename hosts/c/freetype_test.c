@@ -376,7 +376,7 @@ static bool expect_failed_check_or_same_drawings(cmap_Bytes table) {
 
 // Tries every directory of four of these records, in any order and with any repeats.
 static void test_directories(void) {
-  enum { RECORD_COUNT = 4, GOOD = 36, STRAY = 68, OTHER = 102, FULL = 134, VARIATIONS = 174 };
+  enum { RECORD_COUNT = 4, GOOD = 36, STRAY = 68, OTHER = 102, FULL = 134, SEQUENCES = 174 };
   const uint16_t subtables[] = {
       4, 32, 0, 4, 4, 1, 0, 'A', 0xFFFF, 0, 'A', 0xFFFF, (uint16_t)(36 - 'A'), 1, 0, 0,
       4, 32, 0, 4, 4, 1, 0, 'A', 0xFFFF, 0, 'A', 0xFFFF, (uint16_t)(36 - 'A'), 1, 0, 2, 7,
@@ -385,7 +385,7 @@ static void test_directories(void) {
       14, 0, 10, 0, 0,
   };
   const struct { uint16_t platform, encoding, offset; } choices[] = {
-      {0, 0, GOOD},  {0, 3, GOOD},  {0, 4, FULL},  {0, 5, VARIATIONS}, {0, 6, OTHER}, {1, 0, OTHER},
+      {0, 0, GOOD},  {0, 3, GOOD},  {0, 4, FULL},  {0, 5, SEQUENCES}, {0, 6, OTHER}, {1, 0, OTHER},
       {2, 0, OTHER}, {2, 1, OTHER}, {2, 2, OTHER}, {3, 0, OTHER},      {3, 1, GOOD},  {3, 1, STRAY},
       {3, 2, OTHER}, {3, 10, FULL}, {4, 0, OTHER}, {0, 3, FULL},      {0, 4, GOOD},  {3, 1, FULL},
       {3, 10, GOOD}, {0, 7, OTHER},

@@ -36,7 +36,12 @@ spec fn is_flawed_at(subtable: [u8], glyphs: [Glyph], at: Int) -> Bool {
 }
 
 // Whether each flaw that was found is real, and each flawed range that was seen has been found.
-spec fn Subtable.are_flaws_so_far(self, glyphs: [Glyph], found: [Flaw], is_seen: [Bool]) -> Bool {
+spec fn SequenceSubtable.are_flaws_so_far(
+  self,
+  glyphs: [Glyph],
+  found: [Flaw],
+  is_seen: [Bool],
+) -> Bool {
   every flaw in found {
     flaw.kind is :base_without_drawing
       and soundness.has_flawed_range(@bytes, glyphs, flaw.offset - @offset)
@@ -82,7 +87,7 @@ proof fn lookups_in_record(subtable: [u8], record: Size, glyphs: [Glyph]) {
 
 spec fn is_listed_default(item: Sequence, ranges: [u8], selector: u32, glyphs: [Glyph]) -> Bool {
   item.selector == selector
-    and item.base <= last_character
+    and item.base <= last_code_point
     and item.glyph != missing
     and item.glyph == glyph_of(glyphs, item.base)
     and opentype.is_in_ranges(ranges, item.base)
@@ -90,7 +95,7 @@ spec fn is_listed_default(item: Sequence, ranges: [u8], selector: u32, glyphs: [
 
 spec fn is_listed_explicit(item: Sequence, mappings: [u8], selector: u32) -> Bool {
   item.selector == selector
-    and item.base <= last_character
+    and item.base <= last_code_point
     and item.glyph != missing
     and item.glyph == opentype.explicit_glyph(mappings, item.base)
 }

@@ -6,7 +6,7 @@ part of format14
 // Whether the bases are Unicode's, and each is above those before it.
 spec fn are_rising(run: [Sequence]) -> Bool {
   every index, item in run {
-    item.base <= last_character and every earlier in run[..index] { earlier.base < item.base }
+    item.base <= last_code_point and every earlier in run[..index] { earlier.base < item.base }
   }
 }
 
@@ -38,7 +38,7 @@ spec fn describes_base(lists: Lists, sequences: [Sequence], glyphs: [Glyph], bas
   if opentype.is_in_ranges(lists.ranges, base) { return sequences.has(own) }
 
   not sequences.has(own)
-    and variations.is_right_glyph(
+    and sequence_list.is_right_glyph(
       sequences,
       base,
       lists.selector,
@@ -93,7 +93,7 @@ spec fn stores(subtable: [u8], index: Size, lists: Lists) -> Bool {
 
 proof fn lookups_are_exact(subtable: [u8], plan: [Lists], sequences: [Sequence], glyphs: [Glyph]) {
   require soundness.is_sound_format14(subtable), opentype.selector_count(subtable) == plan.size
-  require variations.is_arranged(sequences)
+  require sequence_list.is_arranged(sequences)
   require every index, lists in plan {
     stores(subtable, index, lists) and describes(lists, sequences, glyphs)
   }
@@ -106,7 +106,12 @@ proof fn lookups_are_exact(subtable: [u8], plan: [Lists], sequences: [Sequence],
 
   prove every base: u32 {
     every selector: u32 {
-      variations.is_right_glyph(sequences, base, selector, lookup(subtable, glyphs, base, selector))
+      sequence_list.is_right_glyph(
+        sequences,
+        base,
+        selector,
+        lookup(subtable, glyphs, base, selector),
+      )
         and opentype.is_default(subtable, base, selector)
           == sequences.has(Sequence { base, selector, glyph: glyph_of(glyphs, base) })
     }

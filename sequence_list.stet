@@ -3,7 +3,7 @@
 must not panic
 
 import ./errors { SequenceConflict, WriteError }
-import ./glyph_map { last_character, missing }
+import ./glyph_map { last_code_point, missing }
 import ./opentype
 
 // Gives a drawing to a base character that's followed by a variation selector.
@@ -98,7 +98,7 @@ pub fn arrange(sequences: [Sequence]) -> List<Sequence> fails WriteError {
 
   for sequence in sequences {
     if not is_selector(sequence.selector) { fail :not_a_selector(sequence) }
-    if sequence.base > last_character { fail :base_beyond_unicode(sequence) }
+    if sequence.base > last_code_point { fail :base_beyond_unicode(sequence) }
   }
 
   var glyphs = Map<(u32, u32), u16>(), drawn = List<Sequence>()

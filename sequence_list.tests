@@ -27,7 +27,7 @@ test "two glyphs for one sequence are refused, even if one is the missing glyph"
 
 test "there are 260 selectors, and their neighbors are refused even with glyph 0" {
   var count = 0
-  for character in 0..=last_character {
+  for character in 0..=last_code_point {
     if is_selector(character) { count += 1 }
   }
 
