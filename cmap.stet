@@ -2,7 +2,7 @@
 
 must not panic
 
-import ./directory { Encoding, Favorites, Record }
+import ./directory { Encoding, Record }
 import ./errors { ReadError, WriteError, refuse }
 import ./flaws { Flaw }
 import ./format12
@@ -232,70 +232,10 @@ export fn CharacterMap.read(table: [u8]) -> CharacterMap fails ReadError {
   }
 
   prove are_skipped(skipped, table)
-  flaws = find_flaws(table, records, sequence_subtable, main.glyphs)
-  map = CharacterMap { main, others, sequence_subtable, skipped, flaws }
+  found = flaws.find(table, records, sequence_subtable, main.glyphs)
+  map = CharacterMap { main, others, sequence_subtable, skipped, flaws: found }
   proof none_is_left_out(table, records, all, map)
   map
-}
-
-// `glyphs` has the main subtable's drawings.
-fn find_flaws(
-  table: [u8],
-  records: [Record],
-  sequence_subtable: format14.SequenceSubtable?,
-  glyphs: [u16],
-) -> List<Flaw> {
-  proved require soundness.is_sound_table(table), records.size == opentype.record_count(table)
-  proved require every index, record in records { record.is_at(table, index) }
-  proved require is_sequence_subtable_of(sequence_subtable, table)
-
-  claim are_flaws_of(result, table, glyphs)
-
-  favorites = directory.favorites_in(records)
-  var found = List<Flaw>()
-  for index in 0..records.size {
-    invariant every flaw: Flaw {
-      found.has(flaw) == any record in 0..index { soundness.has_flaw_at(table, record, flaw) }
-    }
-
-    found.append(flaws_at(table, records, favorites, index))
-  }
-
-  if sequence_subtable is some(subtable) { found.append(subtable.flaws(glyphs)) }
-  prove every flaw: Flaw { found.has(flaw) == soundness.has_flaw(table, glyphs, flaw) }
-
-  // Subtables may lie anywhere, even among the records, and several records may share one.
-  found.sort_by(flaw => (flaw.offset, Int(flaw.kind)))
-  found.dedup()
-  found
-}
-
-// Returns the flaws of one record, and of its subtable.
-fn flaws_at(table: [u8], records: [Record], favorites: Favorites, index: Size) -> List<Flaw> {
-  proved require soundness.is_sound_table(table),
-    index < records.size == opentype.record_count(table)
-  proved require every at, record in records { record.is_at(table, at) }
-  proved require favorites == directory.favorites_in(records)
-
-  claim every flaw: Flaw {
-    result.has(flaw) == soundness.has_flaw_at(table, index, flaw)
-  }
-
-  var found = directory.flaws_at(records, favorites, index)
-  Record { encoding, offset } = records[index]
-  if encoding.is_skipped() and subtables.is_cut_off(table, offset) {
-    found.push(Flaw { kind: :subtable_past_end, offset: directory.size(index) })
-  }
-
-  if not directory.unicode_encodings.has(encoding) { return found }
-
-  is_sixteen_bit = table.be16(offset) == 4
-  if is_sixteen_bit == encoding.is_full_range() {
-    found.push(Flaw { kind: :mismatched_format, offset: directory.size(index) })
-  }
-
-  if is_sixteen_bit { found.append(format4.flaws_at(table, offset)) }
-  found
 }
 
 // Returns a character's glyph in the main subtable, or 0 if it has none.

@@ -3,7 +3,6 @@
 must not panic
 
 import ./errors { ReadError, refuse }
-import ./flaws { Flaw }
 import ./opentype
 import ./soundness
 
@@ -96,57 +95,4 @@ pub fn read(table: [u8]) -> List<Record> fails ReadError {
     encoding = Encoding { platform_id: table.load_be16(at), encoding_id: table.load_be16(at + 2) }
     Record { encoding, offset: table.load_be32(at + 4) }
   })
-}
-
-// Whether a table has the encodings that software looks for before it settles for another.
-pub data Favorites { has_windows_unicode: Bool, has_unicode_full_range: Bool }
-
-pub fn favorites_in(records: [Record]) -> Favorites {
-  Favorites {
-    has_windows_unicode: records.any(
-      record => record.encoding == windows_sixteen_bit or record.encoding == windows_full_range
-    ),
-    has_unicode_full_range: records.any(record => record.encoding == unicode_full_range),
-  }
-}
-
-// Returns the flaws of the record at `index`.
-pub fn flaws_at(records: [Record], favorites: Favorites, index: Size) -> List<Flaw> {
-  require index < records.size
-
-  encoding = records[index].encoding
-  offset = size(index)
-  var found = List<Flaw>()
-  if index > 0 and encoding.is_lower_than(records[index - 1].encoding) {
-    found.push(Flaw { kind: :unsorted_record, offset })
-  }
-
-  if encoding.is_rival(favorites) { found.push(Flaw { kind: :rival_encoding, offset }) }
-  if records[index].offset < size(records.size) {
-    found.push(Flaw { kind: :subtable_inside_records, offset })
-  }
-
-  found
-}
-
-// Whether software expects this Unicode encoding's subtable to go beyond U+FFFF.
-pub fn Encoding.is_full_range(self) -> Bool {
-  self == unicode_full_range or self == windows_full_range
-}
-
-fn Encoding.is_lower_than(self, other: Encoding) -> Bool {
-  (@platform_id, @encoding_id) < (other.platform_id, other.encoding_id)
-}
-
-fn Encoding.is_rival(self, favorites: Favorites) -> Bool {
-  match (@platform_id, @encoding_id) {
-    // HarfBuzz prefers Unicode's last-resort encoding and Windows Symbol to some that we compare,
-    // and FreeType takes all of ISO's platform for Unicode.
-    (0, 6) | (3, 0) | (2, _) => true
-
-    // FreeType settles for the last record of Unicode's platform, and Java for one of Windows's.
-    (0, 5..=0xFFFF) => not (favorites.has_windows_unicode or favorites.has_unicode_full_range)
-    (3, _) => not favorites.has_windows_unicode
-    else => false
-  }
 }

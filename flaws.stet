@@ -1,6 +1,17 @@
 // What a check reports of a table that can be read, but that other software may read differently.
+//
+// A new kind goes at the end of FlawKind, since C callers know the numbers, and gets a sentence in
+// `describe`. Find it in `of_record`, `of_format4` or format14.stet, by where its offset points,
+// and define it apart from this code in soundness.stet.
 
 must not panic
+
+import ./directory { Encoding, Record }
+import ./format14 { SequenceSubtable }
+import ./format4
+import ./opentype
+import ./soundness
+import ./subtables
 
 // Flaws that have the same offset are given in this order.
 pub type FlawKind =
@@ -50,4 +61,155 @@ table describe(kind: FlawKind) -> Str {
   :base_without_drawing    => "this default range holds a base that has no drawing"
   :subtable_past_end       => "this record's subtable runs past the table's end"
   :subtable_inside_records => "this record's subtable starts before the records end"
+}
+
+// Whether these are all of the table's flaws and no others, in order.
+pub spec fn are_just_those_of(found: [Flaw], table: [u8], glyphs: [u16]) -> Bool {
+  every flaw: Flaw { found.has(flaw) == soundness.has_flaw(table, glyphs, flaw) }
+    and every index in 1..found.size { found[index - 1].comes_before(found[index]) }
+}
+
+// Lists the flaws of a table that has been read. `glyphs` has the main subtable's drawings.
+pub fn find(
+  table: [u8],
+  records: [Record],
+  sequence_subtable: SequenceSubtable?,
+  glyphs: [u16],
+) -> List<Flaw> {
+  proved require soundness.is_sound_table(table), records.size == opentype.record_count(table)
+  proved require every index, record in records { record.is_at(table, index) }
+  proved require subtables.is_sequence_subtable_of(sequence_subtable, table)
+
+  claim are_just_those_of(result, table, glyphs)
+
+  favorites = favorites_in(records)
+  var found = List<Flaw>()
+  for index, Record { encoding, offset } in records {
+    invariant every flaw: Flaw {
+      found.has(flaw) == any record in 0..index { soundness.has_flaw_at(table, record, flaw) }
+    }
+
+    found.append(of_record(table, records, favorites, index))
+    if directory.unicode_encodings.has(encoding) and table.be16(offset) == 4 {
+      found.append(of_format4(table, offset))
+    }
+  }
+
+  if sequence_subtable is some(subtable) { found.append(subtable.flaws(glyphs)) }
+  prove every flaw: Flaw { found.has(flaw) == soundness.has_flaw(table, glyphs, flaw) }
+
+  // Subtables may lie anywhere, even among the records, and several records may share one.
+  found.sort_by(flaw => (flaw.offset, Int(flaw.kind)))
+  found.dedup()
+  found
+}
+
+// Returns the flaws that have the offset of the record at `index`.
+fn of_record(table: [u8], records: [Record], favorites: Favorites, index: Size) -> List<Flaw> {
+  proved require soundness.is_sound_table(table),
+    index < records.size == opentype.record_count(table)
+  proved require every at, record in records { record.is_at(table, at) }
+  proved require favorites == favorites_in(records)
+
+  claim every flaw: Flaw {
+    result.has(flaw)
+      == (flaw.offset == 4 + 8 * index and soundness.record_has_flaw(table, index, flaw.kind))
+  }
+
+  Record { encoding, offset: subtable_at } = records[index]
+  offset = directory.size(index)
+  var found = List<Flaw>()
+  if index > 0 and is_lower(encoding, records[index - 1].encoding) {
+    found.push(Flaw { kind: :unsorted_record, offset })
+  }
+
+  if is_rival(encoding, favorites) { found.push(Flaw { kind: :rival_encoding, offset }) }
+  if directory.unicode_encodings.has(encoding)
+      and table.be16(subtable_at) != expected_format(encoding) {
+    found.push(Flaw { kind: :mismatched_format, offset })
+  }
+
+  if encoding.is_skipped() and is_cut_off(table, subtable_at) {
+    found.push(Flaw { kind: :subtable_past_end, offset })
+  }
+
+  if subtable_at < directory.size(records.size) {
+    found.push(Flaw { kind: :subtable_inside_records, offset })
+  }
+
+  found
+}
+
+fn is_lower(a: Encoding, b: Encoding) -> Bool {
+  (a.platform_id, a.encoding_id) < (b.platform_id, b.encoding_id)
+}
+
+// Whether a table has the encodings that software looks for before it settles for another.
+data Favorites { has_windows_unicode: Bool, has_unicode_full_range: Bool }
+
+fn favorites_in(records: [Record]) -> Favorites {
+  Favorites {
+    has_windows_unicode: records.any(
+      record => record.encoding == directory.windows_sixteen_bit
+        or record.encoding == directory.windows_full_range
+    ),
+    has_unicode_full_range: records.any(record => record.encoding == directory.unicode_full_range),
+  }
+}
+
+fn is_rival(encoding: Encoding, favorites: Favorites) -> Bool {
+  match (encoding.platform_id, encoding.encoding_id) {
+    // HarfBuzz prefers Unicode's last-resort encoding and Windows Symbol to some that we compare,
+    // and FreeType takes all of ISO's platform for Unicode.
+    (0, 6) | (3, 0) | (2, _) => true
+
+    // FreeType settles for the last record of Unicode's platform, and Java for one of Windows's.
+    (0, 5..=0xFFFF) => not (favorites.has_windows_unicode or favorites.has_unicode_full_range)
+    (3, _) => not favorites.has_windows_unicode
+    else => false
+  }
+}
+
+// Returns the format that software expects under a Unicode encoding.
+fn expected_format(encoding: Encoding) -> u16 {
+  if encoding == directory.unicode_full_range or encoding == directory.windows_full_range {
+    12
+  } else {
+    4
+  }
+}
+
+// Whether the table ends before the subtable at `offset` does. In a format that we don't know, only
+// the format field has to fit.
+fn is_cut_off(table: [u8], offset: Size) -> Bool {
+  length: Int = match table.be16(offset) else return true {
+    0 | 2 | 4 | 6 => table.be16(offset + 2) else return true
+    8 | 10 | 12 | 13 => table.be32(offset + 4) else return true
+    14 => table.be32(offset + 2) else return true
+    else => return false
+  }
+
+  offset + length > table.size
+}
+
+// Returns the flaws of the format 4 subtable at `offset`.
+fn of_format4(table: [u8], offset: Size) -> List<Flaw> {
+  proved require soundness.is_sound_format4(opentype.subtable_at(table, offset))
+
+  claim every flaw: Flaw {
+    result.has(flaw)
+      == (flaw.offset == offset
+        and soundness.subtable_has_flaw(opentype.subtable_at(table, offset), flaw.kind))
+  }
+
+  subtable = table[offset..offset + table.load_be16(offset + 2)]
+  var found = List<Flaw>()
+  if not format4.has_last_segment(subtable) {
+    found.push(Flaw { kind: :no_last_segment, offset })
+  } else if format4.is_last_array_outside(subtable) {
+    found.push(Flaw { kind: :last_array_outside, offset })
+  }
+
+  if format4.has_wrong_hints(subtable) { found.push(Flaw { kind: :wrong_hints, offset }) }
+  found
 }

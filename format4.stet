@@ -11,7 +11,6 @@
 must not panic
 
 import ./errors { ReadError, WriteError, refuse }
-import ./flaws { Flaw }
 import ./glyph_map { Glyph, GlyphMap, glyph_of, missing }
 import ./opentype
 import ./segments { Segment }
@@ -162,7 +161,7 @@ fn to_bytes(words: [u16]) -> List<u8> {
 }
 
 // Reads the subtable at `offset`. The hints for searching add nothing to the segment count, and a
-// subtable without a segment for U+FFFF has only one meaning, so those are left to `flaws_at`.
+// subtable without a segment for U+FFFF has only one meaning, so those are only flaws.
 pub fn read(table: [u8], offset: Size) -> GlyphMap fails ReadError {
   proved require table.be16(offset) == 4
 
@@ -227,34 +226,36 @@ fn shifted(listed: Glyph, delta: u16) -> Glyph {
   if listed == missing { missing } else { listed +% delta }
 }
 
-// Returns the flaws of the subtable at `offset`, which `read` has accepted.
-pub fn flaws_at(table: [u8], offset: Size) -> List<Flaw> {
-  proved require soundness.is_sound_format4(opentype.subtable_at(table, offset))
+// flaws.stet asks these three questions of a subtable that `read` has accepted.
 
-  claim every flaw: Flaw {
-    result.has(flaw)
-      == (flaw.offset == offset
-        and soundness.subtable_has_flaw(opentype.subtable_at(table, offset), flaw.kind))
-  }
+// The segments are in order, so only the last can start at U+FFFF, and it then ends there too.
+pub fn has_last_segment(subtable: [u8]) -> Bool {
+  proved require soundness.is_sound_format4(subtable)
 
-  subtable = table[offset..offset + table.load_be16(offset + 2)]
+  claim result == opentype.has_last_segment(subtable)
+
   list_size = Int(subtable.load_be16(6))
-  if list_size == 0 { return [Flaw { kind: :no_last_segment, offset }] }
+  list_size > 0 and subtable.load_be16(fixed_size + 2 * list_size - 2) == last_sixteen_bit
+}
 
-  // The segments are in order, so only the last can start at U+FFFF, and it then ends there too.
-  var found = List<Flaw>()
-  first_at = fixed_size + 2 * list_size - 2
-  distance_at = first_at + 2 * list_size
-  if subtable.load_be16(first_at) != last_sixteen_bit {
-    found.push(Flaw { kind: :no_last_segment, offset })
-  } else if distance_at + subtable.load_be16(distance_at) + 2 > subtable.size {
-    found.push(Flaw { kind: :last_array_outside, offset })
-  }
+pub fn is_last_array_outside(subtable: [u8]) -> Bool {
+  proved require soundness.is_sound_format4(subtable), opentype.has_last_segment(subtable)
 
-  expected = header(u16(subtable.size), list_size / 2)
-  if [4, 5, 6].any(word => subtable.load_be16(2 * word) != expected[word]) {
-    found.push(Flaw { kind: :wrong_hints, offset })
-  }
+  claim result == soundness.subtable_has_flaw(subtable, :last_array_outside)
 
-  found
+  distance_at = fixed_size + 4 * Int(subtable.load_be16(6)) - 2
+  distance_at + subtable.load_be16(distance_at) + 2 > subtable.size
+}
+
+// With no segments, hints aren't judged.
+pub fn has_wrong_hints(subtable: [u8]) -> Bool {
+  proved require soundness.is_sound_format4(subtable)
+
+  claim result == soundness.subtable_has_flaw(subtable, :wrong_hints)
+
+  segment_count = Int(subtable.load_be16(6)) / 2
+  if segment_count == 0 { return false }
+
+  expected = header(u16(subtable.size), segment_count)
+  [4, 5, 6].any(word => subtable.load_be16(2 * word) != expected[word])
 }

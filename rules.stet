@@ -193,25 +193,8 @@ spec fn is_in(table: [u8], subtable: UnicodeSubtable) -> Bool {
   }
 }
 
-// Whether the map has the subtable that (0, 5) leads to, or has none if there's no such record.
 pub spec fn CharacterMap.has_sequences_of(self, table: [u8]) -> Bool {
-  is_sequence_subtable_of(@sequence_subtable, table)
-}
-
-spec fn is_sequence_subtable_of(
-  sequence_subtable: format14.SequenceSubtable?,
-  table: [u8],
-) -> Bool {
-  count = opentype.record_count(table)
-  subtable = sequence_subtable
-    else return every record in 0..count { not opentype.is_for_sequences(table, record) }
-  any record in 0..count { opentype.is_for_sequences(table, record) }
-    and subtable.bytes == opentype.subtable_at(table, subtable.offset)
-    and every record in 0..count {
-      if opentype.is_for_sequences(table, record) {
-        opentype.offset_of(table, record) == subtable.offset
-      }
-    }
+  subtables.is_sequence_subtable_of(@sequence_subtable, table)
 }
 
 // Whether the main subtable is the most preferred one in format 12, or else the most preferred one.
@@ -284,12 +267,7 @@ spec fn is_read(table: [u8], record: Size) -> Bool {
 
 // Whether the map has all of the table's flaws and no others, in order.
 pub spec fn CharacterMap.has_flaws_of(self, table: [u8]) -> Bool {
-  are_flaws_of(@flaws(), table, @main.glyphs)
-}
-
-spec fn are_flaws_of(found: [Flaw], table: [u8], glyphs: [u16]) -> Bool {
-  every flaw: Flaw { found.has(flaw) == soundness.has_flaw(table, glyphs, flaw) }
-    and every index in 1..found.size { found[index - 1].comes_before(found[index]) }
+  flaws.are_just_those_of(@flaws(), table, @main.glyphs)
 }
 
 pub spec fn Disagreement.is_between(self, main: UnicodeSubtable, other: UnicodeSubtable) -> Bool {

@@ -63,6 +63,23 @@ pub spec fn are_in_order(subtables: [UnicodeSubtable]) -> Bool {
   }
 }
 
+// Whether this is the subtable that (0, 5) leads to, or is none and there's no such record.
+pub spec fn is_sequence_subtable_of(
+  sequence_subtable: format14.SequenceSubtable?,
+  table: [u8],
+) -> Bool {
+  count = opentype.record_count(table)
+  subtable = sequence_subtable
+    else return every record in 0..count { not opentype.is_for_sequences(table, record) }
+  any record in 0..count { opentype.is_for_sequences(table, record) }
+    and subtable.bytes == opentype.subtable_at(table, subtable.offset)
+    and every record in 0..count {
+      if opentype.is_for_sequences(table, record) {
+        opentype.offset_of(table, record) == subtable.offset
+      }
+    }
+}
+
 // Returns each Unicode subtable once, with those that software prefers first.
 pub fn read(table: [u8], records: [Record]) -> List<UnicodeSubtable> fails ReadError {
   claim succeeds == every record in records {
@@ -167,19 +184,6 @@ fn read_one(table: [u8], record: Record) -> UnicodeSubtable fails ReadError {
     // Skipping it would let a table pass as agreeing when one of its subtables doesn't.
     else => refuse(:unsupported_format, offset)
   }
-}
-
-// Whether the table ends before the subtable at `offset` does. In a format that we don't know, only
-// the format field has to fit.
-pub fn is_cut_off(table: [u8], offset: Size) -> Bool {
-  length: Int = match table.be16(offset) else return true {
-    0 | 2 | 4 | 6 => table.be16(offset + 2) else return true
-    8 | 10 | 12 | 13 => table.be32(offset + 4) else return true
-    14 => table.be32(offset + 2) else return true
-    else => return false
-  }
-
-  offset + length > table.size
 }
 
 // Returns the characters to which two subtables give different glyphs, in ascending order. One that
