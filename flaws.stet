@@ -1,7 +1,7 @@
 // What a check reports of a table that can be read, but that other software may read differently.
 //
 // A new kind goes at the end of FlawKind, since C callers know the numbers, and gets a sentence in
-// `describe`. Find it in `of_record`, `of_format4` or format14.stet, by where its offset points,
+// `describe`. Find it in `of_record`, `of_format4` or `of_format14`, by where its offset points,
 // and define it apart from this code in soundness.stet.
 
 must not panic
@@ -9,9 +9,12 @@ must not panic
 import ./directory { Encoding, Record }
 import ./format14 { SequenceSubtable }
 import ./format4
+import ./glyph_map { Glyph, missing }
 import ./opentype
 import ./soundness
 import ./subtables
+
+part proofs/flaws
 
 // Flaws that have the same offset are given in this order.
 pub type FlawKind =
@@ -64,7 +67,7 @@ table describe(kind: FlawKind) -> Str {
 }
 
 // Whether these are all of the table's flaws and no others, in order.
-pub spec fn are_just_those_of(found: [Flaw], table: [u8], glyphs: [u16]) -> Bool {
+pub spec fn are_just_those_of(found: [Flaw], table: [u8], glyphs: [Glyph]) -> Bool {
   every flaw: Flaw { found.has(flaw) == soundness.has_flaw(table, glyphs, flaw) }
     and every index in 1..found.size { found[index - 1].comes_before(found[index]) }
 }
@@ -74,7 +77,7 @@ pub fn find(
   table: [u8],
   records: [Record],
   sequence_subtable: SequenceSubtable?,
-  glyphs: [u16],
+  glyphs: [Glyph],
 ) -> List<Flaw> {
   proved require soundness.is_sound_table(table), records.size == opentype.record_count(table)
   proved require every index, record in records { record.is_at(table, index) }
@@ -95,7 +98,7 @@ pub fn find(
     }
   }
 
-  if sequence_subtable is some(subtable) { found.append(subtable.flaws(glyphs)) }
+  if sequence_subtable is some(subtable) { found.append(of_format14(subtable, glyphs)) }
   prove every flaw: Flaw { found.has(flaw) == soundness.has_flaw(table, glyphs, flaw) }
 
   // Subtables may lie anywhere, even among the records, and several records may share one.
@@ -211,5 +214,38 @@ fn of_format4(table: [u8], offset: Size) -> List<Flaw> {
   }
 
   if format4.has_wrong_hints(subtable) { found.push(Flaw { kind: :wrong_hints, offset }) }
+  found
+}
+
+// Returns a flaw for each default range that holds a base with no drawing in `glyphs`.
+fn of_format14(subtable: SequenceSubtable, glyphs: [Glyph]) -> List<Flaw> {
+  claim every flaw: Flaw {
+    result.has(flaw)
+      == (flaw.kind is :base_without_drawing
+        and soundness.has_flawed_range(subtable.bytes, glyphs, flaw.offset - subtable.offset))
+  }
+
+  // Lists that start at different offsets can share ranges too, so each range is marked.
+  var found = List<Flaw>(), is_seen = List.filled(subtable.bytes.size, false)
+  for record in 0..subtable.selector_count() {
+    invariant is_searched_up_to(subtable, glyphs, found, is_seen, record, 0)
+
+    proof ranges_lie_in_place(subtable.bytes, record, glyphs)
+    (start, ranges) = subtable.default_ranges(record)
+    for index in 0..ranges.size / format14.range_size {
+      invariant is_searched_up_to(subtable, glyphs, found, is_seen, record, index)
+
+      at = start + format14.range_size * index
+      if is_seen[at] { continue }
+
+      is_seen[at] = true
+      (first, last) = format14.load_range(ranges, index)
+      if last >= glyphs.size or glyphs[first..last + 1].has(missing) {
+        found.push(Flaw { kind: :base_without_drawing, offset: subtable.offset + at })
+      }
+    }
+  }
+
+  proof no_range_is_missed(subtable, glyphs, found, is_seen)
   found
 }

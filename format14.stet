@@ -9,7 +9,6 @@
 must not panic
 
 import ./errors { ReadError, refuse }
-import ./flaws { Flaw }
 import ./glyph_map { Glyph, glyph_of, last_code_point, missing }
 import ./opentype
 import ./sequence_list { Sequence }
@@ -20,7 +19,7 @@ part proofs/format14/reading, proofs/format14/writing
 const header_size = 10
 const record_size = 11
 const count_size = 4
-const range_size = 4
+pub const range_size = 4
 const mapping_size = 5
 
 // Where a record has the offsets of its lists.
@@ -378,7 +377,7 @@ pub fn SequenceSubtable.glyph(self, base: u32, selector: u32, own_glyph: Glyph) 
   claim result == opentype.format14_glyph(@bytes, base, selector, own_glyph)
 
   proof selectors_rise(@bytes)
-  count = Int(@bytes.load_be32(6))
+  count = @selector_count()
   index = find_last_up_to(@bytes[header_size..], record_size, count, selector) else return missing
   if load_be24(@bytes, record_at(index)) != selector { return missing }
   if is_in_ranges(ranges_of(@bytes, index), base) { return own_glyph }
@@ -453,7 +452,7 @@ pub fn SequenceSubtable.sequences(self, glyphs: [Glyph]) -> List<Sequence> {
 
   proof selectors_rise(@bytes)
   var found = List<Sequence>()
-  for index in 0..Int(@bytes.load_be32(6)) {
+  for index in 0..@selector_count() {
     invariant sequence_list.has_no_repeat(found)
     invariant every item in found {
       index > 0
@@ -556,72 +555,20 @@ fn explicit_sequences(mappings: [u8], selector: u32) -> List<Sequence> {
   found
 }
 
-// Returns a flaw for each default range that holds a base with no drawing in `glyphs`.
-pub fn SequenceSubtable.flaws(self, glyphs: [Glyph]) -> List<Flaw> {
-  claim every flaw: Flaw {
-    result.has(flaw)
-      == (flaw.kind is :base_without_drawing
-        and soundness.has_flawed_range(@bytes, glyphs, flaw.offset - @offset))
-  }
+pub fn SequenceSubtable.selector_count(self) -> Size {
+  claim result == opentype.selector_count(@bytes)
 
-  // Lists that start at different offsets can share ranges too, so each range is marked.
-  var found = List<Flaw>(), is_seen = List.filled(@bytes.size, false)
-  for record in 0..Int(@bytes.load_be32(6)) {
-    invariant is_seen.size == @bytes.size and @are_flaws_so_far(glyphs, found, is_seen)
-    invariant every earlier in 0..record {
-      are_seen(
-        @bytes,
-        earlier,
-        opentype.range_count(opentype.default_list(@bytes, earlier)),
-        is_seen,
-      )
-    }
+  @bytes.load_be32(6)
+}
 
-    proof ranges_lie_in_place(@bytes, record, glyphs)
-    ranges = ranges_of(@bytes, record)
-    start = entries_at(@bytes, record_at(record) + default_field)
-    for index in 0..ranges.size / range_size {
-      invariant is_seen.size == @bytes.size and @are_flaws_so_far(glyphs, found, is_seen)
-      invariant every earlier in 0..record {
-        are_seen(
-          @bytes,
-          earlier,
-          opentype.range_count(opentype.default_list(@bytes, earlier)),
-          is_seen,
-        )
-      }
+// Returns where a selector's default ranges start in the subtable, and their bytes.
+pub fn SequenceSubtable.default_ranges(self, index: Size) -> (Int, [u8]) {
+  proved require index < opentype.selector_count(@bytes)
 
-      invariant are_seen(@bytes, record, index, is_seen)
+  claim result.0 == opentype.default_offset(@bytes, index) + count_size
+  claim result.1 == opentype.default_list(@bytes, index)
 
-      at = start + range_size * index
-      if is_seen[at] { continue }
-
-      is_seen[at] = true
-      (first, last) = load_range(ranges, index)
-      if last >= glyphs.size or glyphs[first..last + 1].has(missing) {
-        found.push(Flaw { kind: :base_without_drawing, offset: @offset + at })
-      }
-    }
-  }
-
-  prove every record in 0..opentype.selector_count(@bytes) {
-    list = opentype.default_list(@bytes, record)
-    every range in 0..opentype.range_count(list) {
-      if soundness.lacks_a_drawing(
-        glyphs,
-        opentype.range_start(list, range),
-        opentype.range_end(list, range),
-      ) {
-        any flaw in found {
-          flaw.offset == @offset + opentype.default_offset(@bytes, record) + 4 + 4 * range
-        }
-      }
-    }
-  } by {
-    ranges_lie_in_place(@bytes, record, glyphs)
-  }
-
-  found
+  (entries_at(@bytes, record_at(index) + default_field), ranges_of(@bytes, index))
 }
 
 // Returns where the record at this index is, and so where that many records end.
@@ -663,7 +610,7 @@ fn entries_at(subtable: [u8], field: Size) -> Int {
 }
 
 // Returns a range's first and last base.
-fn load_range(ranges: [u8], index: Size) -> (Int, Int) {
+pub fn load_range(ranges: [u8], index: Size) -> (Int, Int) {
   require index < ranges.size / range_size
 
   claim result == (opentype.range_start(ranges, index), opentype.range_end(ranges, index))

@@ -162,23 +162,3 @@ test "a base is refused exactly when it's in a range too, even with glyph 0" {
     expect read(subtable, 0).glyph(1, 0xFE00, 9) == 5
   }
 }
-
-test "a range is flawed if any one of its bases has no drawing" {
-  subtable = read(with_ranges("00000003  000001 02  000004 00  000006 01"), 0)
-  (base, offsets) =
-    each<(Size, List<Int>)>((0, []), (1, [25]), (2, [25]), (3, [25]), (4, [29]), (5, []), (7, [33]))
-  var glyphs = List.filled(8, u16(9))
-  glyphs[base] = 0
-  expect subtable.flaws(glyphs).map(flaw => flaw.offset) == offsets
-  expect subtable.flaws(List.filled(7, u16(9))).map(flaw => flaw.offset) == [33]
-}
-
-test "a range is flawed once, even in lists that start at different offsets" {
-  // The first list's first range is also the second list's count.
-  subtable = subtable_with(
-    2,
-    "00fe00 00000020 00000000  00fe01 00000024 00000000  00000003  000000 02  000005 00  000007 00",
-  )
-
-  expect read(subtable, 0).flaws([1, 1, 1]).map(flaw => flaw.offset) == [40, 44]
-}

@@ -29,52 +29,6 @@ proof fn mappings_rise(list: [u8]) {
   }
 }
 
-// Whether the four bytes here, taken as a range, have a base with no drawing.
-spec fn is_flawed_at(subtable: [u8], glyphs: [Glyph], at: Int) -> Bool {
-  first = opentype.u24_at(subtable, at)
-  soundness.lacks_a_drawing(glyphs, first, first + opentype.u8_at(subtable, at + 3))
-}
-
-// Whether each flaw that was found is real, and each flawed range that was seen has been found.
-spec fn SequenceSubtable.are_flaws_so_far(
-  self,
-  glyphs: [Glyph],
-  found: [Flaw],
-  is_seen: [Bool],
-) -> Bool {
-  every flaw in found {
-    flaw.kind is :base_without_drawing
-      and soundness.has_flawed_range(@bytes, glyphs, flaw.offset - @offset)
-  }
-    and every at in 0..is_seen.size {
-      if is_seen[at] and is_flawed_at(@bytes, glyphs, at) {
-        any flaw in found { flaw.offset == @offset + at }
-      }
-    }
-}
-
-// Whether a record's first `count` ranges have been seen.
-spec fn are_seen(subtable: [u8], record: Size, count: Int, is_seen: [Bool]) -> Bool {
-  every range in 0..count {
-    is_seen.get(opentype.default_offset(subtable, record) + 4 + 4 * range) == true
-  }
-}
-
-proof fn ranges_lie_in_place(subtable: [u8], record: Size, glyphs: [Glyph]) {
-  require soundness.is_sound_format14(subtable), record < opentype.selector_count(subtable)
-
-  spec list = opentype.default_list(subtable, record)
-
-  claim every range in 0..opentype.range_count(list) {
-    is_flawed_at(subtable, glyphs, opentype.default_offset(subtable, record) + 4 + 4 * range)
-      == soundness.lacks_a_drawing(
-        glyphs,
-        opentype.range_start(list, range),
-        opentype.range_end(list, range),
-      )
-  }
-}
-
 proof fn lookups_in_record(subtable: [u8], record: Size, glyphs: [Glyph]) {
   require soundness.is_sound_format14(subtable), record < opentype.selector_count(subtable)
   claim every base: u32 {
