@@ -19,15 +19,23 @@ import ./soundness
 part format14/writing, format14/reading, format14/lookup, format14/listing
 part proofs/format14/reading, proofs/format14/writing
 
-const header_size = 10
-const record_size = 11
+const code_point_size = 3
+const offset_size = 4
 const count_size = 4
-pub const range_size = 4
-const mapping_size = 5
 
-// Where a record has the offsets of its lists.
-const default_field = 3
-const explicit_field = 7
+// The header has the format in two bytes, the length in four, and then the count of records.
+const length_field = 2
+const count_field = 6
+const header_size = count_field + count_size
+
+// A record has its selector, and then the offsets of its lists.
+const default_field = code_point_size
+const explicit_field = default_field + offset_size
+const record_size = explicit_field + offset_size
+
+// After its base, a range has a byte for how many more follow, and a mapping has two for its glyph.
+pub const range_size = code_point_size + 1
+const mapping_size = code_point_size + 2
 
 // Whether every sequence looks up its glyph, and is a default one exactly when that's its base's.
 pub spec fn is_exact(subtable: [u8], sequences: [Sequence], glyphs: [Glyph]) -> Bool {
@@ -57,7 +65,7 @@ pub type SequenceSubtable { pub readonly offset: u32, pub readonly bytes: List<u
 pub fn SequenceSubtable.selector_count(self) -> Size {
   claim result == opentype.selector_count(@bytes)
 
-  @bytes.load_be32(6)
+  @bytes.load_be32(count_field)
 }
 
 // Returns where a selector's default ranges start in the subtable, and their bytes.
@@ -75,7 +83,7 @@ fn record_at(index: Size) -> Int { header_size + record_size * index }
 
 fn ranges_of(subtable: [u8], index: Size) -> [u8] {
   proved require record_at(index) + record_size <= subtable.size
-  proved require soundness.list_fits(subtable, opentype.default_offset(subtable, index), 4)
+  proved require soundness.list_fits(subtable, opentype.default_offset(subtable, index), range_size)
 
   claim result == opentype.default_list(subtable, index)
 
@@ -84,7 +92,11 @@ fn ranges_of(subtable: [u8], index: Size) -> [u8] {
 
 fn mappings_of(subtable: [u8], index: Size) -> [u8] {
   proved require record_at(index) + record_size <= subtable.size
-  proved require soundness.list_fits(subtable, opentype.explicit_offset(subtable, index), 5)
+  proved require soundness.list_fits(
+    subtable,
+    opentype.explicit_offset(subtable, index),
+    mapping_size,
+  )
 
   claim result == opentype.explicit_list(subtable, index)
 
@@ -92,7 +104,7 @@ fn mappings_of(subtable: [u8], index: Size) -> [u8] {
 }
 
 fn entries_of(subtable: [u8], field: Size, entry_size: u8) -> [u8] {
-  proved require field + 4 <= subtable.size
+  proved require field + offset_size <= subtable.size
   proved require soundness.list_fits(subtable, opentype.u32_at(subtable, field), entry_size)
 
   list = Int(subtable.load_be32(field))
@@ -103,7 +115,7 @@ fn entries_of(subtable: [u8], field: Size, entry_size: u8) -> [u8] {
 }
 
 fn entries_at(subtable: [u8], field: Size) -> Int {
-  require field + 4 <= subtable.size
+  require field + offset_size <= subtable.size
 
   Int(subtable.load_be32(field)) + count_size
 }
@@ -115,7 +127,7 @@ pub fn load_range(ranges: [u8], index: Size) -> (Int, Int) {
   claim result == (opentype.range_start(ranges, index), opentype.range_end(ranges, index))
 
   first = load_be24(ranges, range_size * index)
-  (first, first + ranges[range_size * index + 3])
+  (first, first + ranges[range_size * index + code_point_size])
 }
 
 // Returns a mapping's base and glyph.
@@ -125,11 +137,14 @@ fn load_mapping(mappings: [u8], index: Size) -> (Int, Glyph) {
   claim result.0 == opentype.mapped_base(mappings, index)
   claim result.1 == opentype.mapped_glyph(mappings, index)
 
-  (load_be24(mappings, mapping_size * index), mappings.load_be16(mapping_size * index + 3))
+  (
+    load_be24(mappings, mapping_size * index),
+    mappings.load_be16(mapping_size * index + code_point_size),
+  )
 }
 
 fn load_be24(bytes: [u8], at: Size) -> Int {
-  require at + 3 <= bytes.size
+  require at + code_point_size <= bytes.size
 
   claim result == opentype.u24_at(bytes, at)
 

@@ -39,7 +39,7 @@ fn explicit_glyph(mappings: [u8], base: u32) -> Glyph {
 
 // Searches by halves for the last entry that begins with this code point or a lower one.
 fn find_last_up_to(entries: [u8], entry_size: u8, count: Size, code_point: u32) -> Size? {
-  proved require entry_size >= 3, entry_size * count <= entries.size
+  proved require entry_size >= code_point_size, entry_size * count <= entries.size
 
   spec passed = if result is some(index) { index + 1 } else { 0 }
 

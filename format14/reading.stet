@@ -12,9 +12,9 @@ pub fn read(table: [u8], offset: u32) -> SequenceSubtable fails ReadError {
   format = table.be16(offset) else refuse(:truncated, offset)
   if format != 14 { refuse(:not_format14, offset) }
 
-  length = table.be32(offset + 2) else refuse(:truncated, offset)
+  length = table.be32(offset + length_field) else refuse(:truncated, offset)
   subtable = table.slice(offset, offset + length) else refuse(:truncated, offset)
-  count = Int(subtable.be32(6) else refuse(:truncated, offset))
+  count = Int(subtable.be32(count_field) else refuse(:truncated, offset))
   if record_at(count) > subtable.size { refuse(:truncated, offset) }
 
   for index in 0..count {
@@ -29,7 +29,7 @@ pub fn read(table: [u8], offset: u32) -> SequenceSubtable fails ReadError {
 // Each of these checks takes the offset in the table of the bytes that it's given, for its error.
 fn check_record(subtable: [u8], index: Size, offset: u32) fails ReadError {
   proved require index < opentype.selector_count(subtable)
-  proved require 10 + 11 * opentype.selector_count(subtable) <= subtable.size
+  proved require record_at(opentype.selector_count(subtable)) <= subtable.size
 
   claim succeeds == soundness.is_sound_selector(subtable, index)
 
@@ -53,13 +53,15 @@ fn check_record(subtable: [u8], index: Size, offset: u32) fails ReadError {
 
 // `field` is where a record has the list's offset.
 fn check_fit(subtable: [u8], field: Size, entry_size: u8, offset: Size) fails ReadError {
-  proved require header_size <= field <= subtable.size - 4
+  proved require header_size <= field <= subtable.size - offset_size
 
   claim succeeds == soundness.list_fits(subtable, opentype.u32_at(subtable, field), entry_size)
 
   list = Int(subtable.load_be32(field))
   if list == 0 { return }
-  if list < record_at(subtable.load_be32(6)) { refuse(:list_inside_records, offset + field) }
+  if list < record_at(subtable.load_be32(count_field)) {
+    refuse(:list_inside_records, offset + field)
+  }
 
   count = Int(subtable.be32(list) else refuse(:list_outside_subtable, offset + field))
   if list + count_size + entry_size * count > subtable.size {

@@ -2,7 +2,12 @@
 
 part of format14
 
+// A range has its first base, and up to 255 more.
 const longest_range = 256
+
+// Neither of a selector's two lists can have more entries than Unicode has bases.
+const base_count = last_code_point + 1
+const longest_lists = 2 * count_size + (range_size + mapping_size) * base_count
 
 // A selector, and the entries of its two lists.
 data Lists { selector: u32, ranges: List<u8>, mappings: List<u8> }
@@ -78,7 +83,7 @@ fn is_default(sequence: Sequence, glyphs: [Glyph]) -> Bool {
 fn encode_ranges(run: [Sequence]) -> List<u8> {
   proved require are_rising(run)
 
-  claim are_entries(result, 4) and soundness.are_sound_ranges(result)
+  claim are_entries(result, range_size) and soundness.are_sound_ranges(result)
   claim every base: u32 {
     opentype.is_in_ranges(result, base) == any item in run { item.base == base }
   }
@@ -86,9 +91,11 @@ fn encode_ranges(run: [Sequence]) -> List<u8> {
   proof bases_outnumber_items(run)
   var ranges = List<u8>(), start = 0
   while start < run.size {
-    invariant start <= run.size and ranges.size % 4 == 0 and ranges.size <= 4 * start
+    invariant start <= run.size
+      and ranges.size % range_size == 0
+      and ranges.size <= range_size * start
     invariant if ranges.size > 0 {
-      opentype.range_end(ranges, ranges.size / 4 - 1) == run[start - 1].base
+      opentype.range_end(ranges, ranges.size / range_size - 1) == run[start - 1].base
     }
 
     first = run[start].base
@@ -108,11 +115,11 @@ fn encode_ranges(run: [Sequence]) -> List<u8> {
 }
 
 fn add_range(edit ranges: List<u8>, first: u32, additional_count: u8) {
-  proved require ranges.size % 4 == 0, first <= last_code_point
+  proved require ranges.size % range_size == 0, first <= last_code_point
 
-  spec count = old ranges.size / 4
+  spec count = old ranges.size / range_size
 
-  claim ranges.size == old ranges.size + 4
+  claim ranges.size == old ranges.size + range_size
   claim opentype.range_start(ranges, count) == first
     and opentype.range_end(ranges, count) == first + additional_count
   claim every range in 0..count {
@@ -127,8 +134,8 @@ fn add_range(edit ranges: List<u8>, first: u32, additional_count: u8) {
 fn encode_mappings(run: [Sequence]) -> List<u8> {
   proved require are_rising(run)
 
-  claim result.size == 5 * run.size
-    and are_entries(result, 5)
+  claim result.size == mapping_size * run.size
+    and are_entries(result, mapping_size)
     and soundness.are_sound_mappings(result)
   claim every index, item in run {
     opentype.mapped_base(result, index) == item.base
@@ -156,7 +163,7 @@ fn encode(plan: [Lists]) -> List<u8> {
   records_end = record_at(plan.size)
   var records = List<u8>(), body = List<u8>()
   for index, lists in plan {
-    invariant records.size == record_size * index and body.size <= index * (8 + 9 * 0x11_0000)
+    invariant records.size == record_size * index and body.size <= index * longest_lists
     invariant every earlier in 0..index {
       has_record(records, body, records_end, earlier, plan[earlier])
     }
@@ -185,7 +192,7 @@ fn add_list(edit body: List<u8>, body_start: Size, entries: [u8], entry_size: u8
   proved require are_entries(entries, entry_size), body_start + body.size <= u32.max_value()
 
   claim has_list(body, body_start, result, entries, entry_size)
-  claim (old body).is_prefix_of(body) and body.size <= old body.size + 4 + entries.size
+  claim (old body).is_prefix_of(body) and body.size <= old body.size + count_size + entries.size
 
   if entries.is_empty() { return 0 }
 

@@ -17,13 +17,15 @@ proof fn bases_outnumber_items(run: [Sequence]) {
 
 // Whether these are whole entries, and no more than there are bases.
 spec fn are_entries(entries: [u8], entry_size: Int) -> Bool {
-  entry_size is 4 | 5 and entries.size % entry_size == 0 and entries.size <= entry_size * 0x11_0000
+  (entry_size == range_size or entry_size == mapping_size)
+    and entries.size % entry_size == 0
+    and entries.size <= entry_size * base_count
 }
 
 spec fn are_sound(lists: Lists) -> Bool {
   opentype.is_variation_selector(lists.selector)
-    and are_entries(lists.ranges, 4)
-    and are_entries(lists.mappings, 5)
+    and are_entries(lists.ranges, range_size)
+    and are_entries(lists.mappings, mapping_size)
     and soundness.are_sound_lists(lists.ranges, lists.mappings)
 }
 
@@ -53,6 +55,7 @@ spec fn is_sound_plan(plan: [Lists]) -> Bool {
   }
 }
 
+// Counts Unicode's variation selectors up to this one.
 spec fn selectors_up_to(last: Int) -> Int {
   if last <= 0x180D {
     last - 0x180A
@@ -71,22 +74,25 @@ spec fn has_list(body: [u8], body_start: Int, offset: Int, entries: [u8], entry_
 
   at = offset - body_start
   0 <= at
-    and at + 4 + entries.size <= body.size
+    and at + count_size + entries.size <= body.size
     and entry_size * opentype.u32_at(body, at) == entries.size
-    and body[at + 4..at + 4 + entries.size] == entries
+    and body[at + count_size..at + count_size + entries.size] == entries
 }
 
 spec fn has_record(records: [u8], body: [u8], body_start: Int, index: Int, lists: Lists) -> Bool {
-  opentype.u24_at(records, 11 * index) == lists.selector
-    and has_list(body, body_start, opentype.u32_at(records, 11 * index + 3), lists.ranges, 4)
-    and has_list(body, body_start, opentype.u32_at(records, 11 * index + 7), lists.mappings, 5)
+  at = record_size * index
+  ranges_at = opentype.u32_at(records, at + default_field)
+  mappings_at = opentype.u32_at(records, at + explicit_field)
+  opentype.u24_at(records, at) == lists.selector
+    and has_list(body, body_start, ranges_at, lists.ranges, range_size)
+    and has_list(body, body_start, mappings_at, lists.mappings, mapping_size)
 }
 
 // Whether the subtable has these lists under its record at `index`.
 spec fn stores(subtable: [u8], index: Size, lists: Lists) -> Bool {
   opentype.var_selector(subtable, index) == lists.selector
-    and soundness.list_fits(subtable, opentype.default_offset(subtable, index), 4)
-    and soundness.list_fits(subtable, opentype.explicit_offset(subtable, index), 5)
+    and soundness.list_fits(subtable, opentype.default_offset(subtable, index), range_size)
+    and soundness.list_fits(subtable, opentype.explicit_offset(subtable, index), mapping_size)
     and opentype.default_list(subtable, index) == lists.ranges
     and opentype.explicit_list(subtable, index) == lists.mappings
 }
