@@ -1,4 +1,4 @@
-fn assign(character: u32, glyph: u16) -> Assignment { Assignment { character, glyph } }
+import ./samples { assign }
 
 test "assignments may be unsorted and repeated" {
   glyphs = from_assignments([assign(3, 7), assign(1, 9), assign(3, 7)])

@@ -1,6 +1,8 @@
 // What the tests of several modules build their inputs from.
 
 import codec
+import ./directory { Encoding, Record }
+import ./glyph_map { Assignment }
 import ./sequence_list { Sequence }
 
 // Reads hexadecimal digits, ignoring spaces.
@@ -30,6 +32,8 @@ pub fn glyphs_from(stretches: [Stretch]) -> List<u16> {
 
 // Glyphs that count down, so that no two of them make a run.
 pub fn scattered(count: Size) -> List<u16> { List.filled_by(count, index => u16(count - index)) }
+
+pub fn assign(character: u32, glyph: u16) -> Assignment { Assignment { character, glyph } }
 
 pub fn sequence(base: u32, selector: u32, glyph: u16) -> Sequence {
   Sequence { base, selector, glyph }
@@ -91,4 +95,24 @@ pub fn mac_roman_characters() -> List<u32> {
 
   List.filled_by(128, code => u32(code))
     + List.filled_by(128, at => u32(upper_half.load_be16(2 * at)))
+}
+
+pub fn encoding(platform_id: u16, encoding_id: u16) -> Encoding {
+  Encoding { platform_id, encoding_id }
+}
+
+// Builds a table in which each encoding has a subtable of its own.
+pub fn table_of(parts: [(Encoding, List<u8>)]) -> List<u8> {
+  var records = List<Record>(), body = List<u8>()
+  for (each_encoding, subtable) in parts {
+    records.push(Record { encoding: each_encoding, offset: u32(4 + 8 * parts.size + body.size) })
+    body.extend(subtable)
+  }
+
+  directory.write(records) + body
+}
+
+// The characters from 0 to 2 are default sequences with U+FE00.
+pub fn three_defaults() -> (Encoding, List<u8>) {
+  (encoding(0, 5), hex("000e 0000001d 00000001  00fe00 00000015 00000000  00000001 000000 02"))
 }
