@@ -236,9 +236,12 @@ fn Choice.is_rival_among(self, choices: [Choice]) -> Bool {
   }
 }
 
-// Subtables, each with the flaws that it has under a Unicode encoding.
-fn flawed_subtables() -> List<(List<u8>, List<FlawKind>)> {
-  [
+// A subtable at its place in a table, and the flaws that it has under a Unicode encoding.
+data Part { offset: u32, bytes: List<u8>, kinds: List<FlawKind> }
+
+// Lays out the subtables that follow this many records. The last is the one for (0, 5).
+fn parts_after(record_count: Size) -> List<Part> {
+  subtables: List<(List<u8>, List<FlawKind>)> = [
     (format4.write([1]), []),
     (format12.write([1]), []),
     (hex("0004 0010 0000 0000 0009 0009 0009  0000"), [:no_last_segment]),
@@ -250,7 +253,36 @@ fn flawed_subtables() -> List<(List<u8>, List<FlawKind>)> {
       hex("0004 0018 0000 0002 0002 0000 0002  ffff 0000 ffff 0001 0002"),
       [:last_array_outside, :wrong_hints],
     ),
+    (hex("000e 0000000a 00000000"), []),
   ]
+
+  var parts = List<Part>(), offset = u32(4 + 8 * record_count)
+  for (bytes, kinds) in subtables {
+    parts.push(Part { offset, bytes, kinds })
+    offset += u32(bytes.size)
+  }
+
+  parts
+}
+
+// There's one pick for each encoding, so a record that repeats leads to the same part.
+fn Choice.pick(self, parts: [Part], picks: [u8]) -> Part {
+  last = parts.size - 1
+  parts[if self is :sequences { last } else { Int(picks[Int(self)]) % last }]
+}
+
+// Returns the flaws that the record at `index` should have, if it leads to this part.
+fn record_kinds(choices: [Choice], index: Size, part: Part) -> List<FlawKind> {
+  choice = choices[index]
+  is_format12 = part.bytes.load_be16(0) == 12
+  var kinds = List<FlawKind>()
+  if index > 0 and Int(choice) < Int(choices[index - 1]) { kinds.push(:unsorted_record) }
+  if choice.is_rival_among(choices) { kinds.push(:rival_encoding) }
+  if choice.is_unicode and is_format12 != (choice is :unicode_full | :windows_full) {
+    kinds.push(:mismatched_format)
+  }
+
+  kinds
 }
 
 test "a check finds the flaws that a table was built with, and no others" (
@@ -258,35 +290,20 @@ test "a check finds the flaws that a table was built with, and no others" (
   picks: [u8; 15],
 ) {
   choices = drawn + [each(Choice.unicode, Choice.windows)]
-  parts = flawed_subtables()
-  no_sequences = hex("000e 0000000a 00000000")
-  var records = List<Record>(), expected = List<(Int, FlawKind)>()
-  var offsets = [4 + 8 * choices.size] + List<Int>()
-  for index, (subtable, _) in parts { offsets.push(offsets[index] + subtable.size) }
-
+  parts = parts_after(choices.size)
+  var records = List<Record>(), expected = List<(Int, FlawKind)>(), unicode_offsets = Set<u32>()
   for index, choice in choices {
-    offset = u32(
-      offsets[if choice is :sequences { parts.size } else { Int(picks[Int(choice)]) % parts.size }]
-    )
+    picked = choice.pick(parts, picks)
+    offset = picked.offset
     records.push(Record { encoding: encoding(choice.platform_id, choice.encoding_id), offset })
-    if index > 0 and Int(choice) < Int(choices[index - 1]) {
-      expected.push((4 + 8 * index, :unsorted_record))
-    }
-
-    if choice.is_rival_among(choices) { expected.push((4 + 8 * index, :rival_encoding)) }
-
-    format = parts[Int(picks[Int(choice)]) % parts.size].0.load_be16(0)
-    if choice.is_unicode and (format == 12) != (choice is :unicode_full | :windows_full) {
-      expected.push((4 + 8 * index, :mismatched_format))
-    }
+    for kind in record_kinds(choices, index, picked) { expected.push((4 + 8 * index, kind)) }
+    if choice.is_unicode { unicode_offsets.add(offset) }
   }
 
-  for index, (_, kinds) in parts {
-    if choices.any(choice => choice.is_unicode and Int(picks[Int(choice)]) % parts.size == index) {
-      expected.append(kinds.map(kind => (offsets[index], kind)))
-    }
+  // A subtable is only judged if a Unicode record leads to it.
+  for Part { offset, kinds, .. } in parts {
+    if unicode_offsets.has(offset) { expected.append(kinds.map(kind => (Int(offset), kind))) }
   }
 
-  expect flaws_in(directory.write(records) + parts.flat_map(part => part.0) + no_sequences)
-    == expected
+  expect flaws_in(directory.write(records) + parts.flat_map(part => part.bytes)) == expected
 }
