@@ -17,8 +17,11 @@ static FT_Library freetype;
 // This is loaded by name, since it's often installed without its headers.
 static void *harfbuzz;
 
-// The glyph that each character should have.
-static uint16_t glyphs[CHARACTER_COUNT];
+// A font file in memory, and FreeType's reading of it.
+typedef struct {
+  cmap_Bytes file;
+  FT_Face face;
+} Font;
 
 static void store_be16(uint8_t *at, uint16_t number) {
   at[0] = (uint8_t)(number >> 8);
@@ -29,36 +32,50 @@ static void store_be32(uint8_t *at, uint32_t number) {
   for (int i = 0; i < 4; i++) at[i] = (uint8_t)(number >> (24 - 8 * i));
 }
 
-// Wraps a table in the least that FreeType takes for a font, with 65,535 empty glyphs.
-static uint8_t *make_font(cmap_Bytes table, size_t *size) {
+// Wraps a table in the least that FreeType takes for a font, and opens that. It has 65,535
+// empty glyphs.
+static Font open_font(cmap_Bytes table) {
   // Each table gets as much room as `loca` needs, since FreeType counts the glyphs by its size.
   enum { TABLE_COUNT = 7, SLOT = 1 << 17, HEAD = SLOT, MAXP = 2 * SLOT, CMAP = TABLE_COUNT * SLOT };
   const char *tags[TABLE_COUNT] = {"head", "maxp", "hhea", "hmtx", "loca", "glyf", "cmap"};
-  *size = CMAP + table.size;
-  uint8_t *font = calloc(*size, 1);
-  EXPECT(font);
+  size_t size = CMAP + table.size;
+  uint8_t *file = calloc(size, 1);
+  EXPECT(file);
 
-  store_be32(font, 0x10000);
-  font[5] = TABLE_COUNT;
+  store_be32(file, 0x10000);
+  file[5] = TABLE_COUNT;
   for (int i = 0; i < TABLE_COUNT; i++) {
-    uint8_t *record = font + 12 + 16 * i;
+    uint8_t *record = file + 12 + 16 * i;
     memcpy(record, tags[i], 4);
     store_be32(record + 8, SLOT * (i + 1));
     store_be32(record + 12, i == TABLE_COUNT - 1 ? table.size : SLOT);
   }
-  font[HEAD + 18] = 4;                      // 1,024 units to the em.
-  store_be32(font + MAXP + 4, 0xFFFF0000);  // The number of glyphs.
-  memcpy(font + CMAP, table.data, table.size);
+  file[HEAD + 18] = 4;                      // 1,024 units to the em.
+  store_be32(file + MAXP + 4, 0xFFFF0000);  // The number of glyphs.
+  memcpy(file + CMAP, table.data, table.size);
+
+  Font font = {.file = {file, size}};
+  EXPECT(FT_New_Memory_Face(freetype, file, size, 0, &font.face) == 0);
   return font;
 }
 
+static void close_font(Font font) {
+  FT_Done_Face(font.face);
+  free((void *)font.file.data);
+}
+
+// Returns a glyph for each character, all 0 so far. The caller frees it.
+static uint16_t *new_glyphs(void) {
+  uint16_t *glyphs = calloc(CHARACTER_COUNT, sizeof *glyphs);
+  EXPECT(glyphs);
+  return glyphs;
+}
+
 // FreeType drops a subtable that it finds invalid, so this counts them too.
-static void expect_exact(cmap_U8ListOrWriteError table) {
+static void expect_exact(cmap_U8ListOrWriteError table, const uint16_t *glyphs) {
   EXPECT(table.kind == cmap_U8ListOrWriteError_ok);
-  size_t size;
-  uint8_t *font = make_font((cmap_Bytes){table.ok.data, table.ok.size}, &size);
-  FT_Face face;
-  EXPECT(FT_New_Memory_Face(freetype, font, size, 0, &face) == 0);
+  Font font = open_font((cmap_Bytes){table.ok.data, table.ok.size});
+  FT_Face face = font.face;
   EXPECT(face->num_glyphs == 0xFFFF);
   EXPECT(face->num_charmaps == table.ok.data[3]);
 
@@ -71,23 +88,23 @@ static void expect_exact(cmap_U8ListOrWriteError table) {
     }
   }
 
-  FT_Done_Face(face);
-  free(font);
+  close_font(font);
   cmap_drop_U8List(&table.ok);
 }
 
-static void test_writing(void) {
+// Writes each character's glyph in both ways, and wants FreeType to find just those.
+static void expect_written_exactly(const uint16_t *glyphs) {
   static cmap_Assignment assignments[CHARACTER_COUNT];
   size_t count = 0;
   for (uint32_t character = CHARACTER_COUNT; character-- > 0;) {
     if (glyphs[character]) assignments[count++] = (cmap_Assignment){character, glyphs[character]};
   }
-  expect_exact(cmap_write((cmap_AssignmentSlice){assignments, count}));
-  expect_exact(cmap_write_full_range((cmap_AssignmentSlice){assignments, count}));
+  expect_exact(cmap_write((cmap_AssignmentSlice){assignments, count}), glyphs);
+  expect_exact(cmap_write_full_range((cmap_AssignmentSlice){assignments, count}), glyphs);
 }
 
 // Fills a range of characters with short gaps, runs and scattered glyphs.
-static void fill_randomly(uint32_t start, uint32_t end) {
+static void fill_randomly(uint16_t *glyphs, uint32_t start, uint32_t end) {
   while (start < end) {
     int kind = rand() % 3, first = 1 + rand() % 65000;
     for (int i = 0, length = 1 + rand() % 12; i < length && start < end; i++) {
@@ -96,13 +113,27 @@ static void fill_randomly(uint32_t start, uint32_t end) {
   }
 }
 
-// Leaves FreeType's reading in `glyphs`.
+static void test_writing_nothing(void) {
+  uint16_t *glyphs = new_glyphs();
+  expect_written_exactly(glyphs);
+  free(glyphs);
+}
+
+static void test_writing(unsigned seed) {
+  srand(seed);
+  uint16_t *glyphs = new_glyphs();
+  fill_randomly(glyphs, 0, 1500 * seed);
+  fill_randomly(glyphs, 0xFF00, seed % 2 ? 0x10000 : 0x10100);
+  if (seed % 4 == 0) fill_randomly(glyphs, CHARACTER_COUNT - 100, CHARACTER_COUNT);
+  expect_written_exactly(glyphs);
+  free(glyphs);
+}
+
 static void expect_same_reading(FT_Face face, cmap_Bytes table) {
   cmap_CharacterMapOrReadError map = cmap_CharacterMap_read(table);
   EXPECT(map.kind == cmap_CharacterMapOrReadError_ok);
   for (uint32_t character = 0; character < CHARACTER_COUNT; character++) {
-    glyphs[character] = FT_Get_Char_Index(face, character);
-    EXPECT(cmap_CharacterMap_glyph(&map.ok, character) == glyphs[character]);
+    EXPECT(cmap_CharacterMap_glyph(&map.ok, character) == FT_Get_Char_Index(face, character));
   }
   cmap_drop_CharacterMap(&map.ok);
 }
@@ -132,14 +163,11 @@ static void test_shared_arrays(int segment_count) {
     if (is_array) store_be16(distances + at, array - (distances + at));
   }
 
-  size_t size;
   cmap_Bytes bytes = {table, AT + length};
-  uint8_t *font = make_font(bytes, &size);
-  FT_Face face;
-  EXPECT(FT_New_Memory_Face(freetype, font, size, 0, &face) == 0 && face->charmap);
-  expect_same_reading(face, bytes);
-  FT_Done_Face(face);
-  free(font);
+  Font font = open_font(bytes);
+  EXPECT(font.face->charmap);
+  expect_same_reading(font.face, bytes);
+  close_font(font);
   free(table);
 }
 
@@ -148,18 +176,15 @@ static bool expect_refusal_or_same_reading(cmap_Bytes table) {
   cmap_CharacterMapOrReadError map = cmap_CharacterMap_read(table);
   if (map.kind != cmap_CharacterMapOrReadError_ok) return false;
 
-  size_t size;
-  uint8_t *font = make_font(table, &size);
-  FT_Face face;
-  EXPECT(FT_New_Memory_Face(freetype, font, size, 0, &face) == 0 && face->charmap);
+  Font font = open_font(table);
+  EXPECT(font.face->charmap);
   for (uint32_t character = 0; character <= 0xFFFF; character++) {
     // FreeType hides glyph 65,535, which no font can have.
     uint16_t glyph = cmap_CharacterMap_glyph(&map.ok, character);
-    EXPECT(FT_Get_Char_Index(face, character) == (glyph == 0xFFFF ? 0 : glyph));
+    EXPECT(FT_Get_Char_Index(font.face, character) == (glyph == 0xFFFF ? 0 : glyph));
   }
 
-  FT_Done_Face(face);
-  free(font);
+  close_font(font);
   cmap_drop_CharacterMap(&map.ok);
   return true;
 }
@@ -219,28 +244,24 @@ static uint32_t harfbuzz_glyph(cmap_Bytes file, uint32_t character) {
 
 // Wants each of these sequences to have its glyph, which may be 0, in FreeType and in HarfBuzz.
 static void expect_sequences(cmap_Bytes table, cmap_SequenceSlice wanted) {
-  size_t size;
-  uint8_t *file = make_font(table, &size);
-  FT_Face face;
-  EXPECT(FT_New_Memory_Face(freetype, file, size, 0, &face) == 0);
-  EXPECT(face->num_charmaps == table.data[3]);
+  Font font = open_font(table);
+  EXPECT(font.face->num_charmaps == table.data[3]);
   for (const cmap_Sequence *each = wanted.data; each < wanted.data + wanted.size; each++) {
-    EXPECT(FT_Face_GetCharVariantIndex(face, each->base, each->selector) == each->glyph);
+    EXPECT(FT_Face_GetCharVariantIndex(font.face, each->base, each->selector) == each->glyph);
   }
-  FT_Done_Face(face);
 
   if (harfbuzz) {
     int (*look_up)(void *, uint32_t, uint32_t, uint32_t *) =
         dlsym(harfbuzz, "hb_font_get_variation_glyph");
-    void *font = new_harfbuzz_font((cmap_Bytes){file, size});
+    void *harfbuzz_font = new_harfbuzz_font(font.file);
     for (const cmap_Sequence *each = wanted.data; each < wanted.data + wanted.size; each++) {
       uint32_t glyph = 0;
-      look_up(font, each->base, each->selector, &glyph);
+      look_up(harfbuzz_font, each->base, each->selector, &glyph);
       EXPECT(glyph == each->glyph);
     }
-    drop_harfbuzz_font(font);
+    drop_harfbuzz_font(harfbuzz_font);
   }
-  free(file);
+  close_font(font);
 }
 
 static void expect_written_sequences(cmap_AssignmentSlice assignments, cmap_SequenceSlice sequences) {
@@ -322,16 +343,13 @@ static void expect_mac_roman(cmap_AssignmentSlice assignments, const uint16_t by
         cmap_write_with_options(assignments, (cmap_SequenceSlice){NULL, 0}, &options);
     EXPECT(table.kind == cmap_U8ListOrWriteError_ok);
 
-    size_t size;
-    uint8_t *font = make_font((cmap_Bytes){table.ok.data, table.ok.size}, &size);
-    FT_Face face;
-    EXPECT(FT_New_Memory_Face(freetype, font, size, 0, &face) == 0);
+    Font font = open_font((cmap_Bytes){table.ok.data, table.ok.size});
+    FT_Face face = font.face;
     EXPECT(face->charmap && face->charmap->encoding == FT_ENCODING_UNICODE);
     EXPECT(FT_Select_Charmap(face, FT_ENCODING_APPLE_ROMAN) == 0);
     for (int code = 0; code < 256; code++) EXPECT(FT_Get_Char_Index(face, code) == by_code[code]);
 
-    FT_Done_Face(face);
-    free(font);
+    close_font(font);
     cmap_drop_U8List(&table.ok);
   }
 }
@@ -355,18 +373,14 @@ static bool expect_failed_check_or_same_drawings(cmap_Bytes table) {
   cmap_DisagreementList found = cmap_CharacterMap_disagreements(&map.ok);
   bool passes = found.size == 0 && cmap_CharacterMap_flaws(&map.ok).size == 0;
   if (passes) {
-    size_t size;
-    uint8_t *font = make_font(table, &size);
-    FT_Face face;
-    EXPECT(FT_New_Memory_Face(freetype, font, size, 0, &face) == 0);
+    Font font = open_font(table);
     const uint32_t characters[] = {'A', 'B', 0xFFFF, 0x1F600};
     for (int i = 0; i < 4; i++) {
       uint16_t glyph = cmap_CharacterMap_glyph(&map.ok, characters[i]);
-      EXPECT(FT_Get_Char_Index(face, characters[i]) == glyph);
-      if (harfbuzz) EXPECT(harfbuzz_glyph((cmap_Bytes){font, size}, characters[i]) == glyph);
+      EXPECT(FT_Get_Char_Index(font.face, characters[i]) == glyph);
+      if (harfbuzz) EXPECT(harfbuzz_glyph(font.file, characters[i]) == glyph);
     }
-    FT_Done_Face(face);
-    free(font);
+    close_font(font);
   }
 
   cmap_drop_DisagreementList(&found);
@@ -416,22 +430,20 @@ static void test_real_font(const char *path) {
   cmap_Bytes font = {face->stream->base, face->stream->size}, table;
   EXPECT(font.data && is_font(font) && find_cmap(font, &table) == CMAP_FOUND);
   expect_same_reading(face, table);
-  test_writing();
+
+  uint16_t *glyphs = new_glyphs();
+  for (uint32_t character = 0; character < CHARACTER_COUNT; character++) {
+    glyphs[character] = FT_Get_Char_Index(face, character);
+  }
+  expect_written_exactly(glyphs);
+  free(glyphs);
   FT_Done_Face(face);
 }
 
 int main(int argc, char **argv) {
   EXPECT(FT_Init_FreeType(&freetype) == 0);
-  test_writing();
-
-  for (unsigned seed = 1; seed <= 20; seed++) {
-    srand(seed);
-    memset(glyphs, 0, sizeof glyphs);
-    fill_randomly(0, 1500 * seed);
-    fill_randomly(0xFF00, seed % 2 ? 0x10000 : 0x10100);
-    if (seed % 4 == 0) fill_randomly(CHARACTER_COUNT - 100, CHARACTER_COUNT);
-    test_writing();
-  }
+  test_writing_nothing();
+  for (unsigned seed = 1; seed <= 20; seed++) test_writing(seed);
 
   for (int segment_count = 1; segment_count <= 8000; segment_count *= 20) {
     test_shared_arrays(segment_count);
