@@ -39,7 +39,6 @@ pub fn SequenceSubtable.sequences(self, glyphs: [Glyph]) -> List<Sequence> {
       }
     }
 
-    proof lookups_in_record(@bytes, index, glyphs)
     found.append(sequences_at(@bytes, index, glyphs))
   }
 
@@ -85,7 +84,6 @@ fn default_sequences(ranges: [u8], selector: u32, glyphs: [Glyph]) -> List<Seque
   for index in 0..ranges.size / range_size {
     (first, last) = load_range(ranges, index)
     for base in first..last + 1 {
-      invariant sequence_list.has_no_repeat(found) and are_listed(found, glyphs, first, base)
       invariant every item in found {
         is_listed_default(item, ranges, selector, glyphs) and item.base < base
       }

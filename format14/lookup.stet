@@ -49,9 +49,8 @@ fn find_last_up_to(entries: [u8], entry_size: u8, count: Size, code_point: u32) 
 
   var low = 0, high = count
   while low < high {
-    // The entry before `low` isn't past the code point, and the one at `high` is.
+    // The entry before `low` isn't past the code point.
     invariant low == 0 or opentype.u24_at(entries, entry_size * (low - 1)) <= code_point
-    invariant high == count or opentype.u24_at(entries, entry_size * high) > code_point
 
     middle = (low + high) / 2
     if load_be24(entries, entry_size * middle) <= code_point {

@@ -49,12 +49,7 @@ fn lay_out(sequences: [Sequence], glyphs: [Glyph]) -> List<Lists> {
     var end = start + 1
     while end < sequences.size and sequences[end].selector == selector { end += 1 }
 
-    run = sequences[start..end]
-
-    lists = lists_for(selector, run, glyphs)
-    prove every base: u32 { describes_base(lists, sequences, glyphs, base) }
-
-    plan.push(lists)
+    plan.push(lists_for(selector, sequences[start..end], glyphs))
     start = end
   }
 

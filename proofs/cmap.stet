@@ -70,7 +70,6 @@ proof fn nothing_disagrees(table: [u8], map: CharacterMap) {
   claim map.disagreements().is_empty()
 
   if map.disagreements().first() is some(item) {
-    checking_is_exact(table, map, item.character)
     prove every first in 0..opentype.record_count(table) {
       every second in 0..opentype.record_count(table) {
         if opentype.is_unicode(table, first) and opentype.is_unicode(table, second) {

@@ -80,7 +80,5 @@ proof fn no_range_is_missed(
         }
       }
     }
-  } by {
-    ranges_lie_in_place(bytes, record, glyphs)
   }
 }

@@ -53,10 +53,3 @@ spec fn is_listed_explicit(item: Sequence, mappings: [u8], selector: u32) -> Boo
     and item.glyph != missing
     and item.glyph == opentype.explicit_glyph(mappings, item.base)
 }
-
-// Whether each base with a drawing, from `start` up to but not including `end`, has been found.
-spec fn are_listed(found: [Sequence], glyphs: [Glyph], start: Int, end: Int) -> Bool {
-  every base in start..end {
-    glyph_of(glyphs, base) == missing or any item in found { item.base == base }
-  }
-}
