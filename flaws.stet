@@ -93,7 +93,7 @@ pub fn find(
     }
 
     found.append(of_record(table, records, favorites, index))
-    if directory.unicode_encodings.has(encoding) and table.be16(offset) == 4 {
+    if directory.unicode_encodings.has(encoding) and table.load_be16(offset) == 4 {
       found.append(of_format4(table, offset))
     }
   }
@@ -127,12 +127,11 @@ fn of_record(table: [u8], records: [Record], favorites: Favorites, index: Size) 
   }
 
   if is_rival(encoding, favorites) { found.push(Flaw { kind: :rival_encoding, offset }) }
-  if directory.unicode_encodings.has(encoding)
-      and table.be16(subtable_at) != expected_format(encoding) {
-    found.push(Flaw { kind: :mismatched_format, offset })
-  }
-
-  if encoding.is_skipped() and is_cut_off(table, subtable_at) {
+  if directory.unicode_encodings.has(encoding) {
+    if table.load_be16(subtable_at) != expected_format(encoding) {
+      found.push(Flaw { kind: :mismatched_format, offset })
+    }
+  } else if encoding != directory.variation_sequences and is_cut_off(table, subtable_at) {
     found.push(Flaw { kind: :subtable_past_end, offset })
   }
 
