@@ -29,16 +29,13 @@ Writing:
 - The library doesn't know how many glyphs the font has, so the caller checks that each one exists.
 - Format 4 is listed under the encodings (0, 3) and (3, 1), and format 12 under (0, 4) and (3, 10).
 - With no assignments, the table is valid and maps nothing.
-- If format 4 overflows, the writer doesn't fall back to format 12 alone. The caller may ask for that.
-- Segments never share an array, even if that would make a subtable fit.
-- In the tool's lines, a character, base or selector is `U+` and then hexadecimal digits alone, in
-  either case and with any number of leading zeros.
 
 Writing sequences:
 - The selectors are U+180B to U+180D, U+180F, U+FE00 to U+FE0F and U+E0100 to U+E01EF. Any other is
   refused, as is a base above U+10FFFF, even with glyph 0. The error names the sequence.
 - Order, repeats, conflicts and glyph 0 work as they do for characters.
 - A fault in the assignments is reported before one in the sequences, and both before an overflow.
+  In each, a conflict comes last. A sequence's selector is judged before its base.
 - Sequences go in a format 14 subtable, under (0, 5). If none has a drawing, there's no such record.
 - A sequence goes in its selector's default ranges exactly when its drawing is its base's own, and
   otherwise in the explicit list. Its base needn't have a drawing, and never brings in format 12.
@@ -46,25 +43,20 @@ Writing sequences:
   Lists aren't shared, and each selector's ranges come just before its explicit list.
 
 Writing Mac Roman:
-- It's written only on request, with either way of writing, and goes under (1, 0). If none of its
-  characters has a drawing, there's no such record.
+- If none of its characters has a drawing, there's no record for it, even on request.
 - Its 256 codes stand for U+0000 to U+007F, and then for the characters that mac_roman.stet lists.
   Those are its range. Other characters and sequences play no part.
 - It's in format 0, or in format 6 from the first code that has a drawing to the last. The smaller is
-  taken, and format 0 on a tie. If one of its glyphs is above 255, it's always format 6, even where
-  that's larger.
+  taken, and format 0 on a tie, so long as format 0 can hold the glyphs.
 - Its language is 0. It comes after the Unicode subtables and before format 14, with no spare byte.
-- The tool's `--mac-roman` and `--full-range` may come in either order, once each, after `write`.
 
 Reading:
-- The common subtables are formats 4 (sixteen-bit) and 12 (full-range).
 - The Unicode encodings are, in order of preference, (3, 10), (0, 4), (3, 1), and (0, 3) down to
   (0, 0). Any other but (0, 5), including Windows Symbol, is skipped. Its subtable's extent is
   checked (kinds 8 and 9), and nothing else in it is judged or compared.
 - The main subtable, which answers lookups, is the most preferred one in format 12, or else the most
   preferred one. Each other subtable is compared with it.
-- A subtable's range is all that its format can express. So a character up to U+FFFF that only one
-  subtable has is a disagreement.
+- A subtable's range is all that its format can express.
 - A subtable that several encodings share is reported once, under the most preferred of them.
 - A report is in order of the other subtable's preference, and then of character.
 - The whole table is refused if it has no Unicode subtable, if one is damaged or is in a format other
@@ -73,18 +65,13 @@ Reading:
   repeated, if it doesn't fit in its length or its length runs past the table's end, if an array
   starts inside its lists or runs past its end, if the count of bytes in its lists or to an array is
   odd, or if it goes past U+10FFFF or glyph 65,535.
-- Spare bytes at a subtable's end, and an odd length, are neither damage nor a flaw.
+- Spare bytes at a subtable's end are neither damage nor a flaw.
 - If the array of a segment for U+FFFF alone runs past the subtable's end, that's only a flaw, and
   U+FFFF then has no glyph.
 
-Reading a font, in the tool:
-- `check` and `list` refuse a font whose directory has more than one entry for `cmap`, even if the
-  tables are alike or incomplete. An entry that the file's end cuts short doesn't count.
-
 Reading sequences:
 - (0, 5) is read, but doesn't count as a Unicode subtable. Sequences are never disagreements.
-- A default sequence has the drawing that the main subtable gives its base. A sequence that the table
-  lacks gives glyph 0, even if its base has a drawing.
+- A default sequence has the drawing that the main subtable gives its base.
 - Selectors may share a list, lists may be empty, overlap or lie in any order, and spare bytes are
   fine. An explicit list may give glyph 0, which is no drawing.
 - The whole table is refused if (0, 5) is in a format other than 14 or at two offsets, or if its
@@ -120,8 +107,16 @@ Checking:
 - Flaws are in order of offset, and then of kind. A table that's refused has none reported.
 
 Listing:
-- The sequences that have a drawing follow the characters, in order of base and then selector.
 - There's a warning for each skipped record, even a repeated one, in the table's order. If subtables
   disagree, one more follows. Flaws get none, and no warning changes the exit status.
 - A stray glyph that other software finds for U+FFFF (kind 3) is no drawing of that subtable's, so
   it's dropped with no warning.
+
+The tool:
+- In a line, a character, base or selector is `U+` and then hexadecimal digits alone, in either case
+  and with any number of leading zeros.
+- Spaces and tabs may surround the fields, and a line may be blank or end in CRLF. A byte order mark is
+  refused.
+- `--mac-roman` and `--full-range` may come in either order, once each, after `write`.
+- `check` and `list` refuse a font whose directory has more than one entry for `cmap`, even if the
+  tables are alike or incomplete. An entry that the file's end cuts short doesn't count.
